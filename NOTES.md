@@ -1,0 +1,34 @@
+# Notes
+
+## Open questions
+- **Do early leavers rank among themselves?** The brief only says that they come first. Here each has a time, and whoever leaves soonest comes first, even if that moves more people.
+- **What if a group is asked for again after it was taken?** It's still one shot, and it becomes wanted again, since a second picture costs less than a missed one.
+- **What if a new request names someone who was already sent home?** It's refused, with their name. If they're still in the building, the photographer calls them back, and it can then be added.
+- **What if someone has to go while a shot still needs them?** They can't be sent home. The photographer skips those shots, which the customer sees, or unticks the person, and the shots wait.
+- **Is there one studio?** Yes. Every photographer sees every session.
+
+## Rules that always hold
+Who may see and do what:
+- A visitor can only join or sign in. Whoever joins is a customer.
+- A customer sees only her own sessions. She lists relatives and requests photographs, before the session and during it.
+- A photographer sees every session, and can change its lists too. Only a photographer ticks people off, picks, takes or skips a shot, or sends anyone home.
+- An admin is a photographer who also gives out roles.
+- A session never changes hands. Only its customer or an admin can delete it.
+
+At the studio:
+- Nobody is sent home while a wanted shot needs them, even one that was added after the photographer's screen loaded.
+- No shot becomes wanted while someone in it has been sent home.
+- A shot is suggested, or marked as taken, only when everyone in it is here.
+- Of the shots that are ready, the one with the earliest leaver is suggested. Among equals, it's the one for which the fewest people step in or out.
+- Requests that name the same people are one shot, however they came to name them.
+- A request names at least one person, and only people who are on the list.
+
+## Other rules
+- If two shots tie, the one that was asked for first is suggested.
+- The people on the set are those from the last shot taken, less anyone who has left since.
+- A photographer may pick another ready shot to be next. Both screens show it in place of the suggestion.
+- No two relatives in a session have the same name, whatever its case, since names get called out.
+- A request that has been taken can't be changed or removed, and nor can anyone in it be removed.
+- Removing a relative takes them out of their requests, and removes any request that was for them alone. Someone who is ticked off as here can't be removed.
+- A session can't be booked for, or moved to, a day that has passed. One whose day has passed still works.
+- A customer has up to 50 sessions, and a session up to 150 relatives and 200 requests.
