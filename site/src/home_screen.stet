@@ -1,0 +1,44 @@
+// The first screen lists a customer's own sessions, or all of them for a photographer.
+import icons { Icon }
+import locale
+import ../../src/sittings { Summary }
+import ./booking_forms { NewBookingDialog }
+import ./layout { Shell }
+
+view HomeScreen() at "/" in Shell {
+  live summaries = await Server.sittings.list()
+  var is_booking = false
+
+  <title>"Sessions"</title>
+  <header>
+    <h1>"Sessions"</h1>
+    <button class="primary" on.click={@is_booking = true}>
+      <Icon name={icons.plus}/>"New session"
+    </button>
+  </header>
+  if @is_booking { <NewBookingDialog on.close={@is_booking = false}/> }
+  if @summaries.is_empty() {
+    <div class="empty">
+      <Icon name={icons.camera}/>
+      <h2>"No sessions yet"</h2>
+      <p>
+        "Start one, list the family, and say which groups you'd like. We'll work out the order."
+      </p>
+    </div>
+  } else {
+    <SessionCards summaries={@summaries}/>
+  }
+}
+
+view SessionCards(summaries: [Summary]) {
+  <div class="session-cards">
+    for summary in summaries {
+      <a class="card session-card" href="/sessions/{summary.id}">
+        <h3>{summary.booking.title}</h3>
+        <p class="muted">
+          "{locale.date(summary.booking.date, :full)} at {locale.time(summary.booking.starts_at)}"
+        </p>
+      </a>
+    }
+  </div>
+}

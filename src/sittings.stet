@@ -1,0 +1,46 @@
+// Booking and listing portrait sessions.
+import calls
+import server/backend { Now, Tx, User }
+import server/private_rows { Private }
+import ./access
+import ./account
+import ./booking { Booking, has_passed }
+import ./state { Sitting, State }
+
+const max_sittings = 50
+
+pub data Summary { key id: Text, booking: Booking, customer: Text }
+
+fn summarize(db: State, opened: access.Opened) -> Summary {
+  Summary {
+    id: opened.id,
+    booking: opened.sitting.booking,
+    customer: account.name_of(db, opened.owner),
+  }
+}
+
+// Gives the earliest first.
+export query list(user: User, db: State) -> List<Summary> {
+  summaries = access.visible(db, user).map(opened => summarize(db, opened))
+  summaries.sorted_by(summary => (summary.booking.date, summary.booking.starts_at))
+}
+
+// Returns the new sitting's id.
+export mutation book(user: User, edit db: State, edit tx: Tx, now: Now, details: Booking) -> Text {
+  check_date(details, now)
+  add(user, edit db, edit tx, Sitting { booking: details })
+}
+
+fn add(user: User, edit db: State, edit tx: Tx, take sitting: Sitting) -> Text {
+  if db.sittings.count_by(it => it.owner, user.id) >= max_sittings {
+    fail calls.invalid("You can have up to {max_sittings} sessions. Delete an old one first.")
+  }
+
+  id = tx.new_id()
+  db.sittings.insert(id, Private(user.id, sitting))
+  id
+}
+
+fn check_date(details: Booking, now: Moment) {
+  if has_passed(details.date, now) { fail calls.invalid("That day has passed.", field: "date") }
+}

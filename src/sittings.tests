@@ -1,0 +1,81 @@
+import test_tabs { css }
+import time
+import server/scenarios { TestClient, anonymous, kill, start }
+import ./account { joined }
+import ./booking { Title }
+import ./main { play }
+import ./people { invited }
+
+with scenarios
+
+// A scene starts on 2027-03-01, just after 09:00 UTC.
+pub fn booking_for(title: Title, date: Str = "2027-03-01") -> Booking {
+  Booking {
+    title,
+    date: time.Date.parse(date) else panic("not a date"),
+    starts_at: time.TimeOfDay.parse("10:00") else panic("not a time"),
+  }
+}
+
+pub fn booked(customer: TestClient, title: Title = "Reunion", date: Str = "2027-03-01") -> Text {
+  customer.send(Server.sittings.book(booking_for(title, date)))
+}
+
+fn titles_for(user: TestClient) -> List<Text> {
+  user.send(Server.sittings.list()).map(summary => Text(summary.booking.title))
+}
+
+test "a customer lists her own sessions, and a photographer everyone's, earliest first" {
+  play(() => {
+    (ann, bo, (pat, _)) = (joined("ann"), joined("bo"), invited("pat", :staff))
+    _ = (booked(ann, "June", "2027-06-01"), booked(bo, "May", "2027-05-01"), booked(ann, "March"))
+    expect titles_for(ann) == ["March", "June"]
+    expect titles_for(pat) == ["March", "May", "June"]
+    expect anonymous().send(Server.sittings.list()) fails e and e.kind is :signed_out
+  })
+}
+
+test "a session is booked once, even if it's sent again after the server is killed" {
+  play(() => {
+    ann = joined("ann")
+    same_call = ann.with_header("idempotency-key", "k1")
+    id = booked(same_call)
+    kill()
+    start([])
+    expect booked(same_call) == id and titles_for(ann) == ["Reunion"]
+  })
+}
+
+test "a day can be booked until it's over everywhere" {
+  play(() => {
+    ann = joined("ann")
+    _ = booked(ann, "Still Sunday in Honolulu", "2027-02-28")
+    expect booked(ann, "Too late", "2027-02-27") fails e and e.message == "That day has passed."
+  })
+}
+
+test "a customer can't book more than 50 sessions" {
+  play(() => {
+    ann = joined("ann")
+    for _ in 0..50 { _ = booked(ann) }
+    expect booked(ann) fails e and e.message.contains("up to 50 sessions")
+  })
+}
+
+test "a customer books a session, after being told that her first date has passed" with test_tabs {
+  play(() => {
+    tab = joined("ann").open_tab("/")
+    expect tab.is_visible("No sessions yet")
+    tab.click("New session")
+    tab.type("Occasion", "Nana's 80th")
+    tab.type("Date", "2026-03-06")
+    tab.type("Starts at", "14:30")
+    tab.click("Create session")
+    expect tab.is_visible("That day has passed.")
+    tab.type("Date", "2027-03-06")
+    tab.click("Create session")
+    tab.visit("/")
+    expect tab.texts(css(".session-card h3")) == ["Nana's 80th"]
+    expect tab.is_visible("Saturday, March 6, 2027 at 2:30 PM")
+  })
+}
