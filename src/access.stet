@@ -11,12 +11,12 @@ pub type Action = see | plan | direct | delete
 
 // Returns why someone who can see a sitting may not do `action` to it, or none if they may.
 table refusal(action: Action, role: Role, is_owner: Bool) -> Str? {
-  :see or :plan | _       | _    => none
-  :direct       | :member | _    => "Only the photographer can do that."
-  :direct       | _       | _    => none
-  :delete       | :admin  | _    => none
-  :delete       | _       | true => none
-  :delete       | _       | _    => "Only its customer or an admin can delete a session."
+  :see or :plan | _         | _    => none
+  :direct       | :customer | _    => "Only the photographer can do that."
+  :direct       | _         | _    => none
+  :delete       | :admin    | _    => none
+  :delete       | _         | true => none
+  :delete       | _         | _    => "Only its customer or an admin can delete a session."
 }
 
 // The page asks this too, so that it offers only what the server would allow.
@@ -24,7 +24,7 @@ pub fn may(user: User, owner: Str, action: Action) -> Bool {
   refusal(action, roles.with_rank(user.role), is_owner: owner == user.id) is none
 }
 
-fn sees_every_sitting(user: User) -> Bool { user.role >= Role.staff.rank() }
+fn sees_every_sitting(user: User) -> Bool { user.role >= Role.photographer.rank() }
 
 // A copy of a sitting, with what's needed to save it again.
 pub data Opened { id: Text, owner: Text, sitting: Sitting }
@@ -32,7 +32,7 @@ pub data Opened { id: Text, owner: Text, sitting: Sitting }
 // Returns the sitting if `user` may do `action` to it. A stranger can't tell that it exists.
 pub fn open(db: State, user: User, id: Str, action: Action) -> Opened {
   // A customer opens only her own sittings, and never to direct one.
-  claim if succeeds and user.role < Role.staff.rank() {
+  claim if succeeds and user.role < Role.photographer.rank() {
     db.sittings.row(id)?.owner == user.id and action is not :direct
   }
 

@@ -27,7 +27,7 @@ fn titles_for(user: TestClient) -> List<Text> {
 
 test "a customer lists her own sessions, and a photographer everyone's, earliest first" {
   play(() => {
-    (ann, bo, (pat, _)) = (joined("ann"), joined("bo"), invited("pat", :staff))
+    (ann, bo, (pat, _)) = (joined("ann"), joined("bo"), invited("pat", :photographer))
     _ = (booked(ann, "June", "2027-06-01"), booked(bo, "May", "2027-05-01"), booked(ann, "March"))
     expect titles_for(ann) == ["March", "June"]
     expect titles_for(pat) == ["March", "May", "June"]

@@ -21,13 +21,13 @@ fn is_allowed(user_id: Str, role: Int = 0, make_edit: fn(edit State)) -> Bool {
 test "only staff can set someone else's name" {
   expect is_allowed("ann", current => current.names.put("ann", "Ann"))
   expect not is_allowed("bo", current => current.names.put("ann", "Ann"))
-  expect is_allowed("bo", Role.staff.rank(), current => current.names.put("ann", "Ann"))
+  expect is_allowed("bo", Role.photographer.rank(), current => current.names.put("ann", "Ann"))
 }
 
 test "a customer changes only her own sessions" {
   renamed = sitting_of("ann", "Renamed")
   expect is_allowed("ann", current => current.sittings.put("1", renamed))
-  expect is_allowed("pat", Role.staff.rank(), current => current.sittings.put("1", renamed))
+  expect is_allowed("pat", Role.photographer.rank(), current => current.sittings.put("1", renamed))
   expect not is_allowed("bo", current => current.sittings.put("1", renamed))
 }
 
