@@ -5,6 +5,7 @@ import server/private_rows { Private }
 import server/saved_state
 import server/store
 import ./booking { Booking }
+import ./lineup { Lineup }
 import ./roles { Role }
 
 // A form shows the message that follows each `where`.
@@ -13,7 +14,7 @@ pub type UserName = Text
 
 // One family's visit to the studio. The page calls it a session, but on the server that word means
 // being signed in.
-pub data Sitting { booking: Booking }
+pub data Sitting { booking: Booking, lineup: Lineup = Lineup() }
 
 pub data SittingIndexes { owner: store.Index<Text> }
 

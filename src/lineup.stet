@@ -1,0 +1,76 @@
+// A family and the photographs that it wants. The fields can only change through the methods in
+// this module's parts, and each of those is proved to keep the claims below.
+part lineup/family
+part lineup/requests
+
+import calls
+import time
+import unicode
+import server/store
+import ./booking { Title }
+
+const max_relatives = 150
+const max_requests = 200
+
+pub type Name = Text
+  where not it.is_blank() and it.char_count() <= 40, "Enter a name of up to 40 characters."
+
+pub type Household = Text where it.char_count() <= 40, "Keep this to 40 characters."
+pub type Note = Text where it.char_count() <= 120, "Keep the note to 120 characters."
+
+// What the customer says about a relative. Only an early leaver has `leaves_at`.
+pub data Profile {
+  name: Name,
+  household: Household = "",
+  note: Note = "",
+  leaves_at: time.TimeOfDay? = none,
+}
+
+pub type Presence = expected | here | sent_home
+pub data Relative { profile: Profile, presence: Presence = :expected }
+
+// The ids of some relatives.
+pub type Group = Set<Int>
+
+// A later take has a higher number.
+pub type Progress = wanted | taken(number: Int) | skipped
+
+// Shots aren't saved. A shot is all the requests for one group, so no edit can leave two alike.
+pub data Request { title: Title, people: Group, progress: Progress = :wanted }
+
+pub type Lineup {
+  pub readonly relatives: Map<Int, Relative> = Map(),
+  pub readonly requests: Map<Int, Request> = Map(),
+
+  // Numbers are never reused, so a screen that's out of date can't name the wrong person.
+  next_number: Int = 1,
+}
+  // No wanted shot needs someone who has been sent home.
+  claim every _, request in @requests {
+    every id in request.people {
+      request.progress is not :wanted or @relatives.get(id)?.presence != :sent_home
+    }
+  }
+  // A request names someone, and only people who are on the list.
+  claim every _, request in @requests {
+    not request.people.is_empty() and every id in request.people { @relatives.has(id) }
+  }
+  claim every id, _ in @relatives { id < @next_number }
+  claim every id, _ in @requests { id < @next_number }
+
+pub Lineup is store.Row
+
+pub fn Lineup.new() -> Lineup { Lineup {} }
+
+pub fn Lineup.relative(self, id: Int) -> Relative {
+  @relatives.get(id) else fail calls.invalid("Someone has just taken that person off the list.")
+}
+
+pub fn Lineup.request(self, id: Int) -> Request {
+  @requests.get(id) else fail calls.invalid("Someone has just removed that photograph.")
+}
+
+fn Lineup.new_number(edit self) -> Int {
+  @next_number += 1
+  @next_number - 1
+}

@@ -1,0 +1,58 @@
+// Changing the list of relatives.
+part of lineup
+
+// Returns their id.
+pub fn Lineup.add_relative(edit self, profile: Profile) -> Int {
+  if @relatives.size >= max_relatives {
+    fail calls.invalid("A session can have up to {max_relatives} relatives.")
+  }
+
+  @check_name_is_free(profile.name, own_id: none)
+  id = @new_number()
+  @relatives[id] = Relative { profile }
+  id
+}
+
+pub fn Lineup.edit_relative(edit self, id: Int, profile: Profile) {
+  relative = @relative(id)
+  @check_name_is_free(profile.name, own_id: id)
+  @relatives[id] = Relative { ..relative, profile }
+}
+
+// This takes them out of their requests too, and removes any that was for them alone.
+pub fn Lineup.remove_relative(edit self, id: Int) {
+  Relative { profile, presence } = @relative(id)
+  if presence is :here {
+    fail calls.invalid("{profile.name} is at the studio, so can't be removed.")
+  }
+
+  if @requests.any((_, request) => request.people.has(id) and request.progress is :taken(_)) {
+    fail calls.invalid("{profile.name} is in a shot that has been taken, so can't be removed.")
+  }
+
+  var kept = Map<Int, Request>()
+  for request_id, request in @requests {
+    invariant every kept_id, it in kept {
+      @requests.get(kept_id) is some(original)
+        and it.progress == original.progress
+        and not it.people.is_empty()
+        and every other in it.people { other != id and original.people.has(other) }
+    }
+
+    people = request.people.filter(other => other != id)
+    if not people.is_empty() { kept[request_id] = Request { ..request, people } }
+  }
+
+  @requests = kept
+  @relatives.retain((other, _) => other != id)
+}
+
+fn Lineup.check_name_is_free(self, name: Str, own_id: Int?) {
+  key = unicode.name_key(name)
+  if @relatives.any((id, other) => own_id != id and unicode.name_key(other.profile.name) == key) {
+    fail calls.invalid(
+      "Someone on the list has that name. Add an initial or a nickname to tell them apart.",
+      field: "name",
+    )
+  }
+}

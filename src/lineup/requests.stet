@@ -1,0 +1,63 @@
+// Asking for photographs.
+part of lineup
+
+// Returns the request's id.
+pub fn Lineup.add_request(edit self, title: Title, people: Group) -> Int {
+  // What's asked for is wanted, and no earlier request is lost.
+  claim if succeeds {
+    @requests.get(result) == Request { title, people, progress: :wanted }
+  }
+
+  claim every id, request in old @requests { @requests.get(id) == request }
+
+  if @requests.size >= max_requests {
+    fail calls.invalid("A session can have up to {max_requests} photographs.")
+  }
+
+  @check_available(people)
+  id = @new_number()
+  @requests[id] = Request { title, people }
+  id
+}
+
+// A skipped request is wanted again if it's given other people, since that's a different shot.
+pub fn Lineup.edit_request(edit self, id: Int, title: Title, people: Group) {
+  request = @untaken_request(id)
+  if people == request.people {
+    @requests[id] = Request { ..request, title }
+  } else {
+    @check_available(people)
+    @requests[id] = Request { title, people }
+  }
+}
+
+pub fn Lineup.remove_request(edit self, id: Int) {
+  _ = @untaken_request(id)
+  @requests.retain((other, _) => other != id)
+}
+
+fn Lineup.untaken_request(self, id: Int) -> Request {
+  request = @request(id)
+  if request.progress is :taken(_) {
+    fail calls.invalid("That photograph has already been taken.")
+  }
+
+  request
+}
+
+// Fails unless a shot of these people can be wanted.
+fn Lineup.check_available(self, people: Group) {
+  claim succeeds
+    == (not people.is_empty()
+      and every id in people { @relatives.get(id) is some(it) and it.presence != :sent_home })
+
+  if people.is_empty() { fail calls.invalid("Tick at least one person.") }
+  for id in people {
+    Relative { profile, presence } = @relative(id)
+    if presence is :sent_home {
+      fail calls.invalid(
+        "{profile.name} has been sent home. If they're still here, the photographer can call them back."
+      )
+    }
+  }
+}
