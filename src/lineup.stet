@@ -1,7 +1,9 @@
 // A family and the photographs that it wants. The fields can only change through the methods in
 // this module's parts, and each of those is proved to keep the claims below.
+part lineup/arrivals
 part lineup/family
 part lineup/requests
+part lineup/takes
 
 import calls
 import time
@@ -41,6 +43,8 @@ pub data Request { title: Title, people: Group, progress: Progress = :wanted }
 pub type Lineup {
   pub readonly relatives: Map<Int, Relative> = Map(),
   pub readonly requests: Map<Int, Request> = Map(),
+  pub readonly on_set: Group = Set(),  // who is standing in front of the camera
+  pub readonly picked: Group? = none,  // what the photographer chose to take next
 
   // Numbers are never reused, so a screen that's out of date can't name the wrong person.
   next_number: Int = 1,

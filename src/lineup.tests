@@ -53,3 +53,75 @@ test "a session holds 150 relatives and 200 requests" {
   expect family.add_relative(Profile { name: "One more" }) fails e and e.message.contains("150")
   expect family.add_request("One more", group("A")) fails e and e.message.contains("200")
 }
+
+// ## At the studio
+
+pub fn at_studio(requests: [Title], here: Str = "ABCDEF") -> Lineup {
+  var family = family_of(requests)
+  for id in group(here) { family.set_here(id, true) }
+  family
+}
+
+test "someone can go home once each of their shots has been taken or skipped" {
+  var family = at_studio(["AB", "AC"])
+  _ = family.mark_taken(group("AB"))
+  expect family.send_home(1) fails e and e.message == "A can't go yet, since “AC” still needs them."
+  family.skip(group("AC"))
+  family.send_home(1)
+  expect family.relative(1).presence is :sent_home and family.on_set == group("B")
+}
+
+test "a shot that's waiting for a latecomer still keeps the others" {
+  var family = at_studio(["AB"], here: "A")
+  expect family.send_home(1) fails _
+  expect family.mark_taken(group("AB")) fails e and e.message == "B isn't here."
+  expect family.pick(group("AB")) fails e and e.message == "B isn't here."
+}
+
+test "no shot becomes wanted for someone who was sent home, until they're called back" {
+  var family = at_studio(["AB", "AC", "DE"])
+  number = family.mark_taken(group("AB"))
+  family.skip(group("AC"))
+  family.send_home(1)
+  expect family.add_request("New", group("AD")) fails e
+    and e.message.contains("A has been sent home")
+  expect family.edit_request(9, "DE", group("ADE")) fails _
+  expect family.put_back(group("AC"), from: :skipped) fails _
+  expect family.undo_take(group("AB"), number) fails _
+  expect family.set_here(1, each(true, false)) fails _
+  family.call_back(1)
+  family.put_back(group("AC"), from: :skipped)
+  expect not family.is_free_to_go(1)
+}
+
+test "undoing a take restores the set, and a retake leaves everyone standing" {
+  var family = at_studio(["AB", "CD"])
+  _ = family.mark_taken(group("AB"))
+  slip = family.mark_taken(group("CD"))
+  family.undo_take(group("CD"), slip)
+  expect family.on_set == group("AB") and family.is_wanted(group("CD"))
+
+  blink = family.mark_taken(group("CD"))
+  expect family.undo_take(group("CD"), slip) fails e and e.message.contains("has changed")
+  family.put_back(group("CD"), from: :taken(blink))
+  expect family.on_set == group("CD") and family.is_wanted(group("CD"))
+}
+
+test "someone who steps out and comes back is no longer on the set" {
+  var family = at_studio(["AB"])
+  _ = family.mark_taken(group("AB"))
+  family.set_here(1, false)
+  family.set_here(1, true)
+  expect family.on_set == group("B")
+}
+
+test "what has been taken stays on the list, and so does anyone who is here" {
+  var family = at_studio(["AB"])
+  _ = family.mark_taken(group("AB"))
+  family.set_here(1, false)
+  expect family.edit_request(7, "AB", group("ABC")) fails e
+    and e.message.contains("already been taken")
+  expect family.remove_request(7) fails _
+  expect family.remove_relative(1) fails e and e.message.contains("has been taken")
+  expect family.remove_relative(3) fails e and e.message.contains("at the studio")
+}

@@ -1,0 +1,92 @@
+// Taking, skipping and picking shots. Each is named by its people, so if the customer changes a
+// group, a screen that's out of date can't mark the new one as taken.
+part of lineup
+
+pub fn Lineup.is_wanted(self, people: Group) -> Bool {
+  @requests.any((_, request) => request.progress is :wanted and request.people == people)
+}
+
+// Returns the take's number.
+pub fn Lineup.mark_taken(edit self, people: Group) -> Int {
+  claim succeeds
+    == (old @is_wanted(people)
+      and every id in people { (old @relatives).get(id)?.presence == :here })
+
+  // One take answers every request for these people, and no other.
+  claim if succeeds {
+    every id, was in old @requests {
+      @requests.get(id) is some(now)
+        and if was.people == people { now.progress is :taken(_) } else { now == was }
+    }
+  }
+
+  @check_ready(people)
+  number = @new_number()
+  @move_requests(people, from: :wanted, to: :taken(number))
+  @move_requests(people, from: :skipped, to: :taken(number))
+  @on_set = people
+  @picked = none
+  number
+}
+
+// For a slip of the finger. Unlike a retake, this goes back to who was on the set before.
+pub fn Lineup.undo_take(edit self, people: Group, number: Int) {
+  @put_back(people, from: :taken(number))
+  requests = @requests.values()
+  if requests.max_by(it => it.take_number()) is some(latest) and latest.take_number() > 0 {
+    if latest.take_number() < number { @on_set = latest.people.filter(id => @is_here(id)) }
+  } else {
+    @on_set = Set()
+  }
+}
+
+// It's 0 for a request that hasn't been taken.
+pub fn Request.take_number(self) -> Int {
+  if @progress is :taken(number) { number } else { 0 }
+}
+
+pub fn Lineup.skip(edit self, people: Group) {
+  @check_wanted(people)
+  @move_requests(people, from: :wanted, to: :skipped)
+  if @picked == people { @picked = none }
+}
+
+// Makes a shot that was taken or skipped wanted again.
+pub fn Lineup.put_back(edit self, people: Group, from: Progress) {
+  if not @requests.any((_, request) => request.progress == from and request.people == people) {
+    fail calls.invalid("That shot has changed since you saw it.")
+  }
+
+  @check_available(people)
+  @move_requests(people, from, to: :wanted)
+}
+
+// Has this shot go next in place of the suggestion, or with none, goes back to the suggestion.
+pub fn Lineup.pick(edit self, people: Group?) {
+  if people is some(group) { @check_ready(group) }
+  @picked = people
+}
+
+fn Lineup.check_wanted(self, people: Group) {
+  if not @is_wanted(people) {
+    fail calls.invalid("That shot has just been taken, skipped or changed.")
+  }
+}
+
+fn Lineup.check_ready(self, people: Group) {
+  @check_wanted(people)
+  for id in people {
+    if not @is_here(id) {
+      fail calls.invalid("{@relative(id).profile.name} isn't here.")
+    }
+  }
+}
+
+fn Lineup.move_requests(edit self, people: Group, from: Progress, to: Progress) {
+  proved require to is not :wanted
+    or every id in people { @relatives.get(id)?.presence != :sent_home }
+
+  for _, edit request in @requests {
+    if request.people == people and request.progress == from { request.progress = to }
+  }
+}
