@@ -1,0 +1,91 @@
+// Which shot comes next, and the order that the rest would follow in.
+import ./lineup { Group, Lineup }
+import ./shots
+
+// This is later than any time of day, in milliseconds.
+const never_leaves = 24 * 60 * 60 * 1000
+
+fn leaving_time(lineup: Lineup, id: Int) -> Int {
+  lineup.relatives.get(id)?.profile.leaves_at?.ms_since_midnight() else never_leaves
+}
+
+fn deadline(lineup: Lineup, people: Group) -> Int {
+  claim every id in people { result <= leaving_time(lineup, id) }
+  claim result == never_leaves or any id in people { result == leaving_time(lineup, id) }
+
+  var earliest = never_leaves
+  for id in people { earliest = min(earliest, leaving_time(lineup, id)) }
+  earliest
+}
+
+// Returns how many people step in or out between two shots.
+fn moves(from: Group, to: Group) -> Int {
+  to.count(id => not from.has(id)) + from.count(id => not to.has(id))
+}
+
+// Of those that tie, it returns the first.
+fn best(lineup: Lineup, on_set: Group, candidates: [Group]) -> Group? {
+  candidates.min_by(people => (deadline(lineup, people), moves(on_set, people)))
+}
+
+spec fn is_ready(lineup: Lineup, people: Group) -> Bool {
+  (any _, request in lineup.requests { request.progress is :wanted and request.people == people })
+    and every id in people { lineup.relatives.get(id)?.presence == :here }
+}
+
+pub fn suggestion(lineup: Lineup) -> Group? {
+  // Only a wanted shot is suggested, and only when everyone in it is here.
+  claim if result is some(people) { is_ready(lineup, people) }
+
+  // If any shot is ready then one is suggested. None that's ready has an earlier leaver, or has one
+  // as early and moves fewer people.
+  claim every _, other in lineup.requests {
+    if other.progress is :wanted and lineup.are_here(other.people) {
+      result is some(people)
+        and (deadline(lineup, people), moves(lineup.on_set, people))
+          <= (deadline(lineup, other.people), moves(lineup.on_set, other.people))
+    }
+  }
+
+  // An early leaver who could be photographed never waits for a group that can all stay longer.
+  claim every _, other in lineup.requests {
+    every leaver in other.people {
+      if other.progress is :wanted
+          and lineup.are_here(other.people)
+          and leaving_time(lineup, leaver) < never_leaves {
+        result is some(people)
+          and any id in people { leaving_time(lineup, id) <= leaving_time(lineup, leaver) }
+      }
+    }
+  }
+
+  ready =
+    lineup.requests.values().filter(it => it.progress is :wanted and lineup.are_here(it.people))
+  best(lineup, lineup.on_set, ready.map(request => request.people))
+}
+
+// Returns the photographer's pick for as long as it's ready, and otherwise the suggestion.
+pub fn next(lineup: Lineup) -> Group? {
+  claim if result is some(people) { is_ready(lineup, people) }
+
+  if lineup.picked is some(people) and lineup.is_wanted(people) and lineup.are_here(people) {
+    return people
+  }
+
+  suggestion(lineup)
+}
+
+// Returns every wanted shot, in the order that they'd be suggested. Those that are waiting for
+// someone come last, as if everyone had arrived by then.
+pub fn running_order(lineup: Lineup) -> List<Group> {
+  var left = shots.groups(lineup).filter(people => lineup.is_wanted(people))
+  var ordered = List<Group>()
+  var upcoming = next(lineup) else best(lineup, lineup.on_set, left) else return []
+  loop {
+    left.retain(people => people != upcoming)
+    ordered.push(upcoming)
+    ready = left.filter(people => lineup.are_here(people))
+    upcoming =
+      best(lineup, upcoming, if ready.is_empty() { left } else { ready }) else return ordered
+  }
+}

@@ -1,0 +1,33 @@
+// The shots that a lineup's requests come to.
+import ./lineup { Group, Lineup, Progress }
+
+// Returns each shot's people, in the order that they were first asked for.
+pub fn groups(lineup: Lineup) -> List<Group> {
+  // Requests that name the same people are one shot. None is left out, and no shot is made up.
+  claim every i in 0..result.size {
+    every j in 0..i { result[i] != result[j] }
+  }
+
+  claim every _, request in lineup.requests { result.has(request.people) }
+  claim every people in result {
+    any _, request in lineup.requests { request.people == people }
+  }
+
+  var found = List<Group>()
+  for _, request in lineup.requests {
+    if not found.has(request.people) { found.push(request.people) }
+  }
+
+  found
+}
+
+// A shot is wanted while any of its requests is. After that, its latest take counts.
+pub fn progress(lineup: Lineup, people: Group) -> Progress {
+  if lineup.is_wanted(people) { return :wanted }
+  var latest = 0
+  for _, request in lineup.requests {
+    if request.people == people { latest = max(latest, request.take_number()) }
+  }
+
+  if latest > 0 { :taken(latest) } else { :skipped }
+}
