@@ -12,6 +12,21 @@ main > form.card { max-width: 30rem }
 
 .account-link { display: flex; align-items: center; gap: 0.5rem; color: inherit; text-decoration: none }
 .field-pair { display: grid; grid-template-columns: repeat(auto-fit, minmax(9rem, 1fr)); gap: 1rem }
+.labeled { display: grid; gap: 0.375rem; align-content: start }
+.count { color: var(--muted-foreground); font: 400 0.9rem var(--font-sans) }
+.eyebrow { color: var(--muted-foreground); font: 600 0.75rem var(--font-sans); letter-spacing: 0.07em; text-transform: uppercase }
+.title-line { display: flex; flex-wrap: wrap; align-items: center; gap: 0.15rem 0.5rem }
+.grow { flex: 1; min-width: 0; overflow-wrap: anywhere }
+
+/* A list whose rows never wrap, so that their buttons line up. */
+.rows { list-style: none; margin: 0; padding: 0 }
+.rows > li { display: flex; align-items: center; gap: 0.25rem; margin: 0; padding-block: 0.45rem; border-bottom: 1px solid var(--border) }
+.rows > li:last-child { border-bottom: 0 }
+.rows .avatar { margin-inline-end: 0.5rem }
+.rows small { display: block; color: var(--muted-foreground) }
+
+.plan { display: grid; gap: 2rem 3rem; align-items: start }
+@media (min-width: 56rem) { .plan { grid-template-columns: 2fr 3fr } }
 
 .session-cards { display: grid; grid-template-columns: repeat(auto-fill, minmax(min(20rem, 100%), 1fr)); gap: 1rem }
 .session-card { display: grid; gap: 0.5rem; color: inherit; text-decoration: none }

@@ -2,7 +2,8 @@
 // the user themselves.
 import calls
 import server/backend { User }
-import server/private_rows
+import server/private_rows { Private }
+import ./lineup { Lineup }
 import ./roles { Role }
 import ./state { Sitting, State }
 
@@ -57,4 +58,20 @@ pub fn visible(db: State, user: User) -> List<Opened> {
   }
 
   ids.map(id => open(db, user, id, :see))
+}
+
+pub fn Opened.save(self, edit db: State) { db.sittings.put(@id, Private(@owner, @sitting)) }
+
+// Opens a sitting for `action`, and saves what `change` does to its lineup.
+pub fn change_lineup<T>(
+  edit db: State,
+  user: User,
+  id: Str,
+  action: Action,
+  change: fn(edit Lineup) -> T fails calls.CallError,
+) -> T {
+  var opened = open(db, user, id, action)
+  outcome = change(edit opened.sitting.lineup)
+  opened.save(edit db)
+  outcome
 }

@@ -11,7 +11,7 @@ const max_sittings = 50
 
 pub data Summary { key id: Text, booking: Booking, customer: Text }
 
-fn summarize(db: State, opened: access.Opened) -> Summary {
+pub fn summarize(db: State, opened: access.Opened) -> Summary {
   Summary {
     id: opened.id,
     booking: opened.sitting.booking,

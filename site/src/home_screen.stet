@@ -1,9 +1,9 @@
 // The first screen lists a customer's own sessions, or all of them for a photographer.
 import icons { Icon }
-import locale
 import ../../src/sittings { Summary }
 import ./booking_forms { NewBookingDialog }
 import ./layout { Shell }
+import ./session_header { when }
 
 view HomeScreen() at "/" in Shell {
   live summaries = await Server.sittings.list()
@@ -35,9 +35,7 @@ view SessionCards(summaries: [Summary]) {
     for summary in summaries {
       <a class="card session-card" href="/sessions/{summary.id}">
         <h3>{summary.booking.title}</h3>
-        <p class="muted">
-          "{locale.date(summary.booking.date, :full)} at {locale.time(summary.booking.starts_at)}"
-        </p>
+        <p class="muted">{when(summary.booking)}</p>
       </a>
     }
   </div>

@@ -1,0 +1,14 @@
+// Where the customer lists her relatives and the photographs that she wants.
+import ../../src/board
+import ./family_list { FamilyList }
+import ./layout { Shell }
+import ./session_header { SessionHeader }
+
+view PlanScreen(id: Text) at "/sessions/{id}" in Shell {
+  live session = await Server.board.get(id)
+
+  <SessionHeader session={@session}/>
+  <div class="plan">
+    <FamilyList session={@session}/>
+  </div>
+}

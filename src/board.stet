@@ -1,0 +1,55 @@
+// All that the screens show of one sitting. The customer and the photographer get the same board.
+import unicode
+import server/backend { User }
+import ./access
+import ./lineup { Group, Lineup, Presence, Profile }
+import ./shots
+import ./sittings { Summary }
+import ./state { State }
+
+pub data Person {
+  key id: Int,
+  profile: Profile,
+  presence: Presence,
+  shot_count: Int,
+  shots_left: Int,
+  is_free_to_go: Bool,
+}
+
+pub data Household { key name: Text, members: List<Int> }
+
+pub data Board { summary: Summary, people: Map<Int, Person>, households: List<Household> }
+
+export query get(user: User, db: State, id: Text) -> Board {
+  opened = access.open(db, user, id, :see)
+  family = opened.sitting.lineup
+  groups = shots.groups(family)
+  Board {
+    summary: sittings.summarize(db, opened),
+    people: Map.of(family.relatives.keys(), it => (it, person(family, groups, it))),
+    households: households(family),
+  }
+}
+
+pub fn person(family: Lineup, groups: [Group], id: Int) -> Person {
+  relative = family.relative(id)
+  Person {
+    id,
+    profile: relative.profile,
+    presence: relative.presence,
+    shot_count: groups.count(people => people.has(id)),
+    shots_left: groups.count(people => people.has(id) and family.is_wanted(people)),
+    is_free_to_go: family.is_free_to_go(id),
+  }
+}
+
+// A household is spelled as it was for its first member.
+fn households(family: Lineup) -> List<Household> {
+  var by_key = Map<Text, Household>()
+  for id, relative in family.relatives {
+    name = unicode.trim(relative.profile.household)
+    by_key.get_or_insert(unicode.name_key(name), Household { name, members: [] }).members.push(id)
+  }
+
+  by_key.values()
+}

@@ -1,0 +1,34 @@
+// Changing a sitting's list of relatives. In each of these, `id` is the sitting's.
+import calls { Edit, Seen }
+import server/backend { User }
+import ./access
+import ./board { Person }
+import ./lineup { Profile }
+import ./shots
+import ./state { State }
+
+// Returns the relative's id.
+export mutation add(user: User, edit db: State, id: Text, profile: Profile) -> Int {
+  access.change_lineup(edit db, user, id, :plan, family => family.add_relative(profile))
+}
+
+export mutation update(
+  user: User,
+  edit db: State,
+  id: Text,
+  relative_id: Int,
+  change: Edit<Profile>,
+) -> Profile {
+  access.change_lineup(edit db, user, id, :plan, family => {
+    profile = change.over(family.relative(relative_id).profile)
+    family.edit_relative(relative_id, profile)
+    profile
+  })
+}
+
+export mutation remove(user: User, edit db: State, id: Text, seen: Seen<Person>) {
+  access.change_lineup(edit db, user, id, :plan, family => {
+    seen.check_unchanged(board.person(family, shots.groups(family), seen.value.id))
+    family.remove_relative(seen.value.id)
+  })
+}

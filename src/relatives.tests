@@ -1,0 +1,76 @@
+import test_tabs { BrowserTab, css }
+import server/scenarios
+import ./account { joined }
+import ./main { play }
+import ./sittings { booked }
+
+with scenarios
+
+fn add_by_form(tab: BrowserTab, name: Str) {
+  tab.type("Name", name)
+  tab.click("Add to the list")
+}
+
+test "a customer lists her relatives, a household at a time" with test_tabs {
+  play(() => {
+    ann = joined("ann")
+    tab = ann.open_tab("/sessions/{booked(ann)}")
+    tab.click("Add relatives")
+    tab.type("Household (optional)", "The Parks")
+    tab.type("Must leave by (optional)", "10:30")
+    add_by_form(tab, "Min")
+    add_by_form(tab, "Joon")
+    tab.type("Household (optional)", "")
+    add_by_form(tab, "Nana")
+    tab.type("Household (optional)", " the parks")
+    add_by_form(tab, "min")
+    expect tab.has_text(css("dialog"), "Someone on the list has that name.")
+    add_by_form(tab, "Little Min")
+    tab.click("Close")
+
+    expect tab.texts(css(".family h2")) == ["Relatives 4"]
+    expect tab.texts(css(".family h3")) == ["The Parks", "Everyone else"]
+    expect tab.texts(css(".family strong")) == ["Min", "Joon", "Little Min", "Nana"]
+    expect tab.texts(css(".family .badge")) == ["Leaves 10:30 AM"]
+  })
+}
+
+test "a customer edits a relative, and then removes them" with test_tabs {
+  play(() => {
+    ann = joined("ann")
+    id = booked(ann)
+    _ = ann.send(Server.relatives.add(id, Profile { name: "Nana" }))
+    tab = ann.open_tab("/sessions/{id}")
+    tab.click("Edit Nana")
+    tab.type("Note for the photographer (optional)", "Needs a chair")
+    tab.click("Save")
+    expect tab.texts(css(".family small")) == ["Not in any shot yet · Needs a chair"]
+    tab.click("Remove Nana")
+    tab.click("Remove")
+    expect tab.texts(css(".family h2")) == ["Relatives 0"]
+  })
+}
+
+test "a screen that's out of date can't overwrite or remove an edited relative" {
+  play(() => {
+    ann = joined("ann")
+    (id, nana) = (booked(ann), Profile { name: "Nana" })
+    nana_id = ann.send(Server.relatives.add(id, nana))
+    seen = copy ann.send(Server.board.get(id)).people.values()[0]
+    _ = ann.send(Server.relatives.update(id, nana_id, Edit.of(nana, Profile { name: "Rosa" })))
+    late = Server.relatives.update(id, nana_id, Edit.of(nana, Profile { name: "Gran" }))
+    expect ann.send(late) fails e and e.code == "changed_elsewhere"
+    expect ann.send(Server.relatives.remove(id, Seen.of(seen))) fails e
+      and e.code == "changed_elsewhere"
+  })
+}
+
+test "a stranger is told that someone else's session doesn't exist" with test_tabs {
+  play(() => {
+    (id, mal) = (booked(joined("ann")), joined("mal"))
+    expect mal.open_tab("/sessions/{id}")
+      .is_visible("That session doesn't exist, or has been deleted.")
+    expect mal.send(Server.relatives.add(id, Profile { name: "Mal" })) fails e
+      and e.kind is :not_found
+  })
+}
