@@ -27,6 +27,20 @@ main > form.card { max-width: 30rem }
 
 .plan { display: grid; gap: 2rem 3rem; align-items: start }
 @media (min-width: 56rem) { .plan { grid-template-columns: 2fr 3fr } }
+.photographs { --gap: 0.75rem }
+.shot-card { display: grid; gap: 0.4rem; padding: 0.6rem 0.75rem 0.9rem 1rem }
+.request-line { display: flex; align-items: center; gap: 0.25rem; min-height: 2.25rem }
+.request-line h3 { font: 600 1.1rem var(--font-heading) }
+
+.tags { display: flex; flex-wrap: wrap; gap: 0.35em; list-style: none; margin: 0; padding: 0; font-size: 0.875rem }
+.tags li { display: flex; align-items: center; gap: 0.3em; margin: 0; padding: 0.15em 0.7em; border-radius: 1em; background: var(--secondary); overflow-wrap: anywhere }
+.tags svg { width: 0.95em; height: 0.95em; color: var(--warning) }
+
+dialog.roomy { width: 42rem }
+.picker { display: flex; flex-wrap: wrap; gap: 0.4rem }
+.picker > .row { width: 100% }
+.tick { padding: 0.4rem 0.75rem; border: 1px solid var(--border); border-radius: 2rem; cursor: pointer }
+.tick:has(:checked) { border-color: var(--primary); background: var(--selected) }
 
 .session-cards { display: grid; grid-template-columns: repeat(auto-fill, minmax(min(20rem, 100%), 1fr)); gap: 1rem }
 .session-card { display: grid; gap: 0.5rem; color: inherit; text-decoration: none }

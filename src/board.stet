@@ -2,7 +2,8 @@
 import unicode
 import server/backend { User }
 import ./access
-import ./lineup { Group, Lineup, Presence, Profile }
+import ./booking { Title }
+import ./lineup { Group, Lineup, Presence, Profile, Progress }
 import ./shots
 import ./sittings { Summary }
 import ./state { State }
@@ -18,7 +19,17 @@ pub data Person {
 
 pub data Household { key name: Text, members: List<Int> }
 
-pub data Board { summary: Summary, people: Map<Int, Person>, households: List<Household> }
+pub data ShotRequest { key id: Int, title: Title, progress: Progress }
+
+// Its people's ids are in order, so they tell it from every other shot.
+pub data Shot { key people: List<Int>, requests: List<ShotRequest>, progress: Progress }
+
+pub data Board {
+  summary: Summary,
+  people: Map<Int, Person>,
+  households: List<Household>,
+  shots: List<Shot>,
+}
 
 export query get(user: User, db: State, id: Text) -> Board {
   opened = access.open(db, user, id, :see)
@@ -28,6 +39,7 @@ export query get(user: User, db: State, id: Text) -> Board {
     summary: sittings.summarize(db, opened),
     people: Map.of(family.relatives.keys(), it => (it, person(family, groups, it))),
     households: households(family),
+    shots: groups.map(people => shot(family, people)),
   }
 }
 
@@ -41,6 +53,16 @@ pub fn person(family: Lineup, groups: [Group], id: Int) -> Person {
     shots_left: groups.count(people => people.has(id) and family.is_wanted(people)),
     is_free_to_go: family.is_free_to_go(id),
   }
+}
+
+pub fn shot(family: Lineup, people: Group) -> Shot {
+  var requests = List<ShotRequest>()
+  for id, request in family.requests {
+    if request.people != people { continue }
+    requests.push(ShotRequest { id, title: request.title, progress: request.progress })
+  }
+
+  Shot { people: people.keys().sorted(), requests, progress: shots.progress(family, people) }
 }
 
 // A household is spelled as it was for its first member.

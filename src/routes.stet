@@ -6,6 +6,7 @@ import ./account_mail
 import ./board
 import ./people
 import ./relatives
+import ./requests
 import ./reset
 import ./sittings
 import ./state { database }
@@ -23,6 +24,7 @@ pub fn add(edit router: backend.Router) {
   board.add_routes(edit router)
   people.add_routes(edit router)
   relatives.add_routes(edit router)
+  requests.add_routes(edit router)
   reset.add_routes(edit router)
   sittings.add_routes(edit router)
   backend.add_sign_out(edit router, database)

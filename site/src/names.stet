@@ -1,7 +1,7 @@
-// Ways of showing relatives.
+// Ways of naming relatives and shots.
 import icons { Icon }
 import locale
-import ../../src/board { Board, Household, Person }
+import ../../src/board { Board, Household, Person, Shot }
 
 pub fn people_with(session: Board, ids: [Int]) -> List<Person> {
   ids.filter_map(id => copy session.people.get(id))
@@ -17,4 +17,20 @@ pub view LeavingBadge(person: Person) {
   if person.profile.leaves_at is some(at) {
     <span class="badge warning"><Icon name={icons.clock}/>"Leaves {locale.time(at)}"</span>
   }
+}
+
+pub fn title_of(shot: Shot) -> Text {
+  Set.of(shot.requests.map(request => Text(request.title))).keys().join(" / ")
+}
+
+// An early leaver's tag has a clock on it.
+pub view NameTags(session: Board, ids: [Int]) {
+  <ul class="tags">
+    for person in people_with(session, ids) {
+      <li data-tip={person.profile.leaves_at.map(at => "Leaves {locale.time(at)}")}>
+        {person.profile.name}
+        if person.profile.leaves_at is not none { <Icon name={icons.clock}/> }
+      </li>
+    }
+  </ul>
 }

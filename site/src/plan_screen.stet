@@ -2,6 +2,7 @@
 import ../../src/board
 import ./family_list { FamilyList }
 import ./layout { Shell }
+import ./photograph_list { PhotographList }
 import ./session_header { SessionHeader }
 
 view PlanScreen(id: Text) at "/sessions/{id}" in Shell {
@@ -10,5 +11,6 @@ view PlanScreen(id: Text) at "/sessions/{id}" in Shell {
   <SessionHeader session={@session}/>
   <div class="plan">
     <FamilyList session={@session}/>
+    <PhotographList session={@session}/>
   </div>
 }

@@ -1,0 +1,87 @@
+import test_tabs { BrowserTab, css }
+import server/scenarios { TestClient, wait }
+import ./account { joined }
+import ./lineup { Profile }
+import ./main { play }
+import ./relatives
+import ./sittings { booked }
+
+with scenarios, test_tabs
+
+// Min, Joon and Nana have the ids 1 to 3.
+fn with_family(customer: TestClient) -> Text {
+  id = booked(customer)
+  for (name, household) in [("Min", "Parks"), ("Joon", "Parks"), ("Nana", "")] {
+    _ = customer.send(Server.relatives.add(id, Profile { name, household }))
+  }
+
+  id
+}
+
+pub fn fill_in_request(tab: BrowserTab, title: Str, ticks: [Str]) {
+  tab.click("Add a photograph")
+  tab.type("What to call it", title)
+  for tick in ticks { tab.click(tick) }
+}
+
+test "two requests for the same people share a card, until one is edited" {
+  play(() => {
+    ann = joined("ann")
+    tab = ann.open_tab("/sessions/{with_family(ann)}")
+    fill_in_request(tab, "The Parks", ["Tick all: Parks"])
+    tab.click("Add photograph")
+    fill_in_request(tab, "The twins", ["Joon", "Min"])
+    expect tab.is_visible("2 people ticked")
+      and tab.has_text(css("dialog"), "the same people as in “The Parks”")
+    tab.click("Add photograph")
+    expect tab.is_visible("Those people already have a shot, so the two are now one.")
+    expect tab.texts(css(".photographs h2")) == ["Photographs 1"]
+    expect tab.texts(css(".shot-card h3")) == ["The Parks", "The twins"]
+    expect tab.texts(css(".family small")) == ["1 shot", "1 shot", "Not in any shot yet"]
+
+    tab.click("Edit The twins")
+    tab.click("Nana")
+    tab.click("Save")
+    expect tab.texts(css(".shot-card li")) == ["Min", "Joon", "Min", "Joon", "Nana"]
+    tab.click("Remove The Parks")
+    tab.click("Remove")
+    expect tab.texts(css(".shot-card h3")) == ["The twins"]
+  })
+}
+
+test "a request with nobody in it is explained, and its title stays" {
+  play(() => {
+    ann = joined("ann")
+    tab = ann.open_tab("/sessions/{with_family(ann)}")
+    fill_in_request(tab, "Us", ["Tick all: everyone", "Untick all: everyone"])
+    tab.click("Add photograph")
+    expect tab.is_visible("Tick at least one person.") and tab.value("What to call it") == "Us"
+  })
+}
+
+test "a request is added once, whatever the network does" {
+  play(() => {
+    ann = joined("ann")
+    tab = ann.open_tab("/sessions/{with_family(ann)}")
+    fill_in_request(tab, "Portrait", ["Nana"])
+    tab.set_network(each(:lost_request(1), :lost_reply(1), :repeat(5s)))
+    tab.click("Add photograph")
+    wait(45s)
+    expect tab.texts(css(".shot-card h3")) == ["Portrait"]
+  })
+}
+
+test "a request can still be added if someone who was ticked is taken off the list meanwhile" {
+  play(() => {
+    ann = joined("ann")
+    id = with_family(ann)
+    tab = ann.open_tab("/sessions/{id}")
+    fill_in_request(tab, "Us", ["Tick all: everyone"])
+    phone = ann.open_tab("/sessions/{id}", browser: "phone")
+    phone.click("Remove Joon")
+    phone.click("Remove")
+    wait(5s)
+    tab.click("Add photograph")
+    expect tab.texts(css(".shot-card li")) == ["Min", "Nana"]
+  })
+}
