@@ -41,6 +41,27 @@ dialog.roomy { width: 42rem }
 .picker > .row { width: 100% }
 .tick { padding: 0.4rem 0.75rem; border: 1px solid var(--border); border-radius: 2rem; cursor: pointer }
 .tick:has(:checked) { border-color: var(--primary); background: var(--selected) }
+.session-nav { display: flex; gap: clamp(1rem, 4vw, 2rem); border-bottom: 1px solid var(--border) }
+.session-nav a { display: flex; align-items: center; gap: 0.4rem; margin-bottom: -1px; padding-block: 0.6rem; border-bottom: 2px solid transparent; color: var(--muted-foreground); font-weight: 500; text-decoration: none }
+.session-nav a[aria-current] { border-color: var(--primary); color: var(--primary-text) }
+.session-nav svg { width: 1.1em; height: 1.1em }
+
+.step-in .tags li { background: var(--success-soft); color: var(--success); font-weight: 600 }
+.step-out .tags li { background: none; outline: 1px dashed var(--input); outline-offset: -1px; color: var(--muted-foreground) }
+
+.running-order { list-style: none; padding: 0 }
+.running-order > li { display: grid; grid-template-columns: 4.5rem 2fr 3fr; gap: 0.5rem 1.25rem; margin: 0; padding-block: 1rem; border-top: 1px solid var(--border); break-inside: avoid }
+.running-order h3 { font: 600 1.15rem var(--font-heading) }
+.place b { display: block; color: var(--primary-text); font: 600 1.5rem/1 var(--font-heading) }
+.place time { color: var(--muted-foreground); font-size: 0.8rem }
+.moves { display: grid; gap: 0.35rem; align-content: start; margin: 0 }
+.moves > div { display: grid; grid-template-columns: 3rem 1fr; align-items: baseline }
+.moves dd { margin: 0 }
+@media (max-width: 40rem) {
+  .running-order > li { grid-template-columns: 4rem 1fr; column-gap: 0.5rem }
+  .moves { grid-column: 1 / -1 }
+}
+@media print { .screen-only, .session-nav { display: none } }
 
 .session-cards { display: grid; grid-template-columns: repeat(auto-fill, minmax(min(20rem, 100%), 1fr)); gap: 1rem }
 .session-card { display: grid; gap: 0.5rem; color: inherit; text-decoration: none }

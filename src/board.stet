@@ -7,6 +7,7 @@ import ./lineup { Group, Lineup, Presence, Profile, Progress }
 import ./shots
 import ./sittings { Summary }
 import ./state { State }
+import ./steps { Step }
 
 pub data Person {
   key id: Int,
@@ -29,6 +30,7 @@ pub data Board {
   people: Map<Int, Person>,
   households: List<Household>,
   shots: List<Shot>,
+  steps: List<Step>,  // the wanted shots, in their running order
 }
 
 export query get(user: User, db: State, id: Text) -> Board {
@@ -40,6 +42,7 @@ export query get(user: User, db: State, id: Text) -> Board {
     people: Map.of(family.relatives.keys(), it => (it, person(family, groups, it))),
     households: households(family),
     shots: groups.map(people => shot(family, people)),
+    steps: steps.all(family),
   }
 }
 

@@ -1,10 +1,12 @@
 // Booking and listing portrait sessions.
 import calls
-import server/backend { Now, Tx, User }
+import time
+import server/backend { Now, Staff, Tx, User }
 import server/private_rows { Private }
 import ./access
 import ./account
 import ./booking { Booking, has_passed }
+import ./sample
 import ./state { Sitting, State }
 
 const max_sittings = 50
@@ -27,20 +29,32 @@ export query list(user: User, db: State) -> List<Summary> {
 
 // Returns the new sitting's id.
 export mutation book(user: User, edit db: State, edit tx: Tx, now: Now, details: Booking) -> Text {
-  check_date(details, now)
-  add(user, edit db, edit tx, Sitting { booking: details })
+  check_date(details.date, now)
+  add(edit db, edit tx, Sitting { booking: details })
 }
 
-fn add(user: User, edit db: State, edit tx: Tx, take sitting: Sitting) -> Text {
-  if db.sittings.count_by(it => it.owner, user.id) >= max_sittings {
+// The page says what day it is, since only it knows the studio's time zone.
+export mutation add_sample(
+  _: Staff,
+  edit db: State,
+  edit tx: Tx,
+  now: Now,
+  today: time.Date,
+) -> Text {
+  check_date(today, now)
+  add(edit db, edit tx, sample.sitting(today))
+}
+
+fn add(edit db: State, edit tx: Tx, take sitting: Sitting) -> Text {
+  if db.sittings.count_by(it => it.owner, tx.user_id) >= max_sittings {
     fail calls.invalid("You can have up to {max_sittings} sessions. Delete an old one first.")
   }
 
   id = tx.new_id()
-  db.sittings.insert(id, Private(user.id, sitting))
+  db.sittings.insert(id, Private(tx.user_id, sitting))
   id
 }
 
-fn check_date(details: Booking, now: Moment) {
-  if has_passed(details.date, now) { fail calls.invalid("That day has passed.", field: "date") }
+fn check_date(date: time.Date, now: Moment) {
+  if has_passed(date, now) { fail calls.invalid("That day has passed.", field: "date") }
 }

@@ -21,13 +21,19 @@ pub fn booked(customer: TestClient, title: Title = "Reunion", date: Str = "2027-
   customer.send(Server.sittings.book(booking_for(title, date)))
 }
 
+pub fn photographer(name: Str = "pat") -> TestClient { invited(name, :photographer).0 }
+
+pub fn sample_for(user: TestClient) -> Text {
+  user.send(Server.sittings.add_sample(booking_for("Today").date))
+}
+
 fn titles_for(user: TestClient) -> List<Text> {
   user.send(Server.sittings.list()).map(summary => Text(summary.booking.title))
 }
 
 test "a customer lists her own sessions, and a photographer everyone's, earliest first" {
   play(() => {
-    (ann, bo, (pat, _)) = (joined("ann"), joined("bo"), invited("pat", :photographer))
+    (ann, bo, pat) = (joined("ann"), joined("bo"), photographer())
     _ = (booked(ann, "June", "2027-06-01"), booked(bo, "May", "2027-05-01"), booked(ann, "March"))
     expect titles_for(ann) == ["March", "June"]
     expect titles_for(pat) == ["March", "May", "June"]
@@ -77,5 +83,15 @@ test "a customer books a session, after being told that her first date has passe
     tab.visit("/")
     expect tab.texts(css(".session-card h3")) == ["Nana's 80th"]
     expect tab.is_visible("Saturday, March 6, 2027 at 2:30 PM")
+  })
+}
+
+test "only a photographer can load the sample" with test_tabs {
+  play(() => {
+    (ann, tab) = (joined("ann"), photographer().open_tab("/"))
+    tab.click("Try a sample")
+    expect tab.texts(css("main h2")) == ["Relatives 12", "Photographs 9"]
+    expect not ann.open_tab("/").is_visible("Try a sample")
+    expect sample_for(ann) fails e and e.kind is :forbidden
   })
 }

@@ -1,5 +1,8 @@
 // The first screen lists a customer's own sessions, or all of them for a photographer.
 import icons { Icon }
+import locale
+import router
+import ../../src/account
 import ../../src/sittings { Summary }
 import ./booking_forms { NewBookingDialog }
 import ./layout { Shell }
@@ -7,11 +10,21 @@ import ./session_header { when }
 
 view HomeScreen() at "/" in Shell {
   live summaries = await Server.sittings.list()
+  live is_staff = await Server.account.is_staff()
   var is_booking = false
+
+  fn open_sample() {
+    today = locale.local_date(Clock.now()) else return
+    id = await Server.sittings.add_sample(today)
+    router.push("/sessions/{id}")
+  }
 
   <title>"Sessions"</title>
   <header>
     <h1>"Sessions"</h1>
+    if @is_staff {
+      <button class="ghost" on.click={await open_sample()}>"Try a sample"</button>
+    }
     <button class="primary" on.click={@is_booking = true}>
       <Icon name={icons.plus}/>"New session"
     </button>

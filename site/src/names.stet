@@ -2,6 +2,7 @@
 import icons { Icon }
 import locale
 import ../../src/board { Board, Household, Person, Shot }
+import ../../src/steps { Step }
 
 pub fn people_with(session: Board, ids: [Int]) -> List<Person> {
   ids.filter_map(id => copy session.people.get(id))
@@ -17,6 +18,14 @@ pub view LeavingBadge(person: Person) {
   if person.profile.leaves_at is some(at) {
     <span class="badge warning"><Icon name={icons.clock}/>"Leaves {locale.time(at)}"</span>
   }
+}
+
+pub fn names_of(session: Board, ids: [Int]) -> Text {
+  locale.list(people_with(session, ids).map(person => Text(person.profile.name)))
+}
+
+pub fn shot_of(session: Board, step: Step) -> Shot {
+  session.shots.first_where(shot => shot.people == step.people) else panic("every step is a shot")
 }
 
 pub fn title_of(shot: Shot) -> Text {

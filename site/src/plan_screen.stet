@@ -8,7 +8,7 @@ import ./session_header { SessionHeader }
 view PlanScreen(id: Text) at "/sessions/{id}" in Shell {
   live session = await Server.board.get(id)
 
-  <SessionHeader session={@session}/>
+  <SessionHeader session={@session} screen={:plan}/>
   <div class="plan">
     <FamilyList session={@session}/>
     <PhotographList session={@session}/>

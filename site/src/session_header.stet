@@ -1,4 +1,5 @@
 // The top of each of a session's screens.
+import icons { Icon }
 import locale
 import ../../src/board { Board }
 import ../../src/booking { Booking }
@@ -7,7 +8,10 @@ pub fn when(details: Booking) -> Text {
   "{locale.date(details.date, :full)} at {locale.time(details.starts_at)}"
 }
 
-pub view SessionHeader(session: Board) {
+pub type Screen = plan | order
+
+pub view SessionHeader(session: Board, screen: Screen) {
+  live id = session.summary.id
   live details = session.summary.booking
 
   <title>{@details.title}</title>
@@ -17,4 +21,12 @@ pub view SessionHeader(session: Board) {
       <p>"{when(@details)} · for {session.summary.customer}"</p>
     </hgroup>
   </header>
+  <nav class="session-nav" aria-label="Session">
+    <a href="/sessions/{@id}" aria-current={if screen is :plan { "page" }}>
+      <Icon name={icons.users}/>"Plan"
+    </a>
+    <a href="/sessions/{@id}/order" aria-current={if screen is :order { "page" }}>
+      <Icon name={icons.list_ordered}/>"Running order"
+    </a>
+  </nav>
 }
