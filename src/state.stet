@@ -70,5 +70,29 @@ pub State is saved_state.Stored {
     })
 
     tx.guard_rule("a session belongs to whoever booked it", keeps_owner)
+
+    only_plans = is_photographer or sittings.all_changes(before.sittings, (_, was, now) => {
+      new_row = now else return true
+      reader = private_rows.read_as(new_row.owner)
+      new_sitting = new_row.read(reader) else return false
+      old_row = was else return is_just_planning(Lineup(), new_sitting.lineup)
+      old_sitting = old_row.read(reader) else return false
+      is_just_planning(old_sitting.lineup, new_sitting.lineup)
+    })
+
+    tx.guard_rule("only a photographer records what happens at the studio", only_plans)
   }
+}
+
+// Returns whether a change leaves the arrivals, the takes and the set alone, and skips nothing.
+fn is_just_planning(was: Lineup, now: Lineup) -> Bool {
+  now.on_set == was.on_set
+    and now.picked == was.picked
+    and now.relatives.all(
+      (id, it) => it.presence == (was.relatives.get(id)?.presence else :expected)
+    )
+    and now.requests.all(
+      (id, it) => it.progress is :wanted or was.requests.get(id)?.progress == it.progress
+    )
+    and was.requests.all((id, it) => it.progress is not :taken(_) or now.requests.get(id) == it)
 }

@@ -1,10 +1,22 @@
 // These tests break each rule in `State.rules` on purpose. The mutations never do, so nothing else
 // would notice if a rule were weakened or removed.
 import ./booking { Title }
+import ./lineup { at_studio, group }
 import ./sittings { booking_for }
 
-fn sitting_of(owner: Str, title: Title = "Reunion") -> Private<Sitting> {
-  Private(owner, Sitting { booking: booking_for(title) })
+// A and B have had their picture taken, and C and D are waiting for theirs.
+fn under_way() -> Lineup {
+  var family = at_studio(["AB", "CD"])
+  _ = family.mark_taken(group("AB"))
+  family
+}
+
+fn sitting_of(
+  owner: Str,
+  title: Title = "Reunion",
+  family: Lineup = under_way(),
+) -> Private<Sitting> {
+  Private(owner, Sitting { booking: booking_for(title), lineup: family })
 }
 
 // Returns whether the rules let `user_id` make this edit, starting from a State in which Ann has
@@ -32,11 +44,29 @@ test "a customer changes only her own sessions" {
 }
 
 test "a session belongs to whoever booked it" {
-  expect is_allowed("bo", current => current.sittings.put("2", sitting_of("bo")))
-  expect not is_allowed("bo", current => current.sittings.put("2", sitting_of("ann")))
+  expect is_allowed("bo", current => current.sittings.put("2", sitting_of("bo", family: Lineup())))
+  expect not is_allowed(
+    "bo",
+    current => current.sittings.put("2", sitting_of("ann", family: Lineup())),
+  )
   expect not is_allowed(
     "pat",
     Role.admin.rank(),
     current => current.sittings.put("1", sitting_of("pat")),
   )
+}
+
+test "only a photographer records what happens at the studio" {
+  var family = under_way()
+  match each(0..5) {
+    0 => family.set_here(3, false)
+    1 => family.send_home(6)
+    2 => family.skip(group("CD"))
+    3 => family.pick(group("CD"))
+    else => family.put_back(group("AB"), from: under_way().request(7).progress)
+  }
+
+  changed = sitting_of("ann", family: family)
+  expect is_allowed("pat", Role.photographer.rank(), current => current.sittings.put("1", changed))
+  expect not is_allowed("ann", current => current.sittings.put("1", changed))
 }

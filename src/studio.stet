@@ -1,0 +1,64 @@
+// What the photographer does on the day. In each of these, `id` is the sitting's.
+import calls { Seen }
+import server/backend { User }
+import ./access
+import ./board { Shot }
+import ./lineup { Group, Lineup, Progress }
+import ./state { State }
+
+export mutation set_here(user: User, edit db: State, id: Text, relative_id: Int, is_here: Bool) {
+  access.change_lineup(edit db, user, id, :direct, family => family.set_here(relative_id, is_here))
+}
+
+// This goes by the saved requests and not by what the screen showed. If one of these people is
+// still needed, none of them is sent.
+export mutation send_home(user: User, edit db: State, id: Text, relative_ids: List<Int>) {
+  access.change_lineup(edit db, user, id, :direct, family => {
+    for relative_id in Set.of(relative_ids) { family.send_home(relative_id) }
+  })
+}
+
+export mutation call_back(user: User, edit db: State, id: Text, relative_id: Int) {
+  access.change_lineup(edit db, user, id, :direct, family => family.call_back(relative_id))
+}
+
+// Returns the number to pass to `undo_take`.
+export mutation mark_taken(user: User, edit db: State, id: Text, seen: Seen<Shot>) -> Int {
+  access.change_lineup(edit db, user, id, :direct, family => {
+    people = people_if_unchanged(family, seen)
+    family.mark_taken(people)
+  })
+}
+
+export mutation undo_take(user: User, edit db: State, id: Text, people: List<Int>, number: Int) {
+  access.change_lineup(edit db, user, id, :direct, family => {
+    family.undo_take(Set.of(people), number)
+  })
+}
+
+export mutation skip(user: User, edit db: State, id: Text, seen: Seen<Shot>) {
+  access.change_lineup(edit db, user, id, :direct, family => {
+    people = people_if_unchanged(family, seen)
+    family.skip(people)
+  })
+}
+
+export mutation put_back(user: User, edit db: State, id: Text, people: List<Int>, from: Progress) {
+  access.change_lineup(edit db, user, id, :direct, family => family.put_back(Set.of(people), from))
+}
+
+export mutation pick(user: User, edit db: State, id: Text, people: List<Int>?) {
+  access.change_lineup(edit db, user, id, :direct, family => {
+    family.pick(people.map(ids => Set.of(ids)))
+  })
+}
+
+// A request that has just joined a shot mustn't be taken or skipped unread.
+fn people_if_unchanged(family: Lineup, seen: Seen<Shot>) -> Group {
+  people = Set.of(seen.value.people)
+  seen.check_unchanged(
+    board.shot(family, people),
+    message: "That shot has changed since you saw it.",
+  )
+  people
+}
