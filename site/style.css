@@ -63,6 +63,51 @@ dialog.roomy { width: 42rem }
 }
 @media print { .screen-only, .session-nav { display: none } }
 
+.studio { display: grid; grid-template-columns: minmax(0, 1fr); gap: 1.5rem; align-items: start }
+.studio > .stack { --gap: 0.75rem }
+@media (min-width: 56rem) {
+  .studio { grid-template-columns: minmax(0, 1fr) 21rem; grid-template-rows: auto 1fr }
+  .arrivals { grid-area: 1 / 2 / 3 }
+}
+
+/* The next shot stands against a lit studio backdrop. */
+.stage { display: grid; gap: 1.1rem; padding: clamp(1rem, 3vw, 1.75rem); border-radius: 1rem; background: radial-gradient(120% 110% at 25% 0%, #58303c, #24181c 70%); color: var(--foreground) }
+.stage h2 { font: 600 clamp(1.6rem, 4vw, 2.4rem)/1.15 var(--font-heading) }
+.stage hgroup p { margin-top: 0.35rem; color: #e4cfd5; font-size: 1rem }
+.stage progress { width: 6rem }
+.cues { display: grid; gap: 0.5rem }
+.cues > div { display: grid; grid-template-columns: 7rem 1fr; gap: 0.4rem; align-items: center; min-height: 3.4rem; padding: 0.6rem 0.9rem; border-radius: var(--radius); background: #ffffff0d }
+.cues h3 { display: flex; align-items: center; gap: 0.4rem }
+.cues h3 svg { width: 1rem; height: 1rem }
+.cues .tags { font-size: 1.1rem }
+.cues .tags svg { color: inherit }
+.cues .step-in h3 { color: #a8e6bd }
+.cues .step-in .tags li { background: #a8e6bd; color: #0d3019 }
+.cues .stay .tags li { background: #ffffff24 }
+.cues .step-out h3, .cues .step-out .tags li { color: #ffc9a3; outline-color: currentColor }
+.notes { display: flex; flex-wrap: wrap; gap: 0.25rem 1.25rem; list-style: none; margin: 0; padding: 0; color: #e4cfd5 }
+.notes li { margin: 0 }
+.notes:empty, .stage footer:empty { display: none }
+.last-shot { flex: 1 1 14rem; color: #a8e6bd; font-size: 1rem }
+.shutter { min-height: 3.25rem; padding-inline: 1.75rem; border-radius: 2rem; background: #fff6ee; color: #3a1d26; font-size: 1.05rem; font-weight: 600 }
+.shutter:hover { background: #ffe3cb }
+@media (max-width: 40rem) {
+  .cues > div { grid-template-columns: 1fr }
+  .shutter { width: 100% }
+}
+
+.free-to-go { display: grid; gap: 0.6rem; padding: 1rem 1.25rem; border: 1px solid var(--border); border-radius: 1rem }
+.free-to-go.has-people { border-color: var(--success-mark); background: var(--success-soft) }
+.free-to-go ul { display: flex; flex-wrap: wrap; gap: 0.5rem; list-style: none; margin: 0; padding: 0 }
+.free-to-go li { display: flex; align-items: center; gap: 0.75rem; margin: 0; padding: 0.4rem 0.75rem; border-radius: var(--radius); background: var(--card); font-size: 1rem }
+
+.arrivals { --gap: 0.9rem }
+.arrivals .rows > li, .arrivals label { align-items: center; gap: 0.75rem }
+.arrivals label { cursor: pointer }
+.arrivals [type=checkbox], .arrivals li > svg { flex: none; width: 1.35rem; height: 1.35rem }
+.arrivals .is-here > svg { color: var(--success) }
+.arrivals .is-expected > svg, .arrivals .is-sent_home { color: var(--muted-foreground) }
+
 .session-cards { display: grid; grid-template-columns: repeat(auto-fill, minmax(min(20rem, 100%), 1fr)); gap: 1rem }
 .session-card { display: grid; gap: 0.5rem; color: inherit; text-decoration: none }
 .session-card:hover { border-color: var(--primary) }

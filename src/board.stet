@@ -7,7 +7,7 @@ import ./lineup { Group, Lineup, Presence, Profile, Progress }
 import ./shots
 import ./sittings { Summary }
 import ./state { State }
-import ./steps { Step }
+import ./steps { Step, UpNext }
 
 pub data Person {
   key id: Int,
@@ -31,18 +31,23 @@ pub data Board {
   households: List<Household>,
   shots: List<Shot>,
   steps: List<Step>,  // the wanted shots, in their running order
+  up_next: UpNext?,
+  may_direct: Bool,
 }
 
 export query get(user: User, db: State, id: Text) -> Board {
   opened = access.open(db, user, id, :see)
   family = opened.sitting.lineup
   groups = shots.groups(family)
+  running_order = steps.all(family)
   Board {
     summary: sittings.summarize(db, opened),
     people: Map.of(family.relatives.keys(), it => (it, person(family, groups, it))),
     households: households(family),
     shots: groups.map(people => shot(family, people)),
-    steps: steps.all(family),
+    up_next: steps.up_next(family, running_order),
+    steps: running_order,
+    may_direct: access.may(user, opened.owner, :direct),
   }
 }
 

@@ -7,17 +7,31 @@ import ./access
 import ./account
 import ./booking { Booking, has_passed }
 import ./sample
+import ./shots
 import ./state { Sitting, State }
 
 const max_sittings = 50
 
-pub data Summary { key id: Text, booking: Booking, customer: Text }
+// `shot_count` leaves out the shots that were skipped.
+pub data Summary {
+  key id: Text,
+  booking: Booking,
+  customer: Text,
+  relative_count: Int,
+  shot_count: Int,
+  taken_count: Int,
+}
 
 pub fn summarize(db: State, opened: access.Opened) -> Summary {
+  family = opened.sitting.lineup
+  progress = shots.groups(family).map(people => shots.progress(family, people))
   Summary {
     id: opened.id,
     booking: opened.sitting.booking,
     customer: account.name_of(db, opened.owner),
+    relative_count: family.relatives.size,
+    shot_count: progress.count(it => it is not :skipped),
+    taken_count: progress.count(it => it is :taken(_)),
   }
 }
 

@@ -1,4 +1,5 @@
 // Who moves for each shot in the running order.
+import time
 import ./lineup { Group, Lineup }
 import ./order
 
@@ -10,6 +11,27 @@ pub data Step {
   changeover: Changeover,
   missing: List<Int>,   // who isn't here
   finished: List<Int>,  // whose last shot this is
+}
+
+pub type Reason = picked | early_leaver(name: Text, leaves_at: time.TimeOfDay) | fewest_moves
+pub data UpNext { step: Step, reason: Reason }
+
+// Returns none while no shot has all of its people.
+pub fn up_next(family: Lineup, steps: [Step]) -> UpNext? {
+  people = try order.next(family)
+  step = steps.first_where(it => it.people == ids(people)) else panic("the next shot is wanted")
+  UpNext { step, reason: reason_for(family, people) }
+}
+
+fn reason_for(family: Lineup, people: Group) -> Reason {
+  if family.picked == people { return :picked }
+  leavers = ids(people).filter_map(id => {
+    profile = try family.relatives.get(id)?.profile
+    some((Text(profile.name), try profile.leaves_at))
+  })
+
+  (name, leaves_at) = leavers.min_by(((_, at)) => at) else return :fewest_moves
+  :early_leaver(name, leaves_at)
 }
 
 pub fn all(family: Lineup) -> List<Step> {

@@ -9,6 +9,7 @@ import ./people_screen
 import ./plan_screen
 import ./reset_screens
 import ./sign_in { SignInForm }
+import ./studio_screen
 
 const config = site.Config {}
 

@@ -8,7 +8,7 @@ pub fn when(details: Booking) -> Text {
   "{locale.date(details.date, :full)} at {locale.time(details.starts_at)}"
 }
 
-pub type Screen = plan | order
+pub type Screen = plan | order | studio
 
 pub view SessionHeader(session: Board, screen: Screen) {
   live id = session.summary.id
@@ -27,6 +27,9 @@ pub view SessionHeader(session: Board, screen: Screen) {
     </a>
     <a href="/sessions/{@id}/order" aria-current={if screen is :order { "page" }}>
       <Icon name={icons.list_ordered}/>"Running order"
+    </a>
+    <a href="/sessions/{@id}/studio" aria-current={if screen is :studio { "page" }}>
+      <Icon name={icons.camera}/>"At the studio"
     </a>
   </nav>
 }

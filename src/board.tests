@@ -1,0 +1,144 @@
+// The studio screen, as the photographer and the customer see it.
+import test_tabs { BrowserTab, css }
+import server/scenarios { TestClient, becomes_true, wait }
+import ./main { play }
+import ./requests { fill_in_request }
+import ./sittings { booked, photographer, sample_for }
+import ./studio { Scene, min_id, nana_id }
+
+with scenarios, test_tabs
+
+fn studio_tab(user: TestClient, id: Str) -> BrowserTab { user.open_tab("/sessions/{id}/studio") }
+
+// Everyone in the sample is here but Dayo.
+fn sample_without_dayo() -> BrowserTab {
+  pat = photographer()
+  tab = studio_tab(pat, sample_for(pat))
+  for household in ["Grandparents", "The Parks", "The Riveras"] {
+    tab.click("All here: {household}")
+  }
+
+  for name in ["Carmen", "Zuri"] { tab.click("{name} is here") }
+  tab
+}
+
+fn headline(tab: BrowserTab) -> List<Text> { tab.texts(css(".stage hgroup > *")) }
+
+// Returns who steps in, who stays and who steps out.
+fn cues(tab: BrowserTab) -> List<Text> {
+  ["step-in", "stay", "step-out"].map(cue => tab.texts(css(".cues .{cue} li")).join(", "))
+}
+
+fn free_to_go(tab: BrowserTab) -> List<Text> { tab.texts(css(".free-to-go strong")) }
+
+test "the suggestion follows the arrivals, and an early leaver jumps the queue" {
+  play(() => {
+    pat = photographer()
+    tab = studio_tab(pat, sample_for(pat))
+    tab.click("Nana Rosa is here")
+    expect headline(tab)
+      == ["Waiting for people to arrive", "“Rosa and Luis” just needs Papa Luis."]
+    tab.click("Papa Luis is here")
+    expect headline(tab)
+      == ["Rosa and Luis", "Of the shots that are ready, this moves the fewest people."]
+    tab.click("All here: The Riveras")
+    expect headline(tab) == ["The Riveras", "Marco has to leave by 10:20 AM."]
+    expect tab.texts(css(".notes li")) == ["Marco: On call at the hospital", "Isla: Two years old"]
+    tab.click("Isla is here")
+    expect headline(tab)[0] == "Rosa and Luis" and tab.is_visible("Who's here 4 of 12")
+    tab.type("Find a name", "is")
+    expect tab.texts(css(".arrivals strong")) == ["Papa Luis", "Isla"]
+    expect tab.texts(css(".arrivals small")) == ["4 shots to go", "Not here · 4 shots to go"]
+  })
+}
+
+test "early leavers who are held up by a latecomer are pointed out" {
+  play(() => {
+    expect sample_without_dayo().texts(css(".alert")) == [
+      "Theo leaves at 10:45 AM, and is waiting for Dayo.",
+      "Marco leaves at 10:20 AM, and is waiting for Dayo.",
+    ]
+  })
+}
+
+test "both see who steps in, who steps out and who is free, but only the photographer has buttons" {
+  play(() => {
+    scene = Scene()
+    scene.ask_for("Nana and Min", [min_id, nana_id])
+    (pat, ann) = (studio_tab(scene.pat, scene.id), studio_tab(scene.ann, scene.id))
+    expect free_to_go(ann).is_empty() and ann.is_visible("Last shot for Joon")
+    pat.click("Mark as taken")
+    expect becomes_true(5s, () => ann.is_visible("1 of 2 taken"))
+    for tab in [pat, ann] {
+      expect cues(tab) == ["Nana", "Min", "Joon"] and free_to_go(tab) == ["Joon"]
+    }
+
+    expect ann.count(css(".studio button:not([role=tab]), .studio [type=checkbox]")) == 0
+    pat.click("Mark as taken")
+    pat.click("Send all 3 home")
+    expect becomes_true(5s, () => ann.count(css("small", text: "Sent home")) == 3)
+    expect headline(ann)[0] == "That's a wrap"
+  })
+}
+
+test "someone can't be sent home from a screen that hasn't seen the customer's new request" {
+  play(() => {
+    scene = Scene()
+    (pat, ann) = (studio_tab(scene.pat, scene.id), scene.ann.open_tab("/sessions/{scene.id}"))
+    fill_in_request(ann, "Portrait", ["Nana"])
+
+    // Pat's page would hide the button as soon as Ann asked. So Pat presses first, on a slow
+    // connection, and Ann's request overtakes hers.
+    pat.set_network(:late_request(2s))
+    pat.click("Send Nana home")
+    ann.click("Add photograph")
+    expect becomes_true(
+      10s,
+      () => pat.is_visible("Nana can't go yet, since “Portrait” still needs them."),
+    )
+    expect becomes_true(10s, () => free_to_go(pat).is_empty()) and pat.is_checked("Nana is here")
+  })
+}
+
+test "a request for someone who was sent home can be added once they're called back" {
+  play(() => {
+    scene = Scene()
+    (pat, ann) = (studio_tab(scene.pat, scene.id), scene.ann.open_tab("/sessions/{scene.id}"))
+    fill_in_request(ann, "Portrait", ["Nana"])
+    pat.click("Send Nana home")
+    ann.click("Add photograph")
+    expect ann.has_text(css("dialog"), "Nana has been sent home.")
+    pat.click("Call Nana back")
+    ann.click("Add photograph")
+    expect becomes_true(5s, () => headline(pat)[0] == "Portrait")
+  })
+}
+
+test "a double tap or a lost reply takes just one shot" {
+  play(() => {
+    tab = sample_without_dayo()
+    tab.set_network(each(:ok, :lost_reply(1), :repeat(5s)))
+    tab.double_click("Mark as taken")
+    wait(45s)
+    expect tab.is_visible("1 of 9 taken")
+  })
+}
+
+test "Undo brings back the shot, with the same people to move" {
+  play(() => {
+    tab = sample_without_dayo()
+    tab.click("Mark as taken")
+    tab.click("Mark as taken")
+    tab.click("Undo")
+    expect cues(tab) == ["Nana Rosa, Papa Luis, Elena, Carmen", "Marco", "Priya, Isla"]
+  })
+}
+
+test "an empty session says what's missing" {
+  play(() => {
+    pat = photographer()
+    tab = studio_tab(pat, booked(pat))
+    expect headline(tab)[0] == "No photographs yet"
+      and tab.is_visible("Nobody has been listed yet.")
+  })
+}
