@@ -142,3 +142,58 @@ test "an empty session says what's missing" {
       and tab.is_visible("Nobody has been listed yet.")
   })
 }
+
+// ## The queue
+
+fn choose(tab: BrowserTab, title: Str, option: Str) {
+  tab.click("Options for {title}")
+  tab.click(option)
+}
+
+test "shots that are waiting for someone come last, and can only be skipped" {
+  play(() => {
+    tab = sample_without_dayo()
+    expect tab.texts(css(".queue strong"))[7..] == ["The whole family", "The Okafors"]
+    expect tab.texts(css(".waiting")) == ["Waiting for Dayo", "Waiting for Dayo"]
+    tab.click("Options for The Okafors")
+    expect tab.texts(css("[role=menuitem]")) == ["Skip this shot"]
+  })
+}
+
+test "the photographer picks another shot, and then goes back to the suggestion" {
+  play(() => {
+    tab = sample_without_dayo()
+    choose(tab, "Rosa and Luis", "Take this next")
+    expect headline(tab) == ["Rosa and Luis", "The photographer picked this one."]
+    expect cues(tab) == ["Nana Rosa, Papa Luis", "", ""]
+    choose(tab, "Rosa and Luis", "Go back to the suggestion")
+    expect headline(tab)[0] == "The Riveras"
+  })
+}
+
+test "skipping a shot frees its people, and putting it back keeps them again" {
+  play(() => {
+    scene = Scene()
+    tab = studio_tab(scene.pat, scene.id)
+    choose(tab, "The twins", "Skip this shot")
+    expect free_to_go(tab) == ["Min", "Joon", "Nana"]
+    expect scene.ann.open_tab("/sessions/{scene.id}").texts(css(".shot-card .badge")) == ["Skipped"]
+    tab.click("Skipped (1)")
+    tab.click("Put back The twins")
+    expect free_to_go(tab) == ["Nana"]
+  })
+}
+
+test "a shot that was taken out of turn is counted, and can be retaken" {
+  play(() => {
+    tab = sample_without_dayo()
+    choose(tab, "The Okafors", "Skip this shot")
+    choose(tab, "Rosa and Luis", "Already taken")
+    expect tab.texts(css("[role=tab]")) == ["To take (7)", "Taken (1)", "Skipped (1)"]
+    expect tab.is_visible("1 of 8 taken")
+    expect cues(tab) == ["Elena, Marco, Carmen", "Nana Rosa, Papa Luis", ""]
+    tab.click("Taken (1)")
+    tab.click("Retake Rosa and Luis")
+    expect tab.is_visible("0 of 8 taken")
+  })
+}

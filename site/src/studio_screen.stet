@@ -6,6 +6,7 @@ import ./free_to_go { FreeToGo }
 import ./layout { Shell }
 import ./names { names_of }
 import ./session_header { SessionHeader }
+import ./shot_queue { ShotQueue }
 import ./stage { Stage }
 
 view StudioScreen(id: Text) at "/sessions/{id}/studio" in Shell {
@@ -19,6 +20,7 @@ view StudioScreen(id: Text) at "/sessions/{id}/studio" in Shell {
       <FreeToGo session={@session}/>
     </div>
     <Arrivals session={@session}/>
+    <ShotQueue session={@session}/>
   </div>
 }
 

@@ -1,0 +1,122 @@
+// Every shot, by whether it's still to take, taken or skipped.
+import calls
+import icons { Icon }
+import widgets/menus
+import widgets/tabs
+import ../../src/board { Board, Shot }
+import ../../src/steps { Step }
+import ../../src/studio
+import ./directing
+import ./names { names_of, shot_of, title_of }
+
+table Pile | label: Str {
+  to_take  | "To take"
+  taken    | "Taken"
+  skipped  | "Skipped"
+}
+
+fn pile_of(shot: Shot) -> Pile {
+  match shot.progress {
+    :wanted => :to_take
+    :taken(_) => :taken
+    :skipped => :skipped
+  }
+}
+
+pub view ShotQueue(session: Board) {
+  var pile = Pile.to_take
+  live shots = session.shots.filter(shot => pile_of(shot) == @pile)
+
+  <section class="queue" aria-label="All shots">
+    <tabs.Tabs
+      id="piles"
+      aria-label="Shots"
+      items={Pile.all}
+      selected={@pile}
+      on.select={@pile = value}
+    >
+      view label(item) {
+        "{item.label} ({session.shots.count(shot => pile_of(shot) == item)})"
+      }
+    </tabs.Tabs>
+    <tabs.Panel id="piles">
+      if @shots.is_empty() { <p class="empty">"There are no shots here."</p> }
+      <ul class="rows">
+        if @pile is :to_take {
+          for step in session.steps { <WantedRow session={session} step={step}/> }
+        } else {
+          for shot in @shots { <SettledRow session={session} shot={shot}/> }
+        }
+      </ul>
+    </tabs.Panel>
+  </section>
+}
+
+view WantedRow(session: Board, step: Step) {
+  live shot = shot_of(session, step)
+
+  <li>
+    <div class="grow">
+      <div class="title-line">
+        <strong>{title_of(@shot)}</strong>
+        if session.up_next?.step == step { <span class="badge primary">"Next"</span> }
+      </div>
+      <small>{names_of(session, step.people)}</small>
+      if not step.missing.is_empty() {
+        <small class="waiting">"Waiting for {names_of(session, step.missing)}"</small>
+      }
+    </div>
+    if session.may_direct { <ShotMenu session={session} shot={@shot} step={step}/> }
+  </li>
+}
+
+view ShotMenu(session: Board, shot: Shot, step: Step) {
+  live id = session.summary.id
+  live decision = calls.deciding_on(shot)
+  live is_next = session.up_next?.step == step
+
+  action mark_taken() {
+    skip if running
+
+    await directing.mark_taken(@id, @decision.seen)
+  }
+
+  <menus.Menu class="ghost icon" aria-label="Options for {title_of(shot)}">
+    view label() { <Icon name={icons.ellipsis}/> }
+    if step.missing.is_empty() {
+      if @is_next and session.up_next?.reason == :picked {
+        <menus.MenuItem on.click={Server.studio.pick(@id, none)}>
+          "Go back to the suggestion"
+        </menus.MenuItem>
+      } else {
+        <menus.MenuItem on.click={Server.studio.pick(@id, step.people)}>
+          if @is_next { "Keep this next, whoever arrives" } else { "Take this next" }
+        </menus.MenuItem>
+      }
+      <menus.MenuItem on.click={mark_taken()}>"Already taken"</menus.MenuItem>
+    }
+    <menus.MenuItem on.click={Server.studio.skip(@id, @decision.seen)}>
+      "Skip this shot"
+    </menus.MenuItem>
+  </menus.Menu>
+}
+
+view SettledRow(session: Board, shot: Shot) {
+  live verb = if shot.progress is :skipped { "Put back" } else { "Retake" }
+
+  <li>
+    <div class="grow">
+      <strong>{title_of(shot)}</strong>
+      <small>{names_of(session, shot.people)}</small>
+    </div>
+    if session.may_direct {
+      <button
+        class="small"
+        aria-label="{@verb} {title_of(shot)}"
+        on.click={await Server.studio.put_back(session.summary.id, shot.people, shot.progress)}
+      >
+        {@verb}
+      </button>
+    }
+  </li>
+}
