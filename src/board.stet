@@ -33,6 +33,7 @@ pub data Board {
   steps: List<Step>,  // the wanted shots, in their running order
   up_next: UpNext?,
   may_direct: Bool,
+  may_delete: Bool,
 }
 
 export query get(user: User, db: State, id: Text) -> Board {
@@ -48,6 +49,7 @@ export query get(user: User, db: State, id: Text) -> Board {
     up_next: steps.up_next(family, running_order),
     steps: running_order,
     may_direct: access.may(user, opened.owner, :direct),
+    may_delete: access.may(user, opened.owner, :delete),
   }
 }
 

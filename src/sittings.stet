@@ -1,5 +1,5 @@
-// Booking and listing portrait sessions.
-import calls
+// Booking, listing, changing and deleting portrait sessions.
+import calls { Edit, Seen }
 import time
 import server/backend { Now, Staff, Tx, User }
 import server/private_rows { Private }
@@ -57,6 +57,27 @@ export mutation add_sample(
 ) -> Text {
   check_date(today, now)
   add(edit db, edit tx, sample.sitting(today))
+}
+
+export mutation update(
+  user: User,
+  edit db: State,
+  now: Now,
+  id: Text,
+  change: Edit<Booking>,
+) -> Booking {
+  var opened = access.open(db, user, id, :plan)
+  details = change.over(opened.sitting.booking)
+  if details.date != opened.sitting.booking.date { check_date(details.date, now) }
+  opened.sitting.booking = details
+  opened.save(edit db)
+  details
+}
+
+export mutation delete(user: User, edit db: State, seen: Seen<Summary>) {
+  opened = access.open(db, user, seen.value.id, :delete)
+  seen.check_unchanged(summarize(db, opened))
+  db.sittings.remove(opened.id)
 }
 
 fn add(edit db: State, edit tx: Tx, take sitting: Sitting) -> Text {

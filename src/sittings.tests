@@ -1,7 +1,7 @@
 import test_tabs { css }
 import time
-import server/scenarios { TestClient, anonymous, kill, start }
-import ./account { joined }
+import server/scenarios { TestClient, anonymous, kill, start, wait }
+import ./account { joined, signed_in }
 import ./booking { Title }
 import ./main { play }
 import ./people { invited }
@@ -93,5 +93,44 @@ test "only a photographer can load the sample" with test_tabs {
     expect tab.texts(css("main h2")) == ["Relatives 12", "Photographs 9"]
     expect not ann.open_tab("/").is_visible("Try a sample")
     expect sample_for(ann) fails e and e.kind is :forbidden
+  })
+}
+
+test "a session whose day has passed can be renamed, but not moved to another such day"
+    with test_tabs {
+  play(() => {
+    ann = joined("ann")
+    id = booked(ann)
+    wait(72h)
+    tab = ann.open_tab("/sessions/{id}")
+    tab.click("Session options")
+    tab.click("Edit details")
+    tab.type("Occasion", "Spring reunion")
+    tab.type("Date", "2027-03-02")
+    tab.click("Save")
+    expect tab.is_visible("That day has passed.")
+    tab.type("Date", "2027-03-01")
+    tab.click("Save")
+    expect tab.texts(css("h1")) == ["Spring reunion"]
+  })
+}
+
+test "its customer or an admin can delete a session, but a photographer can't" with test_tabs {
+  play(() => {
+    (ann, pat) = (joined("ann"), photographer())
+    address = "/sessions/{booked(ann)}"
+    pats_tab = pat.open_tab(address)
+    pats_tab.click("Session options")
+    expect pats_tab.texts(css("[role=menuitem]")) == ["Edit details"]
+    deleting = Server.sittings.delete(Seen.of(pat.send(Server.sittings.list())[0]))
+    expect pat.send(deleting) fails e and e.kind is :forbidden
+
+    tab = signed_in(each("ann", "admin")).open_tab(address)
+    tab.click("Session options")
+    tab.click("Delete session")
+    tab.click("Delete")
+    expect tab.address() == "/" and tab.is_visible("No sessions yet")
+    wait(10s)
+    expect pats_tab.is_visible("That session doesn't exist, or has been deleted.")
   })
 }

@@ -3,7 +3,7 @@ import editing { Draft }
 import router
 import widgets/dialog
 import ../../src/booking { Booking }
-import ../../src/sittings
+import ../../src/sittings { Summary }
 import ./layout { Field }
 
 pub view NewBookingDialog(on.close) {
@@ -22,6 +22,28 @@ pub view NewBookingDialog(on.close) {
       <BookingFields draft={edit @draft}/>
       <footer>
         <button class="primary">"Create session"</button>
+        <button type="button" on.click={on.close()}>"Cancel"</button>
+      </footer>
+    </form>
+  </dialog.Dialog>
+}
+
+pub view BookingEditor(summary: Summary, on.close) {
+  var draft = Draft.of(summary.booking)
+
+  <dialog.Dialog aria-label="Edit the session" on.close={on.close()}>
+    <h2>"Edit the session"</h2>
+    <form
+      edits={edit @draft}
+      key={summary.id}
+      on.submit={
+        await Server.sittings.update(summary.id, form)
+        on.close()
+      }
+    >
+      <BookingFields draft={edit @draft}/>
+      <footer>
+        <button class="primary">"Save"</button>
         <button type="button" on.click={on.close()}>"Cancel"</button>
       </footer>
     </form>
