@@ -134,3 +134,25 @@ test "its customer or an admin can delete a session, but a photographer can't" w
     expect pats_tab.is_visible("That session doesn't exist, or has been deleted.")
   })
 }
+
+test "the first screen lists today's sessions, then those to come, then the past" with test_tabs {
+  play(() => {
+    (ann, pat) = (joined("ann"), photographer())
+    _ = (booked(ann, "Winter", "2027-02-28"), booked(ann, "Spring", "2027-03-02"))
+    sample_id = sample_for(pat)
+    expect ann.open_tab("/").texts(css("h2, h3")) == ["Coming up", "Spring", "Past", "Winter"]
+
+    tab = pat.open_tab("/")
+    expect tab.texts(css("tbody td")).chunks(6).map(cells => cells.join(" | ")) == [
+      "Nana Rosa's 80th (sample) | pat | Today | Mar 1, 2027, 10:00 AM | 12 | 9 shots",
+      "Spring | ann | Coming up | Mar 2, 2027, 10:00 AM | 0 | 0 shots",
+      "Winter | ann | Past | Feb 28, 2027, 10:00 AM | 0 | 0 shots",
+    ]
+    tab.click(css(".session-card"))
+    expect tab.address() == "/sessions/{sample_id}/studio"
+    tab.click("All here: Grandparents")
+    tab.click("Mark as taken")
+    tab.back()
+    expect tab.texts(css(".session-card .badge")) == ["12 relatives", "1 of 9 taken"]
+  })
+}

@@ -2,20 +2,34 @@
 import icons { Icon }
 import locale
 import router
+import time
 import ../../src/account
 import ../../src/sittings { Summary }
 import ./booking_forms { NewBookingDialog }
 import ./layout { Shell }
-import ./session_header { when }
+import ./session_lists { SessionCards, SessionTable }
+
+fn local_today() -> time.Date { locale.local_date(Clock.now()) else time.date(Clock.now()) }
 
 view HomeScreen() at "/" in Shell {
   live summaries = await Server.sittings.list()
   live is_staff = await Server.account.is_staff()
   var is_booking = false
+  var today = local_today()
+  live todays = @summaries.filter(it => it.booking.date == @today)
+  live coming = @summaries.filter(it => it.booking.date > @today)
+  live past = @summaries.filter(it => it.booking.date < @today).reversed()
+
+  // A studio's tablet may be left on this screen overnight.
+  task follow_the_date {
+    loop {
+      await sleep(1m)
+      @today = local_today()
+    }
+  }
 
   fn open_sample() {
-    today = locale.local_date(Clock.now()) else return
-    id = await Server.sittings.add_sample(today)
+    id = await Server.sittings.add_sample(@today)
     router.push("/sessions/{id}")
   }
 
@@ -38,18 +52,13 @@ view HomeScreen() at "/" in Shell {
         "Start one, list the family, and say which groups you'd like. We'll work out the order."
       </p>
     </div>
+  } else if @is_staff {
+    <SessionCards heading="Today" summaries={@todays} today={@today}/>
+    <h2 class="eyebrow">"All sessions"</h2>
+    <SessionTable summaries={@todays + @coming + @past} today={@today}/>
   } else {
-    <SessionCards summaries={@summaries}/>
+    <SessionCards heading="Today" summaries={@todays} today={@today}/>
+    <SessionCards heading="Coming up" summaries={@coming} today={@today}/>
+    <SessionCards heading="Past" summaries={@past} today={@today}/>
   }
-}
-
-view SessionCards(summaries: [Summary]) {
-  <div class="session-cards">
-    for summary in summaries {
-      <a class="card session-card" href="/sessions/{summary.id}">
-        <h3>{summary.booking.title}</h3>
-        <p class="muted">{when(summary.booking)}</p>
-      </a>
-    }
-  </div>
 }
