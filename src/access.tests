@@ -1,10 +1,17 @@
+import calls { Edit, Seen }
 import server/access_test { Customer }
-import server/scenarios { anonymous }
+import server/scenarios { TestClient, anonymous }
 import server/two_worlds
 import ./account { joined, signed_in }
+import ./board
+import ./booking { Title }
+import ./lineup { Name, Profile }
 import ./main { play }
 import ./people { invited }
-import ./sittings { booked }
+import ./relatives
+import ./requests { Wish }
+import ./sittings { booked, booking_for, photographer, sample_for }
+import ./studio
 
 // This fails if a user can see or change what's another's, or use what's only for staff. It finds
 // each export by itself.
@@ -28,7 +35,22 @@ test "only staff can tell what a member's email address is" with scenarios {
       () => admin.post_call(Server.people.invite("Ann", "ann@example.com", :customer)),
       () => admin.post_call(Server.people.invite("Ann", "amy@example.com", :customer)),
     )
-    _ = booked(bo)
+    _ = plan_everything(bo, "bo")
+  })
+}
+
+test "another customer can't tell who is in a family" with scenarios {
+  set_time_limit(5m)
+  two_worlds.run(play, worlds => {
+    (ann, (bo, _)) = (joined("ann"), invited("bo"))
+    id = booked(ann)
+    _ = worlds.secretly_either(
+      owner: ann,
+      outsiders: [bo, anonymous()],
+      () => ann.post_call(Server.relatives.add(id, Profile { name: "bo's aunt" })),
+      () => ann.post_call(Server.relatives.add(id, Profile { name: "Rosa", note: "Is unwell" })),
+    )
+    _ = plan_everything(bo, "bo")
   })
 }
 
@@ -45,12 +67,49 @@ fn set_up_users(name: Str) -> Customer {
   expect signed_out.post("/_calls/sign_out", "").status() == 204
   ((clerk, _), (leaver, leaver_id)) =
     (invited("clerk-{name}", :photographer), invited("left-{name}", :photographer))
-  _ = booked(user, "{name}'s reunion")
+  direct_everything(clerk, plan_everything(user, name))
+  _ = sample_for(leaver)
   Customer {
     people: [user],
     staff: [copy admin, copy clerk],  // They may see every user's data.
-    staff_only: ["/_calls/people/*", "/_calls/sittings/add_sample"],
+    staff_only: ["/_calls/people/*", "/_calls/sittings/add_sample", "/_calls/studio/*"],
     refused: [(signed_out, "/_calls/account/my_name"), (clerk, only_for_admins)],
     leavers: [(leaver, admin.new_call(Server.people.set_disabled(leaver_id, true)))],
   }
+}
+
+// The tests above can't guess ids and times of day, so this shows them a customer's every call. It
+// returns a sitting that has one relative, whose id is 1, and one shot.
+fn plan_everything(customer: TestClient, name: Str) -> Text {
+  title = Title.of("{name}'s reunion") else panic("the name is too long")
+  (id, details) = (booked(customer, title), booking_for(title))
+  _ = customer.send(Server.sittings.update(id, Edit.of(details, details)))
+
+  aunts_name = Name.of("{name}'s aunt") else panic("the name is too long")
+  aunt = Profile { name: aunts_name, leaves_at: details.starts_at }
+  aunt_id = customer.send(Server.relatives.add(id, aunt))
+  _ = customer.send(Server.relatives.update(id, aunt_id, Edit.of(aunt, aunt)))
+  _ = customer.send(Server.relatives.add(id, Profile { name: "Spare" }))
+
+  wish = Wish { title, people: [aunt_id] }
+  for _ in 0..2 { _ = customer.send(Server.requests.add(id, wish)) }
+  shown = customer.send(Server.board.get(id))
+  asked = shown.shots[0].requests
+  _ = customer.send(Server.requests.update(id, asked[0].id, Edit.of(wish, wish)))
+  customer.send(Server.requests.remove(id, asked[1].id, Seen.of(wish)))
+  customer.send(Server.relatives.remove(id, Seen.of(shown.people.values()[1])))
+  id
+}
+
+// This does the same for a photographer's calls.
+fn direct_everything(staff: TestClient, id: Text) {
+  shot = copy staff.send(Server.board.get(id)).shots[0]
+  staff.send(Server.studio.set_here(id, 1, true))
+  staff.send(Server.studio.pick(id, shot.people))
+  number = staff.send(Server.studio.mark_taken(id, Seen.of(shot)))
+  staff.send(Server.studio.undo_take(id, shot.people, number))
+  staff.send(Server.studio.skip(id, Seen.of(shot)))
+  staff.send(Server.studio.send_home(id, shot.people))
+  staff.send(Server.studio.call_back(id, 1))
+  staff.send(Server.studio.put_back(id, shot.people, :skipped))
 }
