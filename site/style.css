@@ -9,6 +9,10 @@
 
 h1, h2, h3 { overflow-wrap: anywhere }
 main > form.card { max-width: 30rem }
+form footer [role=status] { order: -1; flex: 1 }
+
+/* These are spaced by their grids, so they don't need the margins that the look gives to prose. */
+:is(.stage, .cues > div, .free-to-go, .shot-card, .request-line, .session-card, .session-group) > * { margin-block: 0 }
 
 .account-link { display: flex; align-items: center; gap: 0.5rem; color: inherit; text-decoration: none }
 .field-pair { display: grid; grid-template-columns: repeat(auto-fit, minmax(9rem, 1fr)); gap: 1rem }
@@ -25,23 +29,30 @@ main > form.card { max-width: 30rem }
 .rows .avatar { margin-inline-end: 0.5rem }
 .rows small { display: block; color: var(--muted-foreground) }
 
+/* The plan */
 .plan { display: grid; gap: 2rem 3rem; align-items: start }
 @media (min-width: 56rem) { .plan { grid-template-columns: 2fr 3fr } }
-.photographs { --gap: 0.75rem }
+.plan > section { --gap: 0.75rem }
+.plan > section > header { min-height: 2.25rem }
+.plan .empty { max-width: none; border: 1px dashed var(--input); border-radius: 1rem }
 .shot-card { display: grid; gap: 0.4rem; padding: 0.6rem 0.75rem 0.9rem 1rem }
 .request-line { display: flex; align-items: center; gap: 0.25rem; min-height: 2.25rem }
 .request-line h3 { font: 600 1.1rem var(--font-heading) }
 
+/* Names */
 .tags { display: flex; flex-wrap: wrap; gap: 0.35em; list-style: none; margin: 0; padding: 0; font-size: 0.875rem }
 .tags li { display: flex; align-items: center; gap: 0.3em; margin: 0; padding: 0.15em 0.7em; border-radius: 1em; background: var(--secondary); overflow-wrap: anywhere }
 .tags svg { width: 0.95em; height: 0.95em; color: var(--warning) }
 
+/* Choosing who is in a photograph */
 dialog.roomy { width: 42rem }
 .picker { display: flex; flex-wrap: wrap; gap: 0.4rem }
 .picker > .row { width: 100% }
 .tick { padding: 0.4rem 0.75rem; border: 1px solid var(--border); border-radius: 2rem; cursor: pointer }
 .tick:has(:checked) { border-color: var(--primary); background: var(--selected) }
-.session-nav { display: flex; gap: clamp(1rem, 4vw, 2rem); border-bottom: 1px solid var(--border) }
+/* The links between a session's screens */
+.session-header { flex-wrap: nowrap; margin-bottom: 0 }
+.session-nav { display: flex; margin-block: 0.5rem 1.5rem; gap: clamp(1rem, 4vw, 2rem); border-bottom: 1px solid var(--border) }
 .session-nav a { display: flex; align-items: center; gap: 0.4rem; margin-bottom: -1px; padding-block: 0.6rem; border-bottom: 2px solid transparent; color: var(--muted-foreground); font-weight: 500; text-decoration: none }
 .session-nav a[aria-current] { border-color: var(--primary); color: var(--primary-text) }
 .session-nav svg { width: 1.1em; height: 1.1em }
@@ -49,6 +60,9 @@ dialog.roomy { width: 42rem }
 .step-in .tags li { background: var(--success-soft); color: var(--success); font-weight: 600 }
 .step-out .tags li { background: none; outline: 1px dashed var(--input); outline-offset: -1px; color: var(--muted-foreground) }
 
+/* The running order */
+.stats { grid-template-columns: repeat(3, 1fr) }
+.stats > div { border: 0; padding-top: 0 }
 .running-order { list-style: none; padding: 0 }
 .running-order > li { display: grid; grid-template-columns: 4.5rem 2fr 3fr; gap: 0.5rem 1.25rem; margin: 0; padding-block: 1rem; border-top: 1px solid var(--border); break-inside: avoid }
 .running-order h3 { font: 600 1.15rem var(--font-heading) }
@@ -62,8 +76,9 @@ dialog.roomy { width: 42rem }
   .moves { grid-column: 1 / -1 }
 }
 @media print { .screen-only, .session-nav { display: none } }
-
+/* At the studio */
 .studio { display: grid; grid-template-columns: minmax(0, 1fr); gap: 1.5rem; align-items: start }
+.studio .alert { max-width: none }
 .studio > .stack { --gap: 0.75rem }
 @media (min-width: 56rem) {
   .studio { grid-template-columns: minmax(0, 1fr) 21rem; grid-template-rows: auto 1fr }
@@ -107,12 +122,25 @@ dialog.roomy { width: 42rem }
 .arrivals [type=checkbox], .arrivals li > svg { flex: none; width: 1.35rem; height: 1.35rem }
 .arrivals .is-here > svg { color: var(--success) }
 .arrivals .is-expected > svg, .arrivals .is-sent_home { color: var(--muted-foreground) }
+.queue small.waiting { color: var(--warning) }
 
+/* The first screen */
+.session-group { --gap: 0.6rem }
+.session-group + .session-group { margin-top: 2rem }
 .session-cards { display: grid; grid-template-columns: repeat(auto-fill, minmax(min(20rem, 100%), 1fr)); gap: 1rem }
 .session-card { display: grid; gap: 0.5rem; color: inherit; text-decoration: none }
 .session-card:hover { border-color: var(--primary) }
 .session-card h3 { font: 600 1.35rem var(--font-heading) }
 
+/* Signing in */
+.welcome { display: grid; gap: 1.5rem 3rem; align-content: center; align-items: center; max-width: 64rem; min-height: 100dvh; margin-inline: auto; padding: 1rem }
+@media (min-width: 56rem) { .welcome { grid-template-columns: 3fr 2fr } }
+.welcome .stage { padding: clamp(1.25rem, 4vw, 2.5rem); padding-bottom: 0; font-size: 1.1rem }
+.welcome .stage h1 { font-size: clamp(1.6rem, 4vw, 2.4rem) }
+.portrait { width: 100%; fill: #c98a9b; stroke: #24181c; stroke-width: 2 }
+.portrait g:nth-child(even) { fill: #e9c6c0 }
+.portrait g:nth-child(n + 6) { fill: #ffe3cb }
+.portrait g:nth-child(8) { fill: #a8e6bd }
 .sign-in { width: 100%; max-width: 24rem; margin-inline: auto }
 .signed-out { visibility: hidden }
 .sign-in-again { width: 26rem; border: 0; background: none; box-shadow: none }

@@ -54,8 +54,10 @@ view HomeScreen() at "/" in Shell {
     </div>
   } else if @is_staff {
     <SessionCards heading="Today" summaries={@todays} today={@today}/>
-    <h2 class="eyebrow">"All sessions"</h2>
-    <SessionTable summaries={@todays + @coming + @past} today={@today}/>
+    <div class="stack session-group">
+      <h2 class="eyebrow">"All sessions"</h2>
+      <SessionTable summaries={@todays + @coming + @past} today={@today}/>
+    </div>
   } else {
     <SessionCards heading="Today" summaries={@todays} today={@today}/>
     <SessionCards heading="Coming up" summaries={@coming} today={@today}/>

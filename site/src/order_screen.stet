@@ -20,7 +20,7 @@ view OrderScreen(id: Text) at "/sessions/{id}/order" in Shell {
   } else {
     <div class="row">
       <Totals session={@session}/>
-      <button class="end screen-only" on.click={Window.print()}>
+      <button class="end screen-only wide-only" on.click={Window.print()}>
         <Icon name={icons.printer}/>"Print"
       </button>
     </div>

@@ -23,7 +23,7 @@ fn shots_text(summary: Summary) -> Text {
 // Draws nothing if there are no sessions.
 pub view SessionCards(heading: Str, summaries: [Summary], today: time.Date) {
   if summaries.is_empty() { return }
-  <div class="stack">
+  <div class="stack session-group">
     <h2 class="eyebrow">{heading}</h2>
     <div class="session-cards">
       for summary in summaries {
