@@ -39,13 +39,13 @@ pub data Board {
 export query get(user: User, db: State, id: Text) -> Board {
   opened = access.open(db, user, id, :see)
   family = opened.sitting.lineup
-  groups = shots.groups(family)
+  listed = all_shots(family)
   running_order = steps.all(family)
   Board {
     summary: sittings.summarize(db, opened),
-    people: Map.of(family.relatives.keys(), it => (it, person(family, groups, it))),
+    people: Map.of(family.relatives.keys(), it => (it, person(family, listed, it))),
     households: households(family),
-    shots: groups.map(people => shot(family, people)),
+    shots: listed,
     up_next: steps.up_next(family, running_order),
     steps: running_order,
     may_direct: access.may(user, opened.owner, :direct),
@@ -53,16 +53,20 @@ export query get(user: User, db: State, id: Text) -> Board {
   }
 }
 
-pub fn person(family: Lineup, groups: [Group], id: Int) -> Person {
+pub fn person(family: Lineup, listed: [Shot], id: Int) -> Person {
   relative = family.relative(id)
   Person {
     id,
     profile: relative.profile,
     presence: relative.presence,
-    shot_count: groups.count(people => people.has(id)),
-    shots_left: groups.count(people => people.has(id) and family.is_wanted(people)),
+    shot_count: listed.count(it => it.people.has(id)),
+    shots_left: listed.count(it => it.people.has(id) and it.progress is :wanted),
     is_free_to_go: family.is_free_to_go(id),
   }
+}
+
+pub fn all_shots(family: Lineup) -> List<Shot> {
+  shots.groups(family).map(people => shot(family, people))
 }
 
 pub fn shot(family: Lineup, people: Group) -> Shot {

@@ -4,7 +4,6 @@ import server/backend { User }
 import ./access
 import ./board { Person }
 import ./lineup { Profile }
-import ./shots
 import ./state { State }
 
 // Returns the relative's id.
@@ -28,7 +27,7 @@ export mutation update(
 
 export mutation remove(user: User, edit db: State, id: Text, seen: Seen<Person>) {
   access.change_lineup(edit db, user, id, :plan, family => {
-    seen.check_unchanged(board.person(family, shots.groups(family), seen.value.id))
+    seen.check_unchanged(board.person(family, board.all_shots(family), seen.value.id))
     family.remove_relative(seen.value.id)
   })
 }

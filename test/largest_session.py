@@ -1,0 +1,61 @@
+#!/usr/bin/env python3
+"""Runs the largest session that's allowed through the built server, across a restart."""
+import contextlib, datetime, http.cookiejar, json, os, subprocess, time, urllib.request, uuid
+
+URL = os.environ["URL"].rstrip("/")
+ADMIN = {"ADMIN_EMAIL": "admin@example.com", "ADMIN_PASSWORD": uuid.uuid4().hex}
+browser = urllib.request.build_opener(
+    urllib.request.ProxyHandler({}), urllib.request.HTTPCookieProcessor(http.cookiejar.CookieJar())
+)
+
+
+def call(path, **arguments):
+    headers = {"content-type": "application/json", "idempotency-key": str(uuid.uuid4()), "origin": URL}
+    request = urllib.request.Request(f"{URL}/_calls/{path}", json.dumps(arguments).encode(), headers)
+    try:
+        return json.loads(browser.open(request, timeout=30).read() or "null")
+    except urllib.error.HTTPError as refusal:
+        raise SystemExit(f"{path} was refused: {refusal.code} {refusal.read().decode()}")
+
+
+def wait_until_healthy():
+    for _ in range(300):
+        with contextlib.suppress(OSError):
+            return browser.open(f"{URL}/healthz", timeout=5)
+        time.sleep(0.1)
+    raise SystemExit("The server didn't start.")
+
+
+@contextlib.contextmanager
+def running_server():
+    server = subprocess.Popen([os.environ["PROGRAM"]], env=os.environ | ADMIN)
+    try:
+        wait_until_healthy()
+        call("account/sign_in", email=ADMIN["ADMIN_EMAIL"], password=ADMIN["ADMIN_PASSWORD"])
+        yield
+    finally:
+        server.terminate()
+        server.wait()
+
+
+with running_server():
+    details = {"title": "Everyone", "date": str(datetime.date.today()), "starts_at": "10:00"}
+    session = call("sittings/book", details=details)
+    ids = [call("relatives/add", id=session, profile={"name": f"Cousin {n}"}) for n in range(150)]
+
+    # Each group leaves out a different pair. Groups that are nearly alike are the slowest to compare.
+    for n in range(200):
+        left_out = {ids[-1 - n % 20], ids[-21 - n // 20]}
+        people = [it for it in ids if it not in left_out]
+        call("requests/add", id=session, wish={"title": f"Group {n}", "people": people})
+    for relative in ids:
+        call("studio/set_here", id=session, relative_id=relative, is_here=True)
+    call("studio/mark_taken", id=session, seen=call("board/get", id=session)["shots"][0])
+
+with running_server():
+    started = time.monotonic()
+    board = call("board/get", id=session)
+    print(f"The board took {time.monotonic() - started:.2f} s.")
+    changeover = board["up_next"]["step"]["changeover"]
+    assert len(board["steps"]) == 199
+    assert (changeover["step_in"], changeover["step_out"]) == ([ids[-1]], [ids[-2]])
