@@ -1,5 +1,6 @@
 import calls { Edit, Seen }
 import server/access_test { Customer }
+import server/request_search
 import server/scenarios { TestClient, anonymous }
 import server/two_worlds
 import ./account { joined, signed_in }
@@ -10,7 +11,7 @@ import ./main { play }
 import ./people { invited }
 import ./relatives
 import ./requests { Wish }
-import ./sittings { booked, booking_for, photographer, sample_for }
+import ./sittings { booked, booking_for, sample_for }
 import ./studio
 
 // This fails if a user can see or change what's another's, or use what's only for staff. It finds
@@ -52,6 +53,11 @@ test "another customer can't tell who is in a family" with scenarios {
     )
     _ = plan_everything(bo, "bo")
   })
+}
+
+test "no request panics or breaks a rule" (seed: request_search.Seed) with scenarios {
+  set_time_limit(15m)
+  request_search.run(play, seed, set_up_users)
 }
 
 // List what a lower role may use after `except`, so that a route that's added later is refused too.

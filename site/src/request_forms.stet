@@ -107,7 +107,7 @@ view WishFields(session: Board, edit draft: Draft<Wish>, request_id: Int?) {
   }
 }
 
-view TickAll(name: Str, ids: List<Int>, edit draft: Draft<Wish>) {
+view TickAll(name: Str, ids: [Int], edit draft: Draft<Wish>) {
   live ticked = @draft.people.value() else []
   live others = @ticked.filter(id => not ids.has(id))
   live has_all = ids.all(id => @ticked.has(id))

@@ -89,7 +89,7 @@ view ShotMenu(session: Board, shot: Shot, step: Step) {
           "Go back to the suggestion"
         </menus.MenuItem>
       } else {
-        <menus.MenuItem on.click={Server.studio.pick(@id, step.people)}>
+        <menus.MenuItem on.click={Server.studio.pick(@id, copy step.people)}>
           if @is_next { "Keep this next, whoever arrives" } else { "Take this next" }
         </menus.MenuItem>
       }
