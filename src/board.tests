@@ -143,6 +143,37 @@ test "an empty session says what's missing" {
   })
 }
 
+test "a shot with two early leavers names the one who leaves first" {
+  play(() => {
+    tab = sample_without_dayo()
+    tab.click("Dayo is here")
+    for _ in 0..2 { tab.click("Mark as taken") }
+    expect headline(tab) == ["The whole family", "Marco has to leave by 10:20 AM."]
+  })
+}
+
+test "once shooting has begun, the running order has what's left, and no times" {
+  play(() => {
+    tab = sample_without_dayo()
+    tab.click("Mark as taken")
+    tab.click("Running order")
+    expect tab.texts(css(".stats dd"))[..2] == ["8", "24 min"] and tab.count(css("time")) == 0
+  })
+}
+
+test "asking again for a group that was taken keeps its people, and says so" {
+  play(() => {
+    scene = Scene()
+    (pat, ann) = (studio_tab(scene.pat, scene.id), scene.ann.open_tab("/sessions/{scene.id}"))
+    pat.click("Mark as taken")
+    fill_in_request(ann, "Silly faces", ["Joon", "Min"])
+    ann.click("Add photograph")
+    expect ann.is_visible("That shot is back on the list to take.")
+    expect becomes_true(5s, () => free_to_go(pat) == ["Nana"])
+    expect headline(pat)[0] == "The twins / Silly faces" and cues(pat) == ["", "Min, Joon", ""]
+  })
+}
+
 // ## The queue
 
 fn choose(tab: BrowserTab, title: Str, option: Str) {

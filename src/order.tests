@@ -47,6 +47,13 @@ test "the photographer's pick goes next only while everyone in it is here" {
   expect next(family) == group("A")
 }
 
+test "a pick lasts for one take" {
+  var family = at_studio(["A", "AB", "CDE"])
+  family.pick(group("CDE"))
+  _ = family.mark_taken(group("A"))
+  expect next(family) == group("AB")
+}
+
 // ## Against a plain model
 
 type Letter = Int where 0 <= it <= 5

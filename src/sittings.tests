@@ -156,3 +156,13 @@ test "the first screen lists today's sessions, then those to come, then the past
     expect tab.texts(css(".session-card .badge")) == ["12 relatives", "1 of 9 taken"]
   })
 }
+
+test "a session isn't deleted from a screen that missed a change to it" {
+  play(() => {
+    ann = joined("ann")
+    id = booked(ann)
+    seen = copy ann.send(Server.sittings.list())[0]
+    _ = ann.send(Server.sittings.update(id, Edit.of(seen.booking, booking_for("Wedding"))))
+    expect ann.send(Server.sittings.delete(Seen.of(seen))) fails e and e.code == "changed_elsewhere"
+  })
+}
