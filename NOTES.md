@@ -26,7 +26,10 @@ At the studio:
 ## Other rules
 - If two shots tie, the one that was asked for first is suggested.
 - The people on the set are those from the last shot taken, less anyone who has left since.
-- A photographer may pick another ready shot to be next. Both screens show it in place of the suggestion.
+- A photographer may pick another ready shot to be next. Both screens show it in place of the suggestion while its people are here, until it's skipped or any shot is taken.
+- A skipped shot isn't wanted, and isn't counted in “3 of 8 taken”. It's wanted again if the photographer puts it back, or the customer asks for it again or changes who is in it.
+- Sending several people home is all or nothing.
+- The running order puts shots that are waiting for someone last, and gives times only until the first shot is taken.
 - No two relatives in a session have the same name, whatever its case, since names get called out.
 - A request that has been taken can't be changed or removed, and nor can anyone in it be removed.
 - Removing a relative takes them out of their requests, and removes any request that was for them alone. Someone who is ticked off as here can't be removed.
