@@ -107,7 +107,7 @@ view WishFields(session: Board, edit draft: Draft<Wish>, request_id: Int?) {
   }
 }
 
-view TickAll(name: Str, ids: [Int], edit draft: Draft<Wish>) {
+view TickAll(name: Str, ids: List<Int>, edit draft: Draft<Wish>) {
   live ticked = @draft.people.value() else []
   live others = @ticked.filter(id => not ids.has(id))
   live has_all = ids.all(id => @ticked.has(id))
@@ -117,7 +117,7 @@ view TickAll(name: Str, ids: [Int], edit draft: Draft<Wish>) {
     type="button"
     class="link small"
     aria-label="{@verb} all: {name}"
-    on.click={@draft.people.set(if @has_all { @others } else { @others + ids })}
+    on.click={@draft.people.set(if @has_all { @others } else { @others + copy ids })}
   >
     "{@verb} all"
   </button>

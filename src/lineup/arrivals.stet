@@ -3,7 +3,11 @@ part of lineup
 
 pub fn Lineup.is_here(self, id: Int) -> Bool { @relatives.get(id)?.presence == :here }
 
-pub fn Lineup.are_here(self, people: Group) -> Bool { people.all(id => @is_here(id)) }
+pub fn Lineup.are_here(self, people: Group) -> Bool {
+  claim result == every id in people { @relatives.get(id)?.presence == :here }
+
+  people.all(id => @is_here(id))
+}
 
 // Returns the first wanted request that names them.
 fn Lineup.request_needing(self, id: Int) -> Request? {

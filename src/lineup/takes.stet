@@ -3,6 +3,8 @@
 part of lineup
 
 pub fn Lineup.is_wanted(self, people: Group) -> Bool {
+  claim result == any _, it in @requests { it.people == people and it.progress == :wanted }
+
   @requests.any((_, request) => request.progress is :wanted and request.people == people)
 }
 
