@@ -59,8 +59,11 @@ pub fn suggestion(lineup: Lineup) -> Group? {
     }
   }
 
-  ready =
-    lineup.requests.values().filter(it => it.progress is :wanted and lineup.are_here(it.people))
+  // In a tie, a shot goes by its first request, even if that one was taken or skipped.
+  ready = lineup.requests.values().filter(it => {
+    (it.progress is :wanted or lineup.is_wanted(it.people)) and lineup.are_here(it.people)
+  })
+
   best(lineup, lineup.on_set, ready.map(request => request.people))
 }
 

@@ -39,6 +39,16 @@ test "of two shots that tie, the one that was asked for first is suggested" {
   expect suggestion(at_studio(["CD", "AB"])) == group("CD")
 }
 
+test "a shot that's asked for again keeps its place in a tie, as the running order said" {
+  var family = at_studio(["AB", "CD", "E"])
+  if each(true, false) { family.skip(group("AB")) } else { _ = family.mark_taken(group("AB")) }
+  _ = family.add_request("Again", group("AB"))
+  family.pick(group("E"))
+  expect running_order(family) == [group("E"), group("AB"), group("CD")]
+  _ = family.mark_taken(group("E"))
+  expect suggestion(family) == group("AB")
+}
+
 test "the photographer's pick goes next only while everyone in it is here" {
   var family = at_studio(["A", "BC"])
   family.pick(group("BC"))
