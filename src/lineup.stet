@@ -40,11 +40,15 @@ pub type Progress = wanted | taken(number: Int) | skipped
 // Shots aren't saved. A shot is all the requests for one group, so no edit can leave two alike.
 pub data Request { title: Title, people: Group, progress: Progress = :wanted }
 
+// `set_before` is who was on the set before the take, less anyone who has left since.
+pub data Take { number: Int, set_before: Group }
+
 pub type Lineup {
   pub readonly relatives: Map<Int, Relative> = Map(),
   pub readonly requests: Map<Int, Request> = Map(),
-  pub readonly on_set: Group = Set(),  // who is standing in front of the camera
-  pub readonly picked: Group? = none,  // what the photographer chose to take next
+  pub readonly on_set: Group = Set(),   // who is standing in front of the camera
+  pub readonly picked: Group? = none,   // what the photographer chose to take next
+  pub readonly takes: List<Take> = [],  // what Undo needs to bring back the set, oldest first
 
   // Numbers are never reused, so a screen that's out of date can't name the wrong person.
   next_number: Int = 1,

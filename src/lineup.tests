@@ -107,6 +107,56 @@ test "undoing a take restores the set, and a retake leaves everyone standing" {
   expect family.on_set == group("CD") and family.is_wanted(group("CD"))
 }
 
+test "undoing a take goes back to a set that was waiting for its retake" {
+  var family = at_studio(["AB", "CD"])
+  blink = family.mark_taken(group("AB"))
+  family.put_back(group("AB"), from: :taken(blink))
+  people = group(each("AB", "CD"))
+  slip = family.mark_taken(people)
+  family.undo_take(people, slip)
+  expect family.on_set == group("AB")
+}
+
+test "undoing a take doesn't put back someone who has stepped out and come back" {
+  var family = at_studio(["ABC", "DE"])
+  _ = family.mark_taken(group("ABC"))
+  for is_here in [false, true] { family.set_here(1, is_here) }
+  slip = family.mark_taken(group("DE"))
+  for is_here in [false, true] { family.set_here(2, is_here) }
+  family.undo_take(group("DE"), slip)
+  expect family.on_set == group("C")
+}
+
+test "undoing an earlier take leaves the set alone, and a second undo goes back past both" {
+  var family = at_studio(["AB", "CD", "EF"])
+  _ = family.mark_taken(group("AB"))
+  earlier = family.mark_taken(group("CD"))
+  later = family.mark_taken(group("EF"))
+  family.undo_take(group("CD"), earlier)
+  expect family.on_set == group("EF")
+  family.undo_take(group("EF"), later)
+  expect family.on_set == group("AB")
+}
+
+test "undoing an earlier take leaves the set alone while it waits for a retake" {
+  var family = at_studio(["AB", "CD"])
+  slip = family.mark_taken(group("AB"))
+  blink = family.mark_taken(group("CD"))
+  family.put_back(group("CD"), from: :taken(blink))
+  family.undo_take(group("AB"), slip)
+  expect family.on_set == group("CD")
+}
+
+test "retakes don't make a session grow" {
+  var family = at_studio(["AB"])
+  for _ in 0..5 {
+    blink = family.mark_taken(group("AB"))
+    family.put_back(group("AB"), from: :taken(blink))
+  }
+
+  expect family.takes.is_empty()
+}
+
 test "someone who steps out and comes back is no longer on the set" {
   var family = at_studio(["AB"])
   _ = family.mark_taken(group("AB"))

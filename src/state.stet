@@ -87,6 +87,7 @@ pub State is saved_state.Stored {
 // Returns whether a change leaves the arrivals, the takes and the set alone, and skips nothing.
 fn is_just_planning(was: Lineup, now: Lineup) -> Bool {
   now.on_set == was.on_set
+    and now.takes == was.takes
     and now.picked == was.picked
     and now.relatives.all(
       (id, it) => it.presence == (was.relatives.get(id)?.presence else :expected)

@@ -70,3 +70,11 @@ test "only a photographer records what happens at the studio" {
   expect is_allowed("pat", Role.photographer.rank(), current => current.sittings.put("1", changed))
   expect not is_allowed("ann", current => current.sittings.put("1", changed))
 }
+
+test "a customer can't change the set that an undo would go back to" {
+  var was = under_way()
+  _ = was.mark_taken(group("CD"))
+  var now = copy was
+  for is_here in [false, true] { now.set_here(1, is_here) }
+  expect is_just_planning(was, was) and not is_just_planning(was, now)
+}

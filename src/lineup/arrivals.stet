@@ -35,7 +35,7 @@ pub fn Lineup.set_here(edit self, id: Int, is_here: Bool) {
   }
 
   @relatives[id] = Relative { profile, presence: if is_here { :here } else { :expected } }
-  if not is_here { @on_set.swap_remove(id) }
+  if not is_here { @leave_set(id) }
 }
 
 pub fn Lineup.send_home(edit self, id: Int) {
@@ -51,7 +51,13 @@ pub fn Lineup.send_home(edit self, id: Int) {
 
   if presence is :expected { fail calls.invalid("{profile.name} isn't here.") }
   @relatives[id] = Relative { profile, presence: :sent_home }
+  @leave_set(id)
+}
+
+// Undoing a take won't put them back on it, even if they've returned by then.
+fn Lineup.leave_set(edit self, id: Int) {
   @on_set.swap_remove(id)
+  for edit earlier in @takes { earlier.set_before.swap_remove(id) }
 }
 
 // For someone who was sent home, and is still in the building or has come back.

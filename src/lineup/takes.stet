@@ -26,6 +26,7 @@ pub fn Lineup.mark_taken(edit self, people: Group) -> Int {
   number = @new_number()
   @move_requests(people, from: :wanted, to: :taken(number))
   @move_requests(people, from: :skipped, to: :taken(number))
+  @takes.push(Take { number, set_before: @on_set })
   @on_set = people
   @picked = none
   number
@@ -33,12 +34,15 @@ pub fn Lineup.mark_taken(edit self, people: Group) -> Int {
 
 // For a slip of the finger. Unlike a retake, this goes back to who was on the set before.
 pub fn Lineup.undo_take(edit self, people: Group, number: Int) {
-  @put_back(people, from: :taken(number))
-  requests = @requests.values()
-  if requests.max_by(it => it.take_number()) is some(latest) and latest.take_number() > 0 {
-    if latest.take_number() < number { @on_set = latest.people.filter(id => @is_here(id)) }
+  @want_again(people, from: :taken(number))
+  at = @takes.find_where(it => it.number == number) else return
+  undone = @takes.remove(at)
+
+  // If another shot has been taken since, its people stay, and it follows the earlier set instead.
+  if at < @takes.size {
+    @takes[at].set_before = undone.set_before
   } else {
-    @on_set = Set()
+    @on_set = undone.set_before
   }
 }
 
@@ -55,6 +59,16 @@ pub fn Lineup.skip(edit self, people: Group) {
 
 // Makes a shot that was taken or skipped wanted again.
 pub fn Lineup.put_back(edit self, people: Group, from: Progress) {
+  @want_again(people, from)
+
+  // A take that's put back can't be undone, so the set never goes back past it. Forgetting the
+  // takes up to there keeps retakes from making the list longer without end.
+  if @takes.find_where(it => from == :taken(it.number)) is some(at) {
+    @takes.remove_range(0, at + 1)
+  }
+}
+
+fn Lineup.want_again(edit self, people: Group, from: Progress) {
   if not @requests.any((_, request) => request.progress == from and request.people == people) {
     fail calls.invalid("That shot has changed since you saw it.")
   }
