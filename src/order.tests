@@ -64,6 +64,14 @@ test "a pick lasts for one take" {
   expect next(family) == group("AB")
 }
 
+test "a pick ends when it's skipped, even if the shot is put back" {
+  var family = at_studio(["A", "BC"])
+  family.pick(group("BC"))
+  family.skip(group("BC"))
+  family.put_back(group("BC"), from: :skipped)
+  expect next(family) == group("A")
+}
+
 // ## Against a plain model
 
 type Letter = Int where 0 <= it <= 5

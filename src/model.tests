@@ -1,0 +1,309 @@
+// Plays any mix of a session's steps on a Lineup and on a plain model of NOTES.md, and after each
+// step compares what the screens would show. The model calls none of the program's logic. It keeps
+// no set, but works that out from a diary of all that has happened.
+import time
+import ./lineup { Group, Lineup, Presence, Profile, Progress }
+import ./order
+import ./steps { Changeover, Reason, Step, UpNext }
+
+// With only four relatives, groups often overlap, tie and repeat.
+type Id = Int where 1 <= it <= 4
+type Members = u8 where 1 <= it <= 15  // There's a bit for each relative.
+type Hour = Int where 10 <= it <= 11
+const stays_all_day = 24
+
+fn bit(id: Int) -> u8 { u8(1) << (id - 1) }
+fn ids(members: u8) -> List<Int> { [1, 2, 3, 4].filter(id => members & bit(id) != 0) }
+fn group(members: u8) -> Group { Set.of(ids(members)) }
+fn name(id: Int) -> Text { "Cousin {id}" }
+
+fn o_clock(hour: Int) -> time.TimeOfDay {
+  time.TimeOfDay.parse("{hour}:00") else panic("not a time")
+}
+
+// ## The model
+
+data Person { presence: Presence? = :here, hour: Int = stays_all_day }  // none once removed
+data Wish { id: Int, members: u8, progress: Progress = :wanted }
+type Event = took(number: Int, members: u8) | left(id: Int)
+
+data Model {
+  people: List<Person> = List.filled(4, Person {}),
+  wishes: List<Wish> = [],
+  diary: List<Event> = [],
+  picked: u8? = none,
+}
+
+fn Model.presence(self, id: Int) -> Presence? { @people[id - 1].presence }
+
+fn Model.missing(self, members: u8) -> List<Int> {
+  ids(members).filter(id => @presence(id) != :here)
+}
+
+fn Model.has(self, members: u8, progress: Progress) -> Bool {
+  @wishes.any(it => it.members == members and it.progress == progress)
+}
+
+fn Model.is_ready(self, members: u8) -> Bool {
+  @has(members, :wanted) and @missing(members).is_empty()
+}
+
+fn Model.may_want(self, members: u8) -> Bool {
+  ids(members).all(id => @presence(id) == :here or @presence(id) == :expected)
+}
+
+fn Model.is_free(self, id: Int) -> Bool {
+  @presence(id) == :here
+    and not @wishes.any(it => it.progress is :wanted and ids(it.members).has(id))
+}
+
+fn Model.on_set(self) -> u8 {
+  var standing = u8(0)
+  for event in @diary {
+    standing = match event {
+      :took(_, members) => members
+      :left(id) => standing & ~bit(id)
+    }
+  }
+
+  standing
+}
+
+fn Model.first_leaver(self, members: u8) -> Int {
+  ids(members).sorted_by(id => @people[id - 1].hour)[0]
+}
+
+// The lowest rank goes first.
+fn Model.rank(self, standing: u8, members: u8) -> (Bool, Bool, Int, Int, Int) {
+  (
+    not @is_ready(members),
+    not (@is_ready(members) and @picked == members),
+    @people[@first_leaver(members) - 1].hour,
+    ids(standing ^ members).size,
+    @wishes.find_where(it => it.members == members) else panic("never asked for"),
+  )
+}
+
+fn Model.running_order(self) -> List<Step> {
+  var left = @wishes.filter(it => it.progress is :wanted).map(it => it.members)
+  var standing = @on_set(), listed = List<Step>()
+  while not left.is_empty() {
+    members = left.sorted_by(it => @rank(standing, it))[0]
+    left.retain(it => it != members)
+    listed.push(Step {
+      people: ids(members),
+      changeover: Changeover {
+        step_in: ids(members & ~standing),
+        stay: ids(members & standing),
+        step_out: ids(standing & ~members),
+      },
+      missing: @missing(members),
+      finished: ids(members).filter(id => left.all(later => later & bit(id) == 0)),
+    })
+
+    standing = members
+  }
+
+  listed
+}
+
+fn Model.up_next(self) -> UpNext? {
+  step = copy try @running_order().first()
+  if not step.missing.is_empty() { return none }
+  members = u8(step.people.sum(id => Int(bit(id))))
+  leaver = @first_leaver(members)
+  hour = @people[leaver - 1].hour
+  reason: Reason = if @picked == members {
+    :picked
+  } else if hour == stays_all_day {
+    :fewest_moves
+  } else {
+    :early_leaver(name(leaver), o_clock(hour))
+  }
+
+  UpNext { step, reason }
+}
+
+// ## Taking a step in both
+
+// The two sides, which each step changes together.
+data Session { family: Lineup, model: Model = Model {} }
+
+type PersonStep = tick | untick | pop_out | send_home | call_back | must_leave(Hour?) | remove
+
+type ShotStep =
+  | ask_again
+  | rename
+  | regroup(Members)
+  | remove
+  | shoot
+  | skip
+  | pick
+  | put_back
+  | undo
+
+// A shot is named by the place of one of its requests, counting round the list.
+type Action =
+  | ask(Members)
+  | person(Id, PersonStep)
+  | shot(u8, ShotStep)
+  | shoot_next
+  | undo_last
+  | unpick
+
+// Expects the program to accept the change just if the model allows it, and returns which.
+fn Session.attempt<E>(edit self, is_allowed: Bool, change: fn(edit Lineup) fails E) -> Bool {
+  var was_accepted = true
+  change(edit @family) catch _ { was_accepted = false }
+  expect was_accepted == is_allowed
+  is_allowed
+}
+
+fn Session.act(edit self, action: Action) {
+  match action {
+    :ask(members) => @ask(members)
+    :person(id, step) => @act_on_person(id, step)
+    :shot(place, step) => if not @model.wishes.is_empty() {
+      @act_on_shot(Int(place) % @model.wishes.size, step)
+    }
+    :shoot_next => if order.next(@family) is some(people) {
+      @shoot(u8(people.keys().sum(id => Int(bit(id)))))
+    }
+    :undo_last => if @model.diary.last_where(it => it is :took(_, _))
+        is some(:took(number, members)) {
+      @undo(members, number)
+    }
+    :unpick => {
+      @family.pick(none)
+      @model.picked = none
+    }
+  }
+}
+
+fn Session.act_on_person(edit self, id: Int, step: PersonStep) {
+  presence = @model.presence(id)
+  match step {
+    :tick | :untick => if @attempt(@model.may_want(bit(id)), it => it.set_here(id, step is :tick)) {
+      @model.people[id - 1].presence = if step is :tick { :here } else { :expected }
+      if step is :untick { @model.diary.push(:left(id)) }
+    }
+    :pop_out => {
+      @act_on_person(id, :untick)
+      @act_on_person(id, :tick)
+    }
+    :send_home => if @attempt(
+      @model.is_free(id) or presence == :sent_home,
+      it => it.send_home(id),
+    ) {
+      @model.people[id - 1].presence = :sent_home
+      @model.diary.push(:left(id))
+    }
+    :call_back => if @attempt(presence is not none, it => it.call_back(id)) {
+      if presence == :sent_home { @model.people[id - 1].presence = :here }
+    }
+    :must_leave(hour) => {
+      profile = Profile { name: name(id), leaves_at: hour.map(it => o_clock(it)) }
+      if @attempt(presence is not none, it => it.edit_relative(id, profile)) {
+        @model.people[id - 1].hour = if hour is some(it) { Int(it) } else { stays_all_day }
+      }
+    }
+    :remove => {
+      is_pictured = @model.wishes.any(it => it.progress is :taken(_) and ids(it.members).has(id))
+      is_away = presence == :expected or presence == :sent_home
+      if @attempt(is_away and not is_pictured, it => it.remove_relative(id)) {
+        @model.people[id - 1].presence = none
+        for edit wish in @model.wishes { wish.members &= ~bit(id) }
+        @model.wishes.retain(it => it.members != 0)
+      }
+    }
+  }
+}
+
+fn Session.act_on_shot(edit self, at: Int, step: ShotStep) {
+  Wish { id, members, progress } = @model.wishes[at]
+  (people, is_untaken) = (group(members), progress is not :taken(_))
+  match step {
+    :ask_again => @ask(members)
+    :rename => _ = @attempt(is_untaken, it => it.edit_request(id, "Renamed", people))
+    :regroup(others) => if others != members {
+      is_allowed = is_untaken and @model.may_want(others)
+      if @attempt(is_allowed, it => it.edit_request(id, "Shot", group(others))) {
+        @model.wishes[at] = Wish { id, members: others }
+      }
+    }
+    :remove => if @attempt(is_untaken, it => it.remove_request(id)) { @model.wishes.remove(at) }
+    :shoot => @shoot(members)
+    :skip => if @attempt(@model.has(members, :wanted), it => it.skip(people)) {
+      @move(members, from: :wanted, to: :skipped)
+      if @model.picked == members { @model.picked = none }
+    }
+    :pick => if @attempt(@model.is_ready(members), it => it.pick(people)) {
+      @model.picked = members
+    }
+    :put_back => if @attempt(@model.may_want(members), it => it.put_back(people, progress)) {
+      @move(members, from: progress, to: :wanted)
+    }
+    :undo => if progress is :taken(number) { @undo(members, number) }
+  }
+}
+
+fn Session.ask(edit self, members: u8) {
+  var id = 0
+  if @attempt(@model.may_want(members), it => { id = it.add_request("Shot", group(members)) }) {
+    @model.wishes.push(Wish { id, members })
+  }
+}
+
+fn Session.shoot(edit self, members: u8) {
+  var number = 0
+  if @attempt(@model.is_ready(members), it => { number = it.mark_taken(group(members)) }) {
+    for from in [Progress.wanted, :skipped] { @move(members, from, to: :taken(number)) }
+    @model.diary.push(:took(number, members))
+    @model.picked = none
+  }
+}
+
+fn Session.undo(edit self, members: u8, number: Int) {
+  is_allowed = @model.has(members, :taken(number)) and @model.may_want(members)
+  if @attempt(is_allowed, it => it.undo_take(group(members), number)) {
+    @move(members, from: :taken(number), to: :wanted)
+    @model.diary.retain(it => it != :took(number, members))
+  }
+}
+
+fn Session.move(edit self, members: u8, from: Progress, to: Progress) {
+  for edit wish in @model.wishes {
+    if wish.members == members and wish.progress == from { wish.progress = to }
+  }
+}
+
+fn Session.expect_agreement(self) {
+  expect @family.requests.map((id, it) => (id, it.people.keys().sorted(), it.progress))
+    == @model.wishes.map(it => (it.id, ids(it.members), it.progress))
+  for id in 1..=4 {
+    expect @family.relatives.get(id)?.presence == @model.presence(id)
+    expect @family.is_free_to_go(id) == @model.is_free(id)
+  }
+
+  expect @family.on_set == group(@model.on_set())
+  shown = steps.all(@family)
+  expect shown == @model.running_order()
+  expect steps.up_next(@family, shown) == @model.up_next()
+}
+
+// A mistake may take five particular steps to show, and generated lists are short. So the actions
+// come in rounds.
+test "any mix of steps matches a plain model" (rounds: List<[Action; 20]>) {
+  var session = Session { family: Lineup() }
+  for id in 1..=4 {
+    expect session.family.add_relative(Profile { name: name(id) }) == id
+    session.family.set_here(id, true)
+  }
+
+  for round in rounds[..min(rounds.size, 10)] {  // More could pass the limit of 200 requests.
+    for action in round {
+      session.act(action)
+      session.expect_agreement()
+    }
+  }
+}
