@@ -65,6 +65,18 @@ pub type Lineup {
   }
   claim every id, _ in @relatives { id < @next_number }
   claim every id, _ in @requests { id < @next_number }
+  // A wanted request stays just as it is, or its people might be freed to go home. Each method
+  // that's listed says which requests it changes.
+  claim every method except [
+    mark_taken,
+    skip,
+    move_requests,
+    edit_request,
+    remove_request,
+    remove_relative,
+  ] {
+    every id, was in old @requests { was.progress is not :wanted or @requests.get(id) == was }
+  }
 
 pub Lineup is store.Row
 

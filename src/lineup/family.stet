@@ -21,6 +21,16 @@ pub fn Lineup.edit_relative(edit self, id: Int, profile: Profile) {
 
 // This takes them out of their requests too, and removes any that was for them alone.
 pub fn Lineup.remove_relative(edit self, id: Int) {
+  claim if fails { identical(self, old self) } else { not @relatives.has(id) }
+  claim every other: Int {
+    other == id or @relatives.get(other) == (old @relatives).get(other)
+  }
+
+  // A request that names anyone else is kept, and loses only this relative.
+  claim if succeeds {
+    every request_id, was in old @requests { is_kept_without(id, was, @requests.get(request_id)) }
+  }
+
   Relative { profile, presence } = @relative(id)
   if presence is :here {
     fail calls.invalid("{profile.name} is at the studio, so can't be removed.")
@@ -39,12 +49,27 @@ pub fn Lineup.remove_relative(edit self, id: Int) {
         and every other in it.people { other != id and original.people.has(other) }
     }
 
+    invariant every done_id, was in @requests {
+      _rest.has(done_id) or is_kept_without(id, was, kept.get(done_id))
+    }
+
     people = request.people.filter(other => other != id)
     if not people.is_empty() { kept[request_id] = Request { ..request, people } }
   }
 
   @requests = kept
   @relatives.retain((other, _) => other != id)
+}
+
+spec fn is_kept_without(id: Int, was: Request, kept: Request?) -> Bool {
+  if any other in was.people { other != id } {
+    kept is some(now)
+      and now.title == was.title
+      and now.progress == was.progress
+      and every other: Int {
+        now.people.has(other) == (other != id and was.people.has(other))
+      }
+  }
 }
 
 fn Lineup.check_name_is_free(self, name: Str, own_id: Int?) {

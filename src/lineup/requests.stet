@@ -22,6 +22,21 @@ pub fn Lineup.add_request(edit self, title: Title, people: Group) -> Int {
 
 // A skipped request is wanted again if it's given other people, since that's a different shot.
 pub fn Lineup.edit_request(edit self, id: Int, title: Title, people: Group) {
+  claim if fails { identical(self, old self) }
+  claim every other: Int {
+    other == id or @requests.get(other) == (old @requests).get(other)
+  }
+
+  claim if succeeds {
+    (old @requests).get(id) is some(was)
+      and was.progress is not :taken(_)
+      and @requests.get(id) == Request {
+        title,
+        people,
+        progress: if people == was.people { was.progress } else { :wanted },
+      }
+  }
+
   request = @untaken_request(id)
   if people == request.people {
     @requests[id] = Request { ..request, title }
@@ -32,6 +47,12 @@ pub fn Lineup.edit_request(edit self, id: Int, title: Title, people: Group) {
 }
 
 pub fn Lineup.remove_request(edit self, id: Int) {
+  claim succeeds == ((old @requests).get(id) is some(was) and was.progress is not :taken(_))
+  claim if fails { identical(self, old self) } else { not @requests.has(id) }
+  claim every other: Int {
+    other == id or @requests.get(other) == (old @requests).get(other)
+  }
+
   _ = @untaken_request(id)
   @requests.retain((other, _) => other != id)
 }

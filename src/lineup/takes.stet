@@ -8,16 +8,36 @@ pub fn Lineup.is_wanted(self, people: Group) -> Bool {
   @requests.any((_, request) => request.progress is :wanted and request.people == people)
 }
 
+// Says that the requests for `people` that were `from` are now `to`, and the rest are as they were.
+spec fn moves_only(
+  before: Map<Int, Request>,
+  after: Map<Int, Request>,
+  people: Group,
+  from: Progress,
+  to: Progress,
+) -> Bool {
+  (every id, _ in after { before.has(id) }) and every id, was in before {
+    after.get(id) is some(now)
+      and now.title == was.title
+      and now.people == was.people
+      and now.progress
+        == if was.people == people and was.progress == from { to } else { was.progress }
+  }
+}
+
 // Returns the take's number.
 pub fn Lineup.mark_taken(edit self, people: Group) -> Int {
   claim succeeds
     == (old @is_wanted(people)
       and every id in people { (old @relatives).get(id)?.presence == :here })
 
+  claim if fails { identical(self, old self) }
+
   // One take answers every request for these people, and no other.
   claim if succeeds {
     every id, was in old @requests {
       @requests.get(id) is some(now)
+        and now.people == was.people
         and if was.people == people { now.progress is :taken(_) } else { now == was }
     }
   }
@@ -34,6 +54,11 @@ pub fn Lineup.mark_taken(edit self, people: Group) -> Int {
 
 // For a slip of the finger. Unlike a retake, this goes back to who was on the set before.
 pub fn Lineup.undo_take(edit self, people: Group, number: Int) {
+  claim if fails { identical(self, old self) }
+  claim if succeeds {
+    moves_only(old @requests, @requests, people, :taken(number), :wanted)
+  }
+
   @want_again(people, from: :taken(number))
   at = @takes.find_where(it => it.number == number) else return
   undone = @takes.remove(at)
@@ -52,6 +77,12 @@ pub fn Request.take_number(self) -> Int {
 }
 
 pub fn Lineup.skip(edit self, people: Group) {
+  claim succeeds == old @is_wanted(people)
+  claim if fails { identical(self, old self) }
+  claim if succeeds {
+    moves_only(old @requests, @requests, people, :wanted, :skipped)
+  }
+
   @check_wanted(people)
   @move_requests(people, from: :wanted, to: :skipped)
   if @picked == people { @picked = none }
@@ -59,6 +90,9 @@ pub fn Lineup.skip(edit self, people: Group) {
 
 // Makes a shot that was taken or skipped wanted again.
 pub fn Lineup.put_back(edit self, people: Group, from: Progress) {
+  claim if fails { identical(self, old self) }
+  claim if succeeds { moves_only(old @requests, @requests, people, from, :wanted) }
+
   @want_again(people, from)
 
   // A take that's put back can't be undone, so the set never goes back past it. Forgetting the
@@ -101,6 +135,7 @@ fn Lineup.check_ready(self, people: Group) {
 fn Lineup.move_requests(edit self, people: Group, from: Progress, to: Progress) {
   proved require to is not :wanted
     or every id in people { @relatives.get(id)?.presence != :sent_home }
+  claim moves_only(old @requests, @requests, people, from, to)
 
   for _, edit request in @requests {
     if request.people == people and request.progress == from { request.progress = to }
