@@ -63,6 +63,12 @@ pub type Lineup {
   claim every _, request in @requests {
     not request.people.is_empty() and every id in request.people { @relatives.has(id) }
   }
+  // Everyone on the set is here, and would be after any undo.
+  claim every id in @on_set { @relatives.get(id)?.presence == :here }
+  claim every earlier in @takes {
+    every id in earlier.set_before { @relatives.get(id)?.presence == :here }
+  }
+  claim every earlier in @takes { earlier.number < @next_number }
   claim every id, _ in @relatives { id < @next_number }
   claim every id, _ in @requests { id < @next_number }
   // A wanted request stays just as it is, or its people might be freed to go home. Each method
@@ -77,10 +83,20 @@ pub type Lineup {
   ] {
     every id, was in old @requests { was.progress is not :wanted or @requests.get(id) == was }
   }
+  // The set changes only by a take, an undo or someone leaving, and those methods say how.
+  claim every method except [mark_taken, undo_take, put_back, set_here, send_home, leave_set] {
+    has_same_set(old self, self)
+  }
+  // A pick lasts until another pick, a take or a skip.
+  claim every method except [pick, mark_taken, skip] { identical(@picked, old @picked) }
 
 pub Lineup is store.Row
 
 pub fn Lineup.new() -> Lineup { Lineup {} }
+
+spec fn has_same_set(was: Lineup, now: Lineup) -> Bool {
+  identical(now.on_set, was.on_set) and identical(now.takes, was.takes)
+}
 
 pub fn Lineup.relative(self, id: Int) -> Relative {
   @relatives.get(id) else fail calls.invalid("Someone has just taken that person off the list.")

@@ -29,13 +29,15 @@ pub fn Lineup.is_free_to_go(self, id: Int) -> Bool {
 
 // Unticking someone doesn't send them home. Their shots wait for them.
 pub fn Lineup.set_here(edit self, id: Int, is_here: Bool) {
+  claim if fails or is_here { has_same_set(old self, self) } else { has_left(id, old self, self) }
+
   Relative { profile, presence } = @relative(id)
   if presence is :sent_home {
     fail calls.invalid("{profile.name} has already been sent home.")
   }
 
-  @relatives[id] = Relative { profile, presence: if is_here { :here } else { :expected } }
   if not is_here { @leave_set(id) }
+  @relatives[id] = Relative { profile, presence: if is_here { :here } else { :expected } }
 }
 
 pub fn Lineup.send_home(edit self, id: Int) {
@@ -43,6 +45,7 @@ pub fn Lineup.send_home(edit self, id: Int) {
   claim succeeds == (old @is_free_to_go(id) or (old @relatives).get(id)?.presence == :sent_home)
   claim if succeeds { @relatives.get(id)?.presence == :sent_home }
   claim identical(@requests, old @requests)
+  claim if fails { has_same_set(old self, self) } else { has_left(id, old self, self) }
 
   Relative { profile, presence } = @relative(id)
   if @request_needing(id) is some(request) {
@@ -50,12 +53,28 @@ pub fn Lineup.send_home(edit self, id: Int) {
   }
 
   if presence is :expected { fail calls.invalid("{profile.name} isn't here.") }
-  @relatives[id] = Relative { profile, presence: :sent_home }
   @leave_set(id)
+  @relatives[id] = Relative { profile, presence: :sent_home }
+}
+
+// Says that just this relative is off the set, and off each set that an undo could bring back.
+spec fn has_left(id: Int, was: Lineup, now: Lineup) -> Bool {
+  loses_only(id, was.on_set, now.on_set)
+    and now.takes.size == was.takes.size
+    and every i, earlier in was.takes {
+      now.takes[i].number == earlier.number
+        and loses_only(id, earlier.set_before, now.takes[i].set_before)
+    }
+}
+
+spec fn loses_only(id: Int, was: Group, now: Group) -> Bool {
+  every other: Int { now.has(other) == (other != id and was.has(other)) }
 }
 
 // Undoing a take won't put them back on it, even if they've returned by then.
 fn Lineup.leave_set(edit self, id: Int) {
+  claim has_left(id, old self, self)
+
   @on_set.swap_remove(id)
   for edit earlier in @takes { earlier.set_before.swap_remove(id) }
 }

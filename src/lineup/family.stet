@@ -66,9 +66,7 @@ spec fn is_kept_without(id: Int, was: Request, kept: Request?) -> Bool {
     kept is some(now)
       and now.title == was.title
       and now.progress == was.progress
-      and every other: Int {
-        now.people.has(other) == (other != id and was.people.has(other))
-      }
+      and loses_only(id, was.people, now.people)
   }
 }
 

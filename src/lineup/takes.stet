@@ -42,6 +42,13 @@ pub fn Lineup.mark_taken(edit self, people: Group) -> Int {
     }
   }
 
+  // Its people are now on the set, the set before is remembered, and any pick is over.
+  claim if succeeds {
+    identical(@on_set, people)
+      and identical(@takes, old @takes + [Take { number: result, set_before: old @on_set }])
+      and @picked is none
+  }
+
   @check_ready(people)
   number = @new_number()
   @move_requests(people, from: :wanted, to: :taken(number))
@@ -59,6 +66,15 @@ pub fn Lineup.undo_take(edit self, people: Group, number: Int) {
     moves_only(old @requests, @requests, people, :taken(number), :wanted)
   }
 
+  // Of all the groups that have stood on the set, just this take's is forgotten.
+  claim if succeeds {
+    if (old @takes).find_where(it => it.number == number) is some(at) {
+      forgets_take(at, old self, self)
+    } else {
+      has_same_set(old self, self)
+    }
+  }
+
   @want_again(people, from: :taken(number))
   at = @takes.find_where(it => it.number == number) else return
   undone = @takes.remove(at)
@@ -69,6 +85,32 @@ pub fn Lineup.undo_take(edit self, people: Group, number: Int) {
   } else {
     @on_set = undone.set_before
   }
+}
+
+spec fn forgets_take(at: Int, was: Lineup, now: Lineup) -> Bool {
+  now.takes.size == was.takes.size - 1
+    and (every i, it in now.takes {
+      it.number == was.takes[if i < at { i } else { i + 1 }].number
+    })
+    and every count in 0..=now.takes.size {
+      identical(now.set_after(count), was.set_after(if count <= at { count } else { count + 1 }))
+    }
+}
+
+// Returns who was on the set after `count` of the remembered takes, less anyone who has left.
+spec fn Lineup.set_after(self, count: Int) -> Group {
+  if 0 <= count < @takes.size { @takes[count].set_before } else { @on_set }
+}
+
+// A take can always be undone at once, and that brings back the set as it was. This is here to be
+// proved, and nothing calls it.
+pub fn undo_restores_set(edit lineup: Lineup, people: Group) -> Bool fails nothing {
+  claim result
+
+  before = copy lineup.on_set
+  number = lineup.mark_taken(people) catch _ { return true }
+  lineup.undo_take(people, number) catch _ { return false }
+  lineup.on_set == before
 }
 
 // It's 0 for a request that hasn't been taken.
@@ -83,6 +125,8 @@ pub fn Lineup.skip(edit self, people: Group) {
     moves_only(old @requests, @requests, people, :wanted, :skipped)
   }
 
+  claim identical(@picked, if succeeds and old @picked == people { none } else { old @picked })
+
   @check_wanted(people)
   @move_requests(people, from: :wanted, to: :skipped)
   if @picked == people { @picked = none }
@@ -92,6 +136,14 @@ pub fn Lineup.skip(edit self, people: Group) {
 pub fn Lineup.put_back(edit self, people: Group, from: Progress) {
   claim if fails { identical(self, old self) }
   claim if succeeds { moves_only(old @requests, @requests, people, from, :wanted) }
+
+  // For a retake everyone stays where they are, and each later take can still be undone.
+  claim identical(@on_set, old @on_set)
+  claim if succeeds and (old @takes).find_where(it => from == :taken(it.number)) is some(at) {
+    identical(@takes, (old @takes)[at + 1..])
+  } else {
+    identical(@takes, old @takes)
+  }
 
   @want_again(people, from)
 
@@ -113,6 +165,9 @@ fn Lineup.want_again(edit self, people: Group, from: Progress) {
 
 // Has this shot go next in place of the suggestion, or with none, goes back to the suggestion.
 pub fn Lineup.pick(edit self, people: Group?) {
+  claim succeeds == (people is not some(group) or (old @is_wanted(group) and old @are_here(group)))
+  claim identical(@picked, if fails { old @picked } else { people })
+
   if people is some(group) { @check_ready(group) }
   @picked = people
 }
