@@ -6,6 +6,12 @@ import ./shots
 const never_leaves = 24 * 60 * 60 * 1000
 
 fn leaving_time(lineup: Lineup, id: Int) -> Int {
+  claim if lineup.relatives.get(id)?.profile.leaves_at is some(at) {
+    result == at.ms_since_midnight() and result < never_leaves
+  } else {
+    result == never_leaves
+  }
+
   lineup.relatives.get(id)?.profile.leaves_at?.ms_since_midnight() else never_leaves
 }
 
@@ -59,6 +65,17 @@ pub fn suggestion(lineup: Lineup) -> Group? {
     }
   }
 
+  // No ready shot that ties with the suggestion was asked for before it.
+  spec asked = lineup.requests.values()
+  claim every place, other in asked {
+    if result is some(people)
+        and is_ready(lineup, other.people)
+        and deadline(lineup, other.people) == deadline(lineup, people)
+        and moves(lineup.on_set, other.people) == moves(lineup.on_set, people) {
+      any earlier in 0..=place { asked[earlier].people == people }
+    }
+  }
+
   // In a tie, a shot goes by its first request, even if that one was taken or skipped.
   ready = lineup.requests.values().filter(it => {
     (it.progress is :wanted or lineup.is_wanted(it.people)) and lineup.are_here(it.people)
@@ -70,6 +87,16 @@ pub fn suggestion(lineup: Lineup) -> Group? {
 // Returns the photographer's pick for as long as it's ready, and otherwise the suggestion.
 pub fn next(lineup: Lineup) -> Group? {
   claim if result is some(people) { is_ready(lineup, people) }
+  claim if lineup.picked is some(people) and is_ready(lineup, people) {
+    identical(result, lineup.picked)
+  } else {
+    identical(result, suggestion(lineup))
+  }
+
+  // The studio never stands idle while some shot could be taken.
+  claim every _, request in lineup.requests {
+    result is not none or not is_ready(lineup, request.people)
+  }
 
   if lineup.picked is some(people) and lineup.is_wanted(people) and lineup.are_here(people) {
     return people

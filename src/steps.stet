@@ -18,6 +18,8 @@ pub data UpNext { step: Step, reason: Reason }
 
 // Returns none while no shot has all of its people.
 pub fn up_next(family: Lineup, steps: [Step]) -> UpNext? {
+  claim result?.step.people == order.next(family).map(people => ids(people))
+
   people = try order.next(family)
   step = steps.first_where(it => it.people == ids(people)) else panic("the next shot is wanted")
   UpNext { step, reason: reason_for(family, people) }
@@ -60,4 +62,8 @@ fn changeover(from: Group, to: Group) -> Changeover {
   }
 }
 
-fn ids(people: Group) -> List<Int> { people.keys().sorted() }
+fn ids(people: Group) -> List<Int> {
+  claim result.size == people.size and every id: Int { result.has(id) == people.has(id) }
+
+  people.keys().sorted()
+}
