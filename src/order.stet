@@ -25,7 +25,9 @@ fn deadline(lineup: Lineup, people: Group) -> Int {
 }
 
 // Returns how many people step in or out between two shots.
-fn moves(from: Group, to: Group) -> Int {
+pub fn moves(from: Group, to: Group) -> Int {
+  claim result == to.keys().count(id => not from.has(id)) + from.keys().count(id => not to.has(id))
+
   to.count(id => not from.has(id)) + from.count(id => not to.has(id))
 }
 

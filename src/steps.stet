@@ -49,21 +49,42 @@ pub fn all(family: Lineup) -> List<Step> {
   })
 }
 
+// Says that whoever is in both groups stays, and that only the rest of them move.
+spec fn leads(cues: Changeover, from: Group, to: Group) -> Bool {
+  every id: Int {
+    cues.step_in.has(id) == (to.has(id) and not from.has(id))
+      and cues.stay.has(id) == (to.has(id) and from.has(id))
+      and cues.step_out.has(id) == (from.has(id) and not to.has(id))
+  }
+}
+
 fn changeover(from: Group, to: Group) -> Changeover {
+  claim leads(result, from, to)
+
+  // The moves that the order is chosen by are the ones that people are told to make.
+  claim result.step_in.size + result.step_out.size == order.moves(from, to)
+
   // Once people have stepped out and in as they're told, just those in the shot are on the set.
   claim every id: Int {
     to.has(id) == ((from.has(id) and not result.step_out.has(id)) or result.step_in.has(id))
   }
 
+  proof permutation_filter(ids(to), to.keys(), id => not from.has(id))
+  proof permutation_filter(ids(from), from.keys(), id => not to.has(id))
+  prove ids(to).filter(id => not from.has(id)).size == to.keys().count(id => not from.has(id))
+  prove ids(from).filter(id => not to.has(id)).size == from.keys().count(id => not to.has(id))
+  prove order.moves(from, to)
+    == to.keys().count(id => not from.has(id)) + from.keys().count(id => not to.has(id))
   Changeover {
-    step_in: ids(to.difference(from)),
-    stay: ids(to.intersection(from)),
-    step_out: ids(from.difference(to)),
+    step_in: ids(to).filter(id => not from.has(id)),
+    stay: ids(to).filter(id => from.has(id)),
+    step_out: ids(from).filter(id => not to.has(id)),
   }
 }
 
 fn ids(people: Group) -> List<Int> {
-  claim result.size == people.size and every id: Int { result.has(id) == people.has(id) }
+  claim is_permutation(result, people.keys())
+  claim every id: Int { result.has(id) == people.has(id) }
 
   people.keys().sorted()
 }
