@@ -33,6 +33,8 @@ pub fn moves(from: Group, to: Group) -> Int {
 
 // Of those that tie, it returns the first.
 fn best(lineup: Lineup, on_set: Group, candidates: [Group]) -> Group? {
+  claim if result is some(people) { is_among(people, candidates) } else { candidates.is_empty() }
+
   candidates.min_by(people => (deadline(lineup, people), moves(on_set, people)))
 }
 
@@ -110,14 +112,79 @@ pub fn next(lineup: Lineup) -> Group? {
 // Returns every wanted shot, in the order that they'd be suggested. Those that are waiting for
 // someone come last, as if everyone had arrived by then.
 pub fn running_order(lineup: Lineup) -> List<Group> {
-  var left = shots.groups(lineup).filter(people => lineup.is_wanted(people))
-  var ordered = List<Group>()
-  var upcoming = next(lineup) else best(lineup, lineup.on_set, left) else return []
-  loop {
-    left.retain(people => people != upcoming)
-    ordered.push(upcoming)
-    ready = left.filter(people => lineup.are_here(people))
-    upcoming =
-      best(lineup, upcoming, if ready.is_empty() { left } else { ready }) else return ordered
+  // No wanted shot is left out, none is made up, and none comes twice.
+  claim every _, request in lineup.requests {
+    request.progress is not :wanted or result.has(request.people)
   }
+
+  claim every people in result { lineup.is_wanted(people) }
+  claim every i in 0..result.size {
+    every j in 0..i { result[i] != result[j] }
+  }
+
+  claim if next(lineup) is some(people) { result.size > 0 and identical(result[0], people) }
+
+  wanted = shots.wanted(lineup)
+  first = next(lineup) else best(lineup, lineup.on_set, wanted) else return []
+  ordered = starting_with(lineup, first, wanted)
+  prove every people in wanted { lineup.is_wanted(people) }
+  prove every _, request in lineup.requests {
+    every people in wanted {
+      every it in ordered {
+        if people == request.people and it == people { it == request.people }
+      }
+    }
+  }
+
+  ordered
+}
+
+fn starting_with(lineup: Lineup, first: Group, wanted: [Group]) -> List<Group> {
+  claim result.size > 0 and identical(result[0], first)
+  claim every people in wanted { result.has(people) }
+  claim every people in result { identical(people, first) or is_among(people, wanted) }
+  claim every i in 0..result.size {
+    every j in 0..i { result[i] != result[j] }
+  }
+
+  var left: List<Group> = wanted
+  var ordered = List<Group>(), upcoming = first
+  loop {
+    invariant identical(if ordered.is_empty() { upcoming } else { ordered[0] }, first)
+    invariant every people in wanted { ordered.has(people) or is_among(people, left) }
+    invariant identical(upcoming, first) or is_among(upcoming, wanted)
+    invariant every people in left { is_among(people, wanted) }
+    invariant every people in ordered { identical(people, first) or is_among(people, wanted) }
+    invariant every done in ordered { upcoming != done }
+    invariant every done in ordered {
+      every people in left { people != done }
+    }
+
+    invariant every i in 0..ordered.size {
+      every j in 0..i { ordered[i] != ordered[j] }
+    }
+
+    cross_off(edit left, upcoming)
+    ordered.push(upcoming)
+    upcoming = best_after(lineup, upcoming, left) else return ordered
+  }
+}
+
+fn cross_off(edit left: List<Group>, done: Group) {
+  claim every people in left { people != done and is_among(people, old left) }
+  claim every people in old left { done == people or is_among(people, left) }
+
+  left.retain(people => people != done)
+}
+
+fn best_after(lineup: Lineup, previous: Group, left: [Group]) -> Group? {
+  claim if result is some(people) { is_among(people, left) } else { left.is_empty() }
+
+  ready = left.filter(people => lineup.are_here(people))
+  best(lineup, previous, if ready.is_empty() { left } else { ready })
+}
+
+// Unlike `has`, this lets a proof use one group in place of the other.
+spec fn is_among(people: Group, groups: [Group]) -> Bool {
+  any it in groups { identical(it, people) }
 }

@@ -21,6 +21,20 @@ pub fn groups(lineup: Lineup) -> List<Group> {
   found
 }
 
+// Returns those that are still to take, in the same order.
+pub fn wanted(lineup: Lineup) -> List<Group> {
+  claim every people in result { lineup.is_wanted(people) }
+  claim every _, request in lineup.requests {
+    request.progress is not :wanted or result.has(request.people)
+  }
+
+  listed = groups(lineup)
+  prove every _, request in lineup.requests {
+    every people in listed { if request.progress is :wanted and people == request.people { request.people == people and lineup.is_wanted(people) } }
+  }
+  listed.filter(people => lineup.is_wanted(people))
+}
+
 // A shot is wanted while any of its requests is. After that, its latest take counts.
 pub fn progress(lineup: Lineup, people: Group) -> Progress {
   if lineup.is_wanted(people) { return :wanted }

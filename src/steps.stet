@@ -37,20 +37,78 @@ fn reason_for(family: Lineup, people: Group) -> Reason {
 }
 
 pub fn all(family: Lineup) -> List<Step> {
+  claim result.size == order.running_order(family).size
+  claim every i, people in order.running_order(family) { result[i].people == ids(people) }
+
+  // Each shot's cues lead to it from the shot before, or for the first, from the set as it is.
+  claim every i, step in result {
+    leads(
+      step.changeover,
+      if i == 0 { ids(family.on_set) } else { result[i - 1].people },
+      step.people,
+    )
+  }
+
+  // “Then free to go” names just those in the shot who are in no later one.
+  claim every i, step in result {
+    every id: Int {
+      step.finished.has(id)
+        == (step.people.has(id)
+          and every later in i + 1..result.size { not result[later].people.has(id) })
+    }
+  }
+
+  // Nobody is told that they can go before they've been in every photograph that's wanted of them.
+  claim every i, step in result {
+    every _, request in family.requests {
+      if request.progress is :wanted and any id in step.finished { request.people.has(id) } {
+        any done in 0..=i { lists(result[done].people, request.people) }
+      }
+    }
+  }
+
   ordered = order.running_order(family)
-  List.filled_by(ordered.size, i => {
+  listed = List.filled_by(ordered.size, i => {
     people = ids(ordered[i])
     Step {
       people,
       changeover: changeover(if i == 0 { family.on_set } else { ordered[i - 1] }, ordered[i]),
       missing: people.filter(id => not family.is_here(id)),
-      finished: people.filter(id => not ordered[i + 1..].any(later => later.has(id))),
+      finished: finished_at(ordered, i),
     }
   })
+
+  prove every i in 0..ordered.size { lists(listed[i].people, ordered[i]) }
+  prove every _, request in family.requests {
+    every i in 0..ordered.size {
+      if ordered[i] == request.people { lists(listed[i].people, request.people) }
+    }
+  }
+
+  prove every _, request in family.requests {
+    if request.progress is :wanted {
+      any i in 0..ordered.size { lists(listed[i].people, request.people) }
+    }
+  }
+
+  listed
+}
+
+fn finished_at(ordered: [Group], at: Int) -> List<Int> {
+  require 0 <= at < ordered.size
+  claim every id: Int {
+    result.has(id)
+      == (ordered[at].has(id)
+        and every later in at + 1..ordered.size { not ordered[later].has(id) })
+  }
+
+  rest = ordered[at + 1..]
+  prove every later in at + 1..ordered.size { identical(ordered[later], rest[later - at - 1]) }
+  ids(ordered[at]).filter(id => not rest.any(later => later.has(id)))
 }
 
 // Says that whoever is in both groups stays, and that only the rest of them move.
-spec fn leads(cues: Changeover, from: Group, to: Group) -> Bool {
+spec fn leads(cues: Changeover, from: [Int], to: [Int]) -> Bool {
   every id: Int {
     cues.step_in.has(id) == (to.has(id) and not from.has(id))
       and cues.stay.has(id) == (to.has(id) and from.has(id))
@@ -59,7 +117,7 @@ spec fn leads(cues: Changeover, from: Group, to: Group) -> Bool {
 }
 
 fn changeover(from: Group, to: Group) -> Changeover {
-  claim leads(result, from, to)
+  claim leads(result, ids(from), ids(to))
 
   // The moves that the order is chosen by are the ones that people are told to make.
   claim result.step_in.size + result.step_out.size == order.moves(from, to)
@@ -82,9 +140,13 @@ fn changeover(from: Group, to: Group) -> Changeover {
   }
 }
 
+spec fn lists(listed: [Int], people: Group) -> Bool {
+  every id: Int { listed.has(id) == people.has(id) }
+}
+
 fn ids(people: Group) -> List<Int> {
   claim is_permutation(result, people.keys())
-  claim every id: Int { result.has(id) == people.has(id) }
+  claim lists(result, people)
 
   people.keys().sorted()
 }
