@@ -37,6 +37,15 @@ pub data Board {
 }
 
 export query get(user: User, db: State, id: Text) -> Board {
+  // What's proved of the next shot, the running order and who is free holds of what's sent.
+  claim if succeeds and access.open(db, user, id, :see) returns saved {
+    identical(result.steps, steps.all(saved.sitting.lineup))
+      and identical(result.up_next, steps.up_next(saved.sitting.lineup, result.steps))
+      and every relative_id, shown in result.people {
+        shown.id == relative_id and shown.is_free_to_go == saved.sitting.lineup.is_free_to_go(relative_id)
+      }
+  }
+
   opened = access.open(db, user, id, :see)
   family = opened.sitting.lineup
   listed = all_shots(family)

@@ -18,11 +18,56 @@ pub data UpNext { step: Step, reason: Reason }
 
 // Returns none while no shot has all of its people.
 pub fn up_next(family: Lineup, steps: [Step]) -> UpNext? {
+  proved require identical(steps, all(family))
   claim result?.step.people == order.next(family).map(people => ids(people))
+  claim if result is some(shown) {
+    identical(shown.step, steps[0])
+      and leads(shown.step.changeover, ids(family.on_set), shown.step.people)
+  }
+
+  // “Last shot for” names just those in it whom no other wanted shot needs.
+  claim if result is some(shown) and order.next(family) is some(people) {
+    every id: Int {
+      shown.step.finished.has(id)
+        == (people.has(id) and every _, request in family.requests {
+          request.progress is not :wanted or not request.people.has(id) or request.people == people
+        })
+    }
+  }
 
   people = try order.next(family)
   step = steps.first_where(it => it.people == ids(people)) else panic("the next shot is wanted")
+
+  // Whoever isn't finished is in a later shot, which some request for other people still wants.
+  spec ordered = order.running_order(family)
+  prove every later in 1..ordered.size {
+    every _, request in family.requests {
+      if request.people == ordered[later] {
+        request.people != people and lists(steps[later].people, request.people)
+      }
+    }
+  }
+
+  prove every later in 1..steps.size {
+    every id in steps[later].people {
+      any _, request in family.requests {
+        request.progress is :wanted and request.people.has(id) and request.people != people
+      }
+    }
+  }
+
   UpNext { step, reason: reason_for(family, people) }
+}
+
+// The shot that's shown can be taken, and of its people, just those who were told that it's their
+// last are then free to go. This is here to be proved, and nothing calls it.
+pub fn last_shot_frees(edit family: Lineup, id: Int) -> Bool fails nothing {
+  claim result
+
+  people = order.next(family) else return true
+  shown = up_next(family, all(family)) else return false
+  _ = family.mark_taken(people) catch _ { return false }
+  shown.step.finished.has(id) == (people.has(id) and family.is_free_to_go(id))
 }
 
 fn reason_for(family: Lineup, people: Group) -> Reason {

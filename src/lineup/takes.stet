@@ -42,6 +42,8 @@ pub fn Lineup.mark_taken(edit self, people: Group) -> Int {
     }
   }
 
+  claim every id, _ in @requests { (old @requests).has(id) }
+
   // Its people are now on the set, the set before is remembered, and any pick is over.
   claim if succeeds {
     identical(@on_set, people)
