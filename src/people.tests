@@ -1,6 +1,7 @@
-import test_tabs { open_tab }
-import server/scenarios { TestClient, anonymous, checkpoint }
-import ./account { mailed_code, signed_in }
+import tasks
+import test_tabs { css, open_tab }
+import server/scenarios { TestClient, anonymous, checkpoint, stored_rows }
+import ./account { joined, mailed_code, signed_in }
 import ./main { play }
 import ./people
 import ./reset
@@ -55,5 +56,87 @@ test "an admin can disable another, even the first, but not themselves" with sce
     ann.send(Server.people.set_disabled(id_of(ann, "admin"), true))
     expect first.send(Server.people.list()) fails e and e.kind is :signed_out
     expect ann.send(Server.people.set_disabled(ann_id, true)) fails e and e.kind is :forbidden
+  })
+}
+
+// ## Withdrawing an invitation
+
+// Returns their account's id and their link's code, which they haven't used.
+fn pending(name: Str, role: Role) -> (Text, Text) {
+  (admin, since) = (signed_in("admin"), checkpoint())
+  admin.send(Server.people.invite(name, "{name}@example.com", role))
+  (id_of(admin, name), mailed_code(name, since))
+}
+
+fn emails(staff: TestClient) -> List<Text> {
+  staff.send(Server.people.list()).map(person => person.email).sorted()
+}
+
+test "withdrawing an invitation ends its link and its role, and frees the address"
+    with scenarios, test_tabs {
+  play(() => {
+    ((_, code), (_, other_code)) = (pending("ann", :photographer), pending("bo", :customer))
+    admin = signed_in("admin")
+    office = admin.open_tab("/people")
+    office.click("Delete ann@example.com")
+    expect office.count(css(".list li")) == 2
+    expect emails(admin) == ["admin@example.com", "bo@example.com"]
+    expect stored_rows("names").size == 2
+
+    expect anonymous().send(Server.reset.set_password(code, "a-password")) fails e
+      and e.message == "This link has been used or has expired."
+    anonymous().send(Server.reset.set_password(other_code, "a-password"))
+    expect not joined("ann").send(Server.account.is_staff())
+  })
+}
+
+test "an invitation that has been accepted can't be withdrawn" with scenarios, test_tabs {
+  play(() => {
+    ((ann, id), admin) = (invited("ann"), signed_in("admin"))
+    office = admin.open_tab("/people")
+    expect office.is_visible("Disable ann@example.com")
+      and not office.is_visible("Delete ann@example.com")
+    expect admin.send(Server.people.withdraw(id)) fails e and e.code == "in_use"
+    expect ann.send(Server.account.my_name()) == "ann"
+  })
+}
+
+test "a photographer can withdraw only a customer's invitation, and a customer nobody's"
+    with scenarios {
+  play(() => {
+    ((pat, _), bo) = (invited("pat", :photographer), joined("bo"))
+    role = each(Role.customer, :photographer, :admin)
+    (id, code) = pending("ann", role)
+    withdrawing = Server.people.withdraw(id)
+    expect anonymous().send(withdrawing) fails e and e.kind is :signed_out
+    expect bo.send(withdrawing) fails e and e.kind is :forbidden
+    if role is :customer {
+      pat.send(withdrawing)
+      expect not emails(pat).has("ann@example.com")
+    } else {
+      expect pat.send(withdrawing) fails e and e.kind is :forbidden
+      anonymous().send(Server.reset.set_password(code, "a-password"))
+      expect signed_in("ann").send(Server.account.my_name()) == "ann"
+    }
+  })
+}
+
+test "if an invitation is withdrawn just as it's accepted, exactly one of the two happens"
+    with scenarios {
+  play(() => {
+    ((id, code), admin) = (pending("ann", :photographer), signed_in("admin"))
+    simulate(only: [], () => {
+      replies = tasks.map_index(2, i => if i == 0 {
+        admin.post_call(Server.people.withdraw(id))
+      } else {
+        anonymous().post_call(Server.reset.set_password(code, "a-password"))
+      })
+
+      (was_withdrawn, was_accepted) = (replies[0].status() == 200, replies[1].status() == 200)
+      signing_in = anonymous().post_call(Server.account.sign_in("ann@example.com", "a-password"))
+      expect was_withdrawn != was_accepted
+      expect emails(admin).has("ann@example.com") == was_accepted
+      expect (signing_in.status() == 200) == was_accepted
+    })
   })
 }
