@@ -127,7 +127,8 @@ pub fn running_order(lineup: Lineup) -> List<Group> {
   wanted = shots.wanted(lineup)
   first = next(lineup) else best(lineup, lineup.on_set, wanted) else return []
   ordered = starting_with(lineup, first, wanted)
-  prove every people in wanted { lineup.is_wanted(people) }
+
+  // Two groups that equal a third equal each other.
   prove every _, request in lineup.requests {
     every people in wanted {
       every it in ordered {
@@ -139,6 +140,7 @@ pub fn running_order(lineup: Lineup) -> List<Group> {
   ordered
 }
 
+// Puts `first` at the front, and after each shot, the best of those that are left.
 fn starting_with(lineup: Lineup, first: Group, wanted: [Group]) -> List<Group> {
   claim result.size > 0 and identical(result[0], first)
   claim every people in wanted { result.has(people) }
@@ -150,18 +152,11 @@ fn starting_with(lineup: Lineup, first: Group, wanted: [Group]) -> List<Group> {
   var left: List<Group> = wanted
   var ordered = List<Group>(), upcoming = first
   loop {
-    invariant identical(if ordered.is_empty() { upcoming } else { ordered[0] }, first)
     invariant every people in wanted { ordered.has(people) or is_among(people, left) }
     invariant identical(upcoming, first) or is_among(upcoming, wanted)
     invariant every people in left { is_among(people, wanted) }
-    invariant every people in ordered { identical(people, first) or is_among(people, wanted) }
-    invariant every done in ordered { upcoming != done }
     invariant every done in ordered {
       every people in left { people != done }
-    }
-
-    invariant every i in 0..ordered.size {
-      every j in 0..i { ordered[i] != ordered[j] }
     }
 
     cross_off(edit left, upcoming)

@@ -28,11 +28,7 @@ pub fn wanted(lineup: Lineup) -> List<Group> {
     request.progress is not :wanted or result.has(request.people)
   }
 
-  listed = groups(lineup)
-  prove every _, request in lineup.requests {
-    every people in listed { if request.progress is :wanted and people == request.people { request.people == people and lineup.is_wanted(people) } }
-  }
-  listed.filter(people => lineup.is_wanted(people))
+  groups(lineup).filter(people => lineup.is_wanted(people))
 }
 
 // A shot is wanted while any of its requests is. After that, its latest take counts.

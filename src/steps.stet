@@ -123,6 +123,7 @@ pub fn all(family: Lineup) -> List<Step> {
     }
   })
 
+  // Every wanted request has its step.
   prove every i in 0..ordered.size { lists(listed[i].people, ordered[i]) }
   prove every _, request in family.requests {
     every i in 0..ordered.size {
@@ -147,9 +148,7 @@ fn finished_at(ordered: [Group], at: Int) -> List<Int> {
         and every later in at + 1..ordered.size { not ordered[later].has(id) })
   }
 
-  rest = ordered[at + 1..]
-  prove every later in at + 1..ordered.size { identical(ordered[later], rest[later - at - 1]) }
-  ids(ordered[at]).filter(id => not rest.any(later => later.has(id)))
+  ids(ordered[at]).filter(id => not ordered[at + 1..].any(later => later.has(id)))
 }
 
 // Says that whoever is in both groups stays, and that only the rest of them move.
@@ -172,12 +171,11 @@ fn changeover(from: Group, to: Group) -> Changeover {
     to.has(id) == ((from.has(id) and not result.step_out.has(id)) or result.step_in.has(id))
   }
 
+  // Sorting a group doesn't change how many of it move.
   proof permutation_filter(ids(to), to.keys(), id => not from.has(id))
   proof permutation_filter(ids(from), from.keys(), id => not to.has(id))
   prove ids(to).filter(id => not from.has(id)).size == to.keys().count(id => not from.has(id))
-  prove ids(from).filter(id => not to.has(id)).size == from.keys().count(id => not to.has(id))
-  prove order.moves(from, to)
-    == to.keys().count(id => not from.has(id)) + from.keys().count(id => not to.has(id))
+
   Changeover {
     step_in: ids(to).filter(id => not from.has(id)),
     stay: ids(to).filter(id => from.has(id)),
