@@ -42,7 +42,8 @@ export query get(user: User, db: State, id: Text) -> Board {
     identical(result.steps, steps.all(saved.sitting.lineup))
       and identical(result.up_next, steps.up_next(saved.sitting.lineup, result.steps))
       and every relative_id, shown in result.people {
-        shown.id == relative_id and shown.is_free_to_go == saved.sitting.lineup.is_free_to_go(relative_id)
+        shown.id == relative_id
+          and shown.is_free_to_go == saved.sitting.lineup.is_free_to_go(relative_id)
       }
   }
 

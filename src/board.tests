@@ -134,6 +134,18 @@ test "Undo brings back the shot, with the same people to move" {
   })
 }
 
+test "after a retake is undone, its people are told to stay put" {
+  play(() => {
+    scene = Scene()
+    tab = studio_tab(scene.pat, scene.id)
+    for button in ["Mark as taken", "Taken (1)", "Retake The twins", "Mark as taken", "Undo"] {
+      tab.click(button)
+    }
+
+    expect cues(tab) == ["", "Min, Joon", ""]
+  })
+}
+
 test "an empty session says what's missing" {
   play(() => {
     pat = photographer()
