@@ -3,6 +3,7 @@
 ## Open questions
 - **Do early leavers rank among themselves?** The brief only says that they come first. Here each has a time, and whoever leaves soonest comes first, even if that moves more people.
 - **What if a group is asked for again after it was taken?** It's still one shot, and it becomes wanted again, since a second picture costs less than a missed one.
+- **Does a shot that's asked for again keep its place in a tie?** Yes, as a retake does, since it's the same shot.
 - **What if a new request names someone who was already sent home?** It's refused, with their name. If they're still in the building, the photographer calls them back, and it can then be added.
 - **What if someone has to go while a shot still needs them?** They can't be sent home. The photographer skips those shots, which the customer sees, or unticks the person, and the shots wait.
 - **Is there one studio?** Yes. Every photographer sees every session.
@@ -21,6 +22,9 @@ At the studio:
 - A shot is suggested, or marked as taken, only when everyone in it is here.
 - Of the shots that are ready, the one with the earliest leaver is suggested. Among equals, it's the one for which the fewest people step in or out.
 - Requests that name the same people are one shot, however they came to name them.
+- Skipping, editing or removing one thing leaves the other wanted requests alone.
+- Nobody is told that a shot is their last while a later one needs them.
+- Everyone on the set is here, and nobody is told to step out of a shot that they're in.
 - A request names at least one person, and only people who are on the list.
 
 ## Other rules
@@ -34,4 +38,5 @@ At the studio:
 - A request that has been taken can't be changed or removed, and nor can anyone in it be removed.
 - Removing a relative takes them out of their requests, and removes any request that was for them alone. Someone who is ticked off as here can't be removed.
 - A session can't be booked for, or moved to, a day that has passed. One whose day has passed still works.
+- An invitation can be withdrawn until it's accepted, which ends its link. A photographer can withdraw only a customer's.
 - A customer has up to 50 sessions, and a session up to 150 relatives and 200 requests.

@@ -9,23 +9,30 @@ Open http://127.0.0.1:8081, sign in as that admin, and press **Try a sample** fo
 [NOTES.md](NOTES.md) has the rules, and what was decided where the brief is silent.
 
 ## What's proved
-`stet prove` shows these for every family and every list of requests.
+`stet prove` shows these for every family and every list of requests. They're about calls that return, so they don't rule out a panic or an endless loop, and they trust Stet's store.
 
 | Rule | Where |
 |-|-|
 | After any change, no wanted shot needs someone who has been sent home. Anyone who is here and isn't needed can be sent | src/lineup.stet, src/lineup/arrivals.stet |
 | A request names at least one person, and only people on the list | src/lineup.stet |
-| The shot that's suggested or picked to go next is wanted, and everyone in it is here. If any shot is ready, one is suggested | src/order.stet |
-| No ready shot has an earlier leaver than the suggestion, or has one as early and moves fewer people. Looking up the leaving times and counting the moves are only tested | src/order.stet |
+| A wanted request stays as it is until that very request is edited or removed, or its shot is taken or skipped. Removing a relative takes only them out of it, and keeps it if it names anyone else | src/lineup.stet, src/lineup/ |
+| The suggestion is wanted, and everyone in it is here. If any shot is ready, one is suggested | src/order.stet |
+| No ready shot has an earlier leaver than the suggestion, or has one as early and moves fewer people. The moves counted are the ones that people would be told to make | src/order.stet, src/steps.stet |
+| A tie goes to the shot with the earliest request in the list. That the list stays in the order of asking is only tested | src/order.stet |
+| “Up next” is the photographer's pick while that's ready, and otherwise the suggestion. A pick lasts until it's changed or skipped, or any shot is taken. The reason that's given for the choice is only tested | src/order.stet, src/steps.stet, src/lineup/takes.stet |
 | Requests for the same people are listed as one shot, and none is left out | src/shots.stet |
 | A shot can be marked as taken just when it's wanted and its people are here. That answers every request for those people, and no other | src/lineup/takes.stet |
-| Stepping out and in as told turns one group into the next. Knowing who is on the set is only tested | src/steps.stet |
+| A take puts just its people on the set, and unticking someone or sending them home takes just them off. Undoing the latest take brings back the set before it, less anyone who has left since. Nothing else changes the set, and everyone on it is here. That Undo still finds its take after a mix of other steps is only tested | src/lineup.stet, src/lineup/ |
+| The running order has each wanted shot once, and begins with the one that's up next. The order of the rest is only tested | src/order.stet |
+| Whoever is in both a shot and the one before stays put, and just the others step in or out. The first shot's cues start from the set | src/steps.stet |
+| “Then free to go” names just those in a shot who are in no later one, so nobody before all their wanted shots. “Last shot for” names just those in the next shot who will be free to go once it's taken | src/steps.stet |
+| The board that the page is sent has that next shot and that running order, and marks someone as free just when they're here and no wanted shot needs them | src/board.stet |
 | A customer can open only her own sessions, and never for the photographer's part. That each call asks for the right permission is only tested | src/access.stet |
 
 The server also checks on every save that a customer changes only her own sessions, records nothing that happens at the studio, and that no session changes hands (src/state.stet).
 
 ## What's only tested
-Everything else, including all that the page shows, the rest of the running order, its times, and accounts. `stet test` compares the order with a plain model, and plays the page as several people at once, with stale screens, races, lost replies and crashes. `stet test --scripts` also opens the built page in Chromium, and runs the largest session through the built server.
+Everything else, including how the page draws the board, that each call makes the change that it names, the running order's times, and accounts and invitations. `stet test` compares any mix of takes, skips, picks, retakes, undos, edits and arrivals with a plain model (src/model.tests). It also plays the page as several people at once, with stale screens, races, lost replies and crashes. `stet test --scripts` also opens the built page in Chromium, and runs the largest session through the built server.
 
 The order is chosen one shot at a time, as the brief says, so it may not have the fewest moves over a whole session.
 
