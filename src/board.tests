@@ -240,3 +240,19 @@ test "a shot that was taken out of turn is counted, and can be retaken" {
     expect tab.is_visible("0 of 8 taken")
   })
 }
+
+// ## When someone else changes what's up next
+
+test "a request that arrives during a shot isn't marked as taken in its place" {
+  play(() => {
+    scene = Scene()
+    tab = studio_tab(scene.pat, scene.id)
+    expect headline(tab)[0] == "The twins"
+
+    // Pat is looking through the camera.
+    scene.ask_for("Portrait", [nana_id])
+    wait(20s)
+    tab.click("Mark as taken")
+    expect free_to_go(tab).is_empty() and tab.is_visible("0 of 2 taken")
+  })
+}
