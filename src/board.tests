@@ -1,10 +1,11 @@
 // The studio screen, as the photographer and the customer see it.
+import calls { Edit, Seen }
 import test_tabs { BrowserTab, css }
 import server/scenarios { TestClient, becomes_true, wait }
 import ./main { play }
-import ./requests { fill_in_request }
+import ./requests { Wish, fill_in_request }
 import ./sittings { booked, photographer, sample_for }
-import ./studio { Scene, min_id, nana_id }
+import ./studio { Scene, joon_id, min_id, nana_id }
 
 with scenarios, test_tabs
 
@@ -254,5 +255,67 @@ test "a request that arrives during a shot isn't marked as taken in its place" {
     wait(20s)
     tab.click("Mark as taken")
     expect free_to_go(tab).is_empty() and tab.is_visible("0 of 2 taken")
+  })
+}
+
+// Each of these but `ask` is done to the shot that's up next.
+type Meddling = ask | regroup | remove | shoot | skip | untick | pick_last
+
+fn next_shot(shown: Board) -> Shot? {
+  copy shown.shots.first_where(it => shown.up_next?.step.people == it.people)
+}
+
+// No tab sends these calls, so to each tab they're someone else's.
+fn meddle(scene: Scene, meddling: Meddling) {
+  if meddling is :ask { return scene.ask_for("Portrait", [nana_id]) }
+  (id, shown) = (scene.id, scene.board())
+  next = next_shot(shown) else return
+  request = next.requests.first_where(it => it.progress is :wanted) else panic("it's wanted")
+  wish = Wish { title: request.title, people: next.people }
+  match meddling {
+    :ask => never
+    :regroup => {
+      change = Edit.of(wish, Wish { ..wish, people: [joon_id, nana_id] })
+      _ = scene.ann.send(Server.requests.update(id, request.id, change))
+    }
+    :remove => scene.ann.send(Server.requests.remove(id, request.id, Seen.of(wish)))
+    :shoot => _ = scene.pat.send(Server.studio.mark_taken(id, Seen.of(next)))
+    :skip => scene.pat.send(Server.studio.skip(id, Seen.of(next)))
+    :untick => scene.pat.send(Server.studio.set_here(id, next.people[0], false))
+    :pick_last => {
+      last = shown.steps.last_where(it => it.missing.is_empty())
+      scene.pat.send(Server.studio.pick(id, last?.people))
+    }
+  }
+}
+
+test "whatever others do during a shot, a press marks that one, or else has to be repeated" {
+  set_time_limit(2m)
+  meddlings = [each(Meddling.all), each(Meddling.all)]
+  play(() => {
+    scene = Scene()
+    scene.ask_for("Everyone", [min_id, joon_id, nana_id])
+    tab = studio_tab(scene.pat, scene.id)
+    posed = next_shot(scene.board())
+    var was_disturbed = false
+    for meddling in meddlings {
+      meddle(scene, meddling)
+      wait(5s)
+      if next_shot(scene.board()) != posed { was_disturbed = true }
+    }
+
+    before = scene.board()
+    shown = next_shot(before) else return
+    tab.click("Mark as taken")
+    was_stopped = scene.board() == before
+    if shown != posed { expect was_stopped }
+    if was_stopped {
+      expect was_disturbed
+      wait(1s)
+      tab.click("Mark as taken")
+    }
+
+    marked = scene.board().shots.filter(it => not before.shots.has(it))
+    expect marked.map(it => it.people) == [shown.people] and marked[0].progress is :taken(_)
   })
 }
