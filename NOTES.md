@@ -31,6 +31,7 @@ At the studio:
 - If two shots tie, the one that was asked for first is suggested. A shot goes by the earliest of its requests, even one that was taken or skipped, and a request keeps its place when it's edited.
 - The people on the set are those from the last shot taken, less anyone who has left since, even if they've come back. A take that was undone doesn't count as taken, but one that was put back for a retake does.
 - A photographer may pick another ready shot to be next. Both screens show it in place of the suggestion while its people are here, until it's skipped or any shot is taken.
+- After someone else has changed what's up next, the first press of “Mark as taken” saves nothing and says so, since it may have been meant for the earlier shot.
 - A skipped shot isn't wanted, and isn't counted in “3 of 8 taken”. It's wanted again if the photographer puts it back, or the customer asks for it again or changes who is in it.
 - Sending several people home is all or nothing.
 - The running order puts shots that are waiting for someone last, and gives times only until the first shot is taken.

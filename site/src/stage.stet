@@ -1,14 +1,22 @@
 // The next shot, and who moves for it, in type that can be read at arm's length.
-import calls
+import calls { Seen }
 import icons { Icon }
 import locale
-import ../../src/board { Board }
+import ../../src/board { Board, Shot }
 import ../../src/steps { Reason, UpNext }
 import ./directing
 import ./names { NameTags, names_of, people_with, shot_of, title_of }
 
+// Stands for the next shot while there's none.
+const no_shot = Shot { people: [], requests: [], progress: :skipped }
+
 pub view Stage(session: Board) {
   live summary = session.summary
+  live shot = session.up_next.map(it => shot_of(session, it.step)) else no_shot
+
+  // Someone else may change what's next while the photographer is looking through the camera. This
+  // outlasts each shot's view, so that it stops the press that was meant for the earlier shot.
+  live decision = calls.deciding_on(@shot)
 
   <section class="stage dark" aria-label="Next shot">
     <header class="row">
@@ -24,17 +32,16 @@ pub view Stage(session: Board) {
     </header>
     if session.up_next is some(up_next) {
       // The key keeps the second half of a double tap from marking the following shot too.
-      <NextShot key={up_next.step.people} session={session} up_next={up_next}/>
+      <NextShot key={up_next.step.people} session={session} up_next={up_next} seen={@decision.seen}/>
     } else {
       <Idle session={session}/>
     }
   </section>
 }
 
-view NextShot(session: Board, up_next: UpNext) {
+view NextShot(session: Board, up_next: UpNext, seen: Seen<Shot>) {
   live step = up_next.step
   live shot = shot_of(session, @step)
-  live decision = calls.deciding_on(@shot)
 
   <hgroup>
     <h2>{title_of(@shot)}</h2>
@@ -75,7 +82,7 @@ view NextShot(session: Board, up_next: UpNext) {
     if session.may_direct {
       <button
         class="shutter end"
-        on.click={await directing.mark_taken(session.summary.id, @decision.seen)}
+        on.click={await directing.mark_taken(session.summary.id, seen)}
       >
         <Icon name={icons.camera}/>"Mark as taken"
       </button>
