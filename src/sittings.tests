@@ -1,8 +1,10 @@
+import tasks
 import test_tabs { css }
 import time
 import server/scenarios { TestClient, anonymous, kill, start, wait }
 import ./account { joined, signed_in }
 import ./booking { Title }
+import ./lineup { Lineup, Profile }
 import ./main { play }
 import ./people { invited }
 
@@ -165,4 +167,36 @@ test "a session isn't deleted from a screen that missed a change to it" {
     _ = ann.send(Server.sittings.update(id, Edit.of(seen.booking, booking_for("Wedding"))))
     expect ann.send(Server.sittings.delete(Seen.of(seen))) fails e and e.code == "changed_elsewhere"
   })
+}
+
+// ## What the first screen costs
+
+// No two requests name the same people, but they differ only in the last few, which makes them the
+// slowest to compare.
+fn crowd(relative_count: Int, request_count: Int) -> Lineup {
+  var family = Lineup()
+  for n in 1..=relative_count { _ = family.add_relative(Profile { name: "Cousin {n}" }) }
+  for n in 0..request_count {
+    left_out = [relative_count - n % 20, relative_count - 20 - n / 20]
+    _ = family.add_request(
+      "Group",
+      Set.of(family.relatives.keys().filter(id => not left_out.has(id))),
+    )
+  }
+
+  family
+}
+
+// Lists `count` sessions that each have this family, and fails if that goes over the limits.
+fn list_within(limits: tasks.Limits, count: Int, family: Lineup) -> List<Summary> {
+  var db = State {}
+  sitting = Sitting { booking: booking_for("Everyone"), lineup: family }
+  for n in 0..count { db.sittings.insert("{n}", Private("ann", sitting)) }
+  tasks.isolated(limits: limits, () => list(backend.fake_user("ann"), db))
+}
+
+// Four customers can book as many as this, and a photographer's list has them all.
+test "200 of the largest sessions are listed within a request's memory" {
+  set_time_limit(2m)
+  expect list_within(tasks.Limits { memory: 256 << 20 }, 200, crowd(150, 200)).size == 200
 }
