@@ -200,3 +200,18 @@ test "200 of the largest sessions are listed within a request's memory" {
   set_time_limit(2m)
   expect list_within(tasks.Limits { memory: 256 << 20 }, 200, crowd(150, 200)).size == 200
 }
+
+// A test counts CPU time in steps, so this doesn't depend on the machine.
+test "a list holds few sessions at a time, and its work is in proportion to what they name" {
+  set_time_limit(2m)
+  (count, relative_count, request_count) = (each(2, 20), each(40, 150), each(20, 200))
+  named = relative_count * request_count
+  limits = tasks.Limits {
+    memory: (1 << 20) + 200 * named,
+    cpu: :total(50ms + 1ms * (count * named / 1000)),
+  }
+
+  listed = list_within(limits, count, crowd(relative_count, request_count))
+  expect listed.map(it => (it.relative_count, it.shot_count))
+    == List.filled(count, (relative_count, request_count))
+}
