@@ -49,15 +49,14 @@ pub fn open(db: State, user: User, id: Str, action: Action) -> Opened {
   Opened { id, owner: stored.owner, sitting }
 }
 
-// Returns every sitting that `user` may see.
-pub fn visible(db: State, user: User) -> List<Opened> {
-  ids = if sees_every_sitting(user) {
+// Returns the id of every sitting that `user` may see. Open them one at a time, since copies of all
+// of them may not fit in a request's memory.
+pub fn visible_ids(db: State, user: User) -> List<Text> {
+  if sees_every_sitting(user) {
     db.sittings.all().keys()
   } else {
     db.sittings.all_with_key(it => it.owner, user.id).keys()
   }
-
-  ids.map(id => open(db, user, id, :see))
 }
 
 pub fn Opened.save(self, edit db: State) { db.sittings.put(@id, Private(@owner, @sitting)) }

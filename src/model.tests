@@ -2,8 +2,11 @@
 // step compares what the screens would show. The model calls none of the program's logic. It keeps
 // no set, but works that out from a diary of all that has happened.
 import time
+import ./access { Opened }
 import ./lineup { Group, Lineup, Presence, Profile, Progress }
 import ./order
+import ./sittings { booking_for }
+import ./state { Sitting, State }
 import ./steps { Changeover, Reason, Step, UpNext }
 
 // With only four relatives, groups often overlap, tie and repeat.
@@ -122,6 +125,20 @@ fn Model.up_next(self) -> UpNext? {
   }
 
   UpNext { step, reason }
+}
+
+// Returns the two numbers in “3 of 8 taken”.
+fn Model.tally(self) -> (Int, Int) {
+  var taken = 0, wanted = 0
+  for members in u8(1)..=15 {
+    if @has(members, :wanted) {
+      wanted += 1
+    } else if @wishes.any(it => it.members == members and it.progress is :taken(_)) {
+      taken += 1
+    }
+  }
+
+  (taken, taken + wanted)
 }
 
 // ## Taking a step in both
@@ -289,6 +306,10 @@ fn Session.expect_agreement(self) {
   shown = steps.all(@family)
   expect shown == @model.running_order()
   expect steps.up_next(@family, shown) == @model.up_next()
+
+  sitting = Sitting { booking: booking_for("Reunion"), lineup: @family }
+  summary = sittings.summarize(State {}, Opened { id: "1", owner: "ann", sitting })
+  expect (summary.taken_count, summary.shot_count) == @model.tally()
 }
 
 // A mistake may take five particular steps to show, and generated lists are short. So the actions

@@ -41,3 +41,14 @@ pub fn progress(lineup: Lineup, people: Group) -> Progress {
 
   if latest > 0 { :taken(latest) } else { :skipped }
 }
+
+// Returns how many shots have a request whose progress matches. A photographer's first screen asks
+// this of every session, so unlike `groups`, it doesn't compare each request with all the others.
+pub fn count_with(lineup: Lineup, matches: fn(Progress) -> Bool) -> Int {
+  var found = Set<List<Int>>()
+  for _, request in lineup.requests {
+    if matches(request.progress) { found.add(request.people.keys().sorted()) }
+  }
+
+  found.size
+}

@@ -24,20 +24,20 @@ pub data Summary {
 
 pub fn summarize(db: State, opened: access.Opened) -> Summary {
   family = opened.sitting.lineup
-  progress = shots.groups(family).map(people => shots.progress(family, people))
+  shot_count = shots.count_with(family, it => it is not :skipped)
   Summary {
     id: opened.id,
     booking: opened.sitting.booking,
     customer: account.name_of(db, opened.owner),
     relative_count: family.relatives.size,
-    shot_count: progress.count(it => it is not :skipped),
-    taken_count: progress.count(it => it is :taken(_)),
+    shot_count,
+    taken_count: shot_count - shots.count_with(family, it => it is :wanted),
   }
 }
 
 // Gives the earliest first.
 export query list(user: User, db: State) -> List<Summary> {
-  summaries = access.visible(db, user).map(opened => summarize(db, opened))
+  summaries = access.visible_ids(db, user).map(id => summarize(db, access.open(db, user, id, :see)))
   summaries.sorted_by(summary => (summary.booking.date, summary.booking.starts_at))
 }
 
