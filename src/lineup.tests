@@ -22,6 +22,13 @@ test "two relatives can't have the same name, however it's typed" {
   expect family.relative(zoe).profile.note == "Bride"
 }
 
+test "a second space doesn't make a name different" {
+  var family = Lineup()
+  _ = family.add_relative(Profile { name: "Aunt May" })
+  expect family.add_relative(Profile { name: "Aunt  May" }) fails e
+    and e.message.contains("has that name")
+}
+
 test "a relative who is removed leaves their requests, and their id isn't used again" {
   var family = family_of(["AF", "F", "BC"])
   family.remove_relative(6)
