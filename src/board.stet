@@ -90,7 +90,7 @@ pub fn shot(family: Lineup, people: Group) -> Shot {
 }
 
 // A household is spelled as it was for its first member.
-fn households(family: Lineup) -> List<Household> {
+pub fn households(family: Lineup) -> List<Household> {
   var by_key = Map<Text, Household>()
   for id, relative in family.relatives {
     name = unicode.trim(relative.profile.household)

@@ -1,6 +1,8 @@
 import test_tabs { BrowserTab, css }
+import unicode
 import server/scenarios
 import ./account { joined }
+import ./lineup { Household, Lineup, Name }
 import ./main { play }
 import ./sittings { booked }
 
@@ -73,4 +75,46 @@ test "a stranger is told that someone else's session doesn't exist" with test_ta
     expect mal.send(Server.relatives.add(id, Profile { name: "Mal" })) fails e
       and e.kind is :not_found
   })
+}
+
+// ## Spellings that look alike
+
+// What a keyboard or a paste can leave in a name, and the page doesn't show.
+table Gap        | text: Str {
+  space          | " "
+  two_spaces     | "  "
+  no_break_space | "\u{a0}"
+  tab            | "\t"
+}
+
+table Unseen       | text: Str {
+  plain            | ""
+  zero_width_space | "\u{200b}"
+  soft_hyphen      | "\u{ad}"
+  direction_mark   | "\u{200e}"
+}
+
+data Spelling { is_padded: Bool, is_shouted: Bool, gap: Gap, unseen: Unseen }
+
+fn Spelling.of(self, first: Str, last: Str) -> Text {
+  edge = if @is_padded { @gap.text } else { "" }
+  typed = [edge, first, @gap.text, last, edge].join(@unseen.text)
+  if @is_shouted { unicode.upper(typed) } else { typed }
+}
+
+test "two names, or two households, are the same just if they read the same" (
+  one: Spelling,
+  other: Spelling,
+  is_same: Bool,
+) {
+  (first, second) = (one.of("Aunt", "Zoë"), other.of("Aunt", if is_same { "Zoë" } else { "Zoe" }))
+  var named = Lineup(), housed = Lineup()
+  for i, text in [first, second] {
+    _ = named.add_relative(Profile { name: text }) catch _ { 0 }
+    _ = housed.add_relative(Profile { name: "Cousin {i}", household: text })
+  }
+
+  expected = if is_same { 1 } else { 2 }
+  expect named.relatives.size == expected
+  expect board.households(housed).size == expected
 }
