@@ -35,7 +35,7 @@ At the studio:
 - A skipped shot isn't wanted, and isn't counted in “3 of 8 taken”. It's wanted again if the photographer puts it back, or the customer asks for it again or changes who is in it.
 - Sending several people home is all or nothing.
 - The running order puts shots that are waiting for someone last, and gives times only until the first shot is taken.
-- No two relatives in a session have the same name, whatever its case, since names get called out.
+- No two relatives in a session have the same name, whatever its case or spacing, since names get called out. Households are matched in the same way.
 - A request that has been taken can't be changed or removed, and nor can anyone in it be removed.
 - Removing a relative takes them out of their requests, and removes any request that was for them alone. Someone who is ticked off as here can't be removed.
 - A session can't be booked for, or moved to, a day that has passed. One whose day has passed still works.

@@ -94,7 +94,8 @@ pub fn households(family: Lineup) -> List<Household> {
   var by_key = Map<Text, Household>()
   for id, relative in family.relatives {
     name = unicode.trim(relative.profile.household)
-    by_key.get_or_insert(unicode.name_key(name), Household { name, members: [] }).members.push(id)
+    key = lineup.spelling_key(name)
+    by_key.get_or_insert(key, Household { name, members: [] }).members.push(id)
   }
 
   by_key.values()

@@ -70,9 +70,15 @@ spec fn is_kept_without(id: Int, was: Request, kept: Request?) -> Bool {
   }
 }
 
+// Names share a key if they differ only in case, in spacing or in characters that aren't drawn.
+pub fn spelling_key(name: Str) -> Text {
+  drawn = unicode.split_where(name, unicode.is_default_ignorable).join("")
+  unicode.name_key(unicode.words(drawn).join(" "))
+}
+
 fn Lineup.check_name_is_free(self, name: Str, own_id: Int?) {
-  key = unicode.name_key(name)
-  if @relatives.any((id, other) => own_id != id and unicode.name_key(other.profile.name) == key) {
+  key = spelling_key(name)
+  if @relatives.any((id, other) => own_id != id and spelling_key(other.profile.name) == key) {
     fail calls.invalid(
       "Someone on the list has that name. Add an initial or a nickname to tell them apart.",
       field: "name",
