@@ -174,6 +174,18 @@ test "once shooting has begun, the running order has what's left, and no times" 
   })
 }
 
+test "the times don't come back when the first shot needs a retake" {
+  play(() => {
+    scene = Scene()
+    tab = studio_tab(scene.pat, scene.id)
+    for button in ["Mark as taken", "Taken (1)", "Retake The twins", "Running order"] {
+      tab.click(button)
+    }
+
+    expect tab.texts(css(".running-order h3")) == ["The twins"] and tab.count(css("time")) == 0
+  })
+}
+
 test "asking again for a group that was taken keeps its people, and says so" {
   play(() => {
     scene = Scene()
