@@ -186,6 +186,40 @@ test "the times don't come back when the first shot needs a retake" {
   })
 }
 
+type Afterthought = shoot | undo | retake | ask_again | untick_min
+
+test "the running order has times just while every take has been undone" {
+  set_time_limit(2m)
+  afterthoughts = [Afterthought.shoot, each(Afterthought.all), each(Afterthought.all)]
+  play(() => {
+    scene = Scene()
+    (pat, id) = (scene.pat, scene.id)
+    scene.ask_for("Portrait", [nana_id])
+    var take_count = 0
+    for afterthought in afterthoughts {
+      shown = scene.board()
+      twins = shown.shots[0]
+      is_ready = shown.steps.any(it => it.people == twins.people and it.missing.is_empty())
+      match afterthought {
+        :shoot => if is_ready {
+          _ = pat.send(Server.studio.mark_taken(id, Seen.of(twins)))
+          take_count += 1
+        }
+        :undo => if twins.progress is :taken(number) {
+          pat.send(Server.studio.undo_take(id, twins.people, number))
+          take_count -= 1
+        }
+        :retake => pat.send(Server.studio.put_back(id, twins.people, twins.progress))
+        :ask_again => scene.ask_for("Again", twins.people)
+        :untick_min => pat.send(Server.studio.set_here(id, min_id, false))
+      }
+    }
+
+    expect pat.open_tab("/sessions/{id}/order").count(css("time"))
+      == if take_count == 0 { 2 } else { 0 }
+  })
+}
+
 test "asking again for a group that was taken keeps its people, and says so" {
   play(() => {
     scene = Scene()
