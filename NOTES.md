@@ -34,7 +34,7 @@ At the studio:
 - After someone else has changed what's up next, the first press of “Mark as taken” saves nothing and says so, since it may have been meant for the earlier shot.
 - A skipped shot isn't wanted, and isn't counted in “3 of 8 taken”. It's wanted again if the photographer puts it back, or the customer asks for it again or changes who is in it.
 - Sending several people home is all or nothing.
-- The running order puts shots that are waiting for someone last, and gives times only until the first shot is taken.
+- The running order puts shots that are waiting for someone last, and gives times only until the first shot is taken. They come back only if no request is left marked as taken and the set is empty, as after an undo.
 - No two relatives in a session have the same name, whatever its case or spacing, since names get called out. Households are matched in the same way.
 - A request that has been taken can't be changed or removed, and nor can anyone in it be removed.
 - Removing a relative takes them out of their requests, and removes any request that was for them alone. Someone who is ticked off as here can't be removed.

@@ -32,6 +32,7 @@ pub data Board {
   shots: List<Shot>,
   steps: List<Step>,  // the wanted shots, in their running order
   up_next: UpNext?,
+  has_begun: Bool,
   may_direct: Bool,
   may_delete: Bool,
 }
@@ -58,6 +59,7 @@ export query get(user: User, db: State, id: Text) -> Board {
     shots: listed,
     up_next: steps.up_next(family, running_order),
     steps: running_order,
+    has_begun: family.has_begun(),
     may_direct: access.may(user, opened.owner, :direct),
     may_delete: access.may(user, opened.owner, :delete),
   }

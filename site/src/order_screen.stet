@@ -12,7 +12,7 @@ view OrderScreen(id: Text) at "/sessions/{id}/order" in Shell {
   live session = await Server.board.get(id)
 
   // Times are counted from the booked start, so they mean nothing once shooting has begun.
-  live has_times = @session.shots.all(shot => shot.progress is not :taken(_))
+  live has_times = not @session.has_begun
 
   <SessionHeader session={@session} screen={:order}/>
   if @session.steps.is_empty() {

@@ -8,6 +8,11 @@ pub fn Lineup.is_wanted(self, people: Group) -> Bool {
   @requests.any((_, request) => request.progress is :wanted and request.people == people)
 }
 
+// A shot that's put back for a retake is no longer marked as taken, but its people are on the set.
+pub fn Lineup.has_begun(self) -> Bool {
+  not @on_set.is_empty() or @requests.any((_, request) => request.progress is :taken(_))
+}
+
 // Says that the requests for `people` that were `from` are now `to`, and the rest are as they were.
 spec fn moves_only(
   before: Map<Int, Request>,
