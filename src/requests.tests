@@ -85,3 +85,14 @@ test "a request can still be added if someone who was ticked is taken off the li
     expect tab.texts(css(".shot-card li")) == ["Min", "Nana"]
   })
 }
+
+// A tap beside the dialog does what Escape does.
+test "a stray Escape doesn't throw away a group that's half ticked" {
+  play(() => {
+    ann = joined("ann")
+    tab = ann.open_tab("/sessions/{with_family(ann)}")
+    fill_in_request(tab, "Us", ["Tick all: Parks"])
+    tab.press("escape")
+    expect tab.screen().contains("2 people ticked")
+  })
+}
