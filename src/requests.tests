@@ -4,7 +4,7 @@ import ./account { joined }
 import ./lineup { Profile }
 import ./main { play }
 import ./relatives
-import ./sittings { booked }
+import ./sittings { booked, photographer, sample_for }
 
 with scenarios, test_tabs
 
@@ -94,5 +94,34 @@ test "a stray Escape doesn't throw away a group that's half ticked" {
     fill_in_request(tab, "Us", ["Tick all: Parks"])
     tab.press("escape")
     expect tab.screen().contains("2 people ticked")
+  })
+}
+
+test "every dialog asks before it's dismissed, just if something in it is unsaved" {
+  (buttons, field): (List<Str>, Str) = each(
+    (["Who Stands In Next", "New session"], "Occasion"),
+    (["Session options", "Edit details"], "Occasion"),
+    (["Add relatives"], "Name"),
+    (["Edit Theo"], "Name"),
+    (["Add a photograph"], "What to call it"),
+    (["Edit The Parks"], "What to call it"),
+  )
+
+  play(() => {
+    pat = photographer()
+    tab = pat.open_tab("/sessions/{sample_for(pat)}")
+    for button in buttons { tab.click(button) }
+    if each(false, true) {
+      tab.type(field, "Unsaved")
+      tab.press("escape")
+      tab.click("Keep editing")
+      expect tab.value(field) == "Unsaved"
+      tab.press("escape")
+      tab.click("Discard")
+    } else {
+      tab.press("escape")
+    }
+
+    expect tab.count(css("dialog")) == 0
   })
 }
