@@ -38,6 +38,7 @@ At the studio:
 - No two relatives in a session have the same name, whatever its case or spacing, since names get called out. Households are matched in the same way.
 - A request that has been taken can't be changed or removed, and nor can anyone in it be removed.
 - Removing a relative takes them out of their requests, and removes any request that was for them alone. Someone who is ticked off as here can't be removed.
+- Escape or a tap beside a dialog asks before it discards what was entered. Cancel and Close don't ask.
 - A session can't be booked for, or moved to, a day that has passed. One whose day has passed still works.
 - An invitation can be withdrawn until it's accepted, which ends its link. A photographer can withdraw only a customer's.
 - A customer has up to 50 sessions, and a session up to 150 relatives and 200 requests.

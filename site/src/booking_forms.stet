@@ -1,17 +1,18 @@
 // The dialogs in which a session is booked or changed.
 import editing { Draft }
 import router
-import widgets/dialog
 import ../../src/booking { Booking }
 import ../../src/sittings { Summary }
+import ./form_dialog { FormDialog, form_id }
 import ./layout { Field }
 
 pub view NewBookingDialog(on.close) {
   var draft = Draft<Booking>.blank()
 
-  <dialog.Dialog aria-label="Plan a session" on.close={on.close()}>
+  <FormDialog aria-label="Plan a session" on.close={on.close()}>
     <h2>"Plan a session"</h2>
     <form
+      id={form_id}
       edits={edit @draft}
       key={1}
       on.submit={
@@ -25,15 +26,16 @@ pub view NewBookingDialog(on.close) {
         <button type="button" on.click={on.close()}>"Cancel"</button>
       </footer>
     </form>
-  </dialog.Dialog>
+  </FormDialog>
 }
 
 pub view BookingEditor(summary: Summary, on.close) {
   var draft = Draft.of(summary.booking)
 
-  <dialog.Dialog aria-label="Edit the session" on.close={on.close()}>
+  <FormDialog aria-label="Edit the session" on.close={on.close()}>
     <h2>"Edit the session"</h2>
     <form
+      id={form_id}
       edits={edit @draft}
       key={summary.id}
       on.submit={
@@ -47,7 +49,7 @@ pub view BookingEditor(summary: Summary, on.close) {
         <button type="button" on.click={on.close()}>"Cancel"</button>
       </footer>
     </form>
-  </dialog.Dialog>
+  </FormDialog>
 }
 
 view BookingFields(edit draft: Draft<Booking>) {

@@ -2,10 +2,10 @@
 import editing { Draft }
 import text_search
 import widgets/combobox
-import widgets/dialog
 import ../../src/board { Board, Person }
 import ../../src/lineup { Household, Profile }
 import ../../src/relatives
+import ./form_dialog { FormDialog, form_id }
 import ./layout { Field }
 
 // This stays open and remembers the household, since people are listed a household at a time.
@@ -19,9 +19,10 @@ pub view NewRelativeDialog(session: Board, on.close) {
     @added = profile
   }
 
-  <dialog.Dialog aria-label="New relatives" on.close={on.close()}>
+  <FormDialog aria-label="New relatives" on.close={on.close()}>
     <h2>"Who's coming?"</h2>
     <form
+      id={form_id}
       edits={edit @draft}
       key={1}
       on.submit={
@@ -39,15 +40,16 @@ pub view NewRelativeDialog(session: Board, on.close) {
         </p>
       </footer>
     </form>
-  </dialog.Dialog>
+  </FormDialog>
 }
 
 pub view RelativeEditor(session: Board, person: Person, on.close) {
   var draft = Draft.of(person.profile)
 
-  <dialog.Dialog aria-label="Edit a relative" on.close={on.close()}>
+  <FormDialog aria-label="Edit a relative" on.close={on.close()}>
     <h2>"Edit a relative"</h2>
     <form
+      id={form_id}
       edits={edit @draft}
       key={person.id}
       on.submit={
@@ -61,7 +63,7 @@ pub view RelativeEditor(session: Board, person: Person, on.close) {
         <button type="button" on.click={on.close()}>"Cancel"</button>
       </footer>
     </form>
-  </dialog.Dialog>
+  </FormDialog>
 }
 
 view ProfileFields(session: Board, edit draft: Draft<Profile>) {

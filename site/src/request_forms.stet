@@ -1,9 +1,9 @@
 // The dialogs in which a photograph is asked for or changed.
 import editing { Draft }
-import widgets/dialog
 import widgets/toasts
 import ../../src/board { Board }
 import ../../src/requests { Outcome, Wish }
+import ./form_dialog { FormDialog, form_id }
 import ./layout { Field }
 import ./names { household_label, people_with, title_of }
 
@@ -16,9 +16,10 @@ table announcement(outcome: Outcome) -> Str {
 pub view NewRequestDialog(session: Board, on.close) {
   var draft = Draft<Wish>.blank()
 
-  <dialog.Dialog class="roomy" aria-label="New photograph" on.close={on.close()}>
+  <FormDialog class="roomy" aria-label="New photograph" on.close={on.close()}>
     <h2>"Who's in this one?"</h2>
     <form
+      id={form_id}
       edits={edit @draft}
       key={1}
       on.submit={
@@ -33,15 +34,16 @@ pub view NewRequestDialog(session: Board, on.close) {
         <button type="button" on.click={on.close()}>"Cancel"</button>
       </footer>
     </form>
-  </dialog.Dialog>
+  </FormDialog>
 }
 
 pub view RequestEditor(session: Board, request_id: Int, wish: Wish, on.close) {
   var draft = Draft.of(wish)
 
-  <dialog.Dialog class="roomy" aria-label="Edit a photograph" on.close={on.close()}>
+  <FormDialog class="roomy" aria-label="Edit a photograph" on.close={on.close()}>
     <h2>"Edit a photograph"</h2>
     <form
+      id={form_id}
       edits={edit @draft}
       key={request_id}
       on.submit={
@@ -55,7 +57,7 @@ pub view RequestEditor(session: Board, request_id: Int, wish: Wish, on.close) {
         <button type="button" on.click={on.close()}>"Cancel"</button>
       </footer>
     </form>
-  </dialog.Dialog>
+  </FormDialog>
 }
 
 view WishFields(session: Board, edit draft: Draft<Wish>, request_id: Int?) {
