@@ -14,6 +14,7 @@ Open http://127.0.0.1:8081, sign in as that admin, and press **Try a sample** fo
 | Rule | Where |
 |-|-|
 | After any change, no wanted shot needs someone who has been sent home. Anyone who is here and isn't needed can be sent | src/lineup.stet, src/lineup/arrivals.stet |
+| A relative starts as not here. Ticking, unticking, sending home or calling back changes just that about just them, an edit changes just their details, and nothing else changes anyone. Someone can be removed just if they aren't here and are in no request that's marked as taken | src/lineup.stet, src/lineup/ |
 | A request names at least one person, and only people on the list | src/lineup.stet |
 | A wanted request stays as it is until that very request is edited or removed, or its shot is taken or skipped. Removing a relative takes only them out of it, and keeps it if it names anyone else | src/lineup.stet, src/lineup/ |
 | The suggestion is wanted, and everyone in it is here. If any shot is ready, one is suggested | src/order.stet |

@@ -83,6 +83,16 @@ pub type Lineup {
   ] {
     every id, was in old @requests { was.progress is not :wanted or @requests.get(id) == was }
   }
+  // Nobody is ticked off, or loses their time to leave, by the way. Each method that's listed says
+  // whom it changes, and how.
+  claim every method except [
+    add_relative,
+    edit_relative,
+    remove_relative,
+    set_here,
+    send_home,
+    call_back,
+  ] { identical(@relatives, old @relatives) }
   // The set changes only by a take, an undo or someone leaving, and those methods say how.
   claim every method except [mark_taken, undo_take, put_back, set_here, send_home, leave_set] {
     has_same_set(old self, self)
@@ -96,6 +106,12 @@ pub fn Lineup.new() -> Lineup { Lineup {} }
 
 spec fn has_same_set(was: Lineup, now: Lineup) -> Bool {
   identical(now.on_set, was.on_set) and identical(now.takes, was.takes)
+}
+
+spec fn keeps_others(id: Int, was: Lineup, now: Lineup) -> Bool {
+  every other: Int {
+    other == id or now.relatives.get(other) == was.relatives.get(other)
+  }
 }
 
 pub fn Lineup.relative(self, id: Int) -> Relative {

@@ -32,7 +32,12 @@ pub view Stage(session: Board) {
     </header>
     if session.up_next is some(up_next) {
       // The key keeps the second half of a double tap from marking the following shot too.
-      <NextShot key={up_next.step.people} session={session} up_next={up_next} seen={@decision.seen}/>
+      <NextShot
+        key={up_next.step.people}
+        session={session}
+        up_next={up_next}
+        seen={@decision.seen}
+      />
     } else {
       <Idle session={session}/>
     }
@@ -80,10 +85,7 @@ view NextShot(session: Board, up_next: UpNext, seen: Seen<Shot>) {
       <p class="last-shot">"Last shot for {names_of(session, @step.finished)}"</p>
     }
     if session.may_direct {
-      <button
-        class="shutter end"
-        on.click={await directing.mark_taken(session.summary.id, seen)}
-      >
+      <button class="shutter end" on.click={await directing.mark_taken(session.summary.id, seen)}>
         <Icon name={icons.camera}/>"Mark as taken"
       </button>
     }

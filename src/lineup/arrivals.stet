@@ -29,6 +29,12 @@ pub fn Lineup.is_free_to_go(self, id: Int) -> Bool {
 
 // Unticking someone doesn't send them home. Their shots wait for them.
 pub fn Lineup.set_here(edit self, id: Int, is_here: Bool) {
+  claim succeeds == ((old @relatives).get(id) is some(was) and was.presence is not :sent_home)
+  claim if fails { identical(self, old self) }
+  claim if succeeds {
+    marks_only(id, if is_here { :here } else { :expected }, old self, self)
+  }
+
   claim if fails or is_here { has_same_set(old self, self) } else { has_left(id, old self, self) }
 
   Relative { profile, presence } = @relative(id)
@@ -43,7 +49,7 @@ pub fn Lineup.set_here(edit self, id: Int, is_here: Bool) {
 pub fn Lineup.send_home(edit self, id: Int) {
   // Whoever is shown as free to go can be sent home, and sending them twice does no harm.
   claim succeeds == (old @is_free_to_go(id) or (old @relatives).get(id)?.presence == :sent_home)
-  claim if succeeds { @relatives.get(id)?.presence == :sent_home }
+  claim if fails { identical(self, old self) } else { marks_only(id, :sent_home, old self, self) }
   claim identical(@requests, old @requests)
   claim if fails { has_same_set(old self, self) } else { has_left(id, old self, self) }
 
@@ -55,6 +61,13 @@ pub fn Lineup.send_home(edit self, id: Int) {
   if presence is :expected { fail calls.invalid("{profile.name} isn't here.") }
   @leave_set(id)
   @relatives[id] = Relative { profile, presence: :sent_home }
+}
+
+// Says that this relative now has `presence`, and that nothing else about anyone has changed.
+spec fn marks_only(id: Int, presence: Presence, was: Lineup, now: Lineup) -> Bool {
+  was.relatives.get(id) is some(relative)
+    and now.relatives.get(id) == Relative { ..relative, presence }
+    and keeps_others(id, was, now)
 }
 
 // Says that just this relative is off the set, and off each set that an undo could bring back.
@@ -81,6 +94,12 @@ fn Lineup.leave_set(edit self, id: Int) {
 
 // For someone who was sent home, and is still in the building or has come back.
 pub fn Lineup.call_back(edit self, id: Int) {
+  claim if (old @relatives).get(id)?.presence == :sent_home {
+    succeeds and marks_only(id, :here, old self, self)
+  } else {
+    identical(self, old self)
+  }
+
   Relative { profile, presence } = @relative(id)
   if presence is :sent_home { @relatives[id] = Relative { profile, presence: :here } }
 }

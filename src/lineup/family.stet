@@ -3,6 +3,13 @@ part of lineup
 
 // Returns their id.
 pub fn Lineup.add_relative(edit self, profile: Profile) -> Int {
+  claim if fails { identical(self, old self) }
+  claim if succeeds {
+    not (old @relatives).has(result)
+      and @relatives.get(result) == Relative { profile, presence: :expected }
+      and keeps_others(result, old self, self)
+  }
+
   if @relatives.size >= max_relatives {
     fail calls.invalid("A session can have up to {max_relatives} relatives.")
   }
@@ -14,6 +21,13 @@ pub fn Lineup.add_relative(edit self, profile: Profile) -> Int {
 }
 
 pub fn Lineup.edit_relative(edit self, id: Int, profile: Profile) {
+  claim if fails { identical(self, old self) }
+  claim if succeeds {
+    (old @relatives).get(id) is some(was)
+      and @relatives.get(id) == Relative { profile, presence: was.presence }
+      and keeps_others(id, old self, self)
+  }
+
   relative = @relative(id)
   @check_name_is_free(profile.name, own_id: id)
   @relatives[id] = Relative { ..relative, profile }
@@ -22,9 +36,11 @@ pub fn Lineup.edit_relative(edit self, id: Int, profile: Profile) {
 // This takes them out of their requests too, and removes any that was for them alone.
 pub fn Lineup.remove_relative(edit self, id: Int) {
   claim if fails { identical(self, old self) } else { not @relatives.has(id) }
-  claim every other: Int {
-    other == id or @relatives.get(other) == (old @relatives).get(other)
-  }
+  claim keeps_others(id, old self, self)
+  claim succeeds
+    == ((old @relatives).get(id) is some(was)
+      and was.presence is not :here
+      and every _, it in old @requests { it.progress is not :taken(_) or not it.people.has(id) })
 
   // A request that names anyone else is kept, and loses only this relative.
   claim if succeeds {
