@@ -15,7 +15,7 @@ Open http://127.0.0.1:8081, sign in as that admin, and press **Try a sample** fo
 |-|-|
 | After any change, no wanted shot needs someone who has been sent home. Anyone who is here and isn't needed can be sent | src/lineup.stet, src/lineup/arrivals.stet |
 | A relative starts as not here. Ticking, unticking, sending home or calling back changes just that about just them, an edit changes just their details, and nothing else changes anyone. Someone can be removed just if they aren't here and are in no request that's marked as taken | src/lineup.stet, src/lineup/ |
-| A request names at least one person, and only people on the list | src/lineup.stet |
+| A request names at least one person, and only people on the list. Any such request is accepted, up to 200, unless it names someone who was sent home | src/lineup.stet, src/lineup/requests.stet |
 | A wanted request stays as it is until that very request is edited or removed, or its shot is taken or skipped. Removing a relative takes only them out of it, and keeps it if it names anyone else | src/lineup.stet, src/lineup/ |
 | The suggestion is wanted, and everyone in it is here. If any shot is ready, one is suggested | src/order.stet |
 | No ready shot has an earlier leaver than the suggestion, or has one as early and moves fewer people. The moves counted are the ones that people would be told to make | src/order.stet, src/steps.stet |
@@ -28,7 +28,7 @@ Open http://127.0.0.1:8081, sign in as that admin, and press **Try a sample** fo
 | Whoever is in both a shot and the one before stays put, and just the others step in or out. The first shot's cues start from the set | src/steps.stet |
 | “Then free to go” names just those in a shot who are in no later one, so nobody before all their wanted shots. “Last shot for” names just those in the next shot who will be free to go once it's taken | src/steps.stet |
 | The board that the page is sent has that next shot and that running order, and marks someone as free just when they're here and no wanted shot needs them | src/board.stet |
-| A customer can open only her own sessions, and never for the photographer's part. That each call asks for the right permission is only tested | src/access.stet |
+| A customer can open only her own sessions, and never for the photographer's part. Only she or an admin can open one to delete it, and nobody is refused their own part. That each call asks for the right permission is only tested | src/access.stet |
 
 The server also checks on every save that a customer changes only her own sessions, records nothing that happens at the studio, and that no session changes hands (src/state.stet).
 

@@ -37,6 +37,14 @@ pub fn open(db: State, user: User, id: Str, action: Action) -> Opened {
     db.sittings.row(id)?.owner == user.id and action is not :direct
   }
 
+  // Nobody is refused their own part, and only its customer or an admin opens one to delete it.
+  claim succeeds
+    == (db.sittings.row(id) is some(row) and match action {
+      :see | :plan => row.owner == user.id or user.role >= Role.photographer.rank()
+      :direct => user.role >= Role.photographer.rank()
+      :delete => row.owner == user.id or user.role >= Role.admin.rank()
+    })
+
   missing = calls.not_found("That session doesn't exist, or has been deleted.")
   stored = db.sittings.get(id) else fail missing
   is_owner = stored.owner == user.id

@@ -3,6 +3,8 @@ part of lineup
 
 // Returns the request's id.
 pub fn Lineup.add_request(edit self, title: Title, people: Group) -> Int {
+  claim succeeds == ((old @requests).size < 200 and are_available(old self, people))
+
   // What's asked for is wanted, and no earlier request is lost.
   claim if succeeds {
     @requests.get(result) == Request { title, people, progress: :wanted }
@@ -22,6 +24,11 @@ pub fn Lineup.add_request(edit self, title: Title, people: Group) -> Int {
 
 // A skipped request is wanted again if it's given other people, since that's a different shot.
 pub fn Lineup.edit_request(edit self, id: Int, title: Title, people: Group) {
+  claim succeeds
+    == ((old @requests).get(id) is some(was)
+      and was.progress is not :taken(_)
+      and (people == was.people or are_available(old self, people)))
+
   claim if fails { identical(self, old self) }
   claim every other: Int {
     other == id or @requests.get(other) == (old @requests).get(other)
@@ -66,11 +73,15 @@ fn Lineup.untaken_request(self, id: Int) -> Request {
   request
 }
 
-// Fails unless a shot of these people can be wanted.
+// Says that a shot of these people can be wanted.
+spec fn are_available(lineup: Lineup, people: Group) -> Bool {
+  not people.is_empty() and every id in people {
+    lineup.relatives.get(id) is some(it) and it.presence != :sent_home
+  }
+}
+
 fn Lineup.check_available(self, people: Group) {
-  claim succeeds
-    == (not people.is_empty()
-      and every id in people { @relatives.get(id) is some(it) and it.presence != :sent_home })
+  claim succeeds == are_available(self, people)
 
   if people.is_empty() { fail calls.invalid("Tick at least one person.") }
   for id in people {
