@@ -27,7 +27,7 @@ Open http://127.0.0.1:8081, sign in as that admin, and press **Try a sample** fo
 | The running order has each wanted shot once, and begins with the one that's up next. The order of the rest is only tested | src/order.stet |
 | Whoever is in both a shot and the one before stays put, and just the others step in or out. The first shot's cues start from the set | src/steps.stet |
 | “Then free to go” names just those in a shot who are in no later one, so nobody before all their wanted shots. “Last shot for” names just those in the next shot who will be free to go once it's taken | src/steps.stet |
-| The board that the page is sent has that next shot and that running order, and marks someone as free just when they're here and no wanted shot needs them | src/board.stet |
+| The board that the page is sent has every relative as they're saved, each shot once, that next shot and that running order. It marks someone as free just when they're here and no wanted shot needs them, and a shot as waiting for just its people who aren't here. Its titles, its counts and which shots it calls taken or skipped are only tested | src/board.stet, src/steps.stet |
 | A customer can open only her own sessions, and never for the photographer's part. Only she or an admin can open one to delete it, and nobody is refused their own part. That each call asks for the right permission is only tested | src/access.stet |
 
 The server also checks on every save that a customer changes only her own sessions, records nothing that happens at the studio, and that no session changes hands (src/state.stet).

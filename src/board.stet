@@ -48,6 +48,15 @@ export query get(user: User, db: State, id: Text) -> Board {
       }
   }
 
+  // It has every relative as they're saved, and each shot once.
+  claim if succeeds and access.open(db, user, id, :see) returns saved {
+    (every relative_id, relative in saved.sitting.lineup.relatives {
+      result.people.get(relative_id) is some(shown)
+        and shown.profile == relative.profile
+        and shown.presence == relative.presence
+    }) and identical(result.shots, all_shots(saved.sitting.lineup))
+  }
+
   opened = access.open(db, user, id, :see)
   family = opened.sitting.lineup
   listed = all_shots(family)
@@ -78,10 +87,15 @@ pub fn person(family: Lineup, listed: [Shot], id: Int) -> Person {
 }
 
 pub fn all_shots(family: Lineup) -> List<Shot> {
+  claim result.size == shots.groups(family).size
+  claim every i, people in shots.groups(family) { result[i].people == people.keys().sorted() }
+
   shots.groups(family).map(people => shot(family, people))
 }
 
 pub fn shot(family: Lineup, people: Group) -> Shot {
+  claim result.people == people.keys().sorted()
+
   var requests = List<ShotRequest>()
   for id, request in family.requests {
     if request.people != people { continue }

@@ -94,6 +94,13 @@ pub fn all(family: Lineup) -> List<Step> {
     )
   }
 
+  // “Waiting for” names just those in the shot who aren't here.
+  claim every step in result {
+    every id: Int {
+      step.missing.has(id) == (step.people.has(id) and family.relatives.get(id)?.presence != :here)
+    }
+  }
+
   // “Then free to go” names just those in the shot who are in no later one.
   claim every i, step in result {
     every id: Int {
