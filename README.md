@@ -24,7 +24,7 @@ Open http://127.0.0.1:8081, sign in as that admin, and press **Try a sample** fo
 | Requests for the same people are listed as one shot, and none is left out | src/shots.stet |
 | A shot can be marked as taken just when it's wanted and its people are here. That answers every request for those people, and no other | src/lineup/takes.stet |
 | A take puts just its people on the set, and unticking someone or sending them home takes just them off. Undoing the latest take brings back the set before it, less anyone who has left since. Nothing else changes the set, and everyone on it is here. That Undo still finds its take after a mix of other steps is only tested | src/lineup.stet, src/lineup/ |
-| The running order has each wanted shot once, and begins with the one that's up next. The order of the rest is only tested | src/order.stet |
+| The running order has each wanted shot once, and begins with the one that's up next. After that, no shot goes ahead of one that beats it: by being ready, then by an earlier leaver, then by fewer moves. Ties among those, and the first shot while none is ready, are only tested | src/order.stet |
 | Whoever is in both a shot and the one before stays put, and just the others step in or out. The first shot's cues start from the set | src/steps.stet |
 | “Then free to go” names just those in a shot who are in no later one, so nobody before all their wanted shots. “Last shot for” names just those in the next shot who will be free to go once it's taken | src/steps.stet |
 | The board that the page is sent has every relative as they're saved, each shot once, that next shot and that running order. It marks someone as free just when they're here and no wanted shot needs them, and a shot as waiting for just its people who aren't here. Its titles, its counts and which shots it calls taken or skipped are only tested | src/board.stet, src/steps.stet |

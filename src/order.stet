@@ -123,6 +123,8 @@ pub fn running_order(lineup: Lineup) -> List<Group> {
   }
 
   claim if next(lineup) is some(people) { result.size > 0 and identical(result[0], people) }
+  claim is_in_order(lineup, result)
+  claim terminates
 
   wanted = shots.wanted(lineup)
   first = next(lineup) else best(lineup, lineup.on_set, wanted) else return []
@@ -140,9 +142,29 @@ pub fn running_order(lineup: Lineup) -> List<Group> {
   ordered
 }
 
+// Says that after the first, no shot has a later one that should have gone in its place.
+spec fn is_in_order(lineup: Lineup, ordered: [Group]) -> Bool {
+  every i in 1..ordered.size {
+    every later in i + 1..ordered.size {
+      may_precede(lineup, ordered[i - 1], ordered[i], ordered[later])
+    }
+  }
+}
+
+// A ready shot goes before one that's waiting, then the earlier leaver, then the fewer moves.
+spec fn may_precede(lineup: Lineup, on_set: Group, people: Group, other: Group) -> Bool {
+  if lineup.are_here(people) == lineup.are_here(other) {
+    (deadline(lineup, people), moves(on_set, people))
+      <= (deadline(lineup, other), moves(on_set, other))
+  } else {
+    lineup.are_here(people)
+  }
+}
+
 // Puts `first` at the front, and after each shot, the best of those that are left.
 fn starting_with(lineup: Lineup, first: Group, wanted: [Group]) -> List<Group> {
   claim result.size > 0 and identical(result[0], first)
+  claim is_in_order(lineup, result)
   claim every people in wanted { result.has(people) }
   claim every people in result { identical(people, first) or is_among(people, wanted) }
   claim every i in 0..result.size {
@@ -152,6 +174,17 @@ fn starting_with(lineup: Lineup, first: Group, wanted: [Group]) -> List<Group> {
   var left: List<Group> = wanted
   var ordered = List<Group>(), upcoming = first
   loop {
+    decreases left.size + if ordered.is_empty() { 1 } else { 0 }
+    invariant is_in_order(lineup, ordered)
+    invariant ordered.is_empty() or is_among(upcoming, left)
+    invariant every i in 1..ordered.size {
+      every other in left { may_precede(lineup, ordered[i - 1], ordered[i], other) }
+    }
+
+    invariant ordered.is_empty() or every other in left {
+      may_precede(lineup, ordered[ordered.size - 1], upcoming, other)
+    }
+
     invariant every people in wanted { ordered.has(people) or is_among(people, left) }
     invariant identical(upcoming, first) or is_among(upcoming, wanted)
     invariant every people in left { is_among(people, wanted) }
@@ -166,6 +199,7 @@ fn starting_with(lineup: Lineup, first: Group, wanted: [Group]) -> List<Group> {
 }
 
 fn cross_off(edit left: List<Group>, done: Group) {
+  claim left.size <= (old left).size - if is_among(done, old left) { 1 } else { 0 }
   claim every people in left { people != done and is_among(people, old left) }
   claim every people in old left { done == people or is_among(people, left) }
 
@@ -174,6 +208,9 @@ fn cross_off(edit left: List<Group>, done: Group) {
 
 fn best_after(lineup: Lineup, previous: Group, left: [Group]) -> Group? {
   claim if result is some(people) { is_among(people, left) } else { left.is_empty() }
+  claim if result is some(people) {
+    every other in left { may_precede(lineup, previous, people, other) }
+  }
 
   ready = left.filter(people => lineup.are_here(people))
   best(lineup, previous, if ready.is_empty() { left } else { ready })
