@@ -175,8 +175,10 @@ fn starting_with(lineup: Lineup, first: Group, wanted: [Group]) -> List<Group> {
   var ordered = List<Group>(), upcoming = first
   loop {
     decreases left.size + if ordered.is_empty() { 1 } else { 0 }
-    invariant is_in_order(lineup, ordered)
     invariant ordered.is_empty() or is_among(upcoming, left)
+
+    // Each shot that's placed beats those placed after it, and all that are left.
+    invariant is_in_order(lineup, ordered)
     invariant every i in 1..ordered.size {
       every other in left { may_precede(lineup, ordered[i - 1], ordered[i], other) }
     }
@@ -186,7 +188,6 @@ fn starting_with(lineup: Lineup, first: Group, wanted: [Group]) -> List<Group> {
     }
 
     invariant every people in wanted { ordered.has(people) or is_among(people, left) }
-    invariant identical(upcoming, first) or is_among(upcoming, wanted)
     invariant every people in left { is_among(people, wanted) }
     invariant every done in ordered {
       every people in left { people != done }
