@@ -9,7 +9,7 @@ Open http://127.0.0.1:8081, sign in as that admin, and press **Try a sample** fo
 [NOTES.md](NOTES.md) has the rules, and what was decided where the brief is silent.
 
 ## What's proved
-`stet prove` shows these for every family and every list of requests. They're about calls that return, so they don't rule out a panic or an endless loop, and they trust Stet's store.
+`stet prove` shows these for every family and every list of requests. They're about calls that return, so they don't rule out a panic, or an endless loop outside the running order, and they trust Stet's store.
 
 | Rule | Where |
 |-|-|
@@ -30,10 +30,10 @@ Open http://127.0.0.1:8081, sign in as that admin, and press **Try a sample** fo
 | The board that the page is sent has every relative as they're saved, each shot once, that next shot and that running order. It marks someone as free just when they're here and no wanted shot needs them, and a shot as waiting for just its people who aren't here. Its titles, its counts and which shots it calls taken or skipped are only tested | src/board.stet, src/steps.stet |
 | A customer can open only her own sessions, and never for the photographer's part. Only she or an admin can open one to delete it, and nobody is refused their own part. That each call asks for the right permission is only tested | src/access.stet |
 
-The server also checks on every save that a customer changes only her own sessions, records nothing that happens at the studio, and that no session changes hands (src/state.stet).
+The server also checks on every save that a customer changes only her own sessions, ticks nobody off or sends them home, takes, skips and picks nothing, and that no session changes hands (src/state.stet).
 
 ## What's only tested
-Everything else, including how the page draws the board, that each call makes the change that it names, the running order's times, and accounts and invitations. `stet test` compares any mix of takes, skips, picks, retakes, undos, edits and arrivals with a plain model (src/model.tests). It also plays the page as several people at once, with stale screens, races, lost replies and crashes. `stet test --scripts` also opens the built page in Chromium, and runs the largest session through the built server.
+Everything else, including how the page draws the board, that a press of “Mark as taken” names the shot that was meant, that each call makes the change that it names, that names differ, what listing sessions costs, the running order's times, and accounts and invitations. `stet test` compares any mix of takes, skips, picks, retakes, undos, edits and arrivals with a plain model (src/model.tests). It also plays the page as several people at once, with stale screens, races, lost replies and crashes. `stet test --scripts` also opens the built page in Chromium, and runs the largest session through the built server.
 
 The order is chosen one shot at a time, as the brief says, so it may not have the fewest moves over a whole session.
 
