@@ -365,3 +365,39 @@ test "whatever others do during a shot, a press marks that one, or else has to b
     expect marked.map(it => it.people) == [shown.people] and marked[0].progress is :taken(_)
   })
 }
+
+// ## When the photographer's own tick changes what's up next
+
+fn taken_titles(tab: BrowserTab) -> List<Text> {
+  tab.click(css("[role=tab]:nth-child(2)"))
+  tab.texts(css(".queue strong"))
+}
+
+const up_next_has_changed =
+  "That wasn't saved, because “Up next” has changed. Please check it and try again."
+
+test "ticking off latecomers during a shot doesn't mark theirs in its place" {
+  play(() => {
+    pat = photographer()
+    tab = studio_tab(pat, sample_for(pat))
+    tab.click("All here: Grandparents")
+    expect headline(tab)[0] == "Rosa and Luis"
+    tab.click("All here: The Riveras")
+    expect headline(tab)[0] == "The Riveras"
+    tab.click("Mark as taken")
+    expect tab.is_visible("0 of 9 taken") and tab.is_visible(up_next_has_changed)
+    tab.click("Mark as taken")
+    expect taken_titles(tab) == ["The Riveras"] and not tab.is_visible(up_next_has_changed)
+    tab.click("Mark as taken")
+    expect taken_titles(tab) == ["Rosa and Luis", "The Riveras"]
+  })
+}
+
+test "a tick that fills an empty “Up next”, or leaves it alone, stops nothing" {
+  play(() => {
+    pat = photographer()
+    tab = studio_tab(pat, sample_for(pat))
+    for button in ["All here: Grandparents", "Zuri is here", "Mark as taken"] { tab.click(button) }
+    expect taken_titles(tab) == ["Rosa and Luis"]
+  })
+}
