@@ -368,8 +368,11 @@ test "whatever others do during a shot, a press marks that one, or else has to b
 
 // ## When the photographer's own tick changes what's up next
 
+// The queue's tabs are “To take”, “Taken” and “Skipped”, from 1.
+fn pile(place: Int) -> Text { css("[role=tab]:nth-child({place})") }
+
 fn taken_titles(tab: BrowserTab) -> List<Text> {
-  tab.click(css("[role=tab]:nth-child(2)"))
+  tab.click(pile(2))
   tab.texts(css(".queue strong"))
 }
 
@@ -399,5 +402,74 @@ test "a tick that fills an empty “Up next”, or leaves it alone, stops nothin
     tab = studio_tab(pat, sample_for(pat))
     for button in ["All here: Grandparents", "Zuri is here", "Mark as taken"] { tab.click(button) }
     expect taken_titles(tab) == ["Rosa and Luis"]
+  })
+}
+
+type RelativeId = Int where 1 <= it <= 3
+
+// A tick unticks someone who is here.
+type OwnStep =
+  | tick(RelativeId)
+  | press
+  | undo
+  | take_last
+  | pick_last
+  | skip_next
+  | retake
+  | put_back
+  | look_away
+
+fn title(shown: Board, people: [Int]) -> Text {
+  shown.shots.first_where(it => it.people == people)?.requests[0].title else panic("no such shot")
+}
+
+// Does nothing if the page doesn't offer that step.
+fn take_own_step(tab: BrowserTab, shown: Board, step: OwnStep) {
+  last = shown.steps.filter(it => it.missing.is_empty() and shown.up_next?.step != it).last()
+  match step {
+    :tick(id) => tab.click("{shown.people.values()[id - 1].profile.name} is here")
+    :press => if shown.up_next is not none { tab.click("Mark as taken") }
+    :undo => if tab.is_visible("Undo") { tab.click("Undo") }
+    :take_last => if last is some(it) { choose(tab, title(shown, it.people), "Already taken") }
+    :pick_last => if last is some(it) { choose(tab, title(shown, it.people), "Take this next") }
+    :skip_next => if shown.up_next is some(it) {
+      choose(tab, title(shown, it.step.people), "Skip this shot")
+    }
+    :retake => if shown.shots.first_where(it => it.progress is :taken(_)) is some(it) {
+      for button in [pile(2), "Retake {title(shown, it.people)}", pile(1)] { tab.click(button) }
+    }
+    :put_back => if shown.shots.first_where(it => it.progress is :skipped) is some(it) {
+      for button in [pile(3), "Put back {title(shown, it.people)}", pile(1)] { tab.click(button) }
+    }
+    :look_away => for link in ["Running order", "At the studio"] { tab.click(link) }
+  }
+
+  wait(1s)
+}
+
+test "whatever the photographer does, a press is stopped just if a tick has displaced a shot" (
+  rounds: [(OwnStep, OwnStep); 5],
+) {
+  set_time_limit(2m)
+  play(() => {
+    scene = Scene()
+    scene.ask_for("Everyone", [min_id, joon_id, nana_id])
+    scene.ask_for("Portrait", [nana_id])
+    scene.ask_for("Nana and Min", [min_id, nana_id])
+    scene.ask_for("Nana and Joon", [joon_id, nana_id])
+    tab = studio_tab(scene.pat, scene.id)
+    var is_stop_due = false
+    for step in rounds.flat_map(((first, second)) => [first, second, OwnStep.press]) {
+      before = scene.board()
+      take_own_step(tab, before, step)
+      after = scene.board()
+      showing = next_shot(before) else continue
+      if step is :tick(_) and next_shot(after) != showing { is_stop_due = true }
+      if step is not :press { continue }
+      marked = after.shots.filter(it => not before.shots.has(it)).map(it => it.people)
+      expect marked == if is_stop_due { [] } else { [showing.people] }
+      expect tab.is_visible(up_next_has_changed) == is_stop_due
+      is_stop_due = false
+    }
   })
 }
