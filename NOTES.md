@@ -4,7 +4,6 @@
 - **Should removing a relative bring back a shot that was skipped?** It doesn't, though editing them out of the request does. So if the whole family is skipped for a no-show, who is then removed, the rest are free to go without it. Bringing it back would have to refuse the removal once anyone else in it had been sent home.
 - **Should a pick end when its request is removed or regrouped?** It doesn't. If the same people are asked for before the next take, they go ahead of any early leaver, as “The photographer picked this one”. Ending it would let a customer's change clear a pick.
 - **Should a retake that's then skipped still count as taken?** It doesn't. The customer sees “Skipped” and can remove it, though a picture exists. It could go back to “Taken” instead.
-- **Should “Up next” hold still while a shot is being posed?** It follows every change, unless the photographer picks it. A press of “Mark as taken” is stopped once after someone else's change, but not after the photographer's own, such as ticking off a latecomer.
 - **May a customer rename someone who is ticked off?** Yes, for typos. If she types another person's name there, they count as here. A new name could untick them instead.
 - **Should strangers be limited?** Anyone can join, and one account can fill 150 MB of the server's memory. Old sessions are kept, and every one adds to a photographer's first screen. Joining could be by invitation (share/joining.stet), or accounts could have a quota.
 - **Can a session run past midnight?** A time to leave is taken to be on the session's own day, so 00:15 ranks before 23:45. One that's before the start could mean the next day instead.
@@ -39,6 +38,7 @@ At the studio:
 - The people on the set are those from the last shot taken, less anyone who has left since, even if they've come back. A take that was undone doesn't count as taken, but one that was put back for a retake does.
 - A photographer may pick another ready shot to be next. Both screens show it in place of the suggestion while its people are here, until it's skipped or any shot is taken.
 - After someone else has changed what's up next, the first press of “Mark as taken” saves nothing and says so, since it may have been meant for the earlier shot.
+- So does the first press after the photographer's own tick or untick has changed or removed the shot that “Up next” was showing, whatever they do in between. One stopped press answers for both kinds of change. A tick that leaves the shot alone or fills an empty “Up next” stops nothing, and nor does their own take, Undo, skip, pick, retake or putting back.
 - A skipped shot isn't wanted, and isn't counted in “3 of 8 taken”. It's wanted again if the photographer puts it back, or the customer asks for it again or edits who is in it. A skipped request keeps its badge while another request has its shot wanted, and that take answers both.
 - Sending several people home is all or nothing.
 - The running order puts shots that are waiting for someone last, and gives times only until the first shot is taken. They come back only if no request is left marked as taken and the set is empty, as after an undo.

@@ -8,6 +8,9 @@ Open http://127.0.0.1:8081, sign in as that admin, and press **Try a sample** fo
 
 [NOTES.md](NOTES.md) has the rules, and what was decided where the brief is silent.
 
+## Limits
+- **The app can't know which shot was posed.** “Mark as taken” marks whatever “Up next” shows. If the photographer's own tick or untick, or someone else's change, has displaced the shot that it was showing, the next press saves nothing and says so. The press after that marks the new shot, so to mark the posed one, choose “Already taken” from its menu. Ticking people off at the start often costs that extra press. The photographer's own take, Undo, skip, pick, retake or putting back stops nothing, and reloading the page forgets a stop that was due.
+
 ## What's proved
 `stet prove` shows these for every family and every list of requests. They're about calls that return, so they don't rule out a panic, or an endless loop outside the running order, and they trust Stet's store.
 
@@ -33,7 +36,7 @@ Open http://127.0.0.1:8081, sign in as that admin, and press **Try a sample** fo
 The server also checks on every save that a customer changes only her own sessions, ticks nobody off or sends them home, takes, skips and picks nothing, and that no session changes hands (src/state.stet).
 
 ## What's only tested
-Everything else, including how the page draws the board, that a press of “Mark as taken” names the shot that was meant, that each call makes the change that it names, that names differ, what listing sessions costs, the running order's times, and accounts and invitations. `stet test` compares any mix of takes, skips, picks, retakes, undos, edits and arrivals with a plain model (src/model.tests). It also plays the page as several people at once, with stale screens, races, lost replies and crashes. `stet test --scripts` also opens the built page in Chromium, and runs the largest session through the built server.
+Everything else, including how the page draws the board, when a press of “Mark as taken” is stopped, that each call makes the change that it names, that names differ, what listing sessions costs, the running order's times, and accounts and invitations. `stet test` compares any mix of takes, skips, picks, retakes, undos, edits and arrivals with a plain model (src/model.tests). It also plays the page as several people at once, with stale screens, races, lost replies and crashes. `stet test --scripts` also opens the built page in Chromium, and runs the largest session through the built server.
 
 The order is chosen one shot at a time, as the brief says, so it may not have the fewest moves over a whole session.
 

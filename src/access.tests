@@ -12,7 +12,7 @@ import ./people { invited }
 import ./relatives
 import ./requests { Wish }
 import ./sittings { booked, booking_for, sample_for }
-import ./studio
+import ./studio { Spotlit }
 
 // This fails if a user can see or change what's another's, or use what's only for staff. It finds
 // each export by itself.
@@ -112,8 +112,13 @@ fn direct_everything(staff: TestClient, id: Text) {
   shot = copy staff.send(Server.board.get(id)).shots[0]
   staff.send(Server.studio.set_here(id, 1, true))
   staff.send(Server.studio.pick(id, shot.people))
-  number = staff.send(Server.studio.mark_taken(id, Seen.of(shot)))
-  staff.send(Server.studio.undo_take(id, shot.people, number))
+  for taking in [
+    Server.studio.mark_taken(id, Seen.of(shot)),
+    Server.studio.mark_next_taken(id, Seen.of(Spotlit { shot })),
+  ] {
+    staff.send(Server.studio.undo_take(id, shot.people, staff.send(taking)))
+  }
+
   staff.send(Server.studio.skip(id, Seen.of(shot)))
   staff.send(Server.studio.send_home(id, shot.people))
   staff.send(Server.studio.call_back(id, 1))

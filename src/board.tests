@@ -11,16 +11,16 @@ with scenarios, test_tabs
 
 fn studio_tab(user: TestClient, id: Str) -> BrowserTab { user.open_tab("/sessions/{id}/studio") }
 
-// Everyone in the sample is here but Dayo.
+// Everyone in the sample is here but Dayo. They're ticked off before the tab opens, so that its
+// first press of “Mark as taken” isn't stopped.
 fn sample_without_dayo() -> BrowserTab {
   pat = photographer()
-  tab = studio_tab(pat, sample_for(pat))
-  for household in ["Grandparents", "The Parks", "The Riveras"] {
-    tab.click("All here: {household}")
+  id = sample_for(pat)
+  for person in pat.send(Server.board.get(id)).people.values() {
+    pat.send(Server.studio.set_here(id, person.id, person.profile.name != "Dayo"))
   }
 
-  for name in ["Carmen", "Zuri"] { tab.click("{name} is here") }
-  tab
+  studio_tab(pat, id)
 }
 
 fn headline(tab: BrowserTab) -> List<Text> { tab.texts(css(".stage hgroup > *")) }
@@ -405,6 +405,16 @@ test "a tick that fills an empty “Up next”, or leaves it alone, stops nothin
   })
 }
 
+test "the photographer's own take from the queue stops nothing, though it changes what's next" {
+  play(() => {
+    tab = sample_without_dayo()
+    expect headline(tab)[0] == "The Riveras"
+    choose(tab, "Rosa and Luis", "Already taken")
+    tab.click("Mark as taken")
+    expect taken_titles(tab) == ["Rosa and Luis", "The original five"]
+  })
+}
+
 type RelativeId = Int where 1 <= it <= 3
 
 // A tick unticks someone who is here.
@@ -471,5 +481,51 @@ test "whatever the photographer does, a press is stopped just if a tick has disp
       expect tab.is_visible(up_next_has_changed) == is_stop_due
       is_stop_due = false
     }
+  })
+}
+
+test "one stopped press answers for a tick and for someone else's change, even if it's a double tap" {
+  play(() => {
+    scene = Scene()
+    tab = studio_tab(scene.pat, scene.id)
+    scene.ask_for("Portrait", [nana_id])
+    wait(5s)
+    tab.click("Nana is here")
+    tab.double_click("Mark as taken")
+    wait(1s)
+    expect tab.is_visible("0 of 2 taken") and tab.is_focused("Mark as taken")
+    tab.click("Mark as taken")
+    expect taken_titles(tab) == ["The twins"]
+  })
+}
+
+test "a tick that displaces a shot stops a press, however its answer comes" {
+  play(() => {
+    scene = Scene()
+    scene.ask_for("Portrait", [nana_id])
+    tab = studio_tab(scene.pat, scene.id)
+    tab.set_network(each(:late_request(1s), :late_reply(5s), :lost_reply(2), :repeat(5s)))
+    tab.click("Nana is here")
+    wait(20s)
+    tab.click("Mark as taken")
+    expect tab.is_visible("0 of 2 taken") and tab.is_visible(up_next_has_changed)
+    tab.click("Mark as taken")
+    expect taken_titles(tab) == ["The twins"]
+  })
+}
+
+test "a take isn't blamed on a tick that's answered with it" {
+  play(() => {
+    scene = Scene()
+    scene.ask_for("Portrait", [min_id])
+    tab = studio_tab(scene.pat, scene.id)
+    tab.set_network(each(:late_request(1s), :lost_reply(1)))
+    for button in each(["Nana is here", "Mark as taken"], ["Mark as taken", "Nana is here"]) {
+      tab.click(button)
+    }
+
+    wait(20s)
+    tab.click("Mark as taken")
+    expect tab.is_visible("2 of 2 taken")
   })
 }

@@ -30,6 +30,14 @@ export mutation mark_taken(user: User, edit db: State, id: Text, seen: Seen<Shot
   })
 }
 
+// The page wouldn't count a take from the queue as the photographer's own change to another
+// `Seen<Shot>`, and would stop their next press. So “Up next” decides on a type of its own.
+pub data Spotlit { shot: Shot }
+
+export mutation mark_next_taken(user: User, edit db: State, id: Text, seen: Seen<Spotlit>) -> Int {
+  mark_taken(user, edit db, id, Seen.of(seen.value.shot))
+}
+
 export mutation undo_take(user: User, edit db: State, id: Text, people: List<Int>, number: Int) {
   access.change_lineup(edit db, user, id, :direct, family => {
     family.undo_take(Set.of(people), number)

@@ -97,6 +97,9 @@ test "a shot isn't taken or skipped from a screen that missed the customer's cha
 
     expect scene.pat.send(Server.studio.mark_taken(scene.id, Seen.of(seen))) fails e
       and e.message == "That shot has changed since you saw it."
+    spotlit = Seen.of(Spotlit { shot: seen })
+    expect scene.pat.send(Server.studio.mark_next_taken(scene.id, spotlit)) fails e
+      and e.message == "That shot has changed since you saw it."
     expect scene.pat.send(Server.studio.skip(scene.id, Seen.of(seen))) fails e
       and e.code == "changed_elsewhere"
   })
@@ -111,6 +114,7 @@ test "a customer can't do the photographer's part, even in her own session" {
       ann.post_call(Server.studio.send_home(id, [nana_id])),
       ann.post_call(Server.studio.call_back(id, nana_id)),
       ann.post_call(Server.studio.mark_taken(id, Seen.of(shot))),
+      ann.post_call(Server.studio.mark_next_taken(id, Seen.of(Spotlit { shot }))),
       ann.post_call(Server.studio.undo_take(id, shot.people, 1)),
       ann.post_call(Server.studio.skip(id, Seen.of(shot))),
       ann.post_call(Server.studio.put_back(id, shot.people, :skipped)),

@@ -2,12 +2,17 @@
 import calls { Seen }
 import widgets/toasts
 import ../../src/board { Shot }
-import ../../src/studio
+import ../../src/studio { Spotlit }
 import ./names { title_of }
 
 pub fn mark_taken(session_id: Text, seen: Seen<Shot>) {
   number = await Server.studio.mark_taken(session_id, seen)
   offer_undo(session_id, seen.value, number)
+}
+
+pub fn mark_next_taken(session_id: Text, seen: Seen<Spotlit>) {
+  number = await Server.studio.mark_next_taken(session_id, seen)
+  offer_undo(session_id, seen.value.shot, number)
 }
 
 // This isn't in a view, since the view that showed the shot goes as soon as it's taken.

@@ -1,22 +1,20 @@
 // The next shot, and who moves for it, in type that can be read at arm's length.
-import calls { Seen }
+import calls
 import icons { Icon }
 import locale
 import ../../src/board { Board, Shot }
 import ../../src/steps { Reason, UpNext }
+import ../../src/studio { Spotlit }
 import ./directing
 import ./names { NameTags, names_of, people_with, shot_of, title_of }
+import ./own_ticks { watching_ticks }
 
 // Stands for the next shot while there's none.
 const no_shot = Shot { people: [], requests: [], progress: :skipped }
 
 pub view Stage(session: Board) {
   live summary = session.summary
-  live shot = session.up_next.map(it => shot_of(session, it.step)) else no_shot
-
-  // Someone else may change what's next while the photographer is looking through the camera. This
-  // outlasts each shot's view, so that it stops the press that was meant for the earlier shot.
-  live decision = calls.deciding_on(@shot)
+  live ticks = watching_ticks(session)
 
   <section class="stage dark" aria-label="Next shot">
     <header class="row">
@@ -30,21 +28,37 @@ pub view Stage(session: Board) {
         ></progress>
       }
     </header>
-    if session.up_next is some(up_next) {
-      // The key keeps the second half of a double tap from marking the following shot too.
-      <NextShot
-        key={up_next.step.people}
-        session={session}
-        up_next={up_next}
-        seen={@decision.seen}
-      />
-    } else {
-      <Idle session={session}/>
-    }
+    // A stopped press starts this afresh, so that it answers for other people's changes too.
+    <Spotlight key={@ticks.stopped_count} session={session} ticks={@ticks}/>
   </section>
 }
 
-view NextShot(session: Board, up_next: UpNext, seen: Seen<Shot>) {
+view Spotlight(session: Board, ticks: watching_ticks) {
+  live shot = session.up_next.map(it => shot_of(session, it.step)) else no_shot
+
+  // Someone else may change what's next while the photographer is looking through the camera. This
+  // outlasts each shot's view, so that it stops the press that was meant for the earlier shot.
+  live decision = calls.deciding_on(Spotlit { shot: @shot })
+
+  fn mark_taken() {
+    ticks.check_undisturbed()
+    await directing.mark_next_taken(session.summary.id, @decision.seen)
+  }
+
+  if session.up_next is some(up_next) {
+    // The key keeps the second half of a double tap from marking the following shot too.
+    <NextShot
+      key={up_next.step.people}
+      session={session}
+      up_next={up_next}
+      on.shoot={await mark_taken()}
+    />
+  } else {
+    <Idle session={session}/>
+  }
+}
+
+view NextShot(session: Board, up_next: UpNext, on.shoot) {
   live step = up_next.step
   live shot = shot_of(session, @step)
 
@@ -85,7 +99,7 @@ view NextShot(session: Board, up_next: UpNext, seen: Seen<Shot>) {
       <p class="last-shot">"Last shot for {names_of(session, @step.finished)}"</p>
     }
     if session.may_direct {
-      <button class="shutter end" on.click={await directing.mark_taken(session.summary.id, seen)}>
+      <button class="shutter end" on.click={await on.shoot()}>
         <Icon name={icons.camera}/>"Mark as taken"
       </button>
     }
