@@ -1,8 +1,12 @@
 // The studio screen, as the photographer and the customer see it.
 import calls { Edit, Seen }
 import test_tabs { BrowserTab, css }
+import time
 import server/scenarios { TestClient, becomes_true, wait }
+import ./account { joined }
+import ./lineup { Profile }
 import ./main { play }
+import ./relatives
 import ./requests { Wish, fill_in_request }
 import ./sittings { booked, photographer, sample_for }
 import ./studio { Scene, joon_id, min_id, nana_id }
@@ -527,5 +531,59 @@ test "a take isn't blamed on a tick that's answered with it" {
     wait(20s)
     tab.click("Mark as taken")
     expect tab.is_visible("2 of 2 taken")
+  })
+}
+
+// ## Retakes, no-shows and picks
+
+const ada_id = 1
+const ben_id = 2
+const cy_id = 3
+const dee_id = 4
+
+// Dee has to leave by 10:20. There are no requests yet.
+fn four_relatives(here: [Int] = [ada_id, ben_id, cy_id, dee_id]) -> Scene {
+  ann = joined("ann")
+  id = booked(ann)
+  scene = Scene { ann, pat: photographer(), id }
+  for name in ["Ada", "Ben", "Cy", "Dee"] {
+    leaves_at = if name == "Dee" { time.TimeOfDay.parse("10:20") } else { none }
+    _ = scene.ann.send(Server.relatives.add(id, Profile { name, leaves_at }))
+  }
+
+  for relative_id in here {
+    scene.pat.send(Server.studio.set_here(id, relative_id, true))
+  }
+
+  scene
+}
+
+test "a retake that's called off is still a picture, on both screens" {
+  play(() => {
+    scene = four_relatives()
+    scene.ask_for("Ada and Ben", [ada_id, ben_id])
+    scene.ask_for("Cy", [cy_id])
+    pat = studio_tab(scene.pat, scene.id)
+    for title in ["Ada and Ben", "Cy"] { choose(pat, title, "Already taken") }
+    for button in ["Taken (2)", "Retake Ada and Ben", "To take (1)"] { pat.click(button) }
+    choose(pat, "Ada and Ben", "Skip this shot")
+    ann = studio_tab(scene.ann, scene.id)
+    for tab in [pat, ann] {
+      expect tab.is_visible("2 of 2 taken") and taken_titles(tab) == ["Ada and Ben", "Cy"]
+    }
+
+    ann.click("Plan")
+    expect ann.texts(css(".shot-card .badge")) == ["Taken", "Taken"]
+    expect ann.count(css(".shot-card button")) == 0
+    request_id = scene.board().shots[0].requests[0].id
+    wish = Wish { title: "Ada and Ben", people: [ada_id, ben_id] }
+    replies = [
+      scene.ann.post_call(Server.requests.update(scene.id, request_id, Edit.of(wish, wish))),
+      scene.ann.post_call(Server.requests.remove(scene.id, request_id, Seen.of(wish))),
+    ]
+    expect replies.all(it => it.contains("That photograph has already been taken."))
+
+    scene.ask_for("Dee", [dee_id])
+    expect becomes_true(5s, () => cues(pat) == ["Dee", "", "Cy"])
   })
 }

@@ -182,3 +182,63 @@ test "what has been taken stays on the list, and so does anyone who is here" {
   expect family.remove_relative(1) fails e and e.message.contains("has been taken")
   expect family.remove_relative(3) fails e and e.message.contains("at the studio")
 }
+
+// ## Calling off a retake
+
+fn shoot_and_put_back(edit family: Lineup, letters: Str) -> Int {
+  number = family.mark_taken(group(letters))
+  family.put_back(group(letters), from: :taken(number))
+  number
+}
+
+fn shoot_and_undo(edit family: Lineup, letters: Str) {
+  slip = family.mark_taken(group(letters))
+  family.undo_take(group(letters), slip)
+}
+
+test "a take that was undone left no picture, though an earlier take did" {
+  var family = at_studio(["AB"])
+  shoot_and_undo(edit family, "AB")
+  family.skip(group("AB"))
+  expect family.request(7).progress is :skipped
+
+  family.put_back(group("AB"), from: :skipped)
+  first = shoot_and_put_back(edit family, "AB")
+  shoot_and_undo(edit family, "AB")
+  family.skip(group("AB"))
+  expect family.request(7).progress == :taken(first)
+}
+
+test "a request that's waiting for its retake has no picture once its people change" {
+  var family = at_studio(["AB"])
+  _ = shoot_and_put_back(edit family, "AB")
+  match each(0..3) {
+    0 => family.edit_request(7, "AB", group("ABC"))
+    1 => for letters in ["ABC", "AB"] { family.edit_request(7, "AB", group(letters)) }
+    else => {
+      family.set_here(2, false)
+      family.remove_relative(2)
+    }
+  }
+
+  family.skip(family.request(7).people)
+  expect family.request(7).progress is :skipped
+}
+
+test "calling off a retake restores a request that was renamed, but not one that joined it" {
+  var family = at_studio(["AB"])
+  number = shoot_and_put_back(edit family, "AB")
+  family.edit_request(7, "Twins", group("AB"))
+  _ = family.add_request("Silly faces", group("AB"))
+  family.skip(group("AB"))
+  expect family.requests.values().map(it => it.progress) == [:taken(number), :skipped]
+}
+
+test "a take whose retake was called off can be retaken, but it's too late to undo it" {
+  var family = at_studio(["AB"])
+  number = shoot_and_put_back(edit family, "AB")
+  family.skip(group("AB"))
+  expect family.undo_take(group("AB"), number) fails e and e.message.contains("has changed")
+  family.put_back(group("AB"), from: :taken(number))
+  expect family.is_wanted(group("AB"))
+}
