@@ -27,7 +27,10 @@ fn o_clock(hour: Int) -> time.TimeOfDay {
 // ## The model
 
 data Person { presence: Presence? = :here, hour: Int = stays_all_day }  // none once removed
-data Wish { id: Int, members: u8, progress: Progress = :wanted }
+
+// `pictures` has each take of these very people that answered it, and hasn't been undone.
+data Wish { id: Int, members: u8, progress: Progress = :wanted, pictures: List<Int> = [] }
+
 type Event = took(number: Int, members: u8) | left(id: Int)
 
 data Model {
@@ -35,6 +38,7 @@ data Model {
   wishes: List<Wish> = [],
   diary: List<Event> = [],
   picked: u8? = none,
+  retaken: List<Int> = [],  // the takes that have been put back, and so can't be undone
 }
 
 fn Model.presence(self, id: Int) -> Presence? { @people[id - 1].presence }
@@ -158,6 +162,9 @@ type ShotStep =
   | pick
   | put_back
   | undo
+  | slip
+  | retake
+  | call_off_retake
 
 // A shot is named by the place of one of its requests, counting round the list.
 type Action =
@@ -229,7 +236,12 @@ fn Session.act_on_person(edit self, id: Int, step: PersonStep) {
       is_away = presence == :expected or presence == :sent_home
       if @attempt(is_away and not is_pictured, it => it.remove_relative(id)) {
         @model.people[id - 1].presence = none
-        for edit wish in @model.wishes { wish.members &= ~bit(id) }
+        for edit wish in @model.wishes {
+          if not ids(wish.members).has(id) { continue }
+          wish.members &= ~bit(id)
+          wish.pictures.clear()
+        }
+
         @model.wishes.retain(it => it.members != 0)
       }
     }
@@ -237,7 +249,7 @@ fn Session.act_on_person(edit self, id: Int, step: PersonStep) {
 }
 
 fn Session.act_on_shot(edit self, at: Int, step: ShotStep) {
-  Wish { id, members, progress } = @model.wishes[at]
+  Wish { id, members, progress, .. } = @model.wishes[at]
   (people, is_untaken) = (group(members), progress is not :taken(_))
   match step {
     :ask_again => @ask(members)
@@ -251,7 +263,11 @@ fn Session.act_on_shot(edit self, at: Int, step: ShotStep) {
     :remove => if @attempt(is_untaken, it => it.remove_request(id)) { @model.wishes.remove(at) }
     :shoot => @shoot(members)
     :skip => if @attempt(@model.has(members, :wanted), it => it.skip(people)) {
-      @move(members, from: :wanted, to: :skipped)
+      for edit wish in @model.wishes {
+        if wish.members != members or wish.progress is not :wanted { continue }
+        wish.progress = if wish.pictures.last() is some(number) { :taken(number) } else { :skipped }
+      }
+
       if @model.picked == members { @model.picked = none }
     }
     :pick => if @attempt(@model.is_ready(members), it => it.pick(people)) {
@@ -259,8 +275,12 @@ fn Session.act_on_shot(edit self, at: Int, step: ShotStep) {
     }
     :put_back => if @attempt(@model.may_want(members), it => it.put_back(people, progress)) {
       @move(members, from: progress, to: :wanted)
+      if progress is :taken(number) { @model.retaken.push(number) }
     }
     :undo => if progress is :taken(number) { @undo(members, number) }
+    :slip => for part in [ShotStep.shoot, :undo] { @act_on_shot(at, part) }
+    :retake => for part in [ShotStep.shoot, :put_back] { @act_on_shot(at, part) }
+    :call_off_retake => for part in [ShotStep.retake, :skip] { @act_on_shot(at, part) }
   }
 }
 
@@ -275,15 +295,22 @@ fn Session.shoot(edit self, members: u8) {
   var number = 0
   if @attempt(@model.is_ready(members), it => { number = it.mark_taken(group(members)) }) {
     for from in [Progress.wanted, :skipped] { @move(members, from, to: :taken(number)) }
+    for edit wish in @model.wishes {
+      if wish.progress == :taken(number) { wish.pictures.push(number) }
+    }
+
     @model.diary.push(:took(number, members))
     @model.picked = none
   }
 }
 
 fn Session.undo(edit self, members: u8, number: Int) {
-  is_allowed = @model.has(members, :taken(number)) and @model.may_want(members)
+  is_allowed = @model.has(members, :taken(number))
+    and @model.may_want(members)
+    and not @model.retaken.has(number)
   if @attempt(is_allowed, it => it.undo_take(group(members), number)) {
     @move(members, from: :taken(number), to: :wanted)
+    for edit wish in @model.wishes { wish.pictures.retain(it => it != number) }
     @model.diary.retain(it => it != :took(number, members))
   }
 }

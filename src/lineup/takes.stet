@@ -139,6 +139,23 @@ pub fn Lineup.skip(edit self, people: Group) {
   if @picked == people { @picked = none }
 }
 
+// Calling off a retake leaves the request taken as it was, even if a second take was undone in
+// between. This is here to be proved, and nothing calls it.
+pub fn skip_keeps_picture(edit lineup: Lineup, id: Int, slips: Bool) -> Bool fails nothing {
+  claim result
+
+  Request { people, progress, .. } = copy lineup.requests.get(id) else return true
+  if progress is not :taken(_) { return true }
+  lineup.put_back(people, from: progress) catch _ { return true }
+  if slips {
+    number = lineup.mark_taken(people) catch _ { return true }
+    lineup.undo_take(people, number) catch _ { return false }
+  }
+
+  lineup.skip(people) catch _ { return false }
+  lineup.requests.get(id)?.progress == progress
+}
+
 // Makes a shot that was taken or skipped wanted again.
 pub fn Lineup.put_back(edit self, people: Group, from: Progress) {
   claim if fails { identical(self, old self) }
