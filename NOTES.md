@@ -3,7 +3,6 @@
 ## Open questions
 - **Should removing a relative bring back a shot that was skipped?** It doesn't, though editing them out of the request does. So if the whole family is skipped for a no-show, who is then removed, the rest are free to go without it. Bringing it back would have to refuse the removal once anyone else in it had been sent home.
 - **Should a pick end when its request is removed or regrouped?** It doesn't. If the same people are asked for before the next take, they go ahead of any early leaver, as “The photographer picked this one”. Ending it would let a customer's change clear a pick.
-- **Should a retake that's then skipped still count as taken?** It doesn't. The customer sees “Skipped” and can remove it, though a picture exists. It could go back to “Taken” instead.
 - **May a customer rename someone who is ticked off?** Yes, for typos. If she types another person's name there, they count as here. A new name could untick them instead.
 - **Should strangers be limited?** Anyone can join, and one account can fill 150 MB of the server's memory. Old sessions are kept, and every one adds to a photographer's first screen. Joining could be by invitation (share/joining.stet), or accounts could have a quota.
 - **Can a session run past midnight?** A time to leave is taken to be on the session's own day, so 00:15 ranks before 23:45. One that's before the start could mean the next day instead.
@@ -28,6 +27,7 @@ At the studio:
 - A shot is suggested, or marked as taken, only when everyone in it is here.
 - Of the shots that are ready, the one with the earliest leaver is suggested. Among equals, it's the one for which the fewest people step in or out.
 - Requests that name the same people are one shot, however they came to name them.
+- A shot that has a picture is never shown as skipped because its retake was called off, and one with no picture never becomes taken by a skip.
 - Skipping, editing or removing one thing leaves the other wanted requests alone.
 - Nobody is told that a shot is their last while a later one needs them.
 - Everyone on the set is here, and nobody is told to step out of a shot that they're in.
@@ -40,6 +40,7 @@ At the studio:
 - After someone else has changed what's up next, the first press of “Mark as taken” saves nothing and says so, since it may have been meant for the earlier shot.
 - So does the first press after the photographer's own tick or untick has changed or removed the shot that “Up next” was showing, whatever they do in between. One stopped press answers for both kinds of change. A tick that leaves the shot alone or fills an empty “Up next” stops nothing, and nor does their own take, Undo, skip, pick, retake or putting back.
 - A skipped shot isn't wanted, and isn't counted in “3 of 8 taken”. It's wanted again if the photographer puts it back, or the customer asks for it again or edits who is in it. A skipped request keeps its badge while another request has its shot wanted, and that take answers both.
+- Skipping a shot returns each request that was waiting for a retake to “Taken”, and leaves the set alone. That take can be retaken again, but no longer undone. A take that was undone left no picture, though an earlier one did. A request that's waiting for its retake can be edited or removed, and has no picture once its people change.
 - Sending several people home is all or nothing.
 - The running order puts shots that are waiting for someone last, and gives times only until the first shot is taken. They come back only if no request is left marked as taken and the set is empty, as after an undo.
 - No two relatives in a session have the same name, whatever its case or spacing, since names get called out. Households are matched in the same way.

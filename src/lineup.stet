@@ -38,7 +38,14 @@ pub type Group = Set<Int>
 pub type Progress = wanted | taken(number: Int) | skipped
 
 // Shots aren't saved. A shot is all the requests for one group, so no edit can leave two alike.
-pub data Request { title: Title, people: Group, progress: Progress = :wanted }
+pub data Request {
+  title: Title,
+  people: Group,
+  progress: Progress = :wanted,
+
+  // The last take that was put back for a retake. Its picture stands if the retake is called off.
+  earlier_take: Int? = none,
+}
 
 // `set_before` is who was on the set before the take, less anyone who has left since.
 pub data Take { number: Int, set_before: Group }
@@ -63,6 +70,10 @@ pub type Lineup {
   claim every _, request in @requests {
     not request.people.is_empty() and every id in request.people { @relatives.has(id) }
   }
+  // A request that has a picture is never skipped.
+  claim every _, request in @requests {
+    request.progress is not :skipped or request.earlier_take is none
+  }
   // Everyone on the set is here, and would be after any undo.
   claim every id in @on_set { @relatives.get(id)?.presence == :here }
   claim every earlier in @takes {
@@ -71,6 +82,22 @@ pub type Lineup {
   claim every earlier in @takes { earlier.number < @next_number }
   claim every id, _ in @relatives { id < @next_number }
   claim every id, _ in @requests { id < @next_number }
+  claim every _, request in @requests {
+    (request.progress is not :taken(number) or number < @next_number)
+      and (request.earlier_take is not some(earlier) or earlier < @next_number)
+  }
+  // A request keeps its earlier take while its people stay the same, and otherwise has none. Only a
+  // retake gives it another.
+  claim every method except [put_back] {
+    every id, now in @requests {
+      now.earlier_take
+        == if (old @requests).get(id) is some(was) and was.people == now.people {
+          was.earlier_take
+        } else {
+          none
+        }
+    }
+  }
   // A wanted request stays just as it is, or its people might be freed to go home. Each method
   // that's listed says which requests it changes.
   claim every method except [

@@ -84,7 +84,8 @@ pub State is saved_state.Stored {
   }
 }
 
-// Returns whether a change leaves the arrivals, the takes and the set alone, and skips nothing.
+// Returns whether a change leaves the arrivals, the takes and the set alone, skips nothing, and
+// gives no request a picture.
 fn is_just_planning(was: Lineup, now: Lineup) -> Bool {
   now.on_set == was.on_set
     and now.takes == was.takes
@@ -94,6 +95,12 @@ fn is_just_planning(was: Lineup, now: Lineup) -> Bool {
     )
     and now.requests.all(
       (id, it) => it.progress is :wanted or was.requests.get(id)?.progress == it.progress
+    )
+    and now.requests.all(
+      (id, it) => it.earlier_take is none
+        or (was.requests.get(id) is some(earlier)
+          and earlier.earlier_take == it.earlier_take
+          and earlier.people == it.people)
     )
     and was.requests.all((id, it) => it.progress is not :taken(_) or now.requests.get(id) == it)
 }

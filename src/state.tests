@@ -71,6 +71,17 @@ test "only a photographer records what happens at the studio" {
   expect not is_allowed("ann", current => current.sittings.put("1", changed))
 }
 
+test "a customer can't give a request a picture" {
+  var retaking = under_way()
+  retaking.put_back(group("AB"), from: retaking.request(7).progress)
+  var regrouped = copy retaking
+  regrouped.edit_request(7, "AB", group("ABC"))
+  expect is_just_planning(retaking, regrouped)
+  expect not is_just_planning(regrouped, retaking)
+  regrouped.edit_request(7, "AB", group("AB"))
+  expect not is_just_planning(regrouped, retaking)
+}
+
 test "a customer can't change the set that an undo would go back to" {
   var was = under_way()
   _ = was.mark_taken(group("CD"))

@@ -61,6 +61,8 @@ pub fn Lineup.remove_relative(edit self, id: Int) {
     invariant every kept_id, it in kept {
       @requests.get(kept_id) is some(original)
         and it.progress == original.progress
+        and it.earlier_take == (if original.people.has(id) { none } else { original.earlier_take })
+        and (it.people == original.people) != original.people.has(id)
         and not it.people.is_empty()
         and every other in it.people { other != id and original.people.has(other) }
     }
@@ -70,7 +72,10 @@ pub fn Lineup.remove_relative(edit self, id: Int) {
     }
 
     people = request.people.filter(other => other != id)
-    if not people.is_empty() { kept[request_id] = Request { ..request, people } }
+    earlier_take = if request.people.has(id) { none } else { request.earlier_take }
+    if not people.is_empty() {
+      kept[request_id] = Request { ..request, people, earlier_take }
+    }
   }
 
   @requests = kept

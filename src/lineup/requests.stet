@@ -41,6 +41,7 @@ pub fn Lineup.edit_request(edit self, id: Int, title: Title, people: Group) {
         title,
         people,
         progress: if people == was.people { was.progress } else { :wanted },
+        earlier_take: if people == was.people { was.earlier_take } else { none },
       }
   }
 

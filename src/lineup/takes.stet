@@ -82,7 +82,10 @@ pub fn Lineup.undo_take(edit self, people: Group, number: Int) {
     }
   }
 
-  @want_again(people, from: :taken(number))
+  // A take that was put back can't be undone, even once its retake has been called off.
+  if @requests.any((_, request) => request.earlier_take == number) { fail shot_has_changed() }
+  @check_can_return(people, from: :taken(number))
+  @move_requests(people, from: :taken(number), to: :wanted)
   at = @takes.find_where(it => it.number == number) else return
   undone = @takes.remove(at)
 
@@ -125,17 +128,35 @@ pub fn Request.take_number(self) -> Int {
   if @progress is :taken(number) { number } else { 0 }
 }
 
+// A request that was waiting for a retake goes back to being taken.
 pub fn Lineup.skip(edit self, people: Group) {
   claim succeeds == old @is_wanted(people)
   claim if fails { identical(self, old self) }
+  claim every id, _ in @requests { (old @requests).has(id) }
   claim if succeeds {
-    moves_only(old @requests, @requests, people, :wanted, :skipped)
+    every id, was in old @requests {
+      @requests.get(id) is some(now)
+        and now.title == was.title
+        and now.people == was.people
+        and now.progress
+          == if was.people != people or was.progress is not :wanted {
+            was.progress
+          } else if was.earlier_take is some(number) {
+            :taken(number)
+          } else {
+            :skipped
+          }
+    }
   }
 
   claim identical(@picked, if succeeds and old @picked == people { none } else { old @picked })
 
   @check_wanted(people)
-  @move_requests(people, from: :wanted, to: :skipped)
+  for _, edit request in @requests {
+    if request.people != people or request.progress is not :wanted { continue }
+    request.progress = if request.earlier_take is some(number) { :taken(number) } else { :skipped }
+  }
+
   if @picked == people { @picked = none }
 }
 
@@ -149,6 +170,8 @@ pub fn skip_keeps_picture(edit lineup: Lineup, id: Int, slips: Bool) -> Bool fai
   lineup.put_back(people, from: progress) catch _ { return true }
   if slips {
     number = lineup.mark_taken(people) catch _ { return true }
+    prove lineup.requests.get(id)?.progress == :taken(number)
+    prove every _, request in lineup.requests { request.earlier_take != number }
     lineup.undo_take(people, number) catch _ { return false }
   }
 
@@ -161,6 +184,18 @@ pub fn Lineup.put_back(edit self, people: Group, from: Progress) {
   claim if fails { identical(self, old self) }
   claim if succeeds { moves_only(old @requests, @requests, people, from, :wanted) }
 
+  // Just the requests that are put back for a retake remember that take.
+  claim if succeeds {
+    every id, was in old @requests {
+      @requests.get(id)?.earlier_take
+        == if from is :taken(number) and was.people == people and was.progress == from {
+          some(number)
+        } else {
+          was.earlier_take
+        }
+    }
+  }
+
   // For a retake everyone stays where they are, and each later take can still be undone.
   claim identical(@on_set, old @on_set)
   claim if succeeds and (old @takes).find_where(it => from == :taken(it.number)) is some(at) {
@@ -169,7 +204,14 @@ pub fn Lineup.put_back(edit self, people: Group, from: Progress) {
     identical(@takes, old @takes)
   }
 
-  @want_again(people, from)
+  @check_can_return(people, from)
+  if from is :taken(number) {
+    for _, edit request in @requests {
+      if request.people == people and request.progress == from { request.earlier_take = number }
+    }
+  }
+
+  @move_requests(people, from, to: :wanted)
 
   // A take that's put back can't be undone, so the set never goes back past it. Forgetting the
   // takes up to there keeps retakes from making the list longer without end.
@@ -178,13 +220,16 @@ pub fn Lineup.put_back(edit self, people: Group, from: Progress) {
   }
 }
 
-fn Lineup.want_again(edit self, people: Group, from: Progress) {
+fn shot_has_changed() -> calls.CallError {
+  calls.invalid("That shot has changed since you saw it.")
+}
+
+fn Lineup.check_can_return(self, people: Group, from: Progress) {
   if not @requests.any((_, request) => request.progress == from and request.people == people) {
-    fail calls.invalid("That shot has changed since you saw it.")
+    fail shot_has_changed()
   }
 
   @check_available(people)
-  @move_requests(people, from, to: :wanted)
 }
 
 // Has this shot go next in place of the suggestion, or with none, goes back to the suggestion.
@@ -214,6 +259,7 @@ fn Lineup.check_ready(self, people: Group) {
 fn Lineup.move_requests(edit self, people: Group, from: Progress, to: Progress) {
   proved require to is not :wanted
     or every id in people { @relatives.get(id)?.presence != :sent_home }
+  proved require to is not :skipped and (to is not :taken(number) or number < @next_number)
   claim moves_only(old @requests, @requests, people, from, to)
 
   for _, edit request in @requests {
