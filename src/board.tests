@@ -587,3 +587,45 @@ test "a retake that's called off is still a picture, on both screens" {
     expect becomes_true(5s, () => cues(pat) == ["Dee", "", "Cy"])
   })
 }
+
+fn remove_dee(scene: Scene) {
+  tab = scene.ann.open_tab("/sessions/{scene.id}")
+  for button in ["Remove Dee", "Remove"] { tab.click(button) }
+  wait(5s)
+}
+
+test "removing a no-show brings back the group that was skipped for them" {
+  play(() => {
+    scene = four_relatives(here: [ada_id, ben_id, cy_id])
+    scene.ask_for("Everyone", [ada_id, ben_id, cy_id, dee_id])
+    pat = studio_tab(scene.pat, scene.id)
+    choose(pat, "Everyone", "Skip this shot")
+    remove_dee(scene)
+    expect headline(pat)[0] == "Everyone" and cues(pat) == ["Ada, Ben, Cy", "", ""]
+    expect free_to_go(pat).is_empty()
+  })
+}
+
+test "a no-show's group stays skipped if one of the rest has gone, or they have their picture" {
+  play(() => {
+    scene = four_relatives(here: [ada_id, ben_id, cy_id])
+    scene.ask_for("Everyone", [ada_id, ben_id, cy_id, dee_id])
+    scene.ask_for("Ada and Dee", [ada_id, dee_id])
+    scene.ask_for("Ben and Dee", [ben_id, dee_id])
+    scene.ask_for("Ada and Ben", [ada_id, ben_id])
+    scene.ask_for("Ben", [ben_id])
+    pat = studio_tab(scene.pat, scene.id)
+    choose(pat, "Ben", "Already taken")
+    for title in ["Everyone", "Ada and Dee", "Ben and Dee", "Ada and Ben"] {
+      choose(pat, title, "Skip this shot")
+    }
+
+    pat.click("Send Cy home")
+    remove_dee(scene)
+    expect pat.texts(css(".queue strong")) == ["Ada and Dee"] and cues(pat) == ["Ada", "", "Ben"]
+    expect taken_titles(pat) == ["Ben and Dee / Ben"] and free_to_go(pat) == ["Ben"]
+    plan = scene.ann.open_tab("/sessions/{scene.id}")
+    expect plan.texts(css(".request-line > :is(h3, .badge)")).join(", ")
+      == "Everyone, Skipped, Ada and Dee, Ben and Dee, Skipped, Ben, Taken, Ada and Ben, Skipped"
+  })
+}
