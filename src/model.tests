@@ -51,6 +51,10 @@ fn Model.has(self, members: u8, progress: Progress) -> Bool {
   @wishes.any(it => it.members == members and it.progress == progress)
 }
 
+fn Model.is_taken(self, members: u8) -> Bool {
+  @wishes.any(it => it.members == members and it.progress is :taken(_))
+}
+
 fn Model.is_ready(self, members: u8) -> Bool {
   @has(members, :wanted) and @missing(members).is_empty()
 }
@@ -135,11 +139,7 @@ fn Model.up_next(self) -> UpNext? {
 fn Model.tally(self) -> (Int, Int) {
   var taken = 0, wanted = 0
   for members in u8(1)..=15 {
-    if @has(members, :wanted) {
-      wanted += 1
-    } else if @wishes.any(it => it.members == members and it.progress is :taken(_)) {
-      taken += 1
-    }
+    if @has(members, :wanted) { wanted += 1 } else if @is_taken(members) { taken += 1 }
   }
 
   (taken, taken + wanted)
@@ -150,7 +150,15 @@ fn Model.tally(self) -> (Int, Int) {
 // The two sides, which each step changes together.
 data Session { family: Lineup, model: Model = Model {} }
 
-type PersonStep = tick | untick | pop_out | send_home | call_back | must_leave(Hour?) | remove
+type PersonStep =
+  | tick
+  | untick
+  | pop_out
+  | send_home
+  | call_back
+  | must_leave(Hour?)
+  | remove
+  | drop_out
 
 type ShotStep =
   | ask_again
@@ -215,6 +223,7 @@ fn Session.act_on_person(edit self, id: Int, step: PersonStep) {
       @act_on_person(id, :untick)
       @act_on_person(id, :tick)
     }
+    :drop_out => for part in [PersonStep.untick, :remove] { @act_on_person(id, part) }
     :send_home => if @attempt(
       @model.is_free(id) or presence == :sent_home,
       it => it.send_home(id),
@@ -235,11 +244,17 @@ fn Session.act_on_person(edit self, id: Int, step: PersonStep) {
       is_pictured = @model.wishes.any(it => it.progress is :taken(_) and ids(it.members).has(id))
       is_away = presence == :expected or presence == :sent_home
       if @attempt(is_away and not is_pictured, it => it.remove_relative(id)) {
+        before = copy @model
         @model.people[id - 1].presence = none
         for edit wish in @model.wishes {
           if not ids(wish.members).has(id) { continue }
           wish.members &= ~bit(id)
           wish.pictures.clear()
+          if wish.progress is :skipped
+              and before.may_want(wish.members)
+              and not before.is_taken(wish.members) {
+            wish.progress = :wanted
+          }
         }
 
         @model.wishes.retain(it => it.members != 0)

@@ -44,7 +44,17 @@ pub fn Lineup.remove_relative(edit self, id: Int) {
 
   // A request that names anyone else is kept, and loses only this relative.
   claim if succeeds {
-    every request_id, was in old @requests { is_kept_without(id, was, @requests.get(request_id)) }
+    every request_id, was in old @requests { is_kept_without(old self, id, was, @requests.get(request_id)) }
+  }
+
+  // Nobody who shared a request with them is left free to go without that picture, unless it's too
+  // late to take it.
+  claim if succeeds {
+    every request_id, was in old @requests {
+      if was.people.has(id) and @requests.get(request_id) is some(now) and any other in now.people { @is_free_to_go(other) } {
+        (old self).is_taken(now.people) or not are_available(self, now.people)
+      }
+    }
   }
 
   Relative { profile, presence } = @relative(id)
@@ -68,7 +78,7 @@ pub fn Lineup.remove_relative(edit self, id: Int) {
     }
 
     invariant every done_id, was in @requests {
-      _rest.has(done_id) or is_kept_without(id, was, kept.get(done_id))
+      _rest.has(done_id) or is_kept_without(self, id, was, kept.get(done_id))
     }
 
     people = request.people.filter(other => other != id)
@@ -82,12 +92,18 @@ pub fn Lineup.remove_relative(edit self, id: Int) {
   @relatives.retain((other, _) => other != id)
 }
 
-spec fn is_kept_without(id: Int, was: Request, kept: Request?) -> Bool {
+// If it was skipped and named them, it's wanted again, unless one of the rest has been sent home or
+// the rest have a request that's marked as taken.
+spec fn is_kept_without(lineup: Lineup, id: Int, was: Request, kept: Request?) -> Bool {
   if any other in was.people { other != id } {
     kept is some(now)
       and now.title == was.title
-      and now.progress == was.progress
       and loses_only(id, was.people, now.people)
+      and now.progress == if was.progress is :skipped and was.people.has(id) and are_available(lineup, now.people) and not lineup.is_taken(now.people) {
+        :wanted
+      } else {
+        was.progress
+      }
   }
 }
 

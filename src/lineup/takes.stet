@@ -8,6 +8,12 @@ pub fn Lineup.is_wanted(self, people: Group) -> Bool {
   @requests.any((_, request) => request.progress is :wanted and request.people == people)
 }
 
+fn Lineup.is_taken(self, people: Group) -> Bool {
+  claim result == any _, it in @requests { it.people == people and it.progress is :taken(_) }
+
+  @requests.any((_, request) => request.progress is :taken(_) and request.people == people)
+}
+
 // A shot that's put back for a retake is no longer marked as taken, but its people are on the set.
 pub fn Lineup.has_begun(self) -> Bool {
   not @on_set.is_empty() or @requests.any((_, request) => request.progress is :taken(_))
