@@ -1,7 +1,6 @@
 # Notes
 
 ## Open questions
-- **Should removing a relative bring back a shot that was skipped?** It doesn't, though editing them out of the request does. So if the whole family is skipped for a no-show, who is then removed, the rest are free to go without it. Bringing it back would have to refuse the removal once anyone else in it had been sent home.
 - **Should a pick end when its request is removed or regrouped?** It doesn't. If the same people are asked for before the next take, they go ahead of any early leaver, as “The photographer picked this one”. Ending it would let a customer's change clear a pick.
 - **May a customer rename someone who is ticked off?** Yes, for typos. If she types another person's name there, they count as here. A new name could untick them instead.
 - **Should strangers be limited?** Anyone can join, and one account can fill 150 MB of the server's memory. Old sessions are kept, and every one adds to a photographer's first screen. Joining could be by invitation (share/joining.stet), or accounts could have a quota.
@@ -39,13 +38,13 @@ At the studio:
 - A photographer may pick another ready shot to be next. Both screens show it in place of the suggestion while its people are here, until it's skipped or any shot is taken.
 - After someone else has changed what's up next, the first press of “Mark as taken” saves nothing and says so, since it may have been meant for the earlier shot.
 - So does the first press after the photographer's own tick or untick has changed or removed the shot that “Up next” was showing, whatever they do in between. One stopped press answers for both kinds of change. A tick that leaves the shot alone or fills an empty “Up next” stops nothing, and nor does their own take, Undo, skip, pick, retake or putting back.
-- A skipped shot isn't wanted, and isn't counted in “3 of 8 taken”. It's wanted again if the photographer puts it back, or the customer asks for it again or edits who is in it. A skipped request keeps its badge while another request has its shot wanted, and that take answers both.
+- A skipped shot isn't wanted, and isn't counted in “3 of 8 taken”. It's wanted again if the photographer puts it back, or the customer asks for it again, edits who is in it or removes one of its people. A skipped request keeps its badge while another request has its shot wanted, and that take answers both.
 - Skipping a shot returns each request that was waiting for a retake to “Taken”, and leaves the set alone. That take can be retaken again, but no longer undone. A take that was undone left no picture, though an earlier one did. A request that's waiting for its retake can be edited or removed, and has no picture once its people change.
 - Sending several people home is all or nothing.
 - The running order puts shots that are waiting for someone last, and gives times only until the first shot is taken. They come back only if no request is left marked as taken and the set is empty, as after an undo.
 - No two relatives in a session have the same name, whatever its case or spacing, since names get called out. Households are matched in the same way.
 - A request that's marked as taken can't be changed or removed, and nor can anyone in it be removed.
-- Removing a relative takes them out of their requests, and removes any request that was for them alone. Someone who is ticked off as here can't be removed.
+- Removing a relative takes them out of their requests, and removes any request that was for them alone. Each skipped request that named them is wanted again for those who remain, unless one of those has been sent home or a request for just them is marked as taken. The removal goes through either way. Someone who is ticked off as here can't be removed.
 - Escape or a tap beside a dialog asks before it discards what was entered. Cancel and Close don't ask.
 - A session can't be booked for, or moved to, a day that has passed. One whose day has passed still works.
 - An invitation can be withdrawn until it's accepted, which ends its link. A photographer can invite, withdraw or disable only a customer.

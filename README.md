@@ -20,6 +20,7 @@ Open http://127.0.0.1:8081, sign in as that admin, and press **Try a sample** fo
 | A relative starts as not here. Ticking, unticking, sending home or calling back changes just that about just them, an edit changes just their details, and nothing else changes anyone. Someone can be removed just if they aren't here and are in no request that's marked as taken | src/lineup.stet, src/lineup/ |
 | A request names at least one person, and only people on the list. Any such request is accepted, up to 200, unless it names someone who was sent home | src/lineup.stet, src/lineup/requests.stet |
 | A wanted request stays as it is until that very request is edited or removed, or its shot is taken or skipped. Removing a relative takes only them out of it, and keeps it if it names anyone else | src/lineup.stet, src/lineup/ |
+| Removing a relative makes each skipped request that named them wanted again, unless one of the rest has been sent home or a request for just the rest is marked as taken. Other skipped requests stay skipped | src/lineup/family.stet |
 | The suggestion is wanted, and everyone in it is here. If any shot is ready, one is suggested | src/order.stet |
 | No ready shot has an earlier leaver than the suggestion, or has one as early and moves fewer people. The moves counted are the ones that people would be told to make | src/order.stet, src/steps.stet |
 | A tie goes to the shot with the earliest request in the list. That the list stays in the order of asking is only tested | src/order.stet |

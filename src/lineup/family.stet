@@ -33,7 +33,8 @@ pub fn Lineup.edit_relative(edit self, id: Int, profile: Profile) {
   @relatives[id] = Relative { ..relative, profile }
 }
 
-// This takes them out of their requests too, and removes any that was for them alone.
+// This takes them out of their requests too, and removes any that was for them alone. One that was
+// skipped is a different shot without them, so it's wanted again if it still can be.
 pub fn Lineup.remove_relative(edit self, id: Int) {
   claim if fails { identical(self, old self) } else { not @relatives.has(id) }
   claim keeps_others(id, old self, self)
@@ -44,14 +45,18 @@ pub fn Lineup.remove_relative(edit self, id: Int) {
 
   // A request that names anyone else is kept, and loses only this relative.
   claim if succeeds {
-    every request_id, was in old @requests { is_kept_without(old self, id, was, @requests.get(request_id)) }
+    every request_id, was in old @requests {
+      is_kept_without(old self, id, was, @requests.get(request_id))
+    }
   }
 
   // Nobody who shared a request with them is left free to go without that picture, unless it's too
   // late to take it.
   claim if succeeds {
     every request_id, was in old @requests {
-      if was.people.has(id) and @requests.get(request_id) is some(now) and any other in now.people { @is_free_to_go(other) } {
+      if was.people.has(id)
+          and @requests.get(request_id) is some(now)
+          and any other in now.people { @is_free_to_go(other) } {
         (old self).is_taken(now.people) or not are_available(self, now.people)
       }
     }
@@ -70,7 +75,10 @@ pub fn Lineup.remove_relative(edit self, id: Int) {
   for request_id, request in @requests {
     invariant every kept_id, it in kept {
       @requests.get(kept_id) is some(original)
-        and it.progress == original.progress
+        and (it.progress is not :taken(_) or it.progress == original.progress)
+        and (it.progress is not :skipped or it.earlier_take is none)
+        and (it.progress is not :wanted
+          or every other in it.people { @relatives.get(other)?.presence != :sent_home })
         and it.earlier_take == (if original.people.has(id) { none } else { original.earlier_take })
         and (it.people == original.people) != original.people.has(id)
         and not it.people.is_empty()
@@ -82,14 +90,22 @@ pub fn Lineup.remove_relative(edit self, id: Int) {
     }
 
     people = request.people.filter(other => other != id)
-    earlier_take = if request.people.has(id) { none } else { request.earlier_take }
-    if not people.is_empty() {
-      kept[request_id] = Request { ..request, people, earlier_take }
+    if people.is_empty() { continue }
+    kept[request_id] = if not request.people.has(id) {
+      request
+    } else if request.progress is :skipped and @is_too_late_for(people) {
+      Request { title: request.title, people, progress: :skipped }
+    } else {
+      Request { title: request.title, people, progress: :wanted }
     }
   }
 
   @requests = kept
   @relatives.retain((other, _) => other != id)
+}
+
+fn Lineup.is_too_late_for(self, people: Group) -> Bool {
+  people.any(id => @relatives.get(id)?.presence == :sent_home) or @is_taken(people)
 }
 
 // If it was skipped and named them, it's wanted again, unless one of the rest has been sent home or
@@ -99,11 +115,15 @@ spec fn is_kept_without(lineup: Lineup, id: Int, was: Request, kept: Request?) -
     kept is some(now)
       and now.title == was.title
       and loses_only(id, was.people, now.people)
-      and now.progress == if was.progress is :skipped and was.people.has(id) and are_available(lineup, now.people) and not lineup.is_taken(now.people) {
-        :wanted
-      } else {
-        was.progress
-      }
+      and now.progress
+        == if was.progress is :skipped
+            and was.people.has(id)
+            and are_available(lineup, now.people)
+            and not lineup.is_taken(now.people) {
+              :wanted
+            } else {
+              was.progress
+            }
   }
 }
 
