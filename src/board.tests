@@ -629,3 +629,26 @@ test "a no-show's group stays skipped if one of the rest has gone, or they have 
       == "Everyone, Skipped, Ada and Dee, Ben and Dee, Skipped, Ben, Taken, Ada and Ben, Skipped"
   })
 }
+
+test "a pick ends with its last request, so asking again doesn't jump ahead of an early leaver" {
+  asks_first = each(false, true)
+  play(() => {
+    scene = four_relatives()
+    wish = Wish { title: "Ada and Ben", people: [ada_id, ben_id] }
+    scene.ask_for(wish.title, wish.people)
+    scene.ask_for("Cy and Dee", [cy_id, dee_id])
+    pat = studio_tab(scene.pat, scene.id)
+    choose(pat, "Ada and Ben", "Take this next")
+    request_id = scene.board().shots[0].requests[0].id
+    if asks_first { scene.ask_for(wish.title, wish.people) }
+    scene.ann.send(Server.requests.remove(scene.id, request_id, Seen.of(wish)))
+    if not asks_first { scene.ask_for(wish.title, wish.people) }
+    wait(5s)
+    expect headline(pat)
+      == if asks_first {
+        ["Ada and Ben", "The photographer picked this one."]
+      } else {
+        ["Cy and Dee", "Dee has to leave by 10:20 AM."]
+      }
+  })
+}

@@ -242,3 +242,35 @@ test "a take whose retake was called off can be retaken, but it's too late to un
   family.put_back(group("AB"), from: :taken(number))
   expect family.is_wanted(group("AB"))
 }
+
+// ## Picks
+
+test "a pick waits for someone who is unticked, but ends once nobody wants its people" {
+  var family = at_studio(["AB"])
+  family.pick(group("AB"))
+  family.set_here(2, false)
+  family.edit_request(7, "Twins", group("AB"))
+  expect family.picked == group("AB")
+  match each(0..3) {
+    0 => family.remove_request(7)
+    1 => family.edit_request(7, "AB", group("ABC"))
+    else => family.remove_relative(2)
+  }
+
+  expect family.picked is none
+}
+
+test "a pick that an earlier release saved without a wanted request doesn't come back" {
+  var family = at_studio(["AB", "ABC"], here: "AB")
+  number = family.mark_taken(group("AB"))
+  family.picked = group("AB")
+  match each(0..5) {
+    0 => _ = family.add_request("Again", group("AB"))
+    1 => family.edit_request(8, "ABC", group("AB"))
+    2 => family.remove_relative(3)
+    3 => family.undo_take(group("AB"), number)
+    else => family.put_back(group("AB"), from: :taken(number))
+  }
+
+  expect family.is_wanted(group("AB")) and family.picked is none
+}
