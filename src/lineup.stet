@@ -124,8 +124,19 @@ pub type Lineup {
   claim every method except [mark_taken, undo_take, put_back, set_here, send_home, leave_set] {
     has_same_set(old self, self)
   }
-  // A pick lasts until another pick, a take or a skip.
-  claim every method except [pick, mark_taken, skip] { identical(@picked, old @picked) }
+  // Only the photographer makes a pick, and none survives its shot ceasing to be wanted, or being
+  // wanted again. So a shot that's up next as picked has been wanted ever since.
+  claim every method except [pick, move_requests] {
+    if @picked is some(people) {
+      identical(@picked, old @picked) and @is_wanted(people) == old @is_wanted(people)
+    }
+  }
+  // While its shot stays wanted, a pick lasts until another pick or a take.
+  claim every method except [pick, mark_taken] {
+    if old @picked is some(people) and old @is_wanted(people) and @is_wanted(people) {
+      identical(@picked, old @picked)
+    }
+  }
 
 pub Lineup is store.Row
 

@@ -210,6 +210,8 @@ fn Session.act(edit self, action: Action) {
       @model.picked = none
     }
   }
+
+  if @model.picked is some(members) and not @model.has(members, :wanted) { @model.picked = none }
 }
 
 fn Session.act_on_person(edit self, id: Int, step: PersonStep) {
@@ -282,8 +284,6 @@ fn Session.act_on_shot(edit self, at: Int, step: ShotStep) {
         if wish.members != members or wish.progress is not :wanted { continue }
         wish.progress = if wish.pictures.last() is some(number) { :taken(number) } else { :skipped }
       }
-
-      if @model.picked == members { @model.picked = none }
     }
     :pick => if @attempt(@model.is_ready(members), it => it.pick(people)) {
       @model.picked = members
@@ -344,6 +344,7 @@ fn Session.expect_agreement(self) {
     expect @family.is_free_to_go(id) == @model.is_free(id)
   }
 
+  expect @family.picked == @model.picked.map(members => group(members))
   expect @family.on_set == group(@model.on_set())
   shown = steps.all(@family)
   expect shown == @model.running_order()
