@@ -1,7 +1,6 @@
 # Notes
 
 ## Open questions
-- **Should a pick end when its request is removed or regrouped?** It doesn't. If the same people are asked for before the next take, they go ahead of any early leaver, as “The photographer picked this one”. Ending it would let a customer's change clear a pick.
 - **May a customer rename someone who is ticked off?** Yes, for typos. If she types another person's name there, they count as here. A new name could untick them instead.
 - **Should strangers be limited?** Anyone can join, and one account can fill 150 MB of the server's memory. Old sessions are kept, and every one adds to a photographer's first screen. Joining could be by invitation (share/joining.stet), or accounts could have a quota.
 - **Can a session run past midnight?** A time to leave is taken to be on the session's own day, so 00:15 ranks before 23:45. One that's before the start could mean the next day instead.
@@ -25,6 +24,7 @@ At the studio:
 - No shot becomes wanted while someone in it has been sent home.
 - A shot is suggested, or marked as taken, only when everyone in it is here.
 - Of the shots that are ready, the one with the earliest leaver is suggested. Among equals, it's the one for which the fewest people step in or out.
+- A shot is up next as picked only if it has been wanted ever since.
 - Requests that name the same people are one shot, however they came to name them.
 - A shot that has a picture is never shown as skipped because its retake was called off, and one with no picture never becomes taken by a skip.
 - Skipping, editing or removing one thing leaves the other wanted requests alone.
@@ -35,7 +35,7 @@ At the studio:
 ## Other rules
 - If two shots tie, the one that was asked for first is suggested. A shot goes by the earliest of its requests, even one that was taken or skipped, and a request keeps its place when it's edited.
 - The people on the set are those from the last shot taken, less anyone who has left since, even if they've come back. A take that was undone doesn't count as taken, but one that was put back for a retake does.
-- A photographer may pick another ready shot to be next. Both screens show it in place of the suggestion while its people are here, until it's skipped or any shot is taken.
+- A photographer may pick another ready shot to be next. Both screens show it in place of the suggestion while its people are here, and it waits for anyone who is unticked. It ends for good when any shot is taken, or as soon as no wanted request names just its people, whoever made that change. A customer can't otherwise change it.
 - After someone else has changed what's up next, the first press of “Mark as taken” saves nothing and says so, since it may have been meant for the earlier shot.
 - So does the first press after the photographer's own tick or untick has changed or removed the shot that “Up next” was showing, whatever they do in between. One stopped press answers for both kinds of change. A tick that leaves the shot alone or fills an empty “Up next” stops nothing, and nor does their own take, Undo, skip, pick, retake or putting back.
 - A skipped shot isn't wanted, and isn't counted in “3 of 8 taken”. It's wanted again if the photographer puts it back, or the customer asks for it again, edits who is in it or removes one of its people. A skipped request keeps its badge while another request has its shot wanted, and that take answers both.

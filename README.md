@@ -24,7 +24,7 @@ Open http://127.0.0.1:8081, sign in as that admin, and press **Try a sample** fo
 | The suggestion is wanted, and everyone in it is here. If any shot is ready, one is suggested | src/order.stet |
 | No ready shot has an earlier leaver than the suggestion, or has one as early and moves fewer people. The moves counted are the ones that people would be told to make | src/order.stet, src/steps.stet |
 | A tie goes to the shot with the earliest request in the list. That the list stays in the order of asking is only tested | src/order.stet |
-| “Up next” is the photographer's pick while that's ready, and otherwise the suggestion. A pick lasts until it's changed or skipped, or any shot is taken. The reason that's given for the choice is only tested | src/order.stet, src/steps.stet, src/lineup/takes.stet |
+| “Up next” is the photographer's pick while that's ready, and otherwise the suggestion. A pick lasts until it's changed, any shot is taken, or no wanted request names just its people, and then never comes back. The reason that's given for the choice is only tested | src/order.stet, src/steps.stet, src/lineup.stet, src/lineup/takes.stet |
 | Requests for the same people are listed as one shot, and none is left out | src/shots.stet |
 | A shot can be marked as taken just when it's wanted and its people are here. That answers every request for those people, and no other | src/lineup/takes.stet |
 | Skipping a shot returns each request that was waiting for a retake to its earlier take, and marks just its other wanted requests as skipped. Only a retake gives a request an earlier take, which it keeps, even through a second take that's undone, just while its people stay the same | src/lineup.stet, src/lineup/takes.stet |
@@ -35,7 +35,7 @@ Open http://127.0.0.1:8081, sign in as that admin, and press **Try a sample** fo
 | The board that the page is sent has every relative as they're saved, each shot once, that next shot and that running order. It marks someone as free just when they're here and no wanted shot needs them, and a shot as waiting for just its people who aren't here. Its titles, its counts and which shots it calls taken or skipped are only tested | src/board.stet, src/steps.stet |
 | A customer can open only her own sessions, and never for the photographer's part. Only she or an admin can open one to delete it, and nobody is refused their own part. That each call asks for the right permission is only tested | src/access.stet |
 
-The server also checks on every save that a customer changes only her own sessions, ticks nobody off or sends them home, takes, skips and picks nothing, gives no request a picture, and that no session changes hands (src/state.stet).
+The server also checks on every save that a customer changes only her own sessions, ticks nobody off or sends them home, takes, skips and picks nothing, gives no request a picture, ends no pick whose shot stays wanted, and that no session changes hands (src/state.stet).
 
 ## What's only tested
 Everything else, including how the page draws the board, when a press of “Mark as taken” is stopped, that each call makes the change that it names, that names differ, what listing sessions costs, the running order's times, and accounts and invitations. `stet test` compares any mix of takes, skips, picks, retakes, undos, edits and arrivals with a plain model (src/model.tests). It also plays the page as several people at once, with stale screens, races, lost replies and crashes. `stet test --scripts` also opens the built page in Chromium, and runs the largest session through the built server.

@@ -260,10 +260,17 @@ test "a pick waits for someone who is unticked, but ends once nobody wants its p
   expect family.picked is none
 }
 
-test "a pick that an earlier release saved without a wanted request doesn't come back" {
+// Earlier releases could save this. A and B are picked, though their only request has been taken.
+pub fn with_lapsed_pick() -> Lineup {
   var family = at_studio(["AB", "ABC"], here: "AB")
-  number = family.mark_taken(group("AB"))
+  _ = family.mark_taken(group("AB"))
   family.picked = group("AB")
+  family
+}
+
+test "a pick that an earlier release saved without a wanted request doesn't come back" {
+  var family = with_lapsed_pick()
+  number = family.request(7).take_number()
   match each(0..5) {
     0 => _ = family.add_request("Again", group("AB"))
     1 => family.edit_request(8, "ABC", group("AB"))

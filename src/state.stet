@@ -84,12 +84,12 @@ pub State is saved_state.Stored {
   }
 }
 
-// Returns whether a change leaves the arrivals, the takes and the set alone, skips nothing, and
-// gives no request a picture.
+// Returns whether a change leaves the arrivals, the takes and the set alone, skips nothing, gives
+// no request a picture, and ends only a pick that has lapsed.
 fn is_just_planning(was: Lineup, now: Lineup) -> Bool {
   now.on_set == was.on_set
     and now.takes == was.takes
-    and now.picked == was.picked
+    and (now.picked == was.picked or (now.picked is none and has_pick_lapsed(was, now)))
     and now.relatives.all(
       (id, it) => it.presence == (was.relatives.get(id)?.presence else :expected)
     )
@@ -103,4 +103,10 @@ fn is_just_planning(was: Lineup, now: Lineup) -> Bool {
           and earlier.people == it.people)
     )
     and was.requests.all((id, it) => it.progress is not :taken(_) or now.requests.get(id) == it)
+}
+
+// Returns whether no wanted request names just the picked people, before the change or after it.
+fn has_pick_lapsed(was: Lineup, now: Lineup) -> Bool {
+  not was.requests.any((_, it) => it.progress is :wanted and was.picked == it.people)
+    or not now.requests.any((_, it) => it.progress is :wanted and was.picked == it.people)
 }

@@ -1,7 +1,7 @@
 // These tests break each rule in `State.rules` on purpose. The mutations never do, so nothing else
 // would notice if a rule were weakened or removed.
 import ./booking { Title }
-import ./lineup { at_studio, group }
+import ./lineup { at_studio, group, with_lapsed_pick }
 import ./sittings { booking_for }
 
 // A and B have had their picture taken, and C and D are waiting for theirs.
@@ -80,6 +80,24 @@ test "a customer can't give a request a picture" {
   expect not is_just_planning(regrouped, retaking)
   regrouped.edit_request(7, "AB", group("AB"))
   expect not is_just_planning(regrouped, retaking)
+}
+
+test "a customer ends a pick only if its shot isn't wanted, before her change or after it" {
+  var picking = under_way()
+  picking.pick(group("CD"))
+  var removed = copy picking, repicked = copy picking
+  removed.remove_request(8)
+  expect removed.picked is none and is_just_planning(picking, removed)
+  expect not is_just_planning(picking, under_way())
+
+  repicked.edit_request(8, "EF", group("EF"))
+  repicked.pick(group("EF"))
+  expect not is_just_planning(picking, repicked)
+
+  lapsed = with_lapsed_pick()
+  var asked = copy lapsed
+  _ = asked.add_request("Again", group("AB"))
+  expect asked.picked is none and is_just_planning(lapsed, asked)
 }
 
 test "a customer can't change the set that an undo would go back to" {

@@ -71,6 +71,7 @@ pub fn Lineup.remove_relative(edit self, id: Int) {
     fail calls.invalid("{profile.name} is in a shot that has been taken, so can't be removed.")
   }
 
+  @end_unwanted_pick()
   var kept = Map<Int, Request>()
   for request_id, request in @requests {
     invariant every kept_id, it in kept {
@@ -102,6 +103,7 @@ pub fn Lineup.remove_relative(edit self, id: Int) {
 
   @requests = kept
   @relatives.retain((other, _) => other != id)
+  @end_unwanted_pick()
 }
 
 fn Lineup.is_too_late_for(self, people: Group) -> Bool {

@@ -17,6 +17,7 @@ pub fn Lineup.add_request(edit self, title: Title, people: Group) -> Int {
   }
 
   @check_available(people)
+  @end_unwanted_pick()
   id = @new_number()
   @requests[id] = Request { title, people }
   id
@@ -50,7 +51,9 @@ pub fn Lineup.edit_request(edit self, id: Int, title: Title, people: Group) {
     @requests[id] = Request { ..request, title }
   } else {
     @check_available(people)
+    @end_unwanted_pick()
     @requests[id] = Request { title, people }
+    @end_unwanted_pick()
   }
 }
 
@@ -63,6 +66,7 @@ pub fn Lineup.remove_request(edit self, id: Int) {
 
   _ = @untaken_request(id)
   @requests.retain((other, _) => other != id)
+  @end_unwanted_pick()
 }
 
 fn Lineup.untaken_request(self, id: Int) -> Request {

@@ -247,6 +247,12 @@ pub fn Lineup.pick(edit self, people: Group?) {
   @picked = people
 }
 
+// Call this after a change that may leave a shot unwanted. Call it before one that may make a shot
+// wanted too, since earlier releases saved picks that had outlived their requests.
+fn Lineup.end_unwanted_pick(edit self) {
+  if @picked is some(people) and not @is_wanted(people) { @picked = none }
+}
+
 fn Lineup.check_wanted(self, people: Group) {
   if not @is_wanted(people) {
     fail calls.invalid("That shot has just been taken, skipped or changed.")
@@ -268,6 +274,7 @@ fn Lineup.move_requests(edit self, people: Group, from: Progress, to: Progress) 
   proved require to is not :skipped and (to is not :taken(number) or number < @next_number)
   claim moves_only(old @requests, @requests, people, from, to)
 
+  @end_unwanted_pick()
   for _, edit request in @requests {
     if request.people == people and request.progress == from { request.progress = to }
   }
