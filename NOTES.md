@@ -1,21 +1,13 @@
 # Notes
 
 ## Open questions
-- **May a customer rename someone who is ticked off?** Yes, for typos. If she types another person's name there, they count as here. A new name could untick them instead.
-- **Should strangers be limited?** Anyone can join, and one account can fill 150 MB of the server's memory. Old sessions are kept, and every one adds to a photographer's first screen. Joining could be by invitation (share/joining.stet), or accounts could have a quota.
-- **Can a session run past midnight?** A time to leave is taken to be on the session's own day, so 00:15 ranks before 23:45. One that's before the start could mean the next day instead.
-- **Do early leavers rank among themselves?** The brief only says that they come first. Here each has a time, and whoever leaves soonest comes first, even if that moves more people.
-- **What if a group is asked for again after it was taken?** It's still one shot, and it becomes wanted again, since a second picture costs less than a missed one.
-- **Does a shot that's asked for again keep its place in a tie?** Yes, as a retake does, since it's the same shot.
-- **What if a new request names someone who was already sent home?** It's refused, with their name. If they're still in the building, the photographer calls them back, and it can then be added.
-- **What if someone has to go while a shot still needs them?** They can't be sent home. The photographer skips those shots, which the customer sees, or unticks the person, and the shots wait.
-- **Is there one studio?** Yes. Every photographer sees every session.
+There are none.
 
 ## Rules that always hold
 Who may see and do what:
 - A visitor can only join or sign in. Whoever joins is a customer.
 - A customer sees only her own sessions. She lists relatives and requests photographs, before the session and during it.
-- A photographer sees every session, and can change its lists too. Only a photographer ticks people off, picks, takes or skips a shot, or sends anyone home.
+- There's one studio. A photographer sees every session, and can change its lists too. Only a photographer ticks people off, picks, takes or skips a shot, or sends anyone home.
 - An admin is a photographer who also gives out roles.
 - A session never changes hands. Only its customer or an admin can delete it.
 
@@ -33,16 +25,21 @@ At the studio:
 - A request names at least one person, and only people who are on the list.
 
 ## Other rules
+- Each early leaver has a time, and whoever leaves soonest comes first, even if that moves more people.
 - If two shots tie, the one that was asked for first is suggested. A shot goes by the earliest of its requests, even one that was taken or skipped, and a request keeps its place when it's edited.
 - The people on the set are those from the last shot taken, less anyone who has left since, even if they've come back. A take that was undone doesn't count as taken, but one that was put back for a retake does.
 - A photographer may pick another ready shot to be next. Both screens show it in place of the suggestion while its people are here, and it waits for anyone who is unticked. It ends for good when any shot is taken, or as soon as no wanted request names just its people, whoever made that change. A customer can't otherwise change it.
 - After someone else has changed what's up next, the first press of “Mark as taken” saves nothing and says so, since it may have been meant for the earlier shot.
 - So does the first press after the photographer's own tick or untick has changed or removed the shot that “Up next” was showing, whatever they do in between. One stopped press answers for both kinds of change. A tick that leaves the shot alone or fills an empty “Up next” stops nothing, and nor does their own take, Undo, skip, pick, retake or putting back.
+- A group that's asked for again after it was taken is still one shot. It's wanted again, and keeps its place in a tie, as a retake does.
 - A skipped shot isn't wanted, and isn't counted in “3 of 8 taken”. It's wanted again if the photographer puts it back, or the customer asks for it again, edits who is in it or removes one of its people. A skipped request keeps its badge while another request has its shot wanted, and that take answers both.
 - Skipping a shot returns each request that was waiting for a retake to “Taken”, and leaves the set alone. That take can be retaken again, but no longer undone. A take that was undone left no picture, though an earlier one did. A request that's waiting for its retake can be edited or removed, and has no picture once its people change.
+- A new request that names someone who was sent home is refused, with their name, until the photographer calls them back.
+- If someone has to go while a shot still needs them, the photographer skips those shots, which the customer sees, or unticks the person, and the shots wait.
 - Sending several people home is all or nothing.
 - The running order puts shots that are waiting for someone last, and gives times only until the first shot is taken. They come back only if no request is left marked as taken and the set is empty, as after an undo.
 - No two relatives in a session have the same name, whatever its case or spacing, since names get called out. Households are matched in the same way.
+- A relative who is renamed keeps their tick.
 - A request that's marked as taken can't be changed or removed, and nor can anyone in it be removed.
 - Removing a relative takes them out of their requests, and removes any request that was for them alone. Each skipped request that named them is wanted again for those who remain, unless one of those has been sent home or a request for just them is marked as taken. The removal goes through either way. Someone who is ticked off as here can't be removed.
 - Escape or a tap beside a dialog asks before it discards what was entered. Cancel and Close don't ask.
