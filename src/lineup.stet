@@ -2,6 +2,7 @@
 // this module's parts, and each of those is proved to keep the claims below.
 part lineup/arrivals
 part lineup/family
+part lineup/left_out
 part lineup/requests
 part lineup/takes
 
@@ -28,24 +29,31 @@ pub data Profile {
   leaves_at: time.TimeOfDay? = none,
 }
 
-pub type Presence = expected | here | sent_home
+pub type Presence = expected | here | sent_home | left_out
 pub data Relative { profile: Profile, presence: Presence = :expected }
 
 // The ids of some relatives.
 pub type Group = Set<Int>
 
-// A later take has a higher number.
-pub type Progress = wanted | taken(number: Int) | skipped
+// A later take has a higher number. A request is set aside while everyone it names is left out.
+pub type Progress = wanted | taken(number: Int) | skipped | set_aside(was_skipped: Bool)
 
 // Shots aren't saved. A shot is all the requests for one group, so no edit can leave two alike.
+// A request names both its `people` and those that it goes `without`.
 pub data Request {
   title: Title,
-  people: Group,
+  people: Group,  // who is in its shot, or once it's taken, in its picture
   progress: Progress = :wanted,
 
   // The last take that was put back for a retake. Its picture stands if the retake is called off.
   earlier_take: Int? = none,
+
+  without: Group = Set(),          // who is left out, or once it's taken, who was then
+  earlier_without: Group = Set(),  // who is missing from the earlier take's picture
 }
+
+pub fn Request.names(self, id: Int) -> Bool { @people.has(id) or @without.has(id) }
+pub fn Request.asked_for(self) -> Group { @people.union(@without) }
 
 // `set_before` is who was on the set before the take, less anyone who has left since.
 pub data Take { number: Int, set_before: Group }
@@ -60,19 +68,40 @@ pub type Lineup {
   // Numbers are never reused, so a screen that's out of date can't name the wrong person.
   next_number: Int = 1,
 }
-  // No wanted shot needs someone who has been sent home.
+  // No wanted shot needs someone who has been sent home or is left out.
   claim every _, request in @requests {
     every id in request.people {
-      request.progress is not :wanted or @relatives.get(id)?.presence != :sent_home
+      request.progress is not :wanted
+        or (@relatives.get(id)?.presence != :sent_home
+          and @relatives.get(id)?.presence != :left_out)
     }
   }
   // A request names someone, and only people who are on the list.
   claim every _, request in @requests {
-    not request.people.is_empty() and every id in request.people { @relatives.has(id) }
+    (not request.people.is_empty() or not request.without.is_empty())
+      and (every id in request.people { @relatives.has(id) })
+      and every id in request.without { @relatives.has(id) and not request.people.has(id) }
   }
-  // A request that has a picture is never skipped.
+  // Until it's taken, a request goes without just those of its people who are left out.
   claim every _, request in @requests {
-    request.progress is not :skipped or request.earlier_take is none
+    request.progress is :taken(_)
+      or ((every id in request.people { @relatives.get(id)?.presence != :left_out })
+        and every id in request.without { @relatives.get(id)?.presence == :left_out })
+  }
+  // It's set aside just if that leaves nobody.
+  claim every _, request in @requests {
+    (request.progress is :set_aside(_)) == request.people.is_empty()
+  }
+  // A request that has a picture is never skipped or set aside.
+  claim every _, request in @requests {
+    request.progress is :wanted | :taken(_) or request.earlier_take is none
+  }
+  // An earlier picture has someone in it, and its retake has all of them.
+  claim every _, request in @requests {
+    request.earlier_take is none
+      or ((any id in request.people { not request.earlier_without.has(id) })
+        and (every id in request.without { request.earlier_without.has(id) })
+        and every id in request.earlier_without { request.names(id) })
   }
   // Everyone on the set is here, and would be after any undo.
   claim every id in @on_set { @relatives.get(id)?.presence == :here }

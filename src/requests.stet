@@ -52,5 +52,5 @@ export mutation remove(user: User, edit db: State, id: Text, request_id: Int, se
 
 fn saved_wish(family: Lineup, request_id: Int) -> Wish {
   request = family.request(request_id)
-  Wish { title: request.title, people: request.people.keys().sorted() }
+  Wish { title: request.title, people: request.asked_for().keys().sorted() }
 }

@@ -1,7 +1,8 @@
 // The shots that a lineup's requests come to.
 import ./lineup { Group, Lineup, Progress }
 
-// Returns each shot's people, in the order that they were first asked for.
+// Returns each shot's people, in the order that they were first asked for. A request that's set
+// aside has no shot.
 pub fn groups(lineup: Lineup) -> List<Group> {
   // Requests that name the same people are one shot. None is left out, and no shot is made up.
   claim every i in 0..result.size {
@@ -15,6 +16,7 @@ pub fn groups(lineup: Lineup) -> List<Group> {
 
   var found = List<Group>()
   for _, request in lineup.requests {
+    if request.progress is :set_aside(_) { continue }
     if not found.has(request.people) { found.push(request.people) }
   }
 

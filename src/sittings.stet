@@ -12,7 +12,7 @@ import ./state { Sitting, State }
 
 const max_sittings = 50
 
-// `shot_count` leaves out the shots that were skipped.
+// `shot_count` leaves out the shots that were skipped, and the requests that are set aside.
 pub data Summary {
   key id: Text,
   booking: Booking,
@@ -24,7 +24,7 @@ pub data Summary {
 
 pub fn summarize(db: State, opened: access.Opened) -> Summary {
   family = opened.sitting.lineup
-  shot_count = shots.count_with(family, it => it is not :skipped)
+  shot_count = shots.count_with(family, it => it is :wanted | :taken(_))
   Summary {
     id: opened.id,
     booking: opened.sitting.booking,

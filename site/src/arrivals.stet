@@ -64,7 +64,7 @@ view ArrivalRow(session: Board, person: Person) {
   live is_here = @pending?.args.is_here else (person.presence is :here)
 
   <li class="is-{person.presence.name}">
-    if session.may_direct and person.presence is not :sent_home {
+    if session.may_direct and person.presence is :expected | :here {
       <label class="grow">
         <input
           type="checkbox"
@@ -79,9 +79,10 @@ view ArrivalRow(session: Board, person: Person) {
         :expected => <Icon name={icons.circle_dashed}/>
         :here => <Icon name={icons.circle_check}/>
         :sent_home => <Icon name={icons.house}/>
+        :left_out => <Icon name={icons.user_x}/>
       }
       <Standing person={person}/>
-      if session.may_direct {
+      if session.may_direct and person.presence is :sent_home {
         <button
           class="ghost small"
           aria-label="Call {@name} back"
@@ -100,7 +101,7 @@ view Standing(person: Person) {
   <span class="grow">
     <span class="title-line">
       <strong>{person.profile.name}</strong>
-      if person.presence is not :sent_home { <LeavingBadge person={person}/> }
+      if person.presence is :expected | :here { <LeavingBadge person={person}/> }
     </span>
     <small>
       match person.presence {
@@ -108,6 +109,7 @@ view Standing(person: Person) {
         :here if person.is_free_to_go => "Free to go"
         :here => "{@shots_left}"
         :sent_home => "Sent home"
+        :left_out => "Left out"
       }
     </small>
   </span>

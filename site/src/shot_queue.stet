@@ -13,6 +13,7 @@ table Pile | label: Str {
   to_take  | "To take"
   taken    | "Taken"
   skipped  | "Skipped"
+  set_aside | "Set aside"
 }
 
 fn pile_of(shot: Shot) -> Pile {
@@ -20,6 +21,7 @@ fn pile_of(shot: Shot) -> Pile {
     :wanted => :to_take
     :taken(_) => :taken
     :skipped => :skipped
+    :set_aside(_) => :set_aside
   }
 }
 
@@ -31,7 +33,7 @@ pub view ShotQueue(session: Board) {
     <tabs.Tabs
       id="piles"
       aria-label="Shots"
-      items={Pile.all}
+      items={Pile.all.filter(it => it is not :set_aside)}
       selected={@pile}
       on.select={@pile = value}
     >

@@ -42,6 +42,7 @@ pub fn Lineup.set_here(edit self, id: Int, is_here: Bool) {
     fail calls.invalid("{profile.name} has already been sent home.")
   }
 
+  if presence is :left_out { fail has_been_left_out(profile) }
   if not is_here { @leave_set(id) }
   @relatives[id] = Relative { profile, presence: if is_here { :here } else { :expected } }
 }
@@ -59,6 +60,7 @@ pub fn Lineup.send_home(edit self, id: Int) {
   }
 
   if presence is :expected { fail calls.invalid("{profile.name} isn't here.") }
+  if presence is :left_out { fail has_been_left_out(profile) }
   @leave_set(id)
   @relatives[id] = Relative { profile, presence: :sent_home }
 }

@@ -71,6 +71,10 @@ pub fn Lineup.remove_relative(edit self, id: Int) {
     fail calls.invalid("{profile.name} is in a shot that has been taken, so can't be removed.")
   }
 
+  if @requests.any((_, request) => request.without.has(id) and request.progress is :taken(_)) {
+    fail calls.invalid("A shot has been taken without {profile.name}, so they can't be removed.")
+  }
+
   @end_unwanted_pick()
   var kept = Map<Int, Request>()
   for request_id, request in @requests {
@@ -91,13 +95,12 @@ pub fn Lineup.remove_relative(edit self, id: Int) {
     }
 
     people = request.people.filter(other => other != id)
-    if people.is_empty() { continue }
-    kept[request_id] = if not request.people.has(id) {
-      request
-    } else if request.progress is :skipped and @is_too_late_for(people) {
-      Request { title: request.title, people, progress: :skipped }
+    without = request.without.filter(other => other != id)
+    if people.is_empty() and without.is_empty() { continue }
+    kept[request_id] = if request.names(id) {
+      request.regrouped(people, without, request.progress is :skipped and @is_too_late_for(people))
     } else {
-      Request { title: request.title, people, progress: :wanted }
+      request
     }
   }
 

@@ -24,6 +24,7 @@ pub fn Lineup.add_request(edit self, title: Title, people: Group) -> Int {
 }
 
 // A skipped request is wanted again if it's given other people, since that's a different shot.
+// `people` may keep someone who is left out, but not add them.
 pub fn Lineup.edit_request(edit self, id: Int, title: Title, people: Group) {
   claim succeeds
     == ((old @requests).get(id) is some(was)
@@ -47,14 +48,26 @@ pub fn Lineup.edit_request(edit self, id: Int, title: Title, people: Group) {
   }
 
   request = @untaken_request(id)
-  if people == request.people {
+  if people == request.asked_for() {
     @requests[id] = Request { ..request, title }
-  } else {
-    @check_available(people)
-    @end_unwanted_pick()
-    @requests[id] = Request { title, people }
-    @end_unwanted_pick()
+    return
   }
+
+  without = people.filter(it => request.without.has(it))
+  rest = people.filter(it => not request.without.has(it))
+  if without.is_empty() or not rest.is_empty() { @check_available(rest) }
+  @end_unwanted_pick()
+  @requests[id] = Request { ..request.regrouped(rest, without, is_skipped: false), title }
+  @end_unwanted_pick()
+}
+
+// Returns what an edit or a removal makes of it. If that only drops someone who is left out, it's
+// the same shot, so it keeps any earlier picture.
+fn Request.regrouped(self, people: Group, without: Group, is_skipped: Bool) -> Request {
+  progress = untaken(people.is_empty(), is_skipped)
+  if people != @people { return Request { title: @title, people, without, progress } }
+  earlier_without = @earlier_without.filter(id => people.has(id) or without.has(id))
+  Request { ..self, without, progress, earlier_without }
 }
 
 pub fn Lineup.remove_request(edit self, id: Int) {
@@ -81,7 +94,7 @@ fn Lineup.untaken_request(self, id: Int) -> Request {
 // Says that a shot of these people can be wanted.
 spec fn are_available(lineup: Lineup, people: Group) -> Bool {
   not people.is_empty() and every id in people {
-    lineup.relatives.get(id) is some(it) and it.presence != :sent_home
+    lineup.relatives.get(id) is some(it) and it.presence is :expected | :here
   }
 }
 
@@ -91,10 +104,13 @@ fn Lineup.check_available(self, people: Group) {
   if people.is_empty() { fail calls.invalid("Tick at least one person.") }
   for id in people {
     Relative { profile, presence } = @relative(id)
-    if presence is :sent_home {
-      fail calls.invalid(
-        "{profile.name} has been sent home. If they're still here, the photographer can call them back."
-      )
-    }
+    if presence is :sent_home { fail has_been_sent_home(profile) }
+    if presence is :left_out { fail has_been_left_out(profile) }
   }
+}
+
+fn has_been_sent_home(profile: Profile) -> calls.CallError {
+  calls.invalid(
+    "{profile.name} has been sent home. If they're still here, the photographer can call them back."
+  )
 }

@@ -160,10 +160,21 @@ pub fn Lineup.skip(edit self, people: Group) {
   @check_wanted(people)
   for _, edit request in @requests {
     if request.people != people or request.progress is not :wanted { continue }
-    request.progress = if request.earlier_take is some(number) { :taken(number) } else { :skipped }
+    if request.earlier_take is some(number) {
+      request.call_off_retake(number)
+    } else {
+      request.progress = :skipped
+    }
   }
 
   if @picked == people { @picked = none }
+}
+
+// Its earlier picture stands, without whoever was missing from it.
+fn Request.call_off_retake(edit self, number: Int) {
+  @people = @people.filter(id => not @earlier_without.has(id))
+  @without = @earlier_without
+  @progress = :taken(number)
 }
 
 // Calling off a retake leaves the request taken as it was, even if a second take was undone in
@@ -185,7 +196,7 @@ pub fn skip_keeps_picture(edit lineup: Lineup, id: Int, slips: Bool) -> Bool fai
   lineup.requests.get(id)?.progress == progress
 }
 
-// Makes a shot that was taken or skipped wanted again.
+// Makes a shot that was taken or skipped wanted again, with anyone who has been counted in since.
 pub fn Lineup.put_back(edit self, people: Group, from: Progress) {
   claim if fails { identical(self, old self) }
   claim if succeeds { moves_only(old @requests, @requests, people, from, :wanted) }
@@ -213,7 +224,9 @@ pub fn Lineup.put_back(edit self, people: Group, from: Progress) {
   @check_can_return(people, from)
   if from is :taken(number) {
     for _, edit request in @requests {
-      if request.people == people and request.progress == from { request.earlier_take = number }
+      if request.people != people or request.progress != from { continue }
+      request.earlier_take = number
+      request.earlier_without = request.without
     }
   }
 
@@ -236,6 +249,15 @@ fn Lineup.check_can_return(self, people: Group, from: Progress) {
   }
 
   @check_available(people)
+
+  // Whoever was missing from the picture is needed too, unless they're still left out.
+  for _, request in @requests {
+    if request.progress != from or request.people != people { continue }
+    for id in request.without {
+      Relative { profile, presence } = @relative(id)
+      if presence is :sent_home { fail has_been_sent_home(profile) }
+    }
+  }
 }
 
 // Has this shot go next in place of the suggestion, or with none, goes back to the suggestion.
@@ -276,6 +298,8 @@ fn Lineup.move_requests(edit self, people: Group, from: Progress, to: Progress) 
 
   @end_unwanted_pick()
   for _, edit request in @requests {
-    if request.people == people and request.progress == from { request.progress = to }
+    if request.people != people or request.progress != from { continue }
+    request.progress = to
+    if to is :wanted { request.recast(@relatives) }
   }
 }
