@@ -437,3 +437,11 @@ test "a retake keeps its picture if it only loses someone who is left out" {
   family.skip(group("A"))
   expect cast(family, 7) == (group("A"), group(""), :taken(number))
 }
+
+test "leaving someone out again doesn't call off a retake that's going ahead without them" {
+  var family = at_studio(["AB"])
+  family.leave_out(2)
+  _ = shoot_and_put_back(edit family, "A")
+  family.leave_out(2)
+  expect cast(family, 7) == (group("A"), group("B"), :wanted)
+}

@@ -1,6 +1,7 @@
 // Plays any mix of a session's steps on a Lineup and on a plain model of NOTES.md, and after each
 // step compares what the screens would show. The model calls none of the program's logic. It keeps
-// no set, but works that out from a diary of all that has happened.
+// no set, but works that out from a diary of all that has happened. Nor does it keep who is in a
+// shot, but only who was asked for, who is left out, and who was in each picture.
 import time
 import ./access { Opened }
 import ./lineup { Group, Lineup, Presence, Profile, Progress }
@@ -28,8 +29,11 @@ fn o_clock(hour: Int) -> time.TimeOfDay {
 
 data Person { presence: Presence? = :here, hour: Int = stays_all_day }  // none once removed
 
-// `pictures` has each take of these very people that answered it, and hasn't been undone.
-data Wish { id: Int, members: u8, progress: Progress = :wanted, pictures: List<Int> = [] }
+data Picture { number: Int, members: u8 }
+
+// `members` is who was asked for. `pictures` has each take that answered it, and hasn't been
+// undone. `progress` stays wanted or skipped while it's set aside.
+data Wish { id: Int, members: u8, progress: Progress = :wanted, pictures: List<Picture> = [] }
 
 type Event = took(number: Int, members: u8) | left(id: Int)
 
@@ -43,16 +47,30 @@ data Model {
 
 fn Model.presence(self, id: Int) -> Presence? { @people[id - 1].presence }
 
+fn Model.less_left_out(self, members: u8) -> u8 {
+  u8(ids(members).filter(id => @presence(id) != :left_out).sum(id => Int(bit(id))))
+}
+
+// Returns who is in its picture if it's taken, and otherwise who is in its shot.
+fn Model.cast(self, wish: Wish) -> u8 {
+  :taken(number) = wish.progress else return @less_left_out(wish.members)
+  wish.pictures.first_where(it => it.number == number)?.members else panic("it has no picture")
+}
+
+fn Model.shown_progress(self, wish: Wish) -> Progress {
+  if @cast(wish) == 0 { :set_aside(wish.progress is :skipped) } else { wish.progress }
+}
+
 fn Model.missing(self, members: u8) -> List<Int> {
   ids(members).filter(id => @presence(id) != :here)
 }
 
 fn Model.has(self, members: u8, progress: Progress) -> Bool {
-  @wishes.any(it => it.members == members and it.progress == progress)
+  @wishes.any(it => @cast(it) == members and @shown_progress(it) == progress)
 }
 
 fn Model.is_taken(self, members: u8) -> Bool {
-  @wishes.any(it => it.members == members and it.progress is :taken(_))
+  @wishes.any(it => @cast(it) == members and it.progress is :taken(_))
 }
 
 fn Model.is_ready(self, members: u8) -> Bool {
@@ -63,9 +81,16 @@ fn Model.may_want(self, members: u8) -> Bool {
   ids(members).all(id => @presence(id) == :here or @presence(id) == :expected)
 }
 
+// A shot that's put back or undone needs its own people, and any others who have been counted in.
+fn Model.may_return(self, members: u8, from: Progress) -> Bool {
+  members != 0 and @may_want(members) and @wishes.all(it => {
+    @cast(it) != members or it.progress != from or @may_want(@less_left_out(it.members))
+  })
+}
+
 fn Model.is_free(self, id: Int) -> Bool {
   @presence(id) == :here
-    and not @wishes.any(it => it.progress is :wanted and ids(it.members).has(id))
+    and not @wishes.any(it => it.progress is :wanted and ids(@cast(it)).has(id))
 }
 
 fn Model.on_set(self) -> u8 {
@@ -91,12 +116,12 @@ fn Model.rank(self, standing: u8, members: u8) -> (Bool, Bool, Int, Int, Int) {
     not (@is_ready(members) and @picked == members),
     @people[@first_leaver(members) - 1].hour,
     ids(standing ^ members).size,
-    @wishes.find_where(it => it.members == members) else panic("never asked for"),
+    @wishes.find_where(it => @cast(it) == members) else panic("never asked for"),
   )
 }
 
 fn Model.running_order(self) -> List<Step> {
-  var left = @wishes.filter(it => it.progress is :wanted).map(it => it.members)
+  var left = @wishes.filter(it => @shown_progress(it) is :wanted).map(it => @cast(it))
   var standing = @on_set(), listed = List<Step>()
   while not left.is_empty() {
     members = left.sorted_by(it => @rank(standing, it))[0]
@@ -159,6 +184,9 @@ type PersonStep =
   | must_leave(Hour?)
   | remove
   | drop_out
+  | leave_out
+  | count_in
+  | turn_up
 
 type ShotStep =
   | ask_again
@@ -173,6 +201,7 @@ type ShotStep =
   | slip
   | retake
   | call_off_retake
+  | shoot_without(Id)
 
 // A shot is named by the place of one of its requests, counting round the list.
 type Action =
@@ -236,6 +265,26 @@ fn Session.act_on_person(edit self, id: Int, step: PersonStep) {
     :call_back => if @attempt(presence is not none, it => it.call_back(id)) {
       if presence == :sent_home { @model.people[id - 1].presence = :here }
     }
+    :leave_out => if @attempt(
+      presence is not none and presence != :sent_home,
+      it => it.leave_out(id),
+    ) {
+      for edit wish in @model.wishes {
+        if presence != :left_out
+            and ids(wish.members).has(id)
+            and wish.progress is :wanted
+            and wish.pictures.last() is some(picture) {
+          wish.progress = :taken(picture.number)
+        }
+      }
+
+      @model.people[id - 1].presence = :left_out
+      @model.diary.push(:left(id))
+    }
+    :count_in => if @attempt(presence is not none, it => it.count_in(id)) {
+      if presence == :left_out { @model.people[id - 1].presence = :expected }
+    }
+    :turn_up => for part in [PersonStep.count_in, :tick] { @act_on_person(id, part) }
     :must_leave(hour) => {
       profile = Profile { name: name(id), leaves_at: hour.map(it => o_clock(it)) }
       if @attempt(presence is not none, it => it.edit_relative(id, profile)) {
@@ -244,17 +293,16 @@ fn Session.act_on_person(edit self, id: Int, step: PersonStep) {
     }
     :remove => {
       is_pictured = @model.wishes.any(it => it.progress is :taken(_) and ids(it.members).has(id))
-      is_away = presence == :expected or presence == :sent_home
+      is_away = presence is not none and presence != :here
       if @attempt(is_away and not is_pictured, it => it.remove_relative(id)) {
         before = copy @model
         @model.people[id - 1].presence = none
         for edit wish in @model.wishes {
           if not ids(wish.members).has(id) { continue }
           wish.members &= ~bit(id)
-          wish.pictures.clear()
-          if wish.progress is :skipped
-              and before.may_want(wish.members)
-              and not before.is_taken(wish.members) {
+          if presence != :left_out { wish.pictures.clear() }
+          rest = before.less_left_out(wish.members)
+          if wish.progress is :skipped and before.may_want(rest) and not before.is_taken(rest) {
             wish.progress = :wanted
           }
         }
@@ -266,29 +314,39 @@ fn Session.act_on_person(edit self, id: Int, step: PersonStep) {
 }
 
 fn Session.act_on_shot(edit self, at: Int, step: ShotStep) {
-  Wish { id, members, progress, .. } = @model.wishes[at]
+  Wish { id, members: asked, pictures, .. } = copy @model.wishes[at]
+  (members, progress) = (@model.cast(@model.wishes[at]), @model.shown_progress(@model.wishes[at]))
   (people, is_untaken) = (group(members), progress is not :taken(_))
   match step {
-    :ask_again => @ask(members)
-    :rename => _ = @attempt(is_untaken, it => it.edit_request(id, "Renamed", people))
-    :regroup(others) => if others != members {
-      is_allowed = is_untaken and @model.may_want(others)
+    :ask_again => @ask(asked)
+    :rename => _ = @attempt(is_untaken, it => it.edit_request(id, "Renamed", group(asked)))
+    :regroup(others) => if others != asked {
+      rest = @model.less_left_out(others)
+      is_allowed = is_untaken and @model.may_want(rest) and @model.may_want(others & ~asked)
       if @attempt(is_allowed, it => it.edit_request(id, "Shot", group(others))) {
-        @model.wishes[at] = Wish { id, members: others }
+        @model.wishes[at] = Wish {
+          id,
+          members: others,
+          pictures: if rest == members { pictures } else { [] },
+        }
       }
     }
     :remove => if @attempt(is_untaken, it => it.remove_request(id)) { @model.wishes.remove(at) }
     :shoot => @shoot(members)
     :skip => if @attempt(@model.has(members, :wanted), it => it.skip(people)) {
+      before = copy @model
       for edit wish in @model.wishes {
-        if wish.members != members or wish.progress is not :wanted { continue }
-        wish.progress = if wish.pictures.last() is some(number) { :taken(number) } else { :skipped }
+        if before.cast(wish) != members or wish.progress is not :wanted { continue }
+        wish.progress = if wish.pictures.last() is some(it) { :taken(it.number) } else { :skipped }
       }
     }
     :pick => if @attempt(@model.is_ready(members), it => it.pick(people)) {
       @model.picked = members
     }
-    :put_back => if @attempt(@model.may_want(members), it => it.put_back(people, progress)) {
+    :put_back => if @attempt(
+      @model.may_return(members, progress),
+      it => it.put_back(people, progress),
+    ) {
       @move(members, from: progress, to: :wanted)
       if progress is :taken(number) { @model.retaken.push(number) }
     }
@@ -296,6 +354,11 @@ fn Session.act_on_shot(edit self, at: Int, step: ShotStep) {
     :slip => for part in [ShotStep.shoot, :undo] { @act_on_shot(at, part) }
     :retake => for part in [ShotStep.shoot, :put_back] { @act_on_shot(at, part) }
     :call_off_retake => for part in [ShotStep.retake, :skip] { @act_on_shot(at, part) }
+    :shoot_without(latecomer) => {
+      @act(:person(latecomer, :leave_out))
+      @act_on_shot(at, :shoot)
+      @act(:person(latecomer, :turn_up))
+    }
   }
 }
 
@@ -309,9 +372,11 @@ fn Session.ask(edit self, members: u8) {
 fn Session.shoot(edit self, members: u8) {
   var number = 0
   if @attempt(@model.is_ready(members), it => { number = it.mark_taken(group(members)) }) {
-    for from in [Progress.wanted, :skipped] { @move(members, from, to: :taken(number)) }
+    before = copy @model
     for edit wish in @model.wishes {
-      if wish.progress == :taken(number) { wish.pictures.push(number) }
+      if before.cast(wish) != members or wish.progress is :taken(_) { continue }
+      wish.progress = :taken(number)
+      wish.pictures.push(Picture { number, members })
     }
 
     @model.diary.push(:took(number, members))
@@ -321,24 +386,29 @@ fn Session.shoot(edit self, members: u8) {
 
 fn Session.undo(edit self, members: u8, number: Int) {
   is_allowed = @model.has(members, :taken(number))
-    and @model.may_want(members)
+    and @model.may_return(members, :taken(number))
     and not @model.retaken.has(number)
   if @attempt(is_allowed, it => it.undo_take(group(members), number)) {
     @move(members, from: :taken(number), to: :wanted)
-    for edit wish in @model.wishes { wish.pictures.retain(it => it != number) }
+    for edit wish in @model.wishes { wish.pictures.retain(it => it.number != number) }
     @model.diary.retain(it => it != :took(number, members))
   }
 }
 
 fn Session.move(edit self, members: u8, from: Progress, to: Progress) {
+  before = copy @model
   for edit wish in @model.wishes {
-    if wish.members == members and wish.progress == from { wish.progress = to }
+    if before.cast(wish) == members and wish.progress == from { wish.progress = to }
   }
 }
 
 fn Session.expect_agreement(self) {
-  expect @family.requests.map((id, it) => (id, it.people.keys().sorted(), it.progress))
-    == @model.wishes.map(it => (it.id, ids(it.members), it.progress))
+  expect @family.requests.map((id, it) => (id, it.people, it.without, it.progress))
+    == @model.wishes.map(it => {
+      cast = @model.cast(it)
+      (it.id, group(cast), group(it.members & ~cast), @model.shown_progress(it))
+    })
+
   for id in 1..=4 {
     expect @family.relatives.get(id)?.presence == @model.presence(id)
     expect @family.is_free_to_go(id) == @model.is_free(id)

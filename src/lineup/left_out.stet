@@ -15,6 +15,7 @@ pub fn Lineup.leave_out(edit self, id: Int) {
     fail calls.invalid("{profile.name} has already been sent home.")
   }
 
+  if presence is :left_out { return }
   @end_unwanted_pick()
   @leave_set(id)
   @relatives[id] = Relative { profile, presence: :left_out }
