@@ -121,7 +121,7 @@ dialog.roomy { width: 42rem }
 .arrivals label { cursor: pointer }
 .arrivals [type=checkbox], .arrivals li > svg { flex: none; width: 1.35rem; height: 1.35rem }
 .arrivals .is-here > svg { color: var(--success) }
-.arrivals .is-expected > svg, .arrivals .is-sent_home { color: var(--muted-foreground) }
+.arrivals .is-expected > svg, .arrivals :is(.is-sent_home, .is-left_out) { color: var(--muted-foreground) }
 .queue small.waiting { color: var(--warning) }
 
 /* The first screen */

@@ -652,3 +652,96 @@ test "a pick ends with its last request, so asking again doesn't jump ahead of a
       }
   })
 }
+
+// ## Going on without someone
+
+fn go_on_without(tab: BrowserTab, name: Str) {
+  for button in ["Go on without {name}", "Confirm"] { tab.click(button) }
+  wait(1s)
+}
+
+fn listed(tab: BrowserTab) -> List<Text> { tab.texts(css("dialog li :is(strong, small)")) }
+
+// Returns what “Who's here” says of each relative.
+fn standings(tab: BrowserTab) -> List<Text> { tab.texts(css(".arrivals small")) }
+
+test "the photographer is told what becomes of each shot, and can think better of it" {
+  play(() => {
+    scene = four_relatives()
+    scene.ask_for("Ada", [ada_id])
+    scene.ask_for("Ben", [ben_id])
+    scene.ask_for("Ada and Dee", [ada_id, dee_id])
+    scene.ask_for("Ben and Dee", [ben_id, dee_id])
+    scene.ask_for("Cy and Dee", [cy_id, dee_id])
+    scene.ask_for("Dee", [dee_id])
+    scene.ask_for("Everyone", [ada_id, ben_id, cy_id, dee_id])
+    pat = studio_tab(scene.pat, scene.id)
+    for title in ["Ben", "Cy and Dee"] { choose(pat, title, "Already taken") }
+    for button in ["Taken (2)", "Retake Cy and Dee", "Go on without Dee"] { pat.click(button) }
+    expect listed(pat) == [
+      "Ada and Dee",
+      "Goes ahead with Ada, as one shot with “Ada”.",
+      "Ben and Dee",
+      "Goes ahead with Ben, so “Ben” is wanted again.",
+      "Cy and Dee",
+      "Returns to “Taken”, with no retake.",
+      "Dee",
+      "Is set aside, since nobody is left in it.",
+      "Everyone",
+      "Goes ahead with Ada, Ben, and Cy.",
+    ]
+
+    before = scene.board()
+    pat.click("Cancel")
+    expect pat.count(css("dialog")) == 0 and scene.board() == before
+  })
+}
+
+test "someone who is left out isn't here and can't be ticked, until they're counted in" {
+  play(() => {
+    scene = four_relatives()
+    (pat, ann) = (studio_tab(scene.pat, scene.id), studio_tab(scene.ann, scene.id))
+    pat.click("Go on without Dee")
+    expect pat.is_visible("No wanted shot names Dee.")
+    pat.click("Confirm")
+    wait(5s)
+    for tab in [pat, ann] {
+      expect standings(tab)[3] == "Left out" and tab.is_visible("Who's here 3 of 4")
+      expect free_to_go(tab) == ["Ada", "Ben", "Cy"] and not tab.is_visible("Dee is here")
+    }
+
+    expect ann.count(css(".arrivals button")) == 0
+    pat.click("Count in Dee")
+    expect standings(pat)[3] == "Not here · 0 shots to go" and pat.count(css("dialog")) == 0
+  })
+}
+
+test "confirming a list that has changed saves nothing, and shows the new one" {
+  is_overtaken = each(false, true)
+  play(() => {
+    scene = four_relatives()
+    scene.ask_for("Ada and Dee", [ada_id, dee_id])
+    pat = studio_tab(scene.pat, scene.id)
+    pat.click("Go on without Dee")
+    if is_overtaken {
+      pat.set_network(:late_request(2s))
+      pat.click("Confirm")
+    }
+
+    scene.ask_for("Ben and Dee", [ben_id, dee_id])
+    wait(10s)
+    pat.set_network(:ok)
+    if not is_overtaken { pat.click("Confirm") }
+    wait(1s)
+    expect pat.texts(css("dialog strong")) == ["Ada and Dee", "Ben and Dee"]
+    expect pat.has_text(css("dialog"), "has changed") and pat.is_checked("Dee is here")
+    pat.click("Confirm")
+    expect standings(pat) == ["1 shot to go", "1 shot to go", "Free to go", "Left out"]
+
+    replies = [
+      scene.ann.post_call(Server.studio.leave_out(scene.id, scene.forecast_without(ada_id))),
+      scene.ann.post_call(Server.studio.count_in(scene.id, dee_id)),
+    ]
+    expect replies.all(it => it.status() == 403)
+  })
+}

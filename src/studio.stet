@@ -3,6 +3,7 @@ import calls { Seen }
 import server/backend { User }
 import ./access
 import ./board { Shot }
+import ./forecast { Forecast }
 import ./lineup { Group, Lineup, Progress }
 import ./state { State }
 
@@ -20,6 +21,24 @@ export mutation send_home(user: User, edit db: State, id: Text, relative_ids: Li
 
 export mutation call_back(user: User, edit db: State, id: Text, relative_id: Int) {
   access.change_lineup(edit db, user, id, :direct, family => family.call_back(relative_id))
+}
+
+export query forecast_without(user: User, db: State, id: Text, relative_id: Int) -> Forecast {
+  forecast.without(access.open(db, user, id, :direct).sitting.lineup, relative_id)
+}
+
+export mutation leave_out(user: User, edit db: State, id: Text, seen: Seen<Forecast>) {
+  access.change_lineup(edit db, user, id, :direct, family => {
+    seen.check_unchanged(
+      forecast.without(family, seen.value.relative_id),
+      message: "That wasn't saved, because this list has changed. Please check it and try again.",
+    )
+    family.leave_out(seen.value.relative_id)
+  })
+}
+
+export mutation count_in(user: User, edit db: State, id: Text, relative_id: Int) {
+  access.change_lineup(edit db, user, id, :direct, family => family.count_in(relative_id))
 }
 
 // Returns the number to pass to `undo_take`.

@@ -39,6 +39,10 @@ pub fn Scene.ask_for(self, title: Title, people: List<Int>) {
 
 pub fn Scene.board(self) -> board.Board { @ann.send(Server.board.get(@id)) }
 
+pub fn Scene.forecast_without(self, relative_id: Int) -> Seen<Forecast> {
+  Seen.of(@pat.send(Server.studio.forecast_without(@id, relative_id)))
+}
+
 test "nobody is sent home with a group if a new request needs one of them" {
   play(() => {
     scene = Scene()
@@ -68,6 +72,38 @@ test "if Nana is asked for just as she's sent home, exactly one of the two happe
       expect was_sent != was_asked_for
       expect (nana.presence is :sent_home) == was_sent and (nana.shots_left == 1) == was_asked_for
     })
+  })
+}
+
+test "if Nana is asked for just as she's left out, exactly one of the two happens" {
+  play(() => {
+    scene = Scene()
+    leaving_out = Server.studio.leave_out(scene.id, scene.forecast_without(nana_id))
+    asking = Server.requests.add(scene.id, Wish { title: "Nana", people: [nana_id] })
+    simulate(only: [], () => {
+      replies = tasks.map_index(2, i => if i == 0 {
+        scene.pat.post_call(leaving_out)
+      } else {
+        scene.ann.post_call(asking)
+      })
+
+      (was_left_out, was_asked_for) = (replies[0].status() == 200, replies[1].status() == 200)
+      nana = copy scene.board().people.values()[2]
+      expect was_left_out != was_asked_for
+      expect (nana.presence is :left_out) == was_left_out
+        and (nana.shots_left == 1) == was_asked_for
+    })
+  })
+}
+
+test "nobody is left out if another change has altered what becomes of their shots" {
+  play(() => {
+    scene = Scene()
+    seen = scene.forecast_without(joon_id)
+    scene.ask_for("Portrait", [min_id])
+    expect scene.pat.send(Server.studio.leave_out(scene.id, seen)) fails e
+      and e.code == "changed_elsewhere"
+    expect scene.board().people.all((_, person) => person.presence is :here)
   })
 }
 
@@ -119,6 +155,9 @@ test "a customer can't do the photographer's part, even in her own session" {
       ann.post_call(Server.studio.skip(id, Seen.of(shot))),
       ann.post_call(Server.studio.put_back(id, shot.people, :skipped)),
       ann.post_call(Server.studio.pick(id, shot.people)),
+      ann.post_call(Server.studio.forecast_without(id, nana_id)),
+      ann.post_call(Server.studio.leave_out(id, scene.forecast_without(nana_id))),
+      ann.post_call(Server.studio.count_in(id, nana_id)),
     ]
     for reply in replies {
       expect reply.status() == 403 and reply.contains("Only the photographer can do that.")

@@ -3,6 +3,7 @@ import icons { Icon }
 import text_search
 import ../../src/board { Board, Person }
 import ../../src/studio
+import ./going_without { GoOnWithoutDialog }
 import ./names { LeavingBadge, household_label, people_with }
 
 pub view Arrivals(session: Board) {
@@ -74,6 +75,7 @@ view ArrivalRow(session: Board, person: Person) {
         />
         <Standing person={person}/>
       </label>
+      <GoOnWithout session={session} person={person}/>
     } else {
       match person.presence {
         :expected => <Icon name={icons.circle_dashed}/>
@@ -91,8 +93,33 @@ view ArrivalRow(session: Board, person: Person) {
           "Call back"
         </button>
       }
+      if session.may_direct and person.presence is :left_out {
+        <button
+          class="ghost small"
+          aria-label="Count in {@name}"
+          on.click={await Server.studio.count_in(@id, person.id)}
+        >
+          "Count in"
+        </button>
+      }
     }
   </li>
+}
+
+// If someone else leaves them out or sends them home, this goes, and takes its dialog with it.
+view GoOnWithout(session: Board, person: Person) {
+  var is_asking = false
+
+  <button
+    class="ghost small"
+    aria-label="Go on without {person.profile.name}"
+    on.click={@is_asking = true}
+  >
+    "Go on without"
+  </button>
+  if @is_asking {
+    <GoOnWithoutDialog session={session} person={person} on.close={@is_asking = false}/>
+  }
 }
 
 view Standing(person: Person) {
