@@ -44,6 +44,10 @@ form footer [role=status] { order: -1; flex: 1 }
 .tags li { display: flex; align-items: center; gap: 0.3em; margin: 0; padding: 0.15em 0.7em; border-radius: 1em; background: var(--secondary); overflow-wrap: anywhere }
 .tags svg { width: 0.95em; height: 0.95em; color: var(--warning) }
 
+.absence { margin: 0; color: var(--warning); font-size: 0.875rem; overflow-wrap: anywhere }
+.request-line .badge { max-width: 50%; white-space: normal }
+.request-line + .absence { margin-top: -0.5rem }
+
 /* Choosing who is in a photograph */
 dialog.roomy { width: 42rem }
 .picker { display: flex; flex-wrap: wrap; gap: 0.4rem }
@@ -89,6 +93,7 @@ dialog.roomy { width: 42rem }
 .stage { display: grid; gap: 1.1rem; padding: clamp(1rem, 3vw, 1.75rem); border-radius: 1rem; background: radial-gradient(120% 110% at 25% 0%, #58303c, #24181c 70%); color: var(--foreground) }
 .stage h2 { font: 600 clamp(1.6rem, 4vw, 2.4rem)/1.15 var(--font-heading) }
 .stage hgroup p { margin-top: 0.35rem; color: #e4cfd5; font-size: 1rem }
+.stage hgroup .absence { color: #ffc9a3; font-weight: 600 }
 .stage progress { width: 6rem }
 .cues { display: grid; gap: 0.5rem }
 .cues > div { display: grid; grid-template-columns: 7rem 1fr; gap: 0.4rem; align-items: center; min-height: 3.4rem; padding: 0.6rem 0.9rem; border-radius: var(--radius); background: #ffffff0d }

@@ -3,7 +3,7 @@ import unicode
 import server/backend { User }
 import ./access
 import ./booking { Title }
-import ./lineup { Group, Lineup, Presence, Profile, Progress }
+import ./lineup { Group, Lineup, Presence, Profile, Progress, Request }
 import ./shots
 import ./sittings { Summary }
 import ./state { State }
@@ -13,14 +13,16 @@ pub data Person {
   key id: Int,
   profile: Profile,
   presence: Presence,
-  shot_count: Int,
+  shot_count: Int,  // those that they were asked for in, even if they're missing
   shots_left: Int,
+  pictures_missed: Int,
   is_free_to_go: Bool,
 }
 
 pub data Household { key name: Text, members: List<Int> }
 
-pub data ShotRequest { key id: Int, title: Title, progress: Progress }
+// It asks for its shot's people, and for those that it goes `without`.
+pub data ShotRequest { key id: Int, title: Title, progress: Progress, without: List<Int> }
 
 // Its people's ids are in order, so they tell it from every other shot.
 pub data Shot { key people: List<Int>, requests: List<ShotRequest>, progress: Progress }
@@ -30,6 +32,7 @@ pub data Board {
   people: Map<Int, Person>,
   households: List<Household>,
   shots: List<Shot>,
+  set_aside: List<ShotRequest>,
   steps: List<Step>,  // the wanted shots, in their running order
   up_next: UpNext?,
   has_begun: Bool,
@@ -66,6 +69,7 @@ export query get(user: User, db: State, id: Text) -> Board {
     people: Map.of(family.relatives.keys(), it => (it, person(family, listed, it))),
     households: households(family),
     shots: listed,
+    set_aside: set_aside(family),
     up_next: steps.up_next(family, running_order),
     steps: running_order,
     has_begun: family.has_begun(),
@@ -76,14 +80,28 @@ export query get(user: User, db: State, id: Text) -> Board {
 
 pub fn person(family: Lineup, listed: [Shot], id: Int) -> Person {
   relative = family.relative(id)
+  asked_count =
+    listed.count(shot => shot.people.has(id) or shot.requests.any(it => it.without.has(id)))
+  set_aside_count = family.requests.count((_, it) => it.progress is :set_aside(_) and it.names(id))
   Person {
     id,
     profile: relative.profile,
     presence: relative.presence,
-    shot_count: listed.count(it => it.people.has(id)),
+    shot_count: asked_count + set_aside_count,
     shots_left: listed.count(it => it.people.has(id) and it.progress is :wanted),
+    pictures_missed: pictures_missed(family, id),
     is_free_to_go: family.is_free_to_go(id),
   }
+}
+
+// One take is one picture, however many requests it answered.
+fn pictures_missed(family: Lineup, id: Int) -> Int {
+  var numbers = Set<Int>()
+  for _, request in family.requests {
+    if request.progress is :taken(number) and request.without.has(id) { numbers.add(number) }
+  }
+
+  numbers.size
 }
 
 pub fn all_shots(family: Lineup) -> List<Shot> {
@@ -99,10 +117,24 @@ pub fn shot(family: Lineup, people: Group) -> Shot {
   var requests = List<ShotRequest>()
   for id, request in family.requests {
     if request.people != people { continue }
-    requests.push(ShotRequest { id, title: request.title, progress: request.progress })
+    requests.push(shot_request(id, request))
   }
 
   Shot { people: people.keys().sorted(), requests, progress: shots.progress(family, people) }
+}
+
+fn set_aside(family: Lineup) -> List<ShotRequest> {
+  var requests = List<ShotRequest>()
+  for id, request in family.requests {
+    if request.progress is :set_aside(_) { requests.push(shot_request(id, request)) }
+  }
+
+  requests
+}
+
+fn shot_request(id: Int, request: Request) -> ShotRequest {
+  without = request.without.keys().sorted()
+  ShotRequest { id, title: request.title, progress: request.progress, without }
 }
 
 // A household is spelled as it was for its first member.

@@ -2,7 +2,7 @@
 import calls { Edit, Seen }
 import test_tabs { BrowserTab, css }
 import time
-import server/scenarios { TestClient, becomes_true, wait }
+import server/scenarios { TestClient, becomes_true, kill, start, wait }
 import ./account { joined }
 import ./lineup { Profile }
 import ./main { play }
@@ -743,5 +743,198 @@ test "confirming a list that has changed saves nothing, and shows the new one" {
       scene.ann.post_call(Server.studio.count_in(scene.id, dee_id)),
     ]
     expect replies.all(it => it.status() == 403)
+  })
+}
+
+// Returns each request's title, and what the plan says of it.
+fn plan_lines(scene: Scene) -> Text {
+  plan = scene.ann.open_tab("/sessions/{scene.id}")
+  plan.texts(css(".shot-card :is(h3, .badge, .absence)")).join(" | ")
+}
+
+fn absences(tab: BrowserTab, within: Str) -> List<Text> { tab.texts(css("{within} .absence")) }
+
+test "the sample goes on without Dayo, who turns up after all" {
+  play(() => {
+    pat = sample_without_dayo()
+    for _ in 0..7 { pat.click("Mark as taken") }
+    pat.click("Go on without Dayo")
+    expect pat.texts(css("dialog strong")) == ["The whole family", "The Okafors"]
+    pat.click("Confirm")
+    expect headline(pat) == ["The whole family", "without Dayo", "Marco has to leave by 10:20 AM."]
+    expect cues(pat)[0] == "Papa Luis, Joon, Theo, Marco, Priya, Isla" and cues(pat)[2] == ""
+    pat.click("Mark as taken")
+    expect pat.is_visible("8 of 9 taken")
+    expect free_to_go(pat).join(", ")
+      == "Nana Rosa, Papa Luis, Elena, Joon, Mina, Theo, Marco, Priya, Isla"
+    pat.click("Plan")
+    expect pat.is_visible("Taken without Dayo")
+
+    kill()
+    start([])
+    for button in ["At the studio", "Count in Dayo"] { pat.click(button) }
+    expect headline(pat)[0] == "Waiting for people to arrive"
+    expect standings(pat)[10] == "Not here · 1 shot to go · 1 picture taken without them"
+    pat.click("Dayo is here")
+    expect headline(pat)[0] == "The Okafors" and cues(pat)[..2] == ["Dayo", "Carmen, Zuri"]
+    for button in [pile(2), "Retake The whole family", pile(1)] { pat.click(button) }
+    expect headline(pat) == ["The whole family", "Marco has to leave by 10:20 AM."]
+    expect cues(pat)[0] == "Dayo" and pat.count(css(".cues .stay li")) == 11
+    expect cues(pat)[2] == "" and free_to_go(pat).is_empty()
+    choose(pat, "The whole family", "Skip this shot")
+    pat.click(pile(2))
+    expect absences(pat, ".queue") == ["Taken without Dayo"] and pat.is_visible("8 of 9 taken")
+  })
+}
+
+fn four_requests() -> Scene {
+  scene = four_relatives()
+  scene.ask_for("First", [cy_id])
+  scene.ask_for("Second", [ada_id, ben_id])
+  scene.ask_for("Third", [ada_id, ben_id, dee_id])
+  scene.ask_for("Fourth", [dee_id])
+  scene
+}
+
+test "all three screens say who is missing, until the shots come apart again" {
+  play(() => {
+    scene = four_requests()
+    pat = studio_tab(scene.pat, scene.id)
+    expect headline(pat)[0] == "Fourth"
+    go_on_without(pat, "Dee")
+    expect plan_lines(scene)
+      == "First | Second | Third | without Dee | Fourth | Set aside | without Dee"
+    ann = studio_tab(scene.ann, scene.id)
+    for tab in [pat, ann] {
+      expect headline(tab)[0] == "First" and tab.is_visible("0 of 2 taken")
+      expect tab.texts(css(".queue strong")) == ["First", "Second / Third"]
+      expect absences(tab, ".queue") == ["Third: without Dee"]
+      tab.click("Set aside (1)")
+      expect tab.texts(css(".queue :is(strong, .absence)")) == ["Fourth", "without Dee"]
+    }
+
+    ann.click("Running order")
+    expect ann.texts(css(".running-order :is(h3, .absence)"))
+      == ["First", "Second / Third", "Third: without Dee"]
+
+    pat.click("Count in Dee")
+    expect headline(pat)[0] == "First" and pat.is_visible("0 of 4 taken")
+    expect plan_lines(scene) == "First | Second | Third | Fourth"
+    pat.click("Dee is here")
+    expect headline(pat)[0] == "Fourth"
+  })
+}
+
+test "pictures of someone who has to leave stay as they are, and their retake is called off" {
+  play(() => {
+    scene = four_relatives()
+    scene.ask_for("First", [ada_id, dee_id])
+    scene.ask_for("Second", [ben_id, dee_id])
+    scene.ask_for("Third", [cy_id, dee_id])
+    pat = studio_tab(scene.pat, scene.id)
+    for button in ["Mark as taken", "Mark as taken", pile(2), "Retake Second"] { pat.click(button) }
+    go_on_without(pat, "Dee")
+    for title in ["First", "Second"] {
+      pat.click("Retake {title}")
+      expect pat.screen().contains("Dee has been left out.") and pat.is_visible("2 of 3 taken")
+    }
+
+    expect plan_lines(scene) == "First | Taken | Second | Taken | Third | without Dee"
+    expect headline(pat)[..2] == ["Third", "without Dee"] and cues(pat) == ["Cy", "", "Ben"]
+  })
+}
+
+test "the customer can keep someone who is left out in a request, but can't add or remove them" {
+  play(() => {
+    scene = four_relatives(here: [ada_id, ben_id, cy_id])
+    scene.ask_for("First", [ada_id, dee_id])
+    pat = studio_tab(scene.pat, scene.id)
+    go_on_without(pat, "Dee")
+    ann = scene.ann.open_tab("/sessions/{scene.id}")
+    fill_in_request(ann, "Second", ["Cy", "Dee (left out)"])
+    ann.click("Add photograph")
+    expect ann.has_text(css("dialog"), "Dee has been left out.")
+    for button in ["Cancel", "Edit First"] { ann.click(button) }
+    expect ann.is_checked("Ada") and ann.is_checked("Dee (left out)")
+    for button in ["Ben", "Save"] { ann.click(button) }
+    wait(5s)
+    expect headline(pat)[..2] == ["First", "without Dee"] and cues(pat) == ["Ada, Ben", "", ""]
+
+    // The first press is stopped, since someone else has changed what's up next.
+    for _ in 0..2 {
+      pat.click("Mark as taken")
+      wait(5s)
+    }
+
+    expect ann.texts(css(".shot-card .badge")) == ["Taken without Dee"]
+    ann.reload()  // Otherwise her press would be stopped, as Dee's row has changed.
+    for button in ["Remove Dee", "Remove"] { ann.click(button) }
+    expect ann.is_visible("A shot has been taken without Dee, so they can't be removed.")
+    for button in ["Count in Dee", "Dee is here", "Send Dee home", pile(2), "Retake First"] {
+      pat.click(button)
+    }
+
+    expect pat.screen().contains("Dee has been sent home.") and pat.is_visible("1 of 1 taken")
+  })
+}
+
+test "a skipped request goes ahead without two people when it's put back" {
+  play(() => {
+    scene = four_relatives()
+    scene.ask_for("First", [ada_id, ben_id, cy_id, dee_id])
+    scene.ask_for("Second", [cy_id, dee_id])
+    pat = studio_tab(scene.pat, scene.id)
+    choose(pat, "First", "Skip this shot")
+    for name in ["Cy", "Dee"] { go_on_without(pat, name) }
+    expect plan_lines(scene)
+      == "First | Skipped | without Cy and Dee | Second | Set aside | without Cy and Dee"
+    expect free_to_go(pat) == ["Ada", "Ben"]
+    for button in [pile(3), "Put back First", pile(1)] { pat.click(button) }
+    expect headline(pat)[..2] == ["First", "without Cy and Dee"] and cues(pat)[0] == "Ada, Ben"
+    pat.click("Count in Cy")
+    expect absences(pat, ".queue") == ["without Dee", "without Dee"]
+    expect pat.texts(css(".waiting")) == ["Waiting for Cy", "Waiting for Cy"]
+    expect headline(pat)[0] == "Waiting for people to arrive"
+  })
+}
+
+test "a shot that was taken is wanted again if another comes to its people, and a pick ends" {
+  play(() => {
+    scene = four_relatives()
+    scene.ask_for("First", [ada_id, ben_id])
+    scene.ask_for("Second", [ada_id, ben_id, dee_id])
+    scene.ask_for("Third", [cy_id, dee_id])
+    pat = studio_tab(scene.pat, scene.id)
+    choose(pat, "First", "Already taken")
+    choose(pat, "Third", "Take this next")
+    go_on_without(pat, "Dee")
+    expect headline(pat) == [
+      "First / Second",
+      "Second: without Dee",
+      "Of the shots that are ready, this moves the fewest people.",
+    ]
+    expect cues(pat) == ["", "Ada, Ben", ""] and pat.is_visible("0 of 2 taken")
+  })
+}
+
+test "a request that's set aside keeps its place, and can be edited or removed" {
+  play(() => {
+    scene = four_relatives()
+    scene.ask_for("First", [dee_id])
+    scene.ask_for("Second", [dee_id])
+    pat = studio_tab(scene.pat, scene.id)
+    go_on_without(pat, "Dee")
+    expect headline(pat)[0] == "That's a wrap"
+    scene.ask_for("Third", [ada_id])
+    expect plan_lines(scene)
+      == "First | Set aside | without Dee | Second | Set aside | without Dee | Third"
+    ann = scene.ann.open_tab("/sessions/{scene.id}")
+    expect ann.is_visible("Photographs 1") and ann.texts(css(".family small"))[3] == "Left out"
+    ann.click("Remove Dee")
+    expect ann.is_visible("They'll be taken out of 2 shots.")
+    for button in ["Cancel", "Remove First", "Remove", "Edit Second", "Ada"] { ann.click(button) }
+    expect ann.has_text(css("dialog"), "the same people as in “Third”")
+    ann.click("Save")
+    expect plan_lines(scene) == "Second | without Dee | Third"
   })
 }

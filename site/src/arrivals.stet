@@ -138,6 +138,9 @@ view Standing(person: Person) {
         :sent_home => "Sent home"
         :left_out => "Left out"
       }
+      if person.pictures_missed > 0 {
+        " · {person.pictures_missed.with_noun("picture", "pictures")} taken without them"
+      }
     </small>
   </span>
 }

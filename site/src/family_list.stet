@@ -62,7 +62,9 @@ view RelativeRow(session: Board, person: Person) {
     <div class="grow">
       <div class="title-line"><strong>{@name}</strong><LeavingBadge person={person}/></div>
       <small>
-        if person.shot_count == 0 {
+        if person.presence is :left_out {
+          "Left out"
+        } else if person.shot_count == 0 {
           "Not in any shot yet"
         } else {
           {person.shot_count.with_noun("shot", "shots")}

@@ -1,7 +1,7 @@
 // Ways of naming relatives and shots.
 import icons { Icon }
 import locale
-import ../../src/board { Board, Household, Person, Shot }
+import ../../src/board { Board, Household, Person, Shot, ShotRequest }
 import ../../src/steps { Step }
 
 pub fn people_with(session: Board, ids: [Int]) -> List<Person> {
@@ -30,6 +30,22 @@ pub fn shot_of(session: Board, step: Step) -> Shot {
 
 pub fn title_of(shot: Shot) -> Text {
   Set.of(shot.requests.map(request => Text(request.title))).keys().join(" / ")
+}
+
+// Says who is missing from a request that goes without someone.
+pub fn absence(session: Board, request: ShotRequest) -> Text {
+  names = names_of(session, request.without)
+  if request.progress is :taken(_) { "Taken without {names}" } else { "without {names}" }
+}
+
+// If requests share the shot, this says which of them each line is about.
+pub view Absences(session: Board, shot: Shot) {
+  for request in shot.requests if not request.without.is_empty() {
+    <p class="absence">
+      if shot.requests.size > 1 { "{request.title}: " }
+      {absence(session, request)}
+    </p>
+  }
 }
 
 // An early leaver's tag has a clock on it.

@@ -4,7 +4,7 @@ import locale
 import ../../src/board { Board }
 import ../../src/steps { Step }
 import ./layout { Shell }
-import ./names { NameTags, names_of, shot_of, title_of }
+import ./names { Absences, NameTags, names_of, shot_of, title_of }
 import ./session_header { SessionHeader }
 import ./timetable
 
@@ -62,8 +62,11 @@ view Overruns(session: Board) {
 }
 
 view StepDetails(session: Board, step: Step) {
+  live shot = shot_of(session, step)
+
   <div class="step-title">
-    <h3>{title_of(shot_of(session, step))}</h3>
+    <h3>{title_of(@shot)}</h3>
+    <Absences session={session} shot={@shot}/>
     if not step.finished.is_empty() {
       <p class="success">"Then free to go: {names_of(session, step.finished)}"</p>
     }

@@ -5,10 +5,11 @@ import widgets/dialog
 import ../../src/board { Board, Shot, ShotRequest }
 import ../../src/requests { Wish }
 import ./layout { IconButton }
-import ./names { NameTags }
+import ./names { NameTags, absence }
 import ./request_forms { NewRequestDialog, RequestEditor }
 
 pub view PhotographList(session: Board) {
+  live cards = cards_of(session)
   var is_adding = false
 
   // The editor is kept here, since a request's row moves whenever its shot merges with another.
@@ -23,27 +24,37 @@ pub view PhotographList(session: Board) {
         </button>
       }
     </header>
-    if session.shots.is_empty() {
+    if @cards.is_empty() {
       <p class="empty">
         "Add each group that you'd like a picture of, in any order. We'll work out who goes when."
       </p>
     }
-    for shot in session.shots {
+    for shot in @cards key (shot.people, if shot.people.is_empty() { shot.requests[0].id } else { 0 }) {
       <ShotCard session={session} shot={shot} on.open={@editing_id = value}/>
     }
     if @is_adding {
       <NewRequestDialog session={session} on.close={@is_adding = false}/>
     }
-    if @editing_id is some(id) and find_wish(session, id) is some(wish) {
+    if @editing_id is some(id) and find_wish(@cards, id) is some(wish) {
       <RequestEditor session={session} request_id={id} wish={wish} on.close={@editing_id = none}/>
     }
   </section>
 }
 
-fn find_wish(session: Board, request_id: Int) -> Wish? {
-  for shot in session.shots {
+// A request that's set aside keeps its place, on a card that has nobody in it.
+fn cards_of(session: Board) -> List<Shot> {
+  set_aside = session.set_aside.map(it => Shot { people: [], requests: [it], progress: it.progress })
+  (session.shots + set_aside).sorted_by(shot => shot.requests[0].id)
+}
+
+fn wish_of(shot: Shot, request: ShotRequest) -> Wish {
+  Wish { title: request.title, people: (shot.people + request.without).sorted() }
+}
+
+fn find_wish(cards: [Shot], request_id: Int) -> Wish? {
+  for shot in cards {
     for request in shot.requests {
-      if request.id == request_id { return Wish { title: request.title, people: shot.people } }
+      if request.id == request_id { return wish_of(shot, request) }
     }
   }
 
@@ -54,40 +65,47 @@ view ShotCard(session: Board, shot: Shot, on.open: Int) {
   <article class="card shot-card">
     for request in shot.requests {
       <RequestLine
-        session_id={session.summary.id}
+        session={session}
         request={request}
-        people={shot.people}
+        wish={wish_of(shot, request)}
         on.open={on.open(request.id)}
       />
     }
-    <NameTags session={session} ids={shot.people}/>
+    if not shot.people.is_empty() { <NameTags session={session} ids={shot.people}/> }
     if shot.requests.size > 1 {
+      verb = if shot.requests.all(it => it.without.is_empty()) { "name" } else { "come to" }
       <small class="muted">
-        "These {shot.requests.size} requests name the same people, so they're one shot."
+        "These {shot.requests.size} requests {verb} the same people, so they're one shot."
       </small>
     }
   </article>
 }
 
-view RequestLine(session_id: Text, request: ShotRequest, people: List<Int>, on.open) {
-  live decision = calls.deciding_on(Wish { title: request.title, people })
+view RequestLine(session: Board, request: ShotRequest, wish: Wish, on.open) {
+  live decision = calls.deciding_on(wish)
 
   action remove() {
     skip if running
 
     if await dialog.confirm("Remove “{request.title}”?", accept: "Remove", is_destructive: true) {
-      await Server.requests.remove(session_id, request.id, @decision.seen)
+      await Server.requests.remove(session.summary.id, request.id, @decision.seen)
     }
   }
 
   <div class="request-line">
     <h3 class="grow">{request.title}</h3>
     if request.progress is :taken(_) {
-      <span class="badge success">"Taken"</span>
+      <span class="badge success">
+        if request.without.is_empty() { "Taken" } else { {absence(session, request)} }
+      </span>
     } else {
+      if request.progress is :set_aside(_) { <span class="badge">"Set aside"</span> }
       if request.progress is :skipped { <span class="badge">"Skipped"</span> }
       <IconButton icon={icons.pencil} label="Edit {request.title}" on.click={on.open()}/>
       <IconButton icon={icons.trash_2} label="Remove {request.title}" on.click={remove()}/>
     }
   </div>
+  if request.progress is not :taken(_) and not request.without.is_empty() {
+    <p class="absence">{absence(session, request)}</p>
+  }
 }

@@ -62,8 +62,9 @@ pub view RequestEditor(session: Board, request_id: Int, wish: Wish, on.close) {
 
 view WishFields(session: Board, edit draft: Draft<Wish>, request_id: Int?) {
   live ticked = (@draft.people.value() else []).sorted()
+  live in_shot = @ticked.filter(id => session.people.get(id)?.presence != :left_out)
   live twin = session.shots.first_where(shot => {
-    shot.people == @ticked and shot.requests.all(request => request.id != request_id)
+    shot.people == @in_shot and shot.requests.all(request => request.id != request_id)
   })
 
   // Someone who is taken off the list meanwhile has no box left to untick.
@@ -98,6 +99,7 @@ view WishFields(session: Board, edit draft: Draft<Wish>, request_id: Int?) {
           <input type="checkbox" value={person.id} checked={edit @draft.people}/>
           {person.profile.name}
           if person.presence is :sent_home { " (sent home)" }
+          if person.presence is :left_out { " (left out)" }
         </label>
       }
     </div>

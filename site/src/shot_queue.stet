@@ -1,13 +1,13 @@
-// Every shot, by whether it's still to take, taken or skipped.
+// Every shot, by whether it's still to take, taken or skipped, and the requests that are set aside.
 import calls
 import icons { Icon }
 import widgets/menus
 import widgets/tabs
-import ../../src/board { Board, Shot }
+import ../../src/board { Board, Shot, ShotRequest }
 import ../../src/steps { Step }
 import ../../src/studio
 import ./directing
-import ./names { names_of, shot_of, title_of }
+import ./names { Absences, absence, names_of, shot_of, title_of }
 
 table Pile | label: Str {
   to_take  | "To take"
@@ -25,27 +25,37 @@ fn pile_of(shot: Shot) -> Pile {
   }
 }
 
+fn size_of(session: Board, pile: Pile) -> Int {
+  if pile is :set_aside { return session.set_aside.size }
+  session.shots.count(shot => pile_of(shot) == pile)
+}
+
 pub view ShotQueue(session: Board) {
   var pile = Pile.to_take
   live shots = session.shots.filter(shot => pile_of(shot) == @pile)
+
+  // Most sessions never set anything aside.
+  live piles = Pile.all.filter(it => it is not :set_aside or it == @pile or size_of(session, it) > 0)
 
   <section class="queue" aria-label="All shots">
     <tabs.Tabs
       id="piles"
       aria-label="Shots"
-      items={Pile.all.filter(it => it is not :set_aside)}
+      items={@piles}
       selected={@pile}
       on.select={@pile = value}
     >
       view label(item) {
-        "{item.label} ({session.shots.count(shot => pile_of(shot) == item)})"
+        "{item.label} ({size_of(session, item)})"
       }
     </tabs.Tabs>
     <tabs.Panel id="piles">
-      if @shots.is_empty() { <p class="empty">"There are no shots here."</p> }
+      if size_of(session, @pile) == 0 { <p class="empty">"There are no shots here."</p> }
       <ul class="rows">
         if @pile is :to_take {
           for step in session.steps { <WantedRow session={session} step={step}/> }
+        } else if @pile is :set_aside {
+          for request in session.set_aside { <SetAsideRow session={session} request={request}/> }
         } else {
           for shot in @shots { <SettledRow session={session} shot={shot}/> }
         }
@@ -64,6 +74,7 @@ view WantedRow(session: Board, step: Step) {
         if session.up_next?.step == step { <span class="badge primary">"Next"</span> }
       </div>
       <small>{names_of(session, step.people)}</small>
+      <Absences session={session} shot={@shot}/>
       if not step.missing.is_empty() {
         <small class="waiting">"Waiting for {names_of(session, step.missing)}"</small>
       }
@@ -110,6 +121,7 @@ view SettledRow(session: Board, shot: Shot) {
     <div class="grow">
       <strong>{title_of(shot)}</strong>
       <small>{names_of(session, shot.people)}</small>
+      <Absences session={session} shot={shot}/>
     </div>
     if session.may_direct {
       <button
@@ -120,5 +132,14 @@ view SettledRow(session: Board, shot: Shot) {
         {@verb}
       </button>
     }
+  </li>
+}
+
+view SetAsideRow(session: Board, request: ShotRequest) {
+  <li>
+    <div class="grow">
+      <strong>{request.title}</strong>
+      <p class="absence">{absence(session, request)}</p>
+    </div>
   </li>
 }

@@ -6,7 +6,7 @@ import ../../src/board { Board, Shot }
 import ../../src/steps { Reason, UpNext }
 import ../../src/studio { Spotlit }
 import ./directing
-import ./names { NameTags, names_of, people_with, shot_of, title_of }
+import ./names { Absences, NameTags, names_of, people_with, shot_of, title_of }
 import ./own_ticks { watching_ticks }
 
 // Stands for the next shot while there's none.
@@ -64,6 +64,7 @@ view NextShot(session: Board, up_next: UpNext, on.shoot) {
 
   <hgroup>
     <h2>{title_of(@shot)}</h2>
+    <Absences session={session} shot={@shot}/>
     <p>{explain(up_next.reason)}</p>
   </hgroup>
   <div class="cues">
@@ -132,7 +133,7 @@ view Idle(session: Board) {
       <p>
         "“{title_of(shot_of(session, nearest))}” just needs {names_of(session, nearest.missing)}."
       </p>
-    } else if session.shots.is_empty() {
+    } else if session.shots.is_empty() and session.set_aside.is_empty() {
       <h2>"No photographs yet"</h2>
       <p>"Add some to " <a href="/sessions/{session.summary.id}">"the plan"</a> "."</p>
     } else {
