@@ -421,9 +421,10 @@ test "the photographer's own take from the queue stops nothing, though it change
 
 type RelativeId = Int where 1 <= it <= 3
 
-// A tick unticks someone who is here.
+// A tick unticks someone who is here. Either of the first two counts in someone who is left out.
 type OwnStep =
   | tick(RelativeId)
+  | leave_out(RelativeId)
   | press
   | undo
   | take_last
@@ -434,14 +435,24 @@ type OwnStep =
   | look_away
 
 fn title(shown: Board, people: [Int]) -> Text {
-  shown.shots.first_where(it => it.people == people)?.requests[0].title else panic("no such shot")
+  shot = shown.shots.first_where(it => it.people == people) else panic("no such shot")
+  shot.requests.map(it => Text(it.title)).join(" / ")
 }
 
 // Does nothing if the page doesn't offer that step.
 fn take_own_step(tab: BrowserTab, shown: Board, step: OwnStep) {
   last = shown.steps.filter(it => it.missing.is_empty() and shown.up_next?.step != it).last()
   match step {
-    :tick(id) => tab.click("{shown.people.values()[id - 1].profile.name} is here")
+    :tick(id) | :leave_out(id) => {
+      Person { profile, presence, .. } = copy shown.people.values()[id - 1]
+      if presence is :left_out {
+        tab.click("Count in {profile.name}")
+      } else if step is :tick(_) {
+        tab.click("{profile.name} is here")
+      } else {
+        go_on_without(tab, profile.name)
+      }
+    }
     :press => if shown.up_next is not none { tab.click("Mark as taken") }
     :undo => if tab.is_visible("Undo") { tab.click("Undo") }
     :take_last => if last is some(it) { choose(tab, title(shown, it.people), "Already taken") }
@@ -478,7 +489,10 @@ test "whatever the photographer does, a press is stopped just if a tick has disp
       take_own_step(tab, before, step)
       after = scene.board()
       showing = next_shot(before) else continue
-      if step is :tick(_) and next_shot(after) != showing { is_stop_due = true }
+      if step is :tick(_) | :leave_out(_) and next_shot(after)?.people != showing.people {
+        is_stop_due = true
+      }
+
       if step is not :press { continue }
       marked = after.shots.filter(it => not before.shots.has(it)).map(it => it.people)
       expect marked == if is_stop_due { [] } else { [showing.people] }
@@ -813,6 +827,8 @@ test "all three screens say who is missing, until the shots come apart again" {
       expect tab.texts(css(".queue :is(strong, .absence)")) == ["Fourth", "without Dee"]
     }
 
+    pat.click("Mark as taken")
+    expect pat.is_visible(up_next_has_changed) and pat.is_visible("0 of 2 taken")
     ann.click("Running order")
     expect ann.texts(css(".running-order :is(h3, .absence)"))
       == ["First", "Second / Third", "Third: without Dee"]
@@ -936,5 +952,46 @@ test "a request that's set aside keeps its place, and can be edited or removed" 
     expect ann.has_text(css("dialog"), "the same people as in “Third”")
     ann.click("Save")
     expect plan_lines(scene) == "Second | without Dee | Third"
+  })
+}
+
+test "leaving someone out stops a press, even though the displaced shot is then marked as taken" {
+  play(() => {
+    scene = four_relatives()
+    scene.ask_for("First", [ada_id, dee_id])
+    scene.ask_for("Second", [ben_id])
+    pat = studio_tab(scene.pat, scene.id)
+    for button in ["Mark as taken", pile(2), "Retake First"] { pat.click(button) }
+    pat.set_network(each(:ok, :late_request(1s), :late_reply(5s), :lost_reply(2)))
+    pat.click("Go on without Dee")
+    expect becomes_true(20s, () => pat.is_visible("Confirm"))
+    pat.click("Confirm")
+    wait(20s)
+    pat.set_network(:ok)
+    pat.click("Mark as taken")
+    expect pat.is_visible(up_next_has_changed) and pat.is_visible("1 of 2 taken")
+    pat.click("Mark as taken")
+    expect pat.is_visible("2 of 2 taken")
+  })
+}
+
+test "counting someone in stops a press just if it displaces the shot" {
+  is_displaced = each(false, true)
+  play(() => {
+    scene = four_relatives()
+    scene.ask_for("First", [ada_id])
+    scene.ask_for("Second", [ada_id, dee_id])
+    scene.ask_for("Third", [ben_id])
+
+    // Once “First” is taken, its shot is wanted only while “Second” goes without Dee.
+    if is_displaced {
+      _ = scene.pat.send(Server.studio.mark_taken(scene.id, Seen.of(scene.board().shots[0])))
+    }
+
+    scene.pat.send(Server.studio.leave_out(scene.id, scene.forecast_without(dee_id)))
+    pat = studio_tab(scene.pat, scene.id)
+    expect headline(pat)[0] == "First / Second"
+    for button in ["Count in Dee", "Mark as taken"] { pat.click(button) }
+    expect pat.is_visible(up_next_has_changed) == is_displaced and taken_titles(pat) == ["First"]
   })
 }
