@@ -995,3 +995,27 @@ test "counting someone in stops a press just if it displaces the shot" {
     expect pat.is_visible(up_next_has_changed) == is_displaced and taken_titles(pat) == ["First"]
   })
 }
+
+test "a picture can be retaken with a latecomer, though its shot has been asked for again" {
+  is_taken_again = each(false, true)
+  play(() => {
+    scene = four_relatives()
+    scene.ask_for("First", [ada_id, dee_id])
+    scene.ask_for("Its twin", [ada_id, dee_id])
+    scene.pat.send(Server.studio.leave_out(scene.id, scene.forecast_without(dee_id)))
+    _ = scene.pat.send(Server.studio.mark_taken(scene.id, Seen.of(scene.board().shots[0])))
+    scene.ask_for("Second", [ada_id])
+    pat = studio_tab(scene.pat, scene.id)
+    if is_taken_again {
+      for button in ["Mark as taken", pile(2)] { pat.click(button) }
+    }
+
+    expect pat.count(css(".queue .link")) == 0
+    for button in ["Count in Dee", "Dee is here"] { pat.click(button) }
+    expect standings(pat)[3] == "Free to go · 1 picture taken without them"
+    expect studio_tab(scene.ann, scene.id).count(css(".queue .link")) == 0
+    pat.click("Retake “First” with Dee")
+    expect headline(pat)[0] == "First / Its twin" and cues(pat) == ["Dee", "Ada", ""]
+    expect standings(pat)[3] == "1 shot to go"
+  })
+}

@@ -75,6 +75,7 @@ view WantedRow(session: Board, step: Step) {
       </div>
       <small>{names_of(session, step.people)}</small>
       <Absences session={session} shot={@shot}/>
+      <EarlierRetakes session={session} shot={@shot}/>
       if not step.missing.is_empty() {
         <small class="waiting">"Waiting for {names_of(session, step.missing)}"</small>
       }
@@ -122,6 +123,7 @@ view SettledRow(session: Board, shot: Shot) {
       <strong>{title_of(shot)}</strong>
       <small>{names_of(session, shot.people)}</small>
       <Absences session={session} shot={shot}/>
+      <EarlierRetakes session={session} shot={shot}/>
     </div>
     if session.may_direct {
       <button
@@ -133,6 +135,24 @@ view SettledRow(session: Board, shot: Shot) {
       </button>
     }
   </li>
+}
+
+// A shot's own Retake is only for its latest take, and a wanted shot has none. So a picture that's
+// missing someone who has turned up may need a button of its own.
+view EarlierRetakes(session: Board, shot: Shot) {
+  if not session.may_direct { return }
+  for request in shot.requests if request.progress is :taken(_) and request.progress != shot.progress {
+    counted_in = request.without.filter(id => session.people.get(id)?.presence != :left_out)
+    if counted_in.is_empty() { continue }
+    <p>
+      <button
+        class="link small"
+        on.click={await Server.studio.put_back(session.summary.id, shot.people, request.progress)}
+      >
+        "Retake “{request.title}” with {names_of(session, counted_in)}"
+      </button>
+    </p>
+  }
 }
 
 view SetAsideRow(session: Board, request: ShotRequest) {
