@@ -7,7 +7,7 @@ import ./access { Opened }
 import ./lineup { Group, Lineup, Presence, Profile, Progress }
 import ./order
 import ./sittings { booking_for }
-import ./state { Sitting, State }
+import ./state { Sitting, State, may_customer_save }
 import ./steps { Changeover, Reason, Step, UpNext }
 
 // With only four relatives, groups often overlap, tie and repeat.
@@ -425,6 +425,12 @@ fn Session.expect_agreement(self) {
   expect (summary.taken_count, summary.shot_count) == @model.tally()
 }
 
+fn is_planning(action: Action) -> Bool {
+  action is :ask(_)
+    | :person(_, :must_leave(_) | :remove)
+    | :shot(_, :ask_again | :rename | :regroup(_) | :remove)
+}
+
 // A mistake may take five particular steps to show, and generated lists are short. So the actions
 // come in rounds.
 test "any mix of steps matches a plain model" (rounds: List<[Action; 20]>) {
@@ -436,8 +442,10 @@ test "any mix of steps matches a plain model" (rounds: List<[Action; 20]>) {
 
   for round in rounds[..min(rounds.size, 10)] {  // More could pass the limit of 200 requests.
     for action in round {
+      before = copy session.family
       session.act(action)
       session.expect_agreement()
+      if is_planning(action) { expect may_customer_save(before, session.family) }
     }
   }
 }

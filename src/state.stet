@@ -85,7 +85,7 @@ pub State is saved_state.Stored {
 }
 
 // Returns whether a change leaves the arrivals, the takes and the set alone, skips nothing, gives
-// no request a picture, and ends only a pick that has lapsed.
+// no request a picture, changes nothing about who is in one, and ends only a pick that has lapsed.
 fn is_just_planning(was: Lineup, now: Lineup) -> Bool {
   now.on_set == was.on_set
     and now.takes == was.takes
@@ -94,13 +94,16 @@ fn is_just_planning(was: Lineup, now: Lineup) -> Bool {
       (id, it) => it.presence == (was.relatives.get(id)?.presence else :expected)
     )
     and now.requests.all(
-      (id, it) => it.progress is :wanted or was.requests.get(id)?.progress == it.progress
+      (id, it) => it.progress is :wanted | :set_aside(false)
+        or was.requests.get(id)?.progress == it.progress
     )
     and now.requests.all(
       (id, it) => it.earlier_take is none
         or (was.requests.get(id) is some(earlier)
           and earlier.earlier_take == it.earlier_take
-          and earlier.people == it.people)
+          and earlier.people == it.people
+          and earlier.people.difference(earlier.earlier_without)
+            == it.people.difference(it.earlier_without))
     )
     and was.requests.all((id, it) => it.progress is not :taken(_) or now.requests.get(id) == it)
 }

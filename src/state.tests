@@ -1,7 +1,7 @@
 // These tests break each rule in `State.rules` on purpose. The mutations never do, so nothing else
 // would notice if a rule were weakened or removed.
 import ./booking { Title }
-import ./lineup { at_studio, group, with_lapsed_pick }
+import ./lineup { after_latecomer, at_studio, group, with_lapsed_pick }
 import ./sittings { booking_for }
 
 // A and B have had their picture taken, and C and D are waiting for theirs.
@@ -10,6 +10,8 @@ fn under_way() -> Lineup {
   _ = family.mark_taken(group("AB"))
   family
 }
+
+pub fn may_customer_save(was: Lineup, now: Lineup) -> Bool { is_just_planning(was, now) }
 
 fn sitting_of(
   owner: Str,
@@ -58,11 +60,12 @@ test "a session belongs to whoever booked it" {
 
 test "only a photographer records what happens at the studio" {
   var family = under_way()
-  match each(0..5) {
+  match each(0..6) {
     0 => family.set_here(3, false)
     1 => family.send_home(6)
     2 => family.skip(group("CD"))
     3 => family.pick(group("CD"))
+    4 => family.leave_out(5)
     else => family.put_back(group("AB"), from: under_way().request(7).progress)
   }
 
@@ -80,6 +83,25 @@ test "a customer can't give a request a picture" {
   expect not is_just_planning(regrouped, retaking)
   regrouped.edit_request(7, "AB", group("AB"))
   expect not is_just_planning(regrouped, retaking)
+}
+
+test "a customer can't count anyone in, but her edit may set a request aside" {
+  var was = under_way()
+  was.leave_out(4)
+  var counted_in = copy was, edited = copy was
+  counted_in.count_in(4)
+  edited.edit_request(8, "D", group("D"))
+  expect not is_just_planning(was, counted_in) and is_just_planning(was, edited)
+}
+
+test "a customer can't change who is missing from a picture that's waiting for its retake" {
+  var (partial, number) = after_latecomer()
+  partial.put_back(group("A"), from: :taken(number))
+  var whole = at_studio(["AB"])
+  whole.put_back(group("AB"), from: :taken(whole.mark_taken(group("AB"))))
+  expect whole.request(7).earlier_take == number
+  for is_here in [false, true] { whole.set_here(2, is_here) }  // So that the sets are alike.
+  expect not is_just_planning(partial, whole)
 }
 
 test "a customer ends a pick only if its shot isn't wanted, before her change or after it" {
