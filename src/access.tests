@@ -110,7 +110,9 @@ fn plan_everything(customer: TestClient, name: Str) -> Text {
 // This does the same for a photographer's calls.
 fn direct_everything(staff: TestClient, id: Text) {
   shot = copy staff.send(Server.board.get(id)).shots[0]
-  staff.send(Server.studio.leave_out(id, Seen.of(staff.send(Server.studio.forecast_without(id, 1)))))
+  staff.send(
+    Server.studio.leave_out(id, Seen.of(staff.send(Server.studio.forecast_without(id, 1))))
+  )
   staff.send(Server.studio.count_in(id, 1))
   staff.send(Server.studio.set_here(id, 1, true))
   staff.send(Server.studio.pick(id, shot.people))

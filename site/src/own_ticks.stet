@@ -13,8 +13,10 @@ pub helper watching_ticks(session: Board) {
 
   live showing = session.up_next?.step.people
   live unanswered = Server.studio.set_here.pending.map(call => call.number)
+
   live recasting = Server.studio.leave_out.pending.map(call => call.number)
     + Server.studio.count_in.pending.map(call => call.number)
+
   var was_showing: List<Int>? = none
   var were_unanswered = List<Int>()
   var were_recasting = List<Int>()

@@ -29,7 +29,8 @@ pub view PhotographList(session: Board) {
         "Add each group that you'd like a picture of, in any order. We'll work out who goes when."
       </p>
     }
-    for shot in @cards key (shot.people, if shot.people.is_empty() { shot.requests[0].id } else { 0 }) {
+    for shot in @cards
+        key (shot.people, if shot.people.is_empty() { shot.requests[0].id } else { 0 }) {
       <ShotCard session={session} shot={shot} on.open={@editing_id = value}/>
     }
     if @is_adding {
@@ -43,7 +44,8 @@ pub view PhotographList(session: Board) {
 
 // A request that's set aside keeps its place, on a card that has nobody in it.
 fn cards_of(session: Board) -> List<Shot> {
-  set_aside = session.set_aside.map(it => Shot { people: [], requests: [it], progress: it.progress })
+  set_aside =
+    session.set_aside.map(it => Shot { people: [], requests: [it], progress: it.progress })
   (session.shots + set_aside).sorted_by(shot => shot.requests[0].id)
 }
 

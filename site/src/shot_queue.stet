@@ -9,10 +9,10 @@ import ../../src/studio
 import ./directing
 import ./names { Absences, absence, names_of, shot_of, title_of }
 
-table Pile | label: Str {
-  to_take  | "To take"
-  taken    | "Taken"
-  skipped  | "Skipped"
+table Pile  | label: Str {
+  to_take   | "To take"
+  taken     | "Taken"
+  skipped   | "Skipped"
   set_aside | "Set aside"
 }
 
@@ -35,7 +35,8 @@ pub view ShotQueue(session: Board) {
   live shots = session.shots.filter(shot => pile_of(shot) == @pile)
 
   // Most sessions never set anything aside.
-  live piles = Pile.all.filter(it => it is not :set_aside or it == @pile or size_of(session, it) > 0)
+  live piles =
+    Pile.all.filter(it => it is not :set_aside or it == @pile or size_of(session, it) > 0)
 
   <section class="queue" aria-label="All shots">
     <tabs.Tabs
@@ -45,9 +46,7 @@ pub view ShotQueue(session: Board) {
       selected={@pile}
       on.select={@pile = value}
     >
-      view label(item) {
-        "{item.label} ({size_of(session, item)})"
-      }
+      view label(item) { "{item.label} ({size_of(session, item)})" }
     </tabs.Tabs>
     <tabs.Panel id="piles">
       if size_of(session, @pile) == 0 { <p class="empty">"There are no shots here."</p> }
@@ -141,7 +140,8 @@ view SettledRow(session: Board, shot: Shot) {
 // missing someone who has turned up may need a button of its own.
 view EarlierRetakes(session: Board, shot: Shot) {
   if not session.may_direct { return }
-  for request in shot.requests if request.progress is :taken(_) and request.progress != shot.progress {
+  for request in shot.requests
+      if request.progress is :taken(_) and request.progress != shot.progress {
     counted_in = request.without.filter(id => session.people.get(id)?.presence != :left_out)
     if counted_in.is_empty() { continue }
     <p>
