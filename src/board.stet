@@ -107,12 +107,16 @@ fn pictures_missed(family: Lineup, id: Int) -> Int {
 pub fn all_shots(family: Lineup) -> List<Shot> {
   claim result.size == shots.groups(family).size
   claim every i, people in shots.groups(family) { result[i].people == people.keys().sorted() }
+  claim every i, people in shots.groups(family) {
+    every shown in result[i].requests { is_as_saved(family, shown, people) }
+  }
 
   shots.groups(family).map(people => shot(family, people))
 }
 
 pub fn shot(family: Lineup, people: Group) -> Shot {
   claim result.people == people.keys().sorted()
+  claim every shown in result.requests { is_as_saved(family, shown, people) }
 
   var requests = List<ShotRequest>()
   for id, request in family.requests {
@@ -121,6 +125,14 @@ pub fn shot(family: Lineup, people: Group) -> Shot {
   }
 
   Shot { people: people.keys().sorted(), requests, progress: shots.progress(family, people) }
+}
+
+// Says that a request is shown under its own shot, and names just those that it goes without.
+spec fn is_as_saved(family: Lineup, shown: ShotRequest, people: Group) -> Bool {
+  family.requests.get(shown.id) is some(saved)
+    and saved.people == people
+    and shown.progress == saved.progress
+    and every id: Int { shown.without.has(id) == saved.without.has(id) }
 }
 
 fn set_aside(family: Lineup) -> List<ShotRequest> {

@@ -1,6 +1,6 @@
 // What going on without someone would do, for the photographer to confirm.
 import ./booking { Title }
-import ./lineup { Lineup, Request }
+import ./lineup { Lineup }
 
 // A title is that of a request that already has just the rest of the people.
 pub type Fate = goes_ahead | joins(Title) | wanted_again(Title) | set_aside | back_to_taken
@@ -21,8 +21,9 @@ pub fn without(family: Lineup, relative_id: Int) -> Forecast {
   var after = copy family, effects = List<Effect>()
   after.leave_out(relative_id)
   for id in affected {
-    Request { title, people, .. } = family.request(id)
-    rest = people.keys().filter(other => other != relative_id).sorted()
+    request = family.request(id)
+    title = request.title
+    rest = request.people.keys().filter(other => other != relative_id).sorted()
     fate = fate_of(family, after, id)
     if effects.find_where(it => it.rest == rest and it.fate == fate) is some(at) {
       if not effects[at].titles.has(title) { effects[at].titles.push(title) }

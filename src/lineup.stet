@@ -40,20 +40,39 @@ pub type Progress = wanted | taken(number: Int) | skipped | set_aside(was_skippe
 
 // Shots aren't saved. A shot is all the requests for one group, so no edit can leave two alike.
 // A request names both its `people` and those that it goes `without`.
-pub data Request {
-  title: Title,
-  people: Group,  // who is in its shot, or once it's taken, in its picture
-  progress: Progress = :wanted,
+pub type Request {
+  pub readonly title: Title,
+  pub readonly people: Group,  // who is in its shot, or once it's taken, in its picture
+  pub readonly progress: Progress = :wanted,
 
   // The last take that was put back for a retake. Its picture stands if the retake is called off.
-  earlier_take: Int? = none,
+  pub readonly earlier_take: Int? = none,
 
-  without: Group = Set(),          // who is left out, or once it's taken, who was then
-  earlier_without: Group = Set(),  // who is missing from the earlier take's picture
+  pub readonly without: Group = Set(),          // who is left out, or once it's taken, who was then
+  pub readonly earlier_without: Group = Set(),  // who is missing from the earlier take's picture
 }
+  // It names someone, and never goes without someone who is in it.
+  claim not @people.is_empty() or not @without.is_empty()
+  claim every id in @without { not @people.has(id) }
+  // It's set aside just if it has nobody left.
+  claim (@progress is :set_aside(_)) == @people.is_empty()
+  // One that has a picture is never skipped or set aside.
+  claim @progress is :wanted | :taken(_) or @earlier_take is none
+  // An earlier picture has someone in it, and its retake has all of them.
+  claim @earlier_take is none
+    or ((any id in @people { not @earlier_without.has(id) })
+      and (every id in @without { @earlier_without.has(id) })
+      and every id in @earlier_without { @people.has(id) or @without.has(id) })
+
+pub Request is store.Row
 
 pub fn Request.names(self, id: Int) -> Bool { @people.has(id) or @without.has(id) }
-pub fn Request.asked_for(self) -> Group { @people.union(@without) }
+
+pub fn Request.asked_for(self) -> Group {
+  claim every id: Int { result.has(id) == (@people.has(id) or @without.has(id)) }
+
+  @people.union(@without)
+}
 
 // `set_before` is who was on the set before the take, less anyone who has left since.
 pub data Take { number: Int, set_before: Group }
@@ -76,32 +95,16 @@ pub type Lineup {
           and @relatives.get(id)?.presence != :left_out)
     }
   }
-  // A request names someone, and only people who are on the list.
+  // A request names only people who are on the list.
   claim every _, request in @requests {
-    (not request.people.is_empty() or not request.without.is_empty())
-      and (every id in request.people { @relatives.has(id) })
-      and every id in request.without { @relatives.has(id) and not request.people.has(id) }
+    (every id in request.people { @relatives.has(id) })
+      and every id in request.without { @relatives.has(id) }
   }
   // Until it's taken, a request goes without just those of its people who are left out.
   claim every _, request in @requests {
     request.progress is :taken(_)
       or ((every id in request.people { @relatives.get(id)?.presence != :left_out })
         and every id in request.without { @relatives.get(id)?.presence == :left_out })
-  }
-  // It's set aside just if that leaves nobody.
-  claim every _, request in @requests {
-    (request.progress is :set_aside(_)) == request.people.is_empty()
-  }
-  // A request that has a picture is never skipped or set aside.
-  claim every _, request in @requests {
-    request.progress is :wanted | :taken(_) or request.earlier_take is none
-  }
-  // An earlier picture has someone in it, and its retake has all of them.
-  claim every _, request in @requests {
-    request.earlier_take is none
-      or ((any id in request.people { not request.earlier_without.has(id) })
-        and (every id in request.without { request.earlier_without.has(id) })
-        and every id in request.earlier_without { request.names(id) })
   }
   // Everyone on the set is here, and would be after any undo.
   claim every id in @on_set { @relatives.get(id)?.presence == :here }
@@ -115,16 +118,39 @@ pub type Lineup {
     (request.progress is not :taken(number) or number < @next_number)
       and (request.earlier_take is not some(earlier) or earlier < @next_number)
   }
-  // A request keeps its earlier take while its people stay the same, and otherwise has none. Only a
-  // retake gives it another.
-  claim every method except [put_back] {
+  // Only the customer's lists change whom a request asks for, or what it's called.
+  claim every method except [add_request, edit_request, remove_request, remove_relative] {
+    (every id, _ in @requests { (old @requests).has(id) }) and every id, was in old @requests {
+      @requests.get(id) is some(now) and now.title == was.title and asks_alike(was, now)
+    }
+  }
+  // A request that's marked as taken has just the people who were on the set for that take, and so
+  // goes without the rest. The take is the one it had, its earlier one, or one that's made now.
+  claim every method {
     every id, now in @requests {
-      now.earlier_take
-        == if (old @requests).get(id) is some(was) and was.people == now.people {
-          was.earlier_take
-        } else {
-          none
-        }
+      if now.progress is :taken(number) {
+        (old @requests).get(id) is some(was)
+          and asks_alike(was, now)
+          and if was.progress is :taken(_) {
+            identical(now, was)
+          } else if was.earlier_take == number {
+            every person: Int { now.people.has(person) == was.was_pictured(person) }
+          } else {
+            number >= old @next_number and now.people == @on_set
+          }
+      }
+    }
+  }
+  // A request keeps its earlier picture, with the same people in it, while it asks for the same
+  // people or its shot has the same people. Otherwise it has none. Only a retake gives it another.
+  claim every method except [put_back, want_again] {
+    every id, now in @requests {
+      if (old @requests).get(id) is some(was)
+          and (was.people == now.people or asks_alike(was, now)) {
+        keeps_picture(was, now)
+      } else {
+        now.earlier_take is none
+      }
     }
   }
   // A wanted request stays just as it is, or its people might be freed to go home. Each method
@@ -132,10 +158,11 @@ pub type Lineup {
   claim every method except [
     mark_taken,
     skip,
-    move_requests,
     edit_request,
     remove_request,
     remove_relative,
+    leave_out,
+    count_in,
   ] {
     every id, was in old @requests { was.progress is not :wanted or @requests.get(id) == was }
   }
@@ -148,14 +175,22 @@ pub type Lineup {
     set_here,
     send_home,
     call_back,
+    leave_out,
+    count_in,
   ] { identical(@relatives, old @relatives) }
   // The set changes only by a take, an undo or someone leaving, and those methods say how.
-  claim every method except [mark_taken, undo_take, put_back, set_here, send_home, leave_set] {
-    has_same_set(old self, self)
-  }
+  claim every method except [
+    mark_taken,
+    undo_take,
+    put_back,
+    set_here,
+    send_home,
+    leave_out,
+    leave_set,
+  ] { has_same_set(old self, self) }
   // Only the photographer makes a pick, and none survives its shot ceasing to be wanted, or being
   // wanted again. So a shot that's up next as picked has been wanted ever since.
-  claim every method except [pick, move_requests] {
+  claim every method except [pick] {
     if @picked is some(people) {
       identical(@picked, old @picked) and @is_wanted(people) == old @is_wanted(people)
     }
@@ -170,6 +205,34 @@ pub type Lineup {
 pub Lineup is store.Row
 
 pub fn Lineup.new() -> Lineup { Lineup {} }
+
+// Says what a Lineup claims of each request and the relatives that it names.
+spec fn fits(request: Request, relatives: Map<Int, Relative>) -> Bool {
+  (every id in request.people {
+    relatives.get(id) is some(it)
+      and (request.progress is :taken(_) or it.presence is not :left_out)
+      and (request.progress is not :wanted or it.presence is not :sent_home)
+  })
+    and every id in request.without {
+      relatives.get(id) is some(it) and (request.progress is :taken(_) or it.presence is :left_out)
+    }
+}
+
+spec fn asks_alike(was: Request, now: Request) -> Bool {
+  every id: Int {
+    (now.people.has(id) or now.without.has(id)) == (was.people.has(id) or was.without.has(id))
+  }
+}
+
+// Says that they're in the picture of its earlier take.
+spec fn Request.was_pictured(self, id: Int) -> Bool {
+  @people.has(id) and not @earlier_without.has(id)
+}
+
+spec fn keeps_picture(was: Request, now: Request) -> Bool {
+  now.earlier_take == was.earlier_take
+    and (now.earlier_take is none or every id: Int { now.was_pictured(id) == was.was_pictured(id) })
+}
 
 spec fn has_same_set(was: Lineup, now: Lineup) -> Bool {
   identical(now.on_set, was.on_set) and identical(now.takes, was.takes)

@@ -9,9 +9,12 @@ pub fn groups(lineup: Lineup) -> List<Group> {
     every j in 0..i { result[i] != result[j] }
   }
 
-  claim every _, request in lineup.requests { result.has(request.people) }
+  claim every _, request in lineup.requests {
+    request.progress is :set_aside(_) or result.has(request.people)
+  }
+
   claim every people in result {
-    any _, request in lineup.requests { request.people == people }
+    not people.is_empty() and any _, request in lineup.requests { request.people == people }
   }
 
   var found = List<Group>()

@@ -29,7 +29,7 @@ pub fn Lineup.is_free_to_go(self, id: Int) -> Bool {
 
 // Unticking someone doesn't send them home. Their shots wait for them.
 pub fn Lineup.set_here(edit self, id: Int, is_here: Bool) {
-  claim succeeds == ((old @relatives).get(id) is some(was) and was.presence is not :sent_home)
+  claim succeeds == ((old @relatives).get(id) is some(was) and was.presence is :expected | :here)
   claim if fails { identical(self, old self) }
   claim if succeeds {
     marks_only(id, if is_here { :here } else { :expected }, old self, self)

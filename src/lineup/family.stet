@@ -41,7 +41,7 @@ pub fn Lineup.remove_relative(edit self, id: Int) {
   claim succeeds
     == ((old @relatives).get(id) is some(was)
       and was.presence is not :here
-      and every _, it in old @requests { it.progress is not :taken(_) or not it.people.has(id) })
+      and every _, it in old @requests { it.progress is not :taken(_) or not it.names(id) })
 
   // A request that names anyone else is kept, and loses only this relative.
   claim if succeeds {
@@ -54,7 +54,7 @@ pub fn Lineup.remove_relative(edit self, id: Int) {
   // late to take it.
   claim if succeeds {
     every request_id, was in old @requests {
-      if was.people.has(id)
+      if was.names(id)
           and @requests.get(request_id) is some(now)
           and any other in now.people { @is_free_to_go(other) } {
         (old self).is_taken(now.people) or not are_available(self, now.people)
@@ -76,37 +76,71 @@ pub fn Lineup.remove_relative(edit self, id: Int) {
   }
 
   @end_unwanted_pick()
+  prove if @picked is some(people) { old @is_wanted(people) }
   var kept = Map<Int, Request>()
   for request_id, request in @requests {
     invariant every kept_id, it in kept {
-      @requests.get(kept_id) is some(original)
-        and (it.progress is not :taken(_) or it.progress == original.progress)
-        and (it.progress is not :skipped or it.earlier_take is none)
-        and (it.progress is not :wanted
-          or every other in it.people { @relatives.get(other)?.presence != :sent_home })
-        and it.earlier_take == (if original.people.has(id) { none } else { original.earlier_take })
-        and (it.people == original.people) != original.people.has(id)
-        and not it.people.is_empty()
-        and every other in it.people { other != id and original.people.has(other) }
+      @requests.get(kept_id) is some(original) and is_less_relative(self, id, original, it)
     }
 
     invariant every done_id, was in @requests {
-      _rest.has(done_id) or is_kept_without(self, id, was, kept.get(done_id))
+      _rest.has(done_id) or kept.has(done_id) or not names_another(was, id)
     }
 
-    people = request.people.filter(other => other != id)
-    without = request.without.filter(other => other != id)
-    if people.is_empty() and without.is_empty() { continue }
-    kept[request_id] = if request.names(id) {
-      request.regrouped(people, without, request.progress is :skipped and @is_too_late_for(people))
-    } else {
-      request
-    }
+    if @less_relative(id, request) is some(rest) { kept[request_id] = rest }
+  }
+
+  // What's kept no longer names them, and has its picture just if its shot is the same.
+  prove every _, it in kept {
+    fits(it, @relatives) and not it.people.has(id) and not it.without.has(id)
+  }
+
+  prove every key, now in kept {
+    now.progress is not :taken(_) or (@requests.get(key) is some(was) and identical(now, was))
+  }
+
+  prove every key, now in kept {
+    @requests.get(key) is some(was)
+      and if was.people == now.people or asks_alike(was, now) {
+        keeps_picture(was, now)
+      } else {
+        now.earlier_take is none
+      }
   }
 
   @requests = kept
   @relatives.retain((other, _) => other != id)
   @end_unwanted_pick()
+}
+
+// Returns none if it was for them alone.
+fn Lineup.less_relative(self, id: Int, request: Request) -> Request? {
+  proved require fits(request, @relatives)
+    and (request.progress is not :taken(_) or not request.names(id))
+  claim if result is some(rest) {
+    is_less_relative(self, id, request, rest)
+  } else {
+    not names_another(request, id)
+  }
+
+  if not request.names(id) { return request }
+  people = request.people.filter(other => other != id)
+  without = request.without.filter(other => other != id)
+  if people.is_empty() and without.is_empty() { return none }
+  request.regrouped(people, without, request.progress is :skipped and @is_too_late_for(people))
+}
+
+spec fn is_less_relative(lineup: Lineup, id: Int, was: Request, now: Request) -> Bool {
+  names_another(was, id)
+    and is_kept_without(lineup, id, was, now)
+    and fits(now, lineup.relatives)
+    and if not was.names(id) {
+      identical(now, was)
+    } else if was.people == now.people {
+      keeps_picture(was, now)
+    } else {
+      now.earlier_take is none and not asks_alike(was, now)
+    }
 }
 
 fn Lineup.is_too_late_for(self, people: Group) -> Bool {
@@ -116,13 +150,16 @@ fn Lineup.is_too_late_for(self, people: Group) -> Bool {
 // If it was skipped and named them, it's wanted again, unless one of the rest has been sent home or
 // the rest have a request that's marked as taken.
 spec fn is_kept_without(lineup: Lineup, id: Int, was: Request, kept: Request?) -> Bool {
-  if any other in was.people { other != id } {
+  if names_another(was, id) {
     kept is some(now)
       and now.title == was.title
       and loses_only(id, was.people, now.people)
+      and loses_only(id, was.without, now.without)
       and now.progress
-        == if was.progress is :skipped
-            and was.people.has(id)
+        == if was.names(id) and now.people.is_empty() {
+          :set_aside(false)
+        } else if was.progress is :skipped
+            and was.names(id)
             and are_available(lineup, now.people)
             and not lineup.is_taken(now.people) {
               :wanted
@@ -130,6 +167,10 @@ spec fn is_kept_without(lineup: Lineup, id: Int, was: Request, kept: Request?) -
               was.progress
             }
   }
+}
+
+spec fn names_another(request: Request, id: Int) -> Bool {
+  (any other in request.people { other != id }) or any other in request.without { other != id }
 }
 
 // Names share a key if they differ only in case, in spacing or in characters that aren't drawn.

@@ -29,7 +29,9 @@ pub fn Lineup.edit_request(edit self, id: Int, title: Title, people: Group) {
   claim succeeds
     == ((old @requests).get(id) is some(was)
       and was.progress is not :taken(_)
-      and (people == was.people or are_available(old self, people)))
+      and (people == was.asked_for()
+        or (not people.is_empty()
+          and every it in people { was.without.has(it) or is_available(old self, it) })))
 
   claim if fails { identical(self, old self) }
   claim every other: Int {
@@ -39,12 +41,11 @@ pub fn Lineup.edit_request(edit self, id: Int, title: Title, people: Group) {
   claim if succeeds {
     (old @requests).get(id) is some(was)
       and was.progress is not :taken(_)
-      and @requests.get(id) == Request {
-        title,
-        people,
-        progress: if people == was.people { was.progress } else { :wanted },
-        earlier_take: if people == was.people { was.earlier_take } else { none },
-      }
+      and @requests.get(id) is some(now)
+      and now.title == title
+      and (every it: Int { now.names(it) == people.has(it) })
+      and now.progress
+        == if people == was.asked_for() { was.progress } else { wanted_or_set_aside(now) }
   }
 
   request = @untaken_request(id)
@@ -57,17 +58,36 @@ pub fn Lineup.edit_request(edit self, id: Int, title: Title, people: Group) {
   rest = people.filter(it => not request.without.has(it))
   if without.is_empty() or not rest.is_empty() { @check_available(rest) }
   @end_unwanted_pick()
-  @requests[id] = Request { ..request.regrouped(rest, without, is_skipped: false), title }
+  edited = Request { ..request.regrouped(rest, without, is_skipped: false), title }
+  prove every it: Int {
+    (edited.people.has(it) or edited.without.has(it)) == people.has(it)
+  }
+
+  prove not asks_alike(request, edited)
+  prove if request.people == edited.people {
+    keeps_picture(request, edited)
+  } else {
+    edited.earlier_take is none
+  }
+
+  @requests[id] = edited
   @end_unwanted_pick()
 }
 
 // Returns what an edit or a removal makes of it. If that only drops someone who is left out, it's
 // the same shot, so it keeps any earlier picture.
 fn Request.regrouped(self, people: Group, without: Group, is_skipped: Bool) -> Request {
+  proved require not people.is_empty() or not without.is_empty()
+  proved require every id in without { @without.has(id) and not people.has(id) }
+  proved require @earlier_take is none or not is_skipped
+  claim identical(result.people, people) and identical(result.without, without)
+  claim result.title == @title and result.progress == untaken(people.is_empty(), is_skipped)
+  claim if @people == people { keeps_picture(self, result) } else { result.earlier_take is none }
+
   progress = untaken(people.is_empty(), is_skipped)
   if people != @people { return Request { title: @title, people, without, progress } }
   earlier_without = @earlier_without.filter(id => people.has(id) or without.has(id))
-  Request { ..self, without, progress, earlier_without }
+  Request { ..self, people, without, progress, earlier_without }
 }
 
 pub fn Lineup.remove_request(edit self, id: Int) {
@@ -93,9 +113,15 @@ fn Lineup.untaken_request(self, id: Int) -> Request {
 
 // Says that a shot of these people can be wanted.
 spec fn are_available(lineup: Lineup, people: Group) -> Bool {
-  not people.is_empty() and every id in people {
-    lineup.relatives.get(id) is some(it) and it.presence is :expected | :here
-  }
+  not people.is_empty() and every id in people { is_available(lineup, id) }
+}
+
+spec fn is_available(lineup: Lineup, id: Int) -> Bool {
+  lineup.relatives.get(id) is some(it) and it.presence is :expected | :here
+}
+
+spec fn wanted_or_set_aside(request: Request) -> Progress {
+  if request.people.is_empty() { :set_aside(false) } else { :wanted }
 }
 
 fn Lineup.check_available(self, people: Group) {

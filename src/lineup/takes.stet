@@ -19,21 +19,35 @@ pub fn Lineup.has_begun(self) -> Bool {
   not @on_set.is_empty() or @requests.any((_, request) => request.progress is :taken(_))
 }
 
-// Says that the requests for `people` that were `from` are now `to`, and the rest are as they were.
-spec fn moves_only(
+// Says that the requests for `people` that were `from` are now wanted, and the rest are as they
+// were. Just those that are put back for a retake remember that take, and who was in its picture.
+spec fn returns_only(
   before: Map<Int, Request>,
   after: Map<Int, Request>,
   people: Group,
   from: Progress,
-  to: Progress,
+  is_retake: Bool,
 ) -> Bool {
   (every id, _ in after { before.has(id) }) and every id, was in before {
     after.get(id) is some(now)
-      and now.title == was.title
-      and now.people == was.people
-      and now.progress
-        == if was.people == people and was.progress == from { to } else { was.progress }
+      and if was.people == people and was.progress == from {
+        is_wanted_again(was, now, is_retake)
+      } else {
+        identical(now, was)
+      }
   }
+}
+
+spec fn is_wanted_again(was: Request, now: Request, is_retake: Bool) -> Bool {
+  now.progress is :wanted
+    and now.title == was.title
+    and asks_alike(was, now)
+    and (every id in was.people { now.people.has(id) })
+    and if is_retake and was.progress is :taken(number) {
+      now.earlier_take == number and every id: Int { now.was_pictured(id) == was.people.has(id) }
+    } else {
+      keeps_picture(was, now)
+    }
 }
 
 // Returns the take's number.
@@ -48,12 +62,21 @@ pub fn Lineup.mark_taken(edit self, people: Group) -> Int {
   claim if succeeds {
     every id, was in old @requests {
       @requests.get(id) is some(now)
-        and now.people == was.people
-        and if was.people == people { now.progress is :taken(_) } else { now == was }
+        and if was.people == people and was.progress is not :taken(_) {
+          identical(now, Request { ..was, progress: :taken(result) })
+        } else {
+          identical(now, was)
+        }
     }
   }
 
   claim every id, _ in @requests { (old @requests).has(id) }
+
+  // It can be undone at once.
+  claim if succeeds {
+    can_return(self, people, :taken(result))
+      and every _, request in @requests { request.earlier_take != result }
+  }
 
   // Its people are now on the set, the set before is remembered, and any pick is over.
   claim if succeeds {
@@ -64,8 +87,12 @@ pub fn Lineup.mark_taken(edit self, people: Group) -> Int {
 
   @check_ready(people)
   number = @new_number()
-  @move_requests(people, from: :wanted, to: :taken(number))
-  @move_requests(people, from: :skipped, to: :taken(number))
+  for _, edit request in @requests {
+    if request.people == people and request.progress is not :taken(_) {
+      request.progress = :taken(number)
+    }
+  }
+
   @takes.push(Take { number, set_before: @on_set })
   @on_set = people
   @picked = none
@@ -74,9 +101,12 @@ pub fn Lineup.mark_taken(edit self, people: Group) -> Int {
 
 // For a slip of the finger. Unlike a retake, this goes back to who was on the set before.
 pub fn Lineup.undo_take(edit self, people: Group, number: Int) {
+  claim succeeds
+    == (can_return(old self, people, :taken(number))
+      and every _, it in old @requests { it.earlier_take != number })
   claim if fails { identical(self, old self) }
   claim if succeeds {
-    moves_only(old @requests, @requests, people, :taken(number), :wanted)
+    returns_only(old @requests, @requests, people, :taken(number), is_retake: false)
   }
 
   // Of all the groups that have stood on the set, just this take's is forgotten.
@@ -90,8 +120,15 @@ pub fn Lineup.undo_take(edit self, people: Group, number: Int) {
 
   // A take that was put back can't be undone, even once its retake has been called off.
   if @requests.any((_, request) => request.earlier_take == number) { fail shot_has_changed() }
-  @check_can_return(people, from: :taken(number))
-  @move_requests(people, from: :taken(number), to: :wanted)
+  @want_again(people, from: :taken(number), is_retake: false)
+  prove every id, now in @requests {
+    (old @requests).get(id) is some(was)
+      and now.title == was.title
+      and asks_alike(was, now)
+      and keeps_picture(was, now)
+      and (identical(now, was) or (now.progress is :wanted and was.progress is :taken(_)))
+  }
+
   at = @takes.find_where(it => it.number == number) else return
   undone = @takes.remove(at)
 
@@ -143,7 +180,7 @@ pub fn Lineup.skip(edit self, people: Group) {
     every id, was in old @requests {
       @requests.get(id) is some(now)
         and now.title == was.title
-        and now.people == was.people
+        and (now.people == was.people or (was.progress is :wanted and now.progress is :taken(_)))
         and now.progress
           == if was.people != people or was.progress is not :wanted {
             was.progress
@@ -159,6 +196,18 @@ pub fn Lineup.skip(edit self, people: Group) {
 
   @check_wanted(people)
   for _, edit request in @requests {
+    invariant every key, _ in @requests { (old @requests).has(key) }
+    invariant every key, was in old @requests {
+      @requests.get(key) is some(now)
+        and if _rest.has(key) or was.people != people or was.progress is not :wanted {
+          identical(now, was)
+        } else if was.earlier_take is some(number) {
+          is_as_pictured(was, now, number)
+        } else {
+          identical(now, Request { ..was, progress: :skipped })
+        }
+    }
+
     if request.people != people or request.progress is not :wanted { continue }
     if request.earlier_take is some(number) {
       request.call_off_retake(number)
@@ -172,45 +221,71 @@ pub fn Lineup.skip(edit self, people: Group) {
 
 // Its earlier picture stands, without whoever was missing from it.
 fn Request.call_off_retake(edit self, number: Int) {
+  proved require @earlier_take == number
+  claim is_as_pictured(old self, self, number)
+
   @people = @people.filter(id => not @earlier_without.has(id))
   @without = @earlier_without
   @progress = :taken(number)
 }
 
-// Calling off a retake leaves the request taken as it was, even if a second take was undone in
-// between. This is here to be proved, and nothing calls it.
+spec fn is_as_pictured(was: Request, now: Request, number: Int) -> Bool {
+  identical(now, Request {
+    ..was,
+    people: now.people,
+    without: was.earlier_without,
+    progress: :taken(number),
+  })
+    and asks_alike(was, now)
+    and keeps_picture(was, now)
+    and every id: Int { now.people.has(id) == was.was_pictured(id) }
+}
+
+// Calling off a retake leaves the request taken as it was, with the same people, even if a second
+// take was undone in between. This is here to be proved, and nothing calls it.
 pub fn skip_keeps_picture(edit lineup: Lineup, id: Int, slips: Bool) -> Bool fails nothing {
   claim result
 
-  Request { people, progress, .. } = copy lineup.requests.get(id) else return true
-  if progress is not :taken(_) { return true }
-  lineup.put_back(people, from: progress) catch _ { return true }
+  Request { people: pictured, progress, .. } = copy lineup.requests.get(id) else return true
+  :taken(earlier) = progress else return true
+  lineup.put_back(pictured, from: progress) catch _ { return true }
+  prove awaits_retake(lineup, id, earlier, pictured)
   if slips {
-    number = lineup.mark_taken(people) catch _ { return true }
-    prove lineup.requests.get(id)?.progress == :taken(number)
-    prove every _, request in lineup.requests { request.earlier_take != number }
-    lineup.undo_take(people, number) catch _ { return false }
+    posed = copy lineup.requests.get(id)?.people else return false
+    number = lineup.mark_taken(posed) catch _ { return true }
+    prove lineup.requests.get(id) is some(it)
+      and it.progress == :taken(number)
+      and it.people == posed
+    lineup.undo_take(posed, number) catch _ { return false }
+    prove awaits_retake(lineup, id, earlier, pictured)
   }
 
+  people = copy lineup.requests.get(id)?.people else return false
+  spec waiting = lineup.requests.get(id)
+  prove waiting is some(it)
+    and it.people == people
+    and it.progress is :wanted
+    and it.earlier_take == earlier
   lineup.skip(people) catch _ { return false }
-  lineup.requests.get(id)?.progress == progress
+  now = lineup.requests.get(id) else return false
+  prove now.progress == progress
+  prove every person: Int { now.people.has(person) == pictured.has(person) }
+  now.progress == progress and now.people == pictured
+}
+
+spec fn awaits_retake(lineup: Lineup, id: Int, earlier: Int, pictured: Group) -> Bool {
+  lineup.requests.get(id) is some(it)
+    and it.progress is :wanted
+    and it.earlier_take == earlier
+    and every person: Int { it.was_pictured(person) == pictured.has(person) }
 }
 
 // Makes a shot that was taken or skipped wanted again, with anyone who has been counted in since.
 pub fn Lineup.put_back(edit self, people: Group, from: Progress) {
+  claim succeeds == can_return(old self, people, from)
   claim if fails { identical(self, old self) }
-  claim if succeeds { moves_only(old @requests, @requests, people, from, :wanted) }
-
-  // Just the requests that are put back for a retake remember that take.
   claim if succeeds {
-    every id, was in old @requests {
-      @requests.get(id)?.earlier_take
-        == if from is :taken(number) and was.people == people and was.progress == from {
-          some(number)
-        } else {
-          was.earlier_take
-        }
-    }
+    returns_only(old @requests, @requests, people, from, is_retake: true)
   }
 
   // For a retake everyone stays where they are, and each later take can still be undone.
@@ -221,16 +296,7 @@ pub fn Lineup.put_back(edit self, people: Group, from: Progress) {
     identical(@takes, old @takes)
   }
 
-  @check_can_return(people, from)
-  if from is :taken(number) {
-    for _, edit request in @requests {
-      if request.people != people or request.progress != from { continue }
-      request.earlier_take = number
-      request.earlier_without = request.without
-    }
-  }
-
-  @move_requests(people, from, to: :wanted)
+  @want_again(people, from, is_retake: true)
 
   // A take that's put back can't be undone, so the set never goes back past it. Forgetting the
   // takes up to there keeps retakes from making the list longer without end.
@@ -243,7 +309,66 @@ fn shot_has_changed() -> calls.CallError {
   calls.invalid("That shot has changed since you saw it.")
 }
 
+fn Lineup.want_again(edit self, people: Group, from: Progress, is_retake: Bool) {
+  claim succeeds == can_return(old self, people, from)
+  claim if fails {
+    identical(self, old self)
+  } else {
+    returns_only(old @requests, @requests, people, from, is_retake)
+  }
+
+  @check_can_return(people, from)
+  if from is :wanted { return }
+  @end_unwanted_pick()
+  for _, edit request in @requests {
+    invariant every key, _ in @requests { (old @requests).has(key) }
+    invariant every key, was in old @requests {
+      @requests.get(key) is some(now)
+        and if _rest.has(key) or was.people != people or was.progress != from {
+          identical(now, was)
+        } else {
+          is_wanted_again(was, now, is_retake) and fits(now, @relatives)
+        }
+    }
+
+    if request.people != people or request.progress != from { continue }
+    request.want_again(@relatives, is_retake)
+  }
+}
+
+fn Request.want_again(edit self, relatives: Map<Int, Relative>, is_retake: Bool) {
+  proved require not @people.is_empty()
+    and (every id in @people { relatives.get(id)?.presence is some(:expected | :here) })
+    and every id in @without {
+      relatives.get(id)?.presence is some(:expected | :here | :left_out)
+    }
+
+  claim is_wanted_again(old self, self, is_retake) and fits(self, relatives)
+
+  if is_retake and @progress is :taken(number) {
+    @earlier_take = number
+    @earlier_without = @without
+  }
+
+  @recast(relatives, is_skipped: false)
+}
+
+// Nobody in the shot is left out, and nobody that its requests name has been sent home.
+spec fn can_return(lineup: Lineup, people: Group, from: Progress) -> Bool {
+  are_available(lineup, people)
+    and (any _, it in lineup.requests { it.progress == from and it.people == people })
+    and every _, it in lineup.requests {
+      every id in it.without {
+        it.progress != from
+          or it.people != people
+          or lineup.relatives.get(id)?.presence != :sent_home
+      }
+    }
+}
+
 fn Lineup.check_can_return(self, people: Group, from: Progress) {
+  claim succeeds == can_return(self, people, from)
+
   if not @requests.any((_, request) => request.progress == from and request.people == people) {
     fail shot_has_changed()
   }
@@ -272,6 +397,9 @@ pub fn Lineup.pick(edit self, people: Group?) {
 // Call this after a change that may leave a shot unwanted. Call it before one that may make a shot
 // wanted too, since earlier releases saved picks that had outlived their requests.
 fn Lineup.end_unwanted_pick(edit self) {
+  claim identical(self, Lineup { ..old self, picked: @picked })
+  claim if @picked is some(people) { identical(@picked, old @picked) and old @is_wanted(people) }
+
   if @picked is some(people) and not @is_wanted(people) { @picked = none }
 }
 
@@ -287,19 +415,5 @@ fn Lineup.check_ready(self, people: Group) {
     if not @is_here(id) {
       fail calls.invalid("{@relative(id).profile.name} isn't here.")
     }
-  }
-}
-
-fn Lineup.move_requests(edit self, people: Group, from: Progress, to: Progress) {
-  proved require to is not :wanted
-    or every id in people { @relatives.get(id)?.presence != :sent_home }
-  proved require to is not :skipped and (to is not :taken(number) or number < @next_number)
-  claim moves_only(old @requests, @requests, people, from, to)
-
-  @end_unwanted_pick()
-  for _, edit request in @requests {
-    if request.people != people or request.progress != from { continue }
-    request.progress = to
-    if to is :wanted { request.recast(@relatives) }
   }
 }
