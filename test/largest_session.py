@@ -59,3 +59,20 @@ with running_server():
     changeover = board["up_next"]["step"]["changeover"]
     assert len(board["steps"]) == 199
     assert (changeover["step_in"], changeover["step_out"]) == ([ids[-1]], [ids[-2]])
+
+    # Everyone but one is left out in turn, so the 199 shots that are left come to one.
+    started = time.monotonic()
+    for relative in ids[1:]:
+        call("studio/leave_out", id=session, seen=call("studio/forecast_without", id=session, relative_id=relative))
+    print(f"Leaving someone out took {(time.monotonic() - started) / len(ids[1:]):.2f} s on average.")
+    board = call("board/get", id=session)
+    assert [step["people"] for step in board["steps"]] == [ids[:1]]
+    call("studio/mark_taken", id=session, seen=board["shots"][1])
+
+with running_server():
+    for relative in ids[1:]:
+        call("studio/count_in", id=session, relative_id=relative)
+    shot = call("board/get", id=session)["shots"][1]
+    assert [len(request["without"]) for request in shot["requests"]] == [147] * 199
+    call("studio/put_back", id=session, people=shot["people"], **{"from": shot["progress"]})
+    assert [len(step["people"]) for step in call("board/get", id=session)["steps"]] == [148] * 199
