@@ -53,7 +53,7 @@ Going on without someone:
 - A photographer can choose “Go on without” for anyone who is here or not here yet. It lists the wanted shots that name them and what will become of each. If that list has changed by the time it's confirmed, nothing is saved, and the new list is shown.
 - Someone who is “Left out” is off the set, doesn't count as here, and can't be ticked or sent home.
 - A request that isn't taken keeps its title, its place and the people asked for, but its shot has just those who aren't left out. All three screens say who is missing, and the other rules go by who is in the shot. If it comes to a shot that was taken, that's wanted again.
-- A request with nobody left is “Set aside”, even if it was skipped. It's neither wanted nor counted, and can be edited or removed. Any other skipped request stays skipped, and goes ahead without them if it's put back.
+- A request with nobody left is “Set aside”, even if it was skipped. It's neither wanted nor counted, and can be edited or removed. Any other skipped request stays skipped, and goes ahead without them if it's put back. If it comes to a shot that was taken, it's listed with that shot, whose retake answers it too.
 - A request that names them and is waiting for a retake returns to “Taken”. A picture that they're in can't be retaken or undone while they're left out.
 - A new request that names them is refused, with their name, and so is an edit that adds them. An edit may keep them in a request, or take them off it.
 - “Count in” makes them “Not here”. Every request that names them and isn't taken has them again, and one that was set aside is wanted or skipped as before.
