@@ -1,7 +1,8 @@
 # Notes
 
 ## Open questions
-- Does taking a left-out person off a request count as changing its people? Today it does for a skipped request, which is wanted again, as after any such edit. It doesn't for one that's waiting for a retake, which keeps its picture, since its shot has the same people.
+- What should “Add them to their household's photographs” do with a skipped request that names someone who was sent home? It can't be wanted again, so today it gets the new relative, is named in the message, and stays skipped.
+- Should that message also mention the household's photographs that are already taken? Today they stay as they are, and it says nothing of them.
 
 ## Rules that always hold
 Who may see and do what:
@@ -25,6 +26,11 @@ At the studio:
 - Nobody is told that a shot is their last while a later one needs them.
 - Everyone on the set is here, and nobody is told to step out of a shot that they're in.
 - A request names at least one person, and only people who are on the list.
+
+Adding a new relative to their household's photographs:
+- They're put only in requests that asked for all the rest of their household, and the message names exactly those that they were put in.
+- Nobody else is added to a request or taken off one.
+- If listing them is refused, nothing changes.
 
 ## Other rules
 - Each early leaver has a time, and whoever leaves soonest comes first, even if that moves more people.
@@ -56,7 +62,15 @@ Going on without someone:
 - A request with nobody left is “Set aside”, even if it was skipped. It's neither wanted nor counted, and can be edited or removed. Any other skipped request stays skipped, and goes ahead without them if it's put back. If it comes to a shot that was taken, it's listed with that shot, whose retake answers it too.
 - A request that names them and is waiting for a retake returns to “Taken”. A picture that they're in can't be retaken or undone while they're left out.
 - A new request that names them is refused, with their name, and so is an edit that adds them. An edit may keep them in a request, or take them off it.
+- Taking them off a skipped request makes it wanted again, as any change to who is in it does. A request that's waiting for a retake keeps its picture.
 - “Count in” makes them “Not here”. Every request that names them and isn't taken has them again, and one that was set aside is wanted or skipped as before.
 - A picture that was taken without them stays “Taken without Dayo”, and their row under “Who's here” says how many there are. One take is one picture, however many requests it answered, and one that's waiting for its retake isn't counted.
 - A retake or Undo has everyone that its requests name who isn't left out by then, and is refused whole if one of those has been sent home. Skipping that retake returns it to “Taken without Dayo”.
 - A shot's Retake is for its latest take. If an earlier take of it lacks someone who has been counted in, that picture has a Retake of its own.
+
+Listing someone late:
+- “Who's coming?” shows “Add them to their household's photographs” while the household that's entered has someone in it. A blank one is no household. The box is unticked when the dialog opens, stays as it was set while more people are listed, and counts only while it's shown.
+- With it ticked, the new relative is put in each request that isn't marked as taken and asks for everyone else in that household, even if that's one person, or some of them are left out. This goes by the lists as they're saved, so if the household has nobody else by then, there's no such request.
+- Each of those requests keeps its title and its place, and changes as if they'd been ticked in it by an edit. So one that was skipped or set aside is wanted, and one that was waiting for a retake has no picture. But a skipped one stays skipped if it names someone who was sent home.
+- The message names each of them in the order of asking, even if two have one title: Added Kai to the list, and to “The whole family” and “The Okafors”. If there are none, it says: Added Kai to the list, but to no photograph.
+- Editing a relative's household changes no request.
