@@ -2,6 +2,7 @@
 // this module's parts, and each of those is proved to keep the claims below.
 part lineup/arrivals
 part lineup/family
+part lineup/households
 part lineup/left_out
 part lineup/requests
 part lineup/takes
@@ -119,7 +120,13 @@ pub type Lineup {
       and (request.earlier_take is not some(earlier) or earlier < @next_number)
   }
   // Only the customer's lists change whom a request asks for, or what it's called.
-  claim every method except [add_request, edit_request, remove_request, remove_relative] {
+  claim every method except [
+    add_request,
+    edit_request,
+    remove_request,
+    add_with_household,
+    remove_relative,
+  ] {
     (every id, _ in @requests { (old @requests).has(id) }) and every id, was in old @requests {
       @requests.get(id) is some(now) and now.title == was.title and asks_alike(was, now)
     }
@@ -160,6 +167,7 @@ pub type Lineup {
     skip,
     edit_request,
     remove_request,
+    add_with_household,
     remove_relative,
     leave_out,
     count_in,
@@ -170,6 +178,7 @@ pub type Lineup {
   // whom it changes, and how.
   claim every method except [
     add_relative,
+    add_with_household,
     edit_relative,
     remove_relative,
     set_here,
