@@ -4,30 +4,56 @@
 // shot, but only who was asked for, who is left out, and who was in each picture.
 import time
 import ./access { Opened }
-import ./lineup { Group, Lineup, Presence, Profile, Progress }
+import ./booking { Title }
+import ./lineup { Group, Household, Lineup, Presence, Profile, Progress }
 import ./order
 import ./sittings { booking_for }
 import ./state { Sitting, State, may_customer_save }
 import ./steps { Changeover, Reason, Step, UpNext }
 
-// With only four relatives, groups often overlap, tie and repeat.
+// With only four relatives to begin with, groups often overlap, tie and repeat. Up to four more are
+// listed late. The model numbers them all from 1, whatever ids the program gives them.
 type Id = Int where 1 <= it <= 4
 type Members = u8 where 1 <= it <= 15  // There's a bit for each relative.
 type Hour = Int where 10 <= it <= 11
+type Home = lees | wus | blank
+const most_people = 8
 const stays_all_day = 24
 
 fn bit(id: Int) -> u8 { u8(1) << (id - 1) }
-fn ids(members: u8) -> List<Int> { [1, 2, 3, 4].filter(id => members & bit(id) != 0) }
-fn group(members: u8) -> Group { Set.of(ids(members)) }
+
+fn ids(members: u8) -> List<Int> {
+  [1, 2, 3, 4, 5, 6, 7, 8].filter(id => members & bit(id) != 0)
+}
+
 fn name(id: Int) -> Text { "Cousin {id}" }
 
 fn o_clock(hour: Int) -> time.TimeOfDay {
   time.TimeOfDay.parse("{hour}:00") else panic("not a time")
 }
 
+// Each person spells their household in one of two ways.
+table spelling(home: Home, is_odd: Bool) -> Household {
+  :lees  | true  => "The Lees"
+  :lees  | false => " the  LEES"
+  :wus   | true  => "The Wus"
+  :wus   | false => "the wus "
+  :blank | true  => ""
+  :blank | false => " "
+}
+
+fn profile_of(id: Int, person: Person) -> Profile {
+  Profile {
+    name: name(id),
+    household: spelling(person.home, is_odd: id % 2 == 1),
+    leaves_at: if person.hour != stays_all_day { o_clock(person.hour) } else { none },
+  }
+}
+
 // ## The model
 
-data Person { presence: Presence? = :here, hour: Int = stays_all_day }  // none once removed
+// `presence` is none once they're removed.
+data Person { home: Home, presence: Presence? = :here, hour: Int = stays_all_day }
 
 data Picture { number: Int, members: u8 }
 
@@ -38,7 +64,7 @@ data Wish { id: Int, members: u8, progress: Progress = :wanted, pictures: List<P
 type Event = took(number: Int, members: u8) | left(id: Int)
 
 data Model {
-  people: List<Person> = List.filled(4, Person {}),
+  people: List<Person> = [Home.lees, :lees, :wus, :blank].map(home => Person { home }),
   wishes: List<Wish> = [],
   diary: List<Event> = [],
   picked: u8? = none,
@@ -163,7 +189,7 @@ fn Model.up_next(self) -> UpNext? {
 // Returns the two numbers in “3 of 8 taken”.
 fn Model.tally(self) -> (Int, Int) {
   var taken = 0, wanted = 0
-  for members in u8(1)..=15 {
+  for members in Set.of(@wishes.map(it => @cast(it))) {
     if @has(members, :wanted) { wanted += 1 } else if @is_taken(members) { taken += 1 }
   }
 
@@ -173,7 +199,25 @@ fn Model.tally(self) -> (Int, Int) {
 // ## Taking a step in both
 
 // The two sides, which each step changes together.
-data Session { family: Lineup, model: Model = Model {} }
+data Session { family: Lineup, model: Model = Model {}, saved_ids: List<Int> = [1, 2, 3, 4] }
+
+// These return the program's ids for the model's.
+fn Session.saved(self, id: Int) -> Int { @saved_ids[id - 1] }
+fn Session.group(self, members: u8) -> Group { Set.of(ids(members).map(id => @saved(id))) }
+
+fn Session.saved_step(self, step: Step) -> Step {
+  Changeover { step_in, stay, step_out } = step.changeover
+  Step {
+    people: step.people.map(id => @saved(id)),
+    changeover: Changeover {
+      step_in: step_in.map(id => @saved(id)),
+      stay: stay.map(id => @saved(id)),
+      step_out: step_out.map(id => @saved(id)),
+    },
+    missing: step.missing.map(id => @saved(id)),
+    finished: step.finished.map(id => @saved(id)),
+  }
+}
 
 type PersonStep =
   | tick
@@ -187,6 +231,8 @@ type PersonStep =
   | leave_out
   | count_in
   | turn_up
+  | move_to(Home)
+  | bring_relative(is_ticked: Bool)
 
 type ShotStep =
   | ask_again
@@ -202,11 +248,13 @@ type ShotStep =
   | retake
   | call_off_retake
   | shoot_without(Id)
+  | skip_and_list_late(leaver: Id)
 
-// A shot is named by the place of one of its requests, counting round the list.
+// A person is named by their place, and a shot by that of one of its requests, counting round the
+// list.
 type Action =
   | ask(Members)
-  | person(Id, PersonStep)
+  | person(u8, PersonStep)
   | shot(u8, ShotStep)
   | shoot_next
   | undo_last
@@ -223,12 +271,17 @@ fn Session.attempt<E>(edit self, is_allowed: Bool, change: fn(edit Lineup) fails
 fn Session.act(edit self, action: Action) {
   match action {
     :ask(members) => @ask(members)
-    :person(id, step) => @act_on_person(id, step)
+    :person(place, step) => @act_on_person(Int(place) % @model.people.size + 1, step)
     :shot(place, step) => if not @model.wishes.is_empty() {
       @act_on_shot(Int(place) % @model.wishes.size, step)
     }
     :shoot_next => if order.next(@family) is some(people) {
-      @shoot(u8(people.keys().sum(id => Int(bit(id)))))
+      var members = u8(0)
+      for i, saved in @saved_ids {
+        if people.has(saved) { members |= bit(i + 1) }
+      }
+
+      @shoot(members)
     }
     :undo_last => if @model.diary.last_where(it => it is :took(_, _))
         is some(:took(number, members)) {
@@ -244,9 +297,12 @@ fn Session.act(edit self, action: Action) {
 }
 
 fn Session.act_on_person(edit self, id: Int, step: PersonStep) {
-  presence = @model.presence(id)
+  (presence, saved) = (@model.presence(id), @saved(id))
   match step {
-    :tick | :untick => if @attempt(@model.may_want(bit(id)), it => it.set_here(id, step is :tick)) {
+    :tick | :untick => if @attempt(
+      @model.may_want(bit(id)),
+      it => it.set_here(saved, step is :tick),
+    ) {
       @model.people[id - 1].presence = if step is :tick { :here } else { :expected }
       if step is :untick { @model.diary.push(:left(id)) }
     }
@@ -257,17 +313,17 @@ fn Session.act_on_person(edit self, id: Int, step: PersonStep) {
     :drop_out => for part in [PersonStep.untick, :remove] { @act_on_person(id, part) }
     :send_home => if @attempt(
       @model.is_free(id) or presence == :sent_home,
-      it => it.send_home(id),
+      it => it.send_home(saved),
     ) {
       @model.people[id - 1].presence = :sent_home
       @model.diary.push(:left(id))
     }
-    :call_back => if @attempt(presence is not none, it => it.call_back(id)) {
+    :call_back => if @attempt(presence is not none, it => it.call_back(saved)) {
       if presence == :sent_home { @model.people[id - 1].presence = :here }
     }
     :leave_out => if @attempt(
       presence is not none and presence != :sent_home,
-      it => it.leave_out(id),
+      it => it.leave_out(saved),
     ) {
       for edit wish in @model.wishes {
         if presence != :left_out
@@ -281,20 +337,22 @@ fn Session.act_on_person(edit self, id: Int, step: PersonStep) {
       @model.people[id - 1].presence = :left_out
       @model.diary.push(:left(id))
     }
-    :count_in => if @attempt(presence is not none, it => it.count_in(id)) {
+    :count_in => if @attempt(presence is not none, it => it.count_in(saved)) {
       if presence == :left_out { @model.people[id - 1].presence = :expected }
     }
     :turn_up => for part in [PersonStep.count_in, :tick] { @act_on_person(id, part) }
-    :must_leave(hour) => {
-      profile = Profile { name: name(id), leaves_at: hour.map(it => o_clock(it)) }
-      if @attempt(presence is not none, it => it.edit_relative(id, profile)) {
-        @model.people[id - 1].hour = if hour is some(it) { Int(it) } else { stays_all_day }
-      }
+    :must_leave(hour) => @edit_person(id, Person {
+      ..@model.people[id - 1],
+      hour: if hour is some(it) { Int(it) } else { stays_all_day },
+    })
+    :move_to(home) => @edit_person(id, Person { ..@model.people[id - 1], home })
+    :bring_relative(is_ticked) => if @model.people.size < most_people {
+      @list_relative(@model.people[id - 1].home, is_ticked)
     }
     :remove => {
       is_pictured = @model.wishes.any(it => it.progress is :taken(_) and ids(it.members).has(id))
       is_away = presence is not none and presence != :here
-      if @attempt(is_away and not is_pictured, it => it.remove_relative(id)) {
+      if @attempt(is_away and not is_pictured, it => it.remove_relative(saved)) {
         before = copy @model
         @model.people[id - 1].presence = none
         for edit wish in @model.wishes {
@@ -313,17 +371,61 @@ fn Session.act_on_person(edit self, id: Int, step: PersonStep) {
   }
 }
 
+fn Session.edit_person(edit self, id: Int, take person: Person) {
+  saved = @saved(id)
+  if @attempt(person.presence is not none, it => it.edit_relative(saved, profile_of(id, person))) {
+    @model.people[id - 1] = person
+  }
+}
+
+fn Session.list_relative(edit self, home: Home, is_ticked: Bool) {
+  (id, person) = (@model.people.size + 1, Person { home, presence: :expected })
+  var rest = u8(0), titles = List<Title>()
+  for i, other in @model.people {
+    if other.home == home and home is not :blank and other.presence is not none {
+      rest |= bit(i + 1)
+    }
+  }
+
+  before = copy @model
+  @model.people.push(person)
+  for edit wish in @model.wishes {
+    if not is_ticked or rest == 0 or wish.members & rest != rest or wish.progress is :taken(_) {
+      continue
+    }
+
+    if before.may_want(before.cast(wish)) { wish.progress = :wanted }
+    wish.members |= bit(id)
+    wish.pictures.clear()
+    titles.push(@family.request(wish.id).title)
+  }
+
+  profile = profile_of(id, person)
+  saved = if is_ticked {
+    @family.add_with_household(profile)
+  } else {
+    @family.add_relative(profile)
+  }
+
+  @saved_ids.push(saved)
+  expect @family.titles_naming(saved) == titles
+}
+
 fn Session.act_on_shot(edit self, at: Int, step: ShotStep) {
   Wish { id, members: asked, pictures, .. } = copy @model.wishes[at]
   (members, progress) = (@model.cast(@model.wishes[at]), @model.shown_progress(@model.wishes[at]))
-  (people, is_untaken) = (group(members), progress is not :taken(_))
+  (people, is_untaken) = (@group(members), progress is not :taken(_))
   match step {
     :ask_again => @ask(asked)
-    :rename => _ = @attempt(is_untaken, it => it.edit_request(id, "Renamed", group(asked)))
+    :rename => {
+      same = @group(asked)
+      _ = @attempt(is_untaken, it => it.edit_request(id, "Renamed", same))
+    }
     :regroup(others) => if others != asked {
       rest = @model.less_left_out(others)
       is_allowed = is_untaken and @model.may_want(rest) and @model.may_want(others & ~asked)
-      if @attempt(is_allowed, it => it.edit_request(id, "Shot", group(others))) {
+      ticked = @group(others)
+      if @attempt(is_allowed, it => it.edit_request(id, "Shot", ticked)) {
         @model.wishes[at] = Wish {
           id,
           members: others,
@@ -355,23 +457,30 @@ fn Session.act_on_shot(edit self, at: Int, step: ShotStep) {
     :retake => for part in [ShotStep.shoot, :put_back] { @act_on_shot(at, part) }
     :call_off_retake => for part in [ShotStep.retake, :skip] { @act_on_shot(at, part) }
     :shoot_without(latecomer) => {
-      @act(:person(latecomer, :leave_out))
+      @act(:person(u8(latecomer - 1), :leave_out))
       @act_on_shot(at, :shoot)
-      @act(:person(latecomer, :turn_up))
+      @act(:person(u8(latecomer - 1), :turn_up))
+    }
+    :skip_and_list_late(leaver) => {
+      @act_on_shot(at, :skip)
+      @act_on_person(leaver, :send_home)
+      @act_on_person(ids(asked)[0], :bring_relative(true))
     }
   }
 }
 
 fn Session.ask(edit self, members: u8) {
+  people = @group(members)
   var id = 0
-  if @attempt(@model.may_want(members), it => { id = it.add_request("Shot", group(members)) }) {
+  if @attempt(@model.may_want(members), it => { id = it.add_request("Shot", people) }) {
     @model.wishes.push(Wish { id, members })
   }
 }
 
 fn Session.shoot(edit self, members: u8) {
+  people = @group(members)
   var number = 0
-  if @attempt(@model.is_ready(members), it => { number = it.mark_taken(group(members)) }) {
+  if @attempt(@model.is_ready(members), it => { number = it.mark_taken(people) }) {
     before = copy @model
     for edit wish in @model.wishes {
       if before.cast(wish) != members or wish.progress is :taken(_) { continue }
@@ -388,7 +497,8 @@ fn Session.undo(edit self, members: u8, number: Int) {
   is_allowed = @model.has(members, :taken(number))
     and @model.may_return(members, :taken(number))
     and not @model.retaken.has(number)
-  if @attempt(is_allowed, it => it.undo_take(group(members), number)) {
+  people = @group(members)
+  if @attempt(is_allowed, it => it.undo_take(people, number)) {
     @move(members, from: :taken(number), to: :wanted)
     for edit wish in @model.wishes { wish.pictures.retain(it => it.number != number) }
     @model.diary.retain(it => it != :took(number, members))
@@ -406,19 +516,20 @@ fn Session.expect_agreement(self) {
   expect @family.requests.map((id, it) => (id, it.people, it.without, it.progress))
     == @model.wishes.map(it => {
       cast = @model.cast(it)
-      (it.id, group(cast), group(it.members & ~cast), @model.shown_progress(it))
+      (it.id, @group(cast), @group(it.members & ~cast), @model.shown_progress(it))
     })
 
-  for id in 1..=4 {
-    expect @family.relatives.get(id)?.presence == @model.presence(id)
-    expect @family.is_free_to_go(id) == @model.is_free(id)
+  for id in 1..=@model.people.size {
+    expect @family.relatives.get(@saved(id))?.presence == @model.presence(id)
+    expect @family.is_free_to_go(@saved(id)) == @model.is_free(id)
   }
 
-  expect @family.picked == @model.picked.map(members => group(members))
-  expect @family.on_set == group(@model.on_set())
+  expect @family.picked == @model.picked.map(members => @group(members))
+  expect @family.on_set == @group(@model.on_set())
   shown = steps.all(@family)
-  expect shown == @model.running_order()
-  expect steps.up_next(@family, shown) == @model.up_next()
+  expect shown == @model.running_order().map(step => @saved_step(step))
+  expect steps.up_next(@family, shown)
+    == @model.up_next().map(it => UpNext { ..it, step: @saved_step(it.step) })
 
   sitting = Sitting { booking: booking_for("Reunion"), lineup: @family }
   summary = sittings.summarize(State {}, Opened { id: "1", owner: "ann", sitting })
@@ -427,7 +538,7 @@ fn Session.expect_agreement(self) {
 
 fn is_planning(action: Action) -> Bool {
   action is :ask(_)
-    | :person(_, :must_leave(_) | :remove)
+    | :person(_, :must_leave(_) | :move_to(_) | :bring_relative(_) | :remove)
     | :shot(_, :ask_again | :rename | :regroup(_) | :remove)
 }
 
@@ -436,7 +547,7 @@ fn is_planning(action: Action) -> Bool {
 test "any mix of steps matches a plain model" (rounds: List<[Action; 20]>) {
   var session = Session { family: Lineup() }
   for id in 1..=4 {
-    expect session.family.add_relative(Profile { name: name(id) }) == id
+    expect session.family.add_relative(profile_of(id, session.model.people[id - 1])) == id
     session.family.set_here(id, true)
   }
 
