@@ -85,7 +85,7 @@ fn set_up_users(name: Str) -> Customer {
 }
 
 // The tests above can't guess ids and times of day, so this shows them a customer's every call. It
-// returns a sitting that has one relative, whose id is 1, and one shot.
+// returns a sitting that has one shot, of the relative whose id is 1.
 fn plan_everything(customer: TestClient, name: Str) -> Text {
   title = Title.of("{name}'s reunion") else panic("the name is too long")
   (id, details) = (booked(customer, title), booking_for(title))
@@ -104,6 +104,7 @@ fn plan_everything(customer: TestClient, name: Str) -> Text {
   _ = customer.send(Server.requests.update(id, asked[0].id, Edit.of(wish, wish)))
   customer.send(Server.requests.remove(id, asked[1].id, Seen.of(wish)))
   customer.send(Server.relatives.remove(id, Seen.of(shown.people.values()[1])))
+  _ = customer.send(Server.relatives.add_with_household(id, Profile { name: "Baby" }))
   id
 }
 

@@ -461,7 +461,7 @@ test "a skipped request is wanted again if it loses someone who is left out" {
 
 // ## Listing someone late
 
-const kai: Profile = Profile { name: "Kai", household: "The Lees" }
+pub const kai: Profile = Profile { name: "Kai", household: "The Lees" }
 
 // A and B are The Lees, and the others have no household. Everyone is here.
 fn with_lees(requests: [Title]) -> Lineup {

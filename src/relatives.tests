@@ -1,10 +1,13 @@
+import tasks
 import test_tabs { BrowserTab, css }
 import unicode
 import server/scenarios
 import ./account { joined }
-import ./lineup { Household, Lineup, Name }
+import ./lineup { Household, Lineup, Name, kai }
 import ./main { play }
-import ./sittings { booked }
+import ./requests { Wish }
+import ./sittings { booked, photographer }
+import ./studio { Scene }
 
 with scenarios
 
@@ -117,4 +120,77 @@ test "two names, or two households, are the same just if they read the same" (
   expected = if is_same { 1 } else { 2 }
   expect named.relatives.size == expected
   expect board.households(housed).size == expected
+}
+
+// ## Adding a new relative to their household's photographs
+
+const ada_id = 1
+const ben_id = 2
+
+// Ada and Ben are The Lees, and Cy is of The Wus. They're all here, and there are no requests yet.
+pub fn lees_and_wus() -> Scene {
+  ann = joined("ann")
+  id = booked(ann)
+  scene = Scene { ann, pat: photographer(), id }
+  for (name, household) in [("Ada", "The Lees"), ("Ben", "The Lees"), ("Cy", "The Wus")] {
+    relative_id = scene.ann.send(Server.relatives.add(id, Profile { name, household }))
+    scene.pat.send(Server.studio.set_here(id, relative_id, true))
+  }
+
+  scene
+}
+
+test "if Kai is listed just as his household is asked for, the reply says whether he's in it" {
+  play(() => {
+    scene = lees_and_wus()
+    wish = Wish { title: "The Lees", people: [ada_id, ben_id] }
+    simulate(only: [], () => {
+      replies = tasks.map_index(2, i => if i == 0 {
+        scene.ann.post_call(Server.relatives.add_with_household(scene.id, kai))
+      } else {
+        scene.pat.post_call(Server.requests.add(scene.id, wish))
+      })
+
+      expect replies.all(it => it.status() == 200)
+      expect scene.board().shots[0].people.size
+        == if replies[0].contains("The Lees") { 3 } else { 2 }
+    })
+  })
+}
+
+test "if Kai is listed just as Ada is sent home, either she stays or their shot stays skipped" {
+  play(() => {
+    scene = lees_and_wus()
+    scene.ask_for("The Lees", [ada_id, ben_id])
+    scene.pat.send(Server.studio.skip(scene.id, Seen.of(scene.board().shots[0])))
+    simulate(only: [], () => {
+      replies = tasks.map_index(2, i => if i == 0 {
+        scene.ann.post_call(Server.relatives.add_with_household(scene.id, kai))
+      } else {
+        scene.pat.post_call(Server.studio.send_home(scene.id, [ada_id]))
+      })
+
+      shot = copy scene.board().shots[0]
+      expect replies[0].contains("The Lees") and shot.people.size == 3
+      expect shot.progress == if replies[1].status() == 200 { :skipped } else { :wanted }
+    })
+  })
+}
+
+test "two relatives who are listed at once are both in their household's photograph" {
+  play(() => {
+    scene = lees_and_wus()
+    scene.ask_for("The Lees", [ada_id, ben_id])
+    simulate(only: [], () => {
+      replies = tasks.map_index(2, i => if i == 0 {
+        scene.ann.post_call(Server.relatives.add_with_household(scene.id, kai))
+      } else {
+        lia = Profile { ..kai, name: "Lia" }
+        scene.pat.post_call(Server.relatives.add_with_household(scene.id, lia))
+      })
+
+      expect replies.all(it => it.contains("The Lees"))
+      expect scene.board().shots[0].people.size == 4
+    })
+  })
 }
