@@ -10,6 +10,7 @@
 h1, h2, h3 { overflow-wrap: anywhere }
 main > form.card { max-width: 30rem }
 form footer [role=status] { order: -1; flex: 1 }
+form footer [role=status].long { flex-basis: 100%; max-height: 9rem; overflow-y: auto; overflow-wrap: anywhere }
 
 /* These are spaced by their grids, so they don't need the margins that the look gives to prose. */
 :is(.stage, .cues > div, .free-to-go, .shot-card, .request-line, .session-card, .session-group) > * { margin-block: 0 }

@@ -1,6 +1,7 @@
 // All that the screens show of one sitting. The customer and the photographer get the same board.
 import unicode
 import server/backend { User }
+import ../share/spelling { spelling_key }
 import ./access
 import ./booking { Title }
 import ./lineup { Group, Lineup, Presence, Profile, Progress, Request }
@@ -154,7 +155,7 @@ pub fn households(family: Lineup) -> List<Household> {
   var by_key = Map<Text, Household>()
   for id, relative in family.relatives {
     name = unicode.trim(relative.profile.household)
-    key = lineup.spelling_key(name)
+    key = spelling_key(name)
     by_key.get_or_insert(key, Household { name, members: [] }).members.push(id)
   }
 

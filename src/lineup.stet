@@ -9,8 +9,8 @@ part lineup/takes
 
 import calls
 import time
-import unicode
 import server/store
+import ../share/spelling { spelling_key }
 import ./booking { Title }
 
 const max_relatives = 150

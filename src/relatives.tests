@@ -1,12 +1,12 @@
 import tasks
 import test_tabs { BrowserTab, css }
 import unicode
-import server/scenarios
+import server/scenarios { wait }
 import ./account { joined }
 import ./lineup { Household, Lineup, Name, kai }
 import ./main { play }
 import ./requests { Wish }
-import ./sittings { booked, photographer }
+import ./sittings { booked, photographer, sample_for }
 import ./studio { Scene }
 
 with scenarios
@@ -126,6 +126,7 @@ test "two names, or two households, are the same just if they read the same" (
 
 const ada_id = 1
 const ben_id = 2
+const cy_id = 3
 
 // Ada and Ben are The Lees, and Cy is of The Wus. They're all here, and there are no requests yet.
 pub fn lees_and_wus() -> Scene {
@@ -192,5 +193,169 @@ test "two relatives who are listed at once are both in their household's photogr
       expect replies.all(it => it.contains("The Lees"))
       expect scene.board().shots[0].people.size == 4
     })
+  })
+}
+
+const box = "Add them to their household's photographs"
+
+fn begin_listing(tab: BrowserTab, household: Str) {
+  tab.click("Add relatives")
+  tab.type("Household (optional)", household)
+}
+
+// Lists them on the plan with the box ticked, and returns the message.
+pub fn list_with_household(tab: BrowserTab, name: Str, household: Str) -> Text {
+  begin_listing(tab, household)
+  tab.click(box)
+  add_by_form(tab, name)
+  message(tab)
+}
+
+fn message(tab: BrowserTab) -> Text { tab.texts(css("dialog .success")).join("") }
+
+// Returns each card's titles, and who is in its shot.
+fn cards(tab: BrowserTab) -> List<Text> {
+  var found = List<Text>()
+  for place in 1..=tab.count(css(".shot-card")) {
+    card = ".shot-card:nth-of-type({place})"
+    titles = tab.texts(css("{card} h3")).join(" / ")
+    found.push("{titles}: {tab.texts(css("{card} .tags li")).join(", ")}")
+  }
+
+  found
+}
+
+fn row_says(tab: BrowserTab, name: Str) -> Text {
+  at = tab.texts(css(".family strong")).find(name) else panic("they aren't listed")
+  tab.texts(css(".family small"))[at]
+}
+
+fn sample_plan() -> BrowserTab {
+  pat = photographer()
+  pat.open_tab("/sessions/{sample_for(pat)}")
+}
+
+test "new Okafors join the photographs of all the Okafors, while the box is ticked" with test_tabs {
+  play(() => {
+    tab = sample_plan()
+    var expected = cards(tab)
+    expect expected[1].starts_with("The whole family") and expected[1].split(',').list().size == 12
+    expect expected[4] == "The Okafors: Carmen, Dayo, Zuri" and expected.size == 9
+    expect list_with_household(tab, "Kai", " the okafors")
+      == "Added Kai to the list, and to “The whole family” and “The Okafors”."
+    for at in [1, 4] { expected[at] += ", Kai" }
+    expect cards(tab) == expected and row_says(tab, "Kai") == "2 shots"
+
+    expect tab.is_checked(box)
+    add_by_form(tab, "Lia")
+    for at in [1, 4] { expected[at] += ", Lia" }
+    expect cards(tab) == expected
+
+    tab.click(box)
+    add_by_form(tab, "Max")
+    expect message(tab) == "Added Max." and not tab.is_checked(box)
+    tab.click(box)
+    add_by_form(tab, "Noor")
+    expect message(tab) == "Added Noor to the list, but to no photograph."
+    expect cards(tab) == expected and row_says(tab, "Max") == "Not in any shot yet"
+
+    tab.click("Close")
+    begin_listing(tab, "The Okafors")
+    expect not tab.is_checked(box)
+  })
+}
+
+test "a refused name changes no request, and the box needs a household with someone in it"
+    with test_tabs {
+  play(() => {
+    tab = sample_plan()
+    before = cards(tab)
+    expect list_with_household(tab, "zuri", "The Parks") == ""
+    expect tab.has_text(css("dialog"), "Someone on the list has that name.")
+      and cards(tab) == before
+    tab.type("Household (optional)", "The Novaks")
+    expect not tab.is_visible(box)
+    add_by_form(tab, "Sam")
+    expect message(tab) == "Added Sam." and row_says(tab, "Sam") == "Not in any shot yet"
+    expect tab.is_checked(box)
+
+    tab.type("Household (optional)", "")
+    add_by_form(tab, "Uma")
+    for blank in ["", " ", "\u{200b}"] {
+      tab.type("Household (optional)", blank)
+      expect not tab.is_visible(box)
+    }
+
+    tab.type("Household (optional)", "THE\u{a0} Par\u{ad}ks")
+    expect tab.is_checked(box) and cards(tab) == before
+  })
+}
+
+test "Kai joins a request that the customer's screen hasn't seen, just once" with test_tabs {
+  loses_reply = each(false, true)
+  play(() => {
+    scene = lees_and_wus()
+    tab = scene.ann.open_tab("/sessions/{scene.id}")
+    begin_listing(tab, "The Lees")
+    tab.type("Name", "Kai")
+    tab.click(box)
+    if loses_reply { tab.set_network(:lost_reply(1)) }
+    wish = Wish { title: "All three", people: [ada_id, ben_id, cy_id] }
+    _ = scene.pat.send(Server.requests.add(scene.id, wish))
+    tab.click("Add to the list")
+    wait(20s)
+    expect message(tab) == "Added Kai to the list, and to “All three”."
+    expect cards(tab) == ["All three: Ada, Ben, Cy, Kai"]
+    expect tab.texts(css(".family strong")) == ["Ada", "Ben", "Kai", "Cy"]
+  })
+}
+
+test "if the household has emptied by the time that Mei is saved, she joins nothing"
+    with test_tabs {
+  play(() => {
+    scene = lees_and_wus()
+    scene.ask_for("Ada and Cy", [ada_id, cy_id])
+    tab = scene.ann.open_tab("/sessions/{scene.id}")
+    tab.set_network(:late_request(2s))
+    _ = list_with_household(tab, "Mei", "The Wus")
+    cy = Profile { name: "Cy", household: "The Wus" }
+    _ = scene.pat.send(Server.relatives.update(scene.id, cy_id, Edit.of(cy, Profile {
+      name: "Cy",
+    })))
+
+    wait(20s)
+    expect message(tab) == "Added Mei to the list, but to no photograph."
+    expect cards(tab) == ["Ada and Cy: Ada, Cy"]
+  })
+}
+
+test "a household of one is enough, and editing someone's household changes no request"
+    with test_tabs {
+  play(() => {
+    scene = lees_and_wus()
+    scene.ask_for("First", [cy_id])
+    scene.ask_for("Second", [ada_id, cy_id])
+    scene.ask_for("Third", [ada_id, ben_id])
+    tab = scene.pat.open_tab("/sessions/{scene.id}")
+    expect list_with_household(tab, "Mei", "The Wus")
+      == "Added Mei to the list, and to “First” and “Second”."
+    expected: List<Text> = ["First: Cy, Mei", "Second: Ada, Cy, Mei", "Third: Ada, Ben"]
+    expect cards(tab) == expected
+
+    for button in ["Close", "Edit Mei"] { tab.click(button) }
+    tab.type("Household (optional)", "The Lees")
+    expect not tab.is_visible(box)
+    tab.click("Save")
+    expect tab.texts(css(".family strong")) == ["Ada", "Ben", "Mei", "Cy"]
+      and cards(tab) == expected
+  })
+}
+
+test "a box that's left ticked isn't unsaved work, so Escape closes the dialog" with test_tabs {
+  play(() => {
+    tab = sample_plan()
+    _ = list_with_household(tab, "Kai", "The Okafors")
+    tab.press("escape")
+    expect tab.count(css("dialog")) == 0
   })
 }

@@ -1,8 +1,11 @@
 // The dialogs in which relatives are added and edited.
 import editing { Draft }
+import locale
 import text_search
 import widgets/combobox
+import ../../share/spelling { spelling_key }
 import ../../src/board { Board, Person }
+import ../../src/booking { Title }
 import ../../src/lineup { Household, Profile }
 import ../../src/relatives
 import ./form_dialog { FormDialog, form_id }
@@ -11,11 +14,24 @@ import ./layout { Field }
 // This stays open and remembers the household, since people are listed a household at a time.
 pub view NewRelativeDialog(session: Board, on.close) {
   var added: Profile? = none
+  var added_to: List<Title>? = none  // It's none if they were listed without the tick.
   var draft =
     Draft<Profile>.blank().preset((edit new) => new.household.set(@added?.household else ""))
+  var is_ticked = false
+
+  live household_keys = session.households.map(household => spelling_key(household.name))
+  live typed_key = spelling_key(@draft.household.text())
+  live has_household = not @typed_key.is_empty() and @household_keys.has(@typed_key)
 
   fn add(profile: Profile) {
-    _ = await Server.relatives.add(session.summary.id, profile)
+    if @has_household and @is_ticked {
+      titles = await Server.relatives.add_with_household(session.summary.id, profile)
+      @added_to = titles
+    } else {
+      _ = await Server.relatives.add(session.summary.id, profile)
+      @added_to = none
+    }
+
     @added = profile
   }
 
@@ -32,15 +48,27 @@ pub view NewRelativeDialog(session: Board, on.close) {
       }
     >
       <ProfileFields session={session} draft={edit @draft}/>
+      if @has_household {
+        <label>
+          <input type="checkbox" checked={edit @is_ticked}/>
+          "Add them to their household's photographs"
+        </label>
+      }
       <footer>
         <button class="primary">"Add to the list"</button>
         <button type="button" on.click={on.close()}>"Close"</button>
-        <p role="status" class="success">
-          if @added is some(added) { "Added {added.name}." }
+        <p role="status" class="success" class.long={@added_to is not none}>
+          if @added is some(added) { {announcement(added.name, @added_to)} }
         </p>
       </footer>
     </form>
   </FormDialog>
+}
+
+fn announcement(name: Str, added_to: List<Title>?) -> Text {
+  titles = added_to else return "Added {name}."
+  if titles.is_empty() { return "Added {name} to the list, but to no photograph." }
+  "Added {name} to the list, and to {locale.list(titles.map(title => "“{title}”"))}."
 }
 
 pub view RelativeEditor(session: Board, person: Person, on.close) {

@@ -173,12 +173,6 @@ spec fn names_another(request: Request, id: Int) -> Bool {
   (any other in request.people { other != id }) or any other in request.without { other != id }
 }
 
-// Names share a key if they differ only in case, in spacing or in characters that aren't drawn.
-pub fn spelling_key(name: Str) -> Text {
-  drawn = unicode.split_where(name, unicode.is_default_ignorable).join("")
-  unicode.name_key(unicode.words(drawn).join(" "))
-}
-
 fn Lineup.check_name_is_free(self, name: Str, own_id: Int?) {
   key = spelling_key(name)
   if @relatives.any((id, other) => own_id != id and spelling_key(other.profile.name) == key) {
