@@ -6,7 +6,7 @@ import server/scenarios { TestClient, becomes_true, kill, start, wait }
 import ./account { joined }
 import ./lineup { Profile }
 import ./main { play }
-import ./relatives
+import ./relatives { lees_and_wus, list_with_household }
 import ./requests { Wish, fill_in_request }
 import ./sittings { booked, photographer, sample_for }
 import ./studio { Scene, joon_id, min_id, nana_id }
@@ -1017,5 +1017,54 @@ test "a picture can be retaken with a latecomer, though its shot has been asked 
     pat.click("Retake “First” with Dee")
     expect headline(pat)[0] == "First / Its twin" and cues(pat) == ["Dee", "Ada", ""]
     expect standings(pat)[3] == "1 shot to go"
+  })
+}
+
+// ## Listing someone late
+
+fn list_kai(scene: Scene) -> Text {
+  list_with_household(scene.ann.open_tab("/sessions/{scene.id}"), "Kai", "The Lees")
+}
+
+test "shots that gain a new relative wait for them, and the next press is stopped" {
+  play(() => {
+    scene = lees_and_wus()
+    scene.ask_for("First", [ada_id, ben_id])
+    scene.ask_for("Second", [ada_id, ben_id])
+    scene.ask_for("Third", [ada_id, cy_id])
+    scene.ask_for("Fourth", [ada_id, ben_id, cy_id])
+    pat = studio_tab(scene.pat, scene.id)
+    expect headline(pat)[0] == "First / Second"
+    expect list_kai(scene) == "Added Kai to the list, and to “First”, “Second”, and “Fourth”."
+    wait(5s)
+    expect headline(pat)[0] == "Third" and pat.is_visible("0 of 3 taken")
+    expect pat.texts(css(".queue strong")) == ["Third", "Fourth", "First / Second"]
+    expect pat.texts(css(".queue small.waiting")) == ["Waiting for Kai", "Waiting for Kai"]
+    pat.click("Mark as taken")
+    expect pat.is_visible("0 of 3 taken")
+    pat.click("Mark as taken")
+    expect taken_titles(pat) == ["Third"]
+  })
+}
+
+test "a skipped shot that gains a new relative keeps its people, whatever a stale screen shows" {
+  play(() => {
+    scene = lees_and_wus()
+    scene.ask_for("The Lees", [ada_id, ben_id])
+    pat = studio_tab(scene.pat, scene.id)
+    choose(pat, "The Lees", "Skip this shot")
+    expect free_to_go(pat) == ["Ada", "Ben", "Cy"]
+
+    // Pat presses on a slow connection, and Ann's change overtakes hers.
+    pat.set_network(:late_request(2s))
+    pat.click("Send Ada home")
+    expect list_kai(scene) == "Added Kai to the list, and to “The Lees”."
+    expect becomes_true(
+      20s,
+      () => pat.is_visible("Ada can't go yet, since “The Lees” still needs them."),
+    )
+    wait(10s)
+    expect free_to_go(pat) == ["Cy"] and pat.is_checked("Ada is here")
+    expect headline(pat) == ["Waiting for people to arrive", "“The Lees” just needs Kai."]
   })
 }
