@@ -9,8 +9,8 @@ browser = urllib.request.build_opener(
 )
 
 
-def call(path, **arguments):
-    headers = {"content-type": "application/json", "idempotency-key": str(uuid.uuid4()), "origin": URL}
+def call(path, key=None, **arguments):
+    headers = {"content-type": "application/json", "idempotency-key": key or str(uuid.uuid4()), "origin": URL}
     request = urllib.request.Request(f"{URL}/_calls/{path}", json.dumps(arguments).encode(), headers)
     try:
         return json.loads(browser.open(request, timeout=30).read() or "null")
@@ -76,3 +76,21 @@ with running_server():
     assert [len(request["without"]) for request in shot["requests"]] == [147] * 199
     call("studio/put_back", id=session, people=shot["people"], **{"from": shot["progress"]})
     assert [len(step["people"]) for step in call("board/get", id=session)["steps"]] == [148] * 199
+
+    # The last of a household of 150 joins 200 requests, whose titles are as long as they can be.
+    session = call("sittings/book", details=details)
+    household = "𐐀" * 40
+    ids = [call("relatives/add", id=session, profile={"name": f"Cousin {n}", "household": household}) for n in range(149)]
+    titles = [f"{n:03}" + "📷" * 77 for n in range(200)]
+    for title in titles:
+        call("requests/add", id=session, wish={"title": title, "people": ids})
+    key = str(uuid.uuid4())
+    late = {"id": session, "profile": {"name": "Kai", "household": household.lower()}}
+    started = time.monotonic()
+    assert call("relatives/add_with_household", key, **late) == titles
+    print(f"Adding someone to 200 requests took {time.monotonic() - started:.2f} s.")
+
+with running_server():
+    # A page whose reply was lost tries again, and is told the same.
+    assert call("relatives/add_with_household", key, **late) == titles
+    assert [len(shot["people"]) for shot in call("board/get", id=session)["shots"]] == [150]
