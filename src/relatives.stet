@@ -19,10 +19,29 @@ export mutation add_with_household(
   id: Text,
   profile: Profile,
 ) -> List<Title> {
-  access.change_lineup(edit db, user, id, :plan, family => {
+  // The reply has the title of each saved request that names the new relative, and no other.
+  claim if succeeds
+      and access.open(old db, user, id, :plan) returns was
+      and access.open(db, user, id, :plan) returns now {
+    any relative_id, relative in now.sitting.lineup.relatives {
+      not was.sitting.lineup.relatives.has(relative_id)
+        and relative.profile == profile
+        and result == now.sitting.lineup.requests.values()
+          .filter(it => it.names(relative_id))
+          .map(it => it.title)
+    }
+  }
+
+  (new_id, titles) = access.change_lineup(edit db, user, id, :plan, family => {
     relative_id = family.add_with_household(profile)
-    family.titles_naming(relative_id)
+    (relative_id, family.titles_naming(relative_id))
   })
+
+  prove if access.open(db, user, id, :plan) returns now {
+    now.sitting.lineup.relatives.get(new_id)?.profile == profile
+  }
+
+  titles
 }
 
 export mutation update(
