@@ -40,7 +40,7 @@ Adding a new relative to their household's photographs:
 - After someone else has changed what's up next, the first press of “Mark as taken” saves nothing and says so, since it may have been meant for the earlier shot.
 - So does the first press after the photographer's own tick, untick, leaving out or counting in has changed or removed the shot that “Up next” was showing, whatever they do in between. One stopped press answers for both kinds of change. One of those that leaves the shot's people alone or fills an empty “Up next” stops nothing, and nor does their own take, Undo, skip, pick, retake or putting back.
 - A group that's asked for again after it was taken is still one shot. It's wanted again, and keeps its place in a tie, as a retake does.
-- A skipped shot isn't wanted, and isn't counted in “3 of 8 taken”. It's wanted again if the photographer puts it back, or the customer asks for it again, edits who is in it or removes one of its people. A skipped request keeps its badge while another request has its shot wanted, and that take answers both.
+- A skipped shot isn't wanted, and isn't counted in “3 of 8 taken”. It's wanted again if the photographer puts it back, or the customer asks for it again, edits who is in it, adds a new relative to it or removes one of its people. A skipped request keeps its badge while another request has its shot wanted, and that take answers both.
 - Skipping a shot returns each request that was waiting for a retake to “Taken”, and leaves the set alone. That take can be retaken again, but no longer undone. A take that was undone left no picture, though an earlier one did. A request that's waiting for its retake can be edited or removed, and has no picture once an edit or a removal changes who is in its shot.
 - A new request that names someone who was sent home is refused, with their name, until the photographer calls them back.
 - If someone has to go while a shot still needs them, the photographer goes on without them, skips those shots, or unticks the person, and the shots wait.

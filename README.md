@@ -1,6 +1,6 @@
 # Who Stands In Next
 
-A guide for a large family's portrait session. The customer lists her relatives and the groups that she wants, and gets a running order that warns her if an early leaver won't be finished in time. At the studio, the photographer ticks people off and marks shots as taken. Both see who steps in, who steps out and who is free to go home. If someone isn't coming or has to leave, the photographer can go on without them, and count them in if they turn up after all.
+A guide for a large family's portrait session. The customer lists her relatives and the groups that she wants, and gets a running order that warns her if an early leaver won't be finished in time. Someone who is listed late can be put in all their household's photographs with one tick. At the studio, the photographer ticks people off and marks shots as taken. Both see who steps in, who steps out and who is free to go home. If someone isn't coming or has to leave, the photographer can go on without them, and count them in if they turn up after all.
 
     ADMIN_EMAIL=you@example.com ADMIN_PASSWORD=… stet run --watch
 
@@ -22,8 +22,10 @@ Open http://127.0.0.1:8081, sign in as that admin, and press **Try a sample** fo
 | After any change, no wanted shot needs someone who is left out or has been sent home. Anyone who is here and isn't needed can be sent | src/lineup.stet, src/lineup/arrivals.stet |
 | A relative starts as not here. Ticking, unticking, sending home, calling back, leaving out or counting in changes just that about just them, an edit changes just their details, and nothing else changes anyone. Someone can be removed just if they aren't here and no request that's marked as taken names them | src/lineup.stet, src/lineup/ |
 | A request names at least one person, and only people on the list. Any such request is accepted, up to 200, unless it names someone who is left out or was sent home. An edit may keep someone who is left out, but not add them | src/lineup.stet, src/lineup/requests.stet |
-| A wanted request stays as it is until that very request is edited or removed, its shot is taken or skipped, or someone that it names is left out or counted in. Removing a relative takes only them out of it, and keeps it if it names anyone else | src/lineup.stet, src/lineup/ |
+| A wanted request stays as it is until that very request is edited or removed, its shot is taken or skipped, it gains a new relative, or someone that it names is left out or counted in. Removing a relative takes only them out of it, and keeps it if it names anyone else | src/lineup.stet, src/lineup/ |
 | Removing a relative makes each skipped request that named them wanted again, unless one of the rest has been sent home or a picture of just the rest is marked as taken. If all the rest are left out, it's set aside. Other skipped requests stay skipped | src/lineup/family.stet |
+| A new relative who is added to their household's photographs is put in just the requests that aren't marked as taken and ask for all the rest of that household, and in none if it's blank or has nobody else. Each keeps its title, has no earlier picture, and is wanted, unless it was skipped and names someone who was sent home. Nobody else is added to a request or taken off one. Which spellings are one household, and that a request keeps its place, are only tested | src/lineup/households.stet |
+| That's refused just if the list is full or has their name, and then nothing changes. Otherwise the reply has the titles of just the requests that they were put in, in the list's order. When the box is shown, and the message that the page makes of the reply, are only tested | src/lineup/households.stet, src/relatives.stet |
 | Leaving someone out, or counting them in, never changes whom a request asks for, or its title. Until a request is taken, its shot has just those who aren't left out, and it's set aside just if that's nobody. That it keeps its place is only tested | src/lineup.stet |
 | Anyone who hasn't been sent home can be left out, and then can't be ticked or sent home. A request that names them returns to its earlier take if it was waiting for a retake, and otherwise stays taken, wanted or skipped, unless it's set aside. Counting them in makes that one wanted or skipped as before. Leaving someone out frees nobody who is in a wanted request that has no picture | src/lineup/left_out.stet, src/lineup/arrivals.stet |
 | A request that's marked as taken has just the people who were on the set for that take, and goes without just the others that it asks for. That holds when it returns to an earlier take too | src/lineup.stet, src/lineup/takes.stet |
@@ -45,7 +47,7 @@ Open http://127.0.0.1:8081, sign in as that admin, and press **Try a sample** fo
 The server also checks on every save that a customer changes only her own sessions, ticks nobody off, sends nobody home, leaves out and counts in nobody, takes, skips and picks nothing, gives no request a picture or changes who is in one, ends no pick whose shot stays wanted, and that no session changes hands (src/state.stet).
 
 ## What's only tested
-Everything else, including how the page draws the board, when a press of “Mark as taken” is stopped, the list that “Go on without” shows and that a changed list saves nothing, that each call makes the change that it names, that names differ, what listing sessions costs, the running order's times, and accounts and invitations. `stet test` compares any mix of takes, skips, picks, retakes, undos, edits, arrivals, leaving out and counting in with a plain model (src/model.tests). It also plays the page as several people at once, with stale screens, races, lost replies and crashes. `stet test --scripts` also opens the built page in Chromium, and runs the largest session through the built server.
+Everything else, including how the page draws the board, when a press of “Mark as taken” is stopped, the list that “Go on without” shows and that a changed list saves nothing, that each call makes the change that it names, that names differ, what listing sessions costs, the running order's times, and accounts and invitations. `stet test` compares any mix of takes, skips, picks, retakes, undos, edits, arrivals, late listings, leaving out and counting in with a plain model (src/model.tests). It also plays the page as several people at once, with stale screens, races, lost replies and crashes. `stet test --scripts` also opens the built page in Chromium, and runs the largest session through the built server.
 
 The order is chosen one shot at a time, as the brief says, so it may not have the fewest moves over a whole session.
 
