@@ -15,39 +15,64 @@ Open http://127.0.0.1:8081, sign in as that admin, and press **Try a sample** fo
 - **Anyone may join.** To make joining by invitation only, set `anyone_may_join` to `false` in share/joining.stet, and build and deploy again. Photographers and admins then invite people from the People screen.
 
 ## What's proved
-`stet prove` shows these for every family and every list of requests. They're about calls that return, so they don't rule out a panic, or an endless loop outside the running order, and they trust Stet's store.
+`stet prove` shows the rules below for every family and every list of requests. A *request* is a photograph that was asked for, and a *shot* is all the requests that come to the same people. A shot is *ready* when it's wanted and everyone in it is here. The *set* is whoever is standing in front of the camera.
 
-| Rule | Where |
-|-|-|
-| After any change, no wanted shot needs someone who is left out or has been sent home. Anyone who is here and isn't needed can be sent | src/lineup.stet, src/lineup/arrivals.stet |
-| A relative starts as not here. Ticking, unticking, sending home, calling back, leaving out or counting in changes just that about just them, an edit changes just their details, and nothing else changes anyone. Someone can be removed just if they aren't here and no request that's marked as taken names them | src/lineup.stet, src/lineup/ |
-| A request names at least one person, and only people on the list. Any such request is accepted, up to 200, unless it names someone who is left out or was sent home. An edit may keep someone who is left out, but not add them | src/lineup.stet, src/lineup/requests.stet |
-| A wanted request stays as it is until that very request is edited or removed, its shot is taken or skipped, it gains a new relative, or someone that it names is left out or counted in. Removing a relative takes only them out of it, and keeps it if it names anyone else | src/lineup.stet, src/lineup/ |
-| Removing a relative makes each skipped request that named them wanted again, unless one of the rest has been sent home or a picture of just the rest is marked as taken. If all the rest are left out, it's set aside. Other skipped requests stay skipped | src/lineup/family.stet |
-| A new relative who is added to their household's photographs is put in just the requests that aren't marked as taken and ask for all the rest of that household, and in none if it's blank or has nobody else. Each keeps its title, has no earlier picture, and is wanted, unless it was skipped and names someone who was sent home. Nobody else is added to a request or taken off one. Which spellings are one household, and that a request keeps its place, are only tested | src/lineup/households.stet |
-| That's refused just if the list is full or has their name, and then nothing changes. Otherwise the reply has the titles of just the requests that they were put in, in the list's order. When the box is shown, and the message that the page makes of the reply, are only tested | src/lineup/households.stet, src/relatives.stet |
-| Leaving someone out, or counting them in, never changes whom a request asks for, or its title. Until a request is taken, its shot has just those who aren't left out, and it's set aside just if that's nobody. That it keeps its place is only tested | src/lineup.stet |
-| Anyone who hasn't been sent home can be left out, and then can't be ticked or sent home. A request that names them returns to its earlier take if it was waiting for a retake, and otherwise stays taken, wanted or skipped, unless it's set aside. Counting them in makes that one wanted or skipped as before. Leaving someone out frees nobody who is in a wanted request that has no picture | src/lineup/left_out.stet, src/lineup/arrivals.stet |
-| A request that's marked as taken has just the people who were on the set for that take, and goes without just the others that it asks for. That holds when it returns to an earlier take too | src/lineup.stet, src/lineup/takes.stet |
-| A picture can be put back for a retake just if nobody in it is left out, and nobody that its requests name has been sent home. An undo needs the same. Its requests then have everyone they name who isn't left out | src/lineup.stet, src/lineup/takes.stet |
-| The suggestion is wanted, and everyone in it is here. If any shot is ready, one is suggested | src/order.stet |
-| No ready shot has an earlier leaver than the suggestion, or has one as early and moves fewer people. The moves counted are the ones that people would be told to make | src/order.stet, src/steps.stet |
-| A tie goes to the shot with the earliest request in the list. That the list stays in the order of asking is only tested | src/order.stet |
-| “Up next” is the photographer's pick while that's ready, and otherwise the suggestion. A pick lasts until it's changed, any shot is taken, or no wanted shot has just its people, and then never comes back. The reason that's given for the choice is only tested | src/order.stet, src/steps.stet, src/lineup.stet, src/lineup/takes.stet |
-| Requests that come to the same people are listed as one shot, and only those that are set aside have none | src/shots.stet |
-| A shot can be marked as taken just when it's wanted and its people are here. That answers every request for those people, and no other | src/lineup/takes.stet |
-| Skipping a shot returns each request that was waiting for a retake to its earlier take, and marks just its other wanted requests as skipped. Only a retake gives a request an earlier take, which it keeps, even through a second take that's undone, just while it asks for the same people or its shot has the same people | src/lineup.stet, src/lineup/takes.stet |
-| A take puts just its people on the set, and unticking someone, sending them home or leaving them out takes just them off. Undoing the latest take brings back the set before it, less anyone who has left since. Nothing else changes the set, and everyone on it is here. That Undo still finds its take after a mix of other steps is only tested | src/lineup.stet, src/lineup/ |
-| The running order has each wanted shot once, and begins with the one that's up next. After that, no shot goes ahead of one that beats it: by being ready, then by an earlier leaver, then by fewer moves. Ties among those, and the first shot while none is ready, are only tested | src/order.stet |
-| Whoever is in both a shot and the one before stays put, and just the others step in or out. The first shot's cues start from the set | src/steps.stet |
-| “Then free to go” names just those in a shot who are in no later one, so nobody before all their wanted shots. “Last shot for” names just those in the next shot who will be free to go once it's taken | src/steps.stet |
-| The board that the page is sent has every relative as they're saved, each shot once, that next shot and that running order. It marks someone as free just when they're here and no wanted shot needs them, and a shot as waiting for just its people who aren't here. Each request that it lists under a shot has its saved progress, and names just those that it goes without. Its titles, its counts, its list of what's set aside and which shots it calls taken or skipped are only tested | src/board.stet, src/steps.stet |
-| A customer can open only her own sessions, and never for the photographer's part. Only she or an admin can open one to delete it, and nobody is refused their own part. That each call asks for the right permission is only tested | src/access.stet |
+The rules share these gaps:
+- **Nothing about the page is proved.** That includes which shot a press of “Mark as taken” names, and which household a form sends. [REVIEWS.md](REVIEWS.md) has a bug in each.
+- **It's only tested that each call makes the change that it names, and asks for the right permission.** Where a rule says that something can be done, a call may still refuse it because the screen was out of date.
+- **It's only tested that requests stay in the order of asking,** and which spellings count as one name or one household.
+- The proofs trust Stet's store. They don't rule out a panic, or an endless loop outside the running order.
 
-The server also checks on every save that a customer changes only her own sessions, ticks nobody off, sends nobody home, leaves out and counts in nobody, takes, skips and picks nothing, gives no request a picture or changes who is in one, ends no pick whose shot stays wanted, and that no session changes hands (src/state.stet).
+**Relatives and requests** (src/lineup.stet, and family.stet and requests.stet in src/lineup/)
+- No wanted shot ever needs someone who is left out or has been sent home. Anyone who is here and isn't needed can be sent home.
+- A relative starts as not here. Ticking, unticking, sending home, calling back, leaving out and counting in change only that person's status, and an edit changes only their details. Nothing else changes a relative.
+- A request names at least one person, and only people on the list. Any such request is accepted, up to 200, unless it names someone who is left out or was sent home. An edit may keep someone who is left out, but not add them.
+- A wanted request changes only if it's edited, removed, taken or skipped, if it gains a new relative, or if someone that it names is left out, counted in or removed.
+- A relative can be removed unless they're here, or a request that's marked as taken names them. Only they are taken out of their requests, and each request that names anyone else is kept.
+- Removing a relative makes their skipped requests wanted again. One stays skipped if any of the rest has been sent home, or a picture of just the rest is marked as taken. It's set aside if all the rest are left out. Other skipped requests stay skipped.
+
+**Adding a new relative to their household's photographs** (src/lineup/households.stet, src/relatives.stet)
+- They're put in exactly the requests that ask for all the rest of their household and aren't marked as taken. If the household is blank or has nobody else, they're put in none. Nobody else is added to a request or taken off one.
+- Each of those requests keeps its title and is wanted, unless it was skipped and names someone who was sent home. One that was waiting for a retake loses its earlier picture.
+- The server's reply has the titles of exactly those requests, in the list's order.
+- Listing them is refused only if the list is full or already has their name, and then nothing changes.
+
+**Going on without someone** (src/lineup.stet, src/lineup/left_out.stet)
+- Anyone who hasn't been sent home can be left out, and then can't be ticked or sent home.
+- Leaving someone out or counting them in never changes a request's title, or whom it asks for. Until it's taken, its shot has those who aren't left out. It's set aside exactly when that's nobody.
+- Leaving someone out calls off each retake that names them, so its earlier picture stands. Their other requests stay taken, wanted or skipped, unless they're set aside. Counting them in makes a request that was set aside wanted or skipped, as it was before.
+- Leaving someone out never frees another person who is in a wanted request that has no picture yet.
+
+**Taking, skipping and retaking** (src/lineup.stet, src/lineup/takes.stet, src/shots.stet)
+- Requests that come to the same people are one shot. Every request has a shot, unless it's set aside.
+- A shot can be marked as taken exactly when it's ready. That answers every request for those people, and no other.
+- A request that's marked as taken records who was on the set for that take, and anyone else that it asks for as missing. That holds after a retake is called off too.
+- A picture can be put back for a retake unless someone in it is left out, or someone that its requests name has been sent home. Those also stop an Undo. After either, its requests have everyone they name who isn't left out.
+- A request that's waiting for a retake keeps its earlier picture, even if the retake is marked as taken and then undone. It loses the picture if an edit, a removal or a new relative changes who is in its shot. Only a retake gives a request an earlier picture.
+- Skipping a shot marks its wanted requests as skipped, but one that has an earlier picture goes back to being taken.
+- A take puts exactly its people on the set. Someone who is unticked, sent home or left out comes off it. Undoing the latest take brings back the set before it, less anyone who has left since. Nothing else changes the set, and everyone on it is here. That Undo still finds its take after other steps is only tested.
+
+**What comes next** (src/order.stet, src/steps.stet)
+- Only a ready shot is suggested, and if any is ready, one is.
+- The suggestion has the earliest leaver, by time of day. Among equals, it has the fewest people stepping in or out, and then the earliest request in the list.
+- “Up next” is the photographer's pick while that's ready, and otherwise the suggestion. A pick ends for good when it's changed, when any shot is taken, or when no wanted shot has just its people.
+- The running order has each wanted shot once, and begins with the one that's up next. After that, ready shots come first, then earlier leavers, then fewer moves. Ties among those, and the first shot while none is ready, are only tested.
+- Whoever is in both a shot and the one before stays put, and only the others step in or out. The first shot starts from the set.
+- “Then free to go” names exactly those in a shot who are in no later one. “Last shot for” names exactly those in the next shot who will be free to go once it's taken.
+
+**What the server sends to the screens** (src/board.stet, src/steps.stet)
+- It sends every relative as they're saved, each shot once, and the next shot and running order that are described above.
+- Someone is marked as free exactly when they're here and no wanted shot needs them. A shot is marked as waiting for exactly its people who aren't here.
+- A request that's listed under a shot belongs to that shot, has its saved progress, and names exactly those that it goes without.
+- The rest is only tested: that no request is missing from under its shot, that every relative is under a household, the titles and counts, what's set aside, which shots are called taken or skipped, and the reason that's given for “Up next”.
+
+**Who may do what** (src/access.stet)
+- A customer can open only her own sessions, and never for the photographer's part. Only she or an admin can open one to delete it. Nobody is refused their own part.
+
+These aren't proved, but the server checks them on every save (src/state.stet). No session changes hands, and a customer changes only her own. She can't tick anyone off, send them home, leave them out or count them in. She can't take, skip or pick a shot, or end a pick whose shot stays wanted. She can't give a request a picture or change who is in one, though her change can make a retake lose its earlier picture, as above.
 
 ## What's only tested
-Everything else, including how the page draws the board, when a press of “Mark as taken” is stopped, the list that “Go on without” shows and that a changed list saves nothing, that each call makes the change that it names, that names differ, what listing sessions costs, the running order's times, and accounts and invitations. `stet test` compares any mix of takes, skips, picks, retakes, undos, edits, arrivals, late listings, leaving out and counting in with a plain model (src/model.tests). It also plays the page as several people at once, with stale screens, races, lost replies and crashes. `stet test --scripts` also opens the built page in Chromium, and runs the largest session through the built server.
+Everything else, including what the screens show, when a press of “Mark as taken” is stopped, the tick box in “Who's coming?” and its message, the list that “Go on without” shows and that a changed list saves nothing, that names differ, what listing sessions costs, the running order's times, and accounts and invitations. `stet test` compares any mix of takes, skips, picks, retakes, undos, edits, arrivals, late listings, leaving out and counting in with a plain model (src/model.tests). It also plays the page as several people at once, with stale screens, races, lost replies and crashes. `stet test --scripts` also opens the built page in Chromium, and runs the largest session through the built server.
 
 The order is chosen one shot at a time, as the brief says, so it may not have the fewest moves over a whole session.
 
