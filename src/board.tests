@@ -13,7 +13,7 @@ import ./studio { Scene, joon_id, min_id, nana_id }
 
 with scenarios, test_tabs
 
-fn studio_tab(user: TestClient, id: Str) -> BrowserTab { user.open_tab("/sessions/{id}/studio") }
+pub fn studio_tab(user: TestClient, id: Str) -> BrowserTab { user.open_tab("/sessions/{id}/studio") }
 
 // Everyone in the sample is here but Dayo. They're ticked off before the tab opens, so that its
 // first press of “Mark as taken” isn't stopped.
@@ -27,14 +27,14 @@ fn sample_without_dayo() -> BrowserTab {
   studio_tab(pat, id)
 }
 
-fn headline(tab: BrowserTab) -> List<Text> { tab.texts(css(".stage hgroup > *")) }
+pub fn headline(tab: BrowserTab) -> List<Text> { tab.texts(css(".stage hgroup > *")) }
 
 // Returns who steps in, who stays and who steps out.
 fn cues(tab: BrowserTab) -> List<Text> {
   ["step-in", "stay", "step-out"].map(cue => tab.texts(css(".cues .{cue} li")).join(", "))
 }
 
-fn free_to_go(tab: BrowserTab) -> List<Text> { tab.texts(css(".free-to-go strong")) }
+pub fn free_to_go(tab: BrowserTab) -> List<Text> { tab.texts(css(".free-to-go strong")) }
 
 test "the suggestion follows the arrivals, and an early leaver jumps the queue" {
   play(() => {
@@ -239,7 +239,7 @@ test "asking again for a group that was taken keeps its people, and says so" {
 
 // ## The queue
 
-fn choose(tab: BrowserTab, title: Str, option: Str) {
+pub fn choose(tab: BrowserTab, title: Str, option: Str) {
   tab.click("Options for {title}")
   tab.click(option)
 }
@@ -375,12 +375,12 @@ test "whatever others do during a shot, a press marks that one, or else has to b
 // The queue's tabs are “To take”, “Taken” and “Skipped”, from 1.
 fn pile(place: Int) -> Text { css("[role=tab]:nth-child({place})") }
 
-fn taken_titles(tab: BrowserTab) -> List<Text> {
+pub fn taken_titles(tab: BrowserTab) -> List<Text> {
   tab.click(pile(2))
   tab.texts(css(".queue strong"))
 }
 
-const up_next_has_changed =
+pub const up_next_has_changed =
   "That wasn't saved, because “Up next” has changed. Please check it and try again."
 
 test "ticking off latecomers during a shot doesn't mark theirs in its place" {
@@ -1022,7 +1022,7 @@ test "a picture can be retaken with a latecomer, though its shot has been asked 
 
 // ## Listing someone late
 
-fn list_kai(scene: Scene) -> Text {
+pub fn list_kai(scene: Scene) -> Text {
   list_with_household(scene.ann.open_tab("/sessions/{scene.id}"), "Kai", "The Lees")
 }
 

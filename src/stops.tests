@@ -1,0 +1,120 @@
+// A stop of “Mark as taken” has to outlast other screens, long waits and a slow network.
+import test_tabs { BrowserTab, css }
+import server/scenarios { wait }
+import ./board { choose, free_to_go, headline, list_kai, studio_tab, taken_titles }
+import ./lineup { Profile }
+import ./main { play }
+import ./relatives { lees_and_wus }
+import ./sittings { photographer, sample_for }
+import ./studio { Scene }
+
+with scenarios, test_tabs
+
+const ada_id = 1
+const ben_id = 2
+const cy_id = 3
+
+// “Ada and Ben” is up next, and Dee is in no shot.
+fn posing_ada_and_ben() -> (Scene, BrowserTab) {
+  scene = lees_and_wus()
+  dee_id = scene.ann.send(Server.relatives.add(scene.id, Profile { name: "Dee" }))
+  scene.pat.send(Server.studio.set_here(scene.id, dee_id, true))
+  scene.ask_for("Ada and Ben", [ada_id, ben_id])
+  scene.ask_for("Ada and Cy", [ada_id, cy_id])
+  scene.ask_for("All three", [ada_id, ben_id, cy_id])
+  tab = studio_tab(scene.pat, scene.id)
+  expect headline(tab)[0] == "Ada and Ben"
+  (scene, tab)
+}
+
+fn is_warned(tab: BrowserTab) -> Bool { tab.screen().contains("That wasn't saved") }
+
+fn expect_stopped_press(scene: Scene, tab: BrowserTab) {
+  before = scene.board()
+  tab.click("Mark as taken")
+  wait(1s)
+  expect scene.board() == before and is_warned(tab)
+}
+
+fn expect_press_to_mark(tab: BrowserTab, title: Text) {
+  tab.click("Mark as taken")
+  expect taken_titles(tab) == [title] and not is_warned(tab)
+}
+
+const other_screens: List<Text> = ["Plan", "Running order", "Sessions", "Your account"]
+
+// Only a session's own screens have a link to the studio.
+fn come_back(tab: BrowserTab) {
+  if tab.is_visible("At the studio") { tab.click("At the studio") } else { tab.back() }
+  wait(5s)
+}
+
+test "someone else's change stops a press, before a look at another screen or during it" {
+  set_time_limit(2m)
+  (screen, is_during) = (each(other_screens), each(false, true))
+  play(() => {
+    (scene, tab) = posing_ada_and_ben()
+    if is_during { tab.click(screen) }
+    _ = list_kai(scene)
+    wait(5s)
+    if not is_during { tab.click(screen) }
+    come_back(tab)
+    expect_stopped_press(scene, tab)
+    expect_press_to_mark(tab, "Ada and Cy")
+  })
+}
+
+test "a look at another screen stops nothing by itself" {
+  screen = each(other_screens)
+  play(() => {
+    (_, tab) = posing_ada_and_ben()
+    tab.click(screen)
+    come_back(tab)
+    expect_press_to_mark(tab, "Ada and Ben")
+  })
+}
+
+test "someone else's change stops a press, though it comes with the answer to “Send home”" {
+  play(() => {
+    (scene, tab) = posing_ada_and_ben()
+    tab.set_network(each(:late_request(2s), :late_reply(2s), :lost_reply(1), :offline))
+    tab.click("Send Dee home")
+    _ = list_kai(scene)
+    wait(5s)
+    tab.set_network(:ok)
+    wait(20s)
+    expect tab.is_visible("Call Dee back")
+    expect_stopped_press(scene, tab)
+    expect_press_to_mark(tab, "Ada and Cy")
+  })
+}
+
+test "someone else's change stops a press after a long wait and a skip" {
+  play(() => {
+    (scene, tab) = posing_ada_and_ben()
+    _ = list_kai(scene)
+    wait(11m)
+    choose(tab, "All three", "Skip this shot")
+    expect_stopped_press(scene, tab)
+    expect free_to_go(tab) == ["Dee"]
+    expect_press_to_mark(tab, "Ada and Cy")
+    expect free_to_go(tab) == ["Cy", "Dee"]
+  })
+}
+
+test "a tick stops a press, though it's answered while another screen is open" {
+  play(() => {
+    pat = photographer()
+    id = sample_for(pat)
+    for relative_id in [1, 2, 7, 8] { pat.send(Server.studio.set_here(id, relative_id, true)) }
+    tab = studio_tab(pat, id)
+    expect headline(tab)[0] == "Rosa and Luis"
+    tab.set_network(each(:late_request(1s), :late_reply(1s)))
+    for control in ["Isla is here", "Your account"] { tab.click(control) }
+    wait(5s)
+    come_back(tab)
+    expect headline(tab)[0] == "The Riveras"
+    tab.click("Mark as taken")
+    expect tab.is_visible("0 of 9 taken") and is_warned(tab)
+  })
+}
