@@ -309,14 +309,14 @@ test "a request that arrives during a shot isn't marked as taken in its place" {
 }
 
 // Each of these but `ask` is done to the shot that's up next.
-type Meddling = ask | regroup | remove | shoot | skip | untick | pick_last
+pub type Meddling = ask | regroup | remove | shoot | skip | untick | pick_last
 
-fn next_shot(shown: Board) -> Shot? {
+pub fn next_shot(shown: Board) -> Shot? {
   copy shown.shots.first_where(it => shown.up_next?.step.people == it.people)
 }
 
 // No tab sends these calls, so to each tab they're someone else's.
-fn meddle(scene: Scene, meddling: Meddling) {
+pub fn meddle(scene: Scene, meddling: Meddling) {
   if meddling is :ask { return scene.ask_for("Portrait", [nana_id]) }
   (id, shown) = (scene.id, scene.board())
   next = next_shot(shown) else return
@@ -419,10 +419,10 @@ test "the photographer's own take from the queue stops nothing, though it change
   })
 }
 
-type RelativeId = Int where 1 <= it <= 3
+pub type RelativeId = Int where 1 <= it <= 3
 
 // A tick unticks someone who is here. Either of the first two counts in someone who is left out.
-type OwnStep =
+pub type OwnStep =
   | tick(RelativeId)
   | leave_out(RelativeId)
   | press
@@ -440,7 +440,7 @@ fn title(shown: Board, people: [Int]) -> Text {
 }
 
 // Does nothing if the page doesn't offer that step.
-fn take_own_step(tab: BrowserTab, shown: Board, step: OwnStep) {
+pub fn take_own_step(tab: BrowserTab, shown: Board, step: OwnStep) {
   last = shown.steps.filter(it => it.missing.is_empty() and shown.up_next?.step != it).last()
   match step {
     :tick(id) | :leave_out(id) => {

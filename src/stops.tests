@@ -1,12 +1,15 @@
 // A stop of “Mark as taken” has to outlast other screens, long waits and a slow network.
 import test_tabs { BrowserTab, css }
 import server/scenarios { wait }
-import ./board { choose, free_to_go, headline, list_kai, studio_tab, taken_titles }
+import ./board {
+  Board, Meddling, OwnStep, choose, free_to_go, headline, list_kai, meddle, next_shot, studio_tab,
+  take_own_step, taken_titles,
+}
 import ./lineup { Profile }
 import ./main { play }
 import ./relatives { lees_and_wus }
 import ./sittings { photographer, sample_for }
-import ./studio { Scene }
+import ./studio { Scene, joon_id, min_id, nana_id }
 
 with scenarios, test_tabs
 
@@ -116,5 +119,83 @@ test "a tick stops a press, though it's answered while another screen is open" {
     expect headline(tab)[0] == "The Riveras"
     tab.click("Mark as taken")
     expect tab.is_visible("0 of 9 taken") and is_warned(tab)
+  })
+}
+
+// ## Any mix of those
+
+type Line = quick | late_request | late_reply | lost_reply
+type ScreenNumber = Int where 0 <= it <= 3
+
+// All of this may happen between two presses, in this order. On a slow line, the photographer's own
+// step is still unanswered while they leave the screen and someone else meddles.
+data Interlude {
+  own_step: OwnStep,
+  line: Line,
+  screen: ScreenNumber?,
+  meddling: Meddling?,
+  is_long: Bool,
+}
+
+fn slow_down(tab: BrowserTab, line: Line) {
+  match line {
+    :quick => {}
+    :late_request => tab.set_network(:late_request(2s), optional: true)
+    :late_reply => tab.set_network(:late_reply(2s), optional: true)
+    :lost_reply => tab.set_network(:lost_reply(2), optional: true)
+  }
+}
+
+fn is_displaced(before: Board, after: Board) -> Bool {
+  before.up_next is some(posed) and after.up_next?.step.people != posed.step.people
+}
+
+// Returns whether a stop has become due. This goes by what the server had before and after each
+// change, and not by anything that the page was told.
+fn play_out(scene: Scene, tab: BrowserTab, interlude: Interlude) -> Bool {
+  Interlude { own_step, line, screen, meddling, is_long } = interlude
+  at_first = scene.board()
+  slow_down(tab, line)
+  if own_step is not :press { take_own_step(tab, at_first, own_step) }
+  away = if tab.count(css("dialog")) == 0 { screen } else { none }
+  if away is some(number) { tab.click(other_screens[number]) }
+
+  before = scene.board()
+  if meddling is some(it) { meddle(scene, it) }
+  after = scene.board()
+
+  wait(if is_long { 11m } else { 15s })
+  tab.set_network(:ok)
+  if tab.count(css("dialog")) > 0 { tab.click("Cancel") }
+  if away is not none { come_back(tab) }
+  has_ticked_away = own_step is :tick(_) | :leave_out(_)
+    and (is_displaced(at_first, before) or is_displaced(after, scene.board()))
+  has_ticked_away or next_shot(before) != next_shot(after)
+}
+
+test "whatever happens between two presses, the second is stopped just if a stop became due" (
+  rounds: [(Interlude, Interlude?); 3],
+) {
+  set_time_limit(5m)
+  play(() => {
+    scene = Scene()
+    scene.ask_for("Everyone", [min_id, joon_id, nana_id])
+    scene.ask_for("Nana and Min", [min_id, nana_id])
+    scene.ask_for("Min", [min_id])
+    scene.ask_for("Joon", [joon_id])
+    tab = studio_tab(scene.pat, scene.id)
+    var is_stop_due = false
+    for (first, second) in rounds {
+      if play_out(scene, tab, first) { is_stop_due = true }
+      if second is some(it) and play_out(scene, tab, it) { is_stop_due = true }
+      before = scene.board()
+      showing = next_shot(before) else continue
+      tab.click("Mark as taken")
+      wait(1s)
+      marked = scene.board().shots.filter(it => not before.shots.has(it)).map(it => it.people)
+      expect marked == if is_stop_due { [] } else { [showing.people] }
+      expect is_warned(tab) or not is_stop_due
+      is_stop_due = false
+    }
   })
 }
