@@ -9,7 +9,9 @@ Open http://127.0.0.1:8081, sign in as that admin, and press **Try a sample** fo
 [NOTES.md](NOTES.md) has the rules, and what was decided where the brief is silent.
 
 ## Limits
-- **The app can't know which shot was posed.** “Mark as taken” marks whatever “Up next” shows. If the photographer's own tick, untick, leaving out or counting in, or someone else's change, has displaced the shot that it was showing, the next press saves nothing and says so. The press after that marks the new shot, so to mark the posed one, choose “Already taken” from its menu. Ticking people off at the start often costs that extra press. The photographer's own take, Undo, skip, pick, retake or putting back stops nothing, and reloading the page forgets a stop that was due.
+- **The app can't know which shot was posed.** “Mark as taken” marks whatever “Up next” shows. If the photographer's own tick, untick, leaving out or counting in, or someone else's change, has displaced the shot that it was showing, the next press saves nothing and says so. The press after that marks the new shot, so to mark the posed one, choose “Already taken” from its menu. Ticking people off at the start often costs that extra press. The photographer's own take, Undo, skip, pick, retake or putting back stops nothing.
+- **Reloading the page forgets a stop that was due.** Nothing else does: it outlasts other screens, long waits and a slow network.
+- **The photographer's own changes on “Plan” needn't cause a stop,** so don't count on one. Today, one that changes “Up next” does.
 - **A session can't run past midnight.** A time to leave is on the session's own day, so 00:15 ranks before 23:45.
 - **One account can take about 150 MB of the server's memory,** with 50 of the largest sessions. There's no quota, and old sessions stay until they're deleted.
 - **Anyone may join.** To make joining by invitation only, set `anyone_may_join` to `false` in share/joining.stet, and build and deploy again. Photographers and admins then invite people from the People screen.

@@ -12,7 +12,7 @@ import ./people { invited }
 import ./relatives
 import ./requests { Wish }
 import ./sittings { booked, booking_for, sample_for }
-import ./studio { Spotlit }
+import ./studio
 
 // This fails if a user can see or change what's another's, or use what's only for staff. It finds
 // each export by itself.
@@ -111,21 +111,16 @@ fn plan_everything(customer: TestClient, name: Str) -> Text {
 // This does the same for a photographer's calls.
 fn direct_everything(staff: TestClient, id: Text) {
   shot = copy staff.send(Server.board.get(id)).shots[0]
-  staff.send(
+  _ = staff.send(
     Server.studio.leave_out(id, Seen.of(staff.send(Server.studio.forecast_without(id, 1))))
   )
-  staff.send(Server.studio.count_in(id, 1))
-  staff.send(Server.studio.set_here(id, 1, true))
-  staff.send(Server.studio.pick(id, shot.people))
-  for taking in [
-    Server.studio.mark_taken(id, Seen.of(shot)),
-    Server.studio.mark_next_taken(id, Seen.of(Spotlit { shot })),
-  ] {
-    staff.send(Server.studio.undo_take(id, shot.people, staff.send(taking)))
-  }
-
-  staff.send(Server.studio.skip(id, Seen.of(shot)))
+  _ = staff.send(Server.studio.count_in(id, 1))
+  _ = staff.send(Server.studio.set_here(id, 1, true))
+  _ = staff.send(Server.studio.pick(id, shot.people))
+  taken = staff.send(Server.studio.mark_taken(id, Seen.of(shot)))
+  _ = staff.send(Server.studio.undo_take(id, shot.people, taken.number))
+  _ = staff.send(Server.studio.skip(id, Seen.of(shot)))
   staff.send(Server.studio.send_home(id, shot.people))
   staff.send(Server.studio.call_back(id, 1))
-  staff.send(Server.studio.put_back(id, shot.people, :skipped))
+  _ = staff.send(Server.studio.put_back(id, shot.people, :skipped))
 }

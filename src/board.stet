@@ -36,6 +36,7 @@ pub data Board {
   set_aside: List<ShotRequest>,
   steps: List<Step>,  // the wanted shots, in their running order
   up_next: UpNext?,
+  up_next_version: Int,
   has_begun: Bool,
   may_direct: Bool,
   may_delete: Bool,
@@ -72,6 +73,7 @@ export query get(user: User, db: State, id: Text) -> Board {
     shots: listed,
     set_aside: set_aside(family),
     up_next: steps.up_next(family, running_order),
+    up_next_version: opened.sitting.up_next_version,
     steps: running_order,
     has_begun: family.has_begun(),
     may_direct: access.may(user, opened.owner, :direct),

@@ -13,7 +13,9 @@ import ./studio { Scene, joon_id, min_id, nana_id }
 
 with scenarios, test_tabs
 
-pub fn studio_tab(user: TestClient, id: Str) -> BrowserTab { user.open_tab("/sessions/{id}/studio") }
+pub fn studio_tab(user: TestClient, id: Str) -> BrowserTab {
+  user.open_tab("/sessions/{id}/studio")
+}
 
 // Everyone in the sample is here but Dayo. They're ticked off before the tab opens, so that its
 // first press of “Mark as taken” isn't stopped.
@@ -21,7 +23,7 @@ fn sample_without_dayo() -> BrowserTab {
   pat = photographer()
   id = sample_for(pat)
   for person in pat.send(Server.board.get(id)).people.values() {
-    pat.send(Server.studio.set_here(id, person.id, person.profile.name != "Dayo"))
+    _ = pat.send(Server.studio.set_here(id, person.id, person.profile.name != "Dayo"))
   }
 
   studio_tab(pat, id)
@@ -210,12 +212,12 @@ test "the running order has times just while every take has been undone" {
           take_count += 1
         }
         :undo => if twins.progress is :taken(number) {
-          pat.send(Server.studio.undo_take(id, twins.people, number))
+          _ = pat.send(Server.studio.undo_take(id, twins.people, number))
           take_count -= 1
         }
-        :retake => pat.send(Server.studio.put_back(id, twins.people, twins.progress))
+        :retake => _ = pat.send(Server.studio.put_back(id, twins.people, twins.progress))
         :ask_again => scene.ask_for("Again", twins.people)
-        :untick_min => pat.send(Server.studio.set_here(id, min_id, false))
+        :untick_min => _ = pat.send(Server.studio.set_here(id, min_id, false))
       }
     }
 
@@ -317,11 +319,13 @@ pub fn next_shot(shown: Board) -> Shot? {
 
 // No tab sends these calls, so to each tab they're someone else's.
 pub fn meddle(scene: Scene, meddling: Meddling) {
-  if meddling is :ask { return scene.ask_for("Portrait", [nana_id]) }
   (id, shown) = (scene.id, scene.board())
+  may_ask = [joon_id, nana_id].all(it => shown.people.get(it)?.presence != :left_out)
+  if meddling is :ask | :regroup and not may_ask { return }
+  if meddling is :ask { return scene.ask_for("Portrait", [nana_id]) }
   next = next_shot(shown) else return
   request = next.requests.first_where(it => it.progress is :wanted) else panic("it's wanted")
-  wish = Wish { title: request.title, people: next.people }
+  wish = Wish { title: request.title, people: (next.people + request.without).sorted() }
   match meddling {
     :ask => never
     :regroup => {
@@ -330,11 +334,11 @@ pub fn meddle(scene: Scene, meddling: Meddling) {
     }
     :remove => scene.ann.send(Server.requests.remove(id, request.id, Seen.of(wish)))
     :shoot => _ = scene.pat.send(Server.studio.mark_taken(id, Seen.of(next)))
-    :skip => scene.pat.send(Server.studio.skip(id, Seen.of(next)))
-    :untick => scene.pat.send(Server.studio.set_here(id, next.people[0], false))
+    :skip => _ = scene.pat.send(Server.studio.skip(id, Seen.of(next)))
+    :untick => _ = scene.pat.send(Server.studio.set_here(id, next.people[0], false))
     :pick_last => {
       last = shown.steps.last_where(it => it.missing.is_empty())
-      scene.pat.send(Server.studio.pick(id, last?.people))
+      _ = scene.pat.send(Server.studio.pick(id, last?.people))
     }
   }
 }
@@ -436,7 +440,7 @@ pub type OwnStep =
 
 fn title(shown: Board, people: [Int]) -> Text {
   shot = shown.shots.first_where(it => it.people == people) else panic("no such shot")
-  shot.requests.map(it => Text(it.title)).join(" / ")
+  Set.of(shot.requests.map(it => Text(it.title))).keys().join(" / ")
 }
 
 // Does nothing if the page doesn't offer that step.
@@ -468,8 +472,6 @@ pub fn take_own_step(tab: BrowserTab, shown: Board, step: OwnStep) {
     }
     :look_away => for link in ["Running order", "At the studio"] { tab.click(link) }
   }
-
-  wait(1s)
 }
 
 test "whatever the photographer does, a press is stopped just if a tick has displaced a shot" (
@@ -487,6 +489,7 @@ test "whatever the photographer does, a press is stopped just if a tick has disp
     for step in rounds.flat_map(((first, second)) => [first, second, OwnStep.press]) {
       before = scene.board()
       take_own_step(tab, before, step)
+      wait(1s)
       after = scene.board()
       showing = next_shot(before) else continue
       if step is :tick(_) | :leave_out(_) and next_shot(after)?.people != showing.people {
@@ -566,7 +569,7 @@ fn four_relatives(here: [Int] = [ada_id, ben_id, cy_id, dee_id]) -> Scene {
   }
 
   for relative_id in here {
-    scene.pat.send(Server.studio.set_here(id, relative_id, true))
+    _ = scene.pat.send(Server.studio.set_here(id, relative_id, true))
   }
 
   scene
@@ -988,7 +991,7 @@ test "counting someone in stops a press just if it displaces the shot" {
       _ = scene.pat.send(Server.studio.mark_taken(scene.id, Seen.of(scene.board().shots[0])))
     }
 
-    scene.pat.send(Server.studio.leave_out(scene.id, scene.forecast_without(dee_id)))
+    _ = scene.pat.send(Server.studio.leave_out(scene.id, scene.forecast_without(dee_id)))
     pat = studio_tab(scene.pat, scene.id)
     expect headline(pat)[0] == "First / Second"
     for button in ["Count in Dee", "Mark as taken"] { pat.click(button) }
@@ -1002,7 +1005,7 @@ test "a picture can be retaken with a latecomer, though its shot has been asked 
     scene = four_relatives()
     scene.ask_for("First", [ada_id, dee_id])
     scene.ask_for("Its twin", [ada_id, dee_id])
-    scene.pat.send(Server.studio.leave_out(scene.id, scene.forecast_without(dee_id)))
+    _ = scene.pat.send(Server.studio.leave_out(scene.id, scene.forecast_without(dee_id)))
     _ = scene.pat.send(Server.studio.mark_taken(scene.id, Seen.of(scene.board().shots[0])))
     scene.ask_for("Second", [ada_id])
     pat = studio_tab(scene.pat, scene.id)
@@ -1022,7 +1025,7 @@ test "a picture can be retaken with a latecomer, though its shot has been asked 
 
 // ## Listing someone late
 
-pub fn list_kai(scene: Scene) -> Text {
+fn list_kai(scene: Scene) -> Text {
   list_with_household(scene.ann.open_tab("/sessions/{scene.id}"), "Kai", "The Lees")
 }
 

@@ -135,7 +135,7 @@ pub fn lees_and_wus() -> Scene {
   scene = Scene { ann, pat: photographer(), id }
   for (name, household) in [("Ada", "The Lees"), ("Ben", "The Lees"), ("Cy", "The Wus")] {
     relative_id = scene.ann.send(Server.relatives.add(id, Profile { name, household }))
-    scene.pat.send(Server.studio.set_here(id, relative_id, true))
+    _ = scene.pat.send(Server.studio.set_here(id, relative_id, true))
   }
 
   scene
@@ -163,7 +163,7 @@ test "if Kai is listed just as Ada is sent home, either she stays or their shot 
   play(() => {
     scene = lees_and_wus()
     scene.ask_for("The Lees", [ada_id, ben_id])
-    scene.pat.send(Server.studio.skip(scene.id, Seen.of(scene.board().shots[0])))
+    _ = scene.pat.send(Server.studio.skip(scene.id, Seen.of(scene.board().shots[0])))
     simulate(only: [], () => {
       replies = tasks.map_index(2, i => if i == 0 {
         scene.ann.post_call(Server.relatives.add_with_household(scene.id, kai))

@@ -14,7 +14,11 @@ pub type UserName = Text
 
 // One family's visit to the studio. The page calls it a session, but on the server that word means
 // being signed in.
-pub data Sitting { booking: Booking, lineup: Lineup = Lineup() }
+pub data Sitting {
+  booking: Booking,
+  lineup: Lineup = Lineup(),
+  up_next_version: Int = 0,  // It goes up with each change to the shot that's up next.
+}
 
 pub data SittingIndexes { owner: store.Index<Text> }
 

@@ -2,10 +2,10 @@
 import test_tabs { BrowserTab, css }
 import server/scenarios { wait }
 import ./board {
-  Board, Meddling, OwnStep, choose, free_to_go, headline, list_kai, meddle, next_shot, studio_tab,
+  Board, Meddling, OwnStep, choose, free_to_go, headline, meddle, next_shot, studio_tab,
   take_own_step, taken_titles,
 }
-import ./lineup { Profile }
+import ./lineup { Profile, kai }
 import ./main { play }
 import ./relatives { lees_and_wus }
 import ./sittings { photographer, sample_for }
@@ -21,13 +21,17 @@ const cy_id = 3
 fn posing_ada_and_ben() -> (Scene, BrowserTab) {
   scene = lees_and_wus()
   dee_id = scene.ann.send(Server.relatives.add(scene.id, Profile { name: "Dee" }))
-  scene.pat.send(Server.studio.set_here(scene.id, dee_id, true))
+  _ = scene.pat.send(Server.studio.set_here(scene.id, dee_id, true))
   scene.ask_for("Ada and Ben", [ada_id, ben_id])
   scene.ask_for("Ada and Cy", [ada_id, cy_id])
   scene.ask_for("All three", [ada_id, ben_id, cy_id])
   tab = studio_tab(scene.pat, scene.id)
   expect headline(tab)[0] == "Ada and Ben"
   (scene, tab)
+}
+
+fn list_kai(scene: Scene) {
+  _ = scene.ann.send(Server.relatives.add_with_household(scene.id, kai))
 }
 
 fn is_warned(tab: BrowserTab) -> Bool { tab.screen().contains("That wasn't saved") }
@@ -58,7 +62,7 @@ test "someone else's change stops a press, before a look at another screen or du
   play(() => {
     (scene, tab) = posing_ada_and_ben()
     if is_during { tab.click(screen) }
-    _ = list_kai(scene)
+    list_kai(scene)
     wait(5s)
     if not is_during { tab.click(screen) }
     come_back(tab)
@@ -82,7 +86,7 @@ test "someone else's change stops a press, though it comes with the answer to â€
     (scene, tab) = posing_ada_and_ben()
     tab.set_network(each(:late_request(2s), :late_reply(2s), :lost_reply(1), :offline))
     tab.click("Send Dee home")
-    _ = list_kai(scene)
+    list_kai(scene)
     wait(5s)
     tab.set_network(:ok)
     wait(20s)
@@ -95,7 +99,7 @@ test "someone else's change stops a press, though it comes with the answer to â€
 test "someone else's change stops a press after a long wait and a skip" {
   play(() => {
     (scene, tab) = posing_ada_and_ben()
-    _ = list_kai(scene)
+    list_kai(scene)
     wait(11m)
     choose(tab, "All three", "Skip this shot")
     expect_stopped_press(scene, tab)
@@ -109,7 +113,7 @@ test "a tick stops a press, though it's answered while another screen is open" {
   play(() => {
     pat = photographer()
     id = sample_for(pat)
-    for relative_id in [1, 2, 7, 8] { pat.send(Server.studio.set_here(id, relative_id, true)) }
+    for relative_id in [1, 2, 7, 8] { _ = pat.send(Server.studio.set_here(id, relative_id, true)) }
     tab = studio_tab(pat, id)
     expect headline(tab)[0] == "Rosa and Luis"
     tab.set_network(each(:late_request(1s), :late_reply(1s)))
@@ -119,6 +123,130 @@ test "a tick stops a press, though it's answered while another screen is open" {
     expect headline(tab)[0] == "The Riveras"
     tab.click("Mark as taken")
     expect tab.is_visible("0 of 9 taken") and is_warned(tab)
+  })
+}
+
+test "a change that's put right while another screen is open still stops a press" {
+  play(() => {
+    (scene, tab) = posing_ada_and_ben()
+    tab.click("Sessions")
+    for is_here in [false, true] {
+      _ = scene.pat.send(Server.studio.set_here(scene.id, ben_id, is_here))
+    }
+
+    come_back(tab)
+    expect_stopped_press(scene, tab)
+    expect_press_to_mark(tab, "Ada and Ben")
+  })
+}
+
+test "the earlier screen that Back shows for a moment stops nothing" {
+  play(() => {
+    (scene, tab) = posing_ada_and_ben()
+    tab.click("Plan")
+    list_kai(scene)
+    come_back(tab)
+    expect_stopped_press(scene, tab)
+    for _ in 0..2 { tab.back() }
+    wait(5s)
+    expect_press_to_mark(tab, "Ada and Cy")
+  })
+}
+
+test "a stop waits while another session is shot, and only a reload forgets it" {
+  is_reloaded = each(false, true)
+  play(() => {
+    (scene, tab) = posing_ada_and_ben()
+    _ = sample_for(scene.pat)
+    list_kai(scene)
+    tab.click("Sessions")
+    tab.click(css(".session-card", showing: "Nana Rosa's 80th"))
+    for control in ["At the studio", "All here: Grandparents"] { tab.click(control) }
+    expect_press_to_mark(tab, "Rosa and Luis")
+    tab.click("Sessions")
+    tab.click(css(".session-card", showing: "Reunion"))
+    come_back(tab)
+    if is_reloaded { tab.reload() } else { expect_stopped_press(scene, tab) }
+    expect_press_to_mark(tab, "Ada and Cy")
+  })
+}
+
+test "a press that's overtaken by a change to its shot is the one that's stopped" {
+  play(() => {
+    (scene, tab) = posing_ada_and_ben()
+    tab.set_network(:late_request(2s))
+    tab.click("Mark as taken")
+    list_kai(scene)
+    wait(5s)
+    expect tab.is_visible("0 of 3 taken")
+      and tab.is_visible("That shot has changed since you saw it.")
+    expect_press_to_mark(tab, "Ada and Cy")
+  })
+}
+
+test "a press that can't reach the server doesn't answer for a change that it never saw" {
+  play(() => {
+    (scene, tab) = posing_ada_and_ben()
+    tab.set_network(:offline)
+    list_kai(scene)
+    tab.click("Mark as taken")
+    wait(1m)
+    tab.set_network(:ok)
+    wait(1m)
+    expect_stopped_press(scene, tab)
+    expect_press_to_mark(tab, "Ada and Cy")
+  })
+}
+
+test "a press that's made while a tick is on its way marks the posed shot, and leaves no stop" {
+  order = each(["Cy is here", "Mark as taken"], ["Mark as taken", "Cy is here"])
+  play(() => {
+    scene = lees_and_wus()
+    _ = scene.pat.send(Server.studio.set_here(scene.id, cy_id, false))
+    scene.ask_for("Cy", [cy_id])
+    scene.ask_for("Ada and Ben", [ada_id, ben_id])
+    scene.ask_for("All three", [ada_id, ben_id, cy_id])
+    tab = studio_tab(scene.pat, scene.id)
+    tab.set_network(:late_request(1s))
+    for control in order { tab.click(control) }
+    wait(5s)
+    tab.click("Mark as taken")
+    expect taken_titles(tab) == ["Ada and Ben", "All three"]
+  })
+}
+
+test "someone else's change to an empty â€œUp nextâ€ stops a press just if it has had a shot" {
+  play(() => {
+    scene = lees_and_wus()
+    tab = studio_tab(scene.pat, scene.id)
+    scene.ask_for("Ada", [ada_id])
+    wait(5s)
+    expect_press_to_mark(tab, "Ada")
+    scene.ask_for("Ben", [ben_id])
+    wait(5s)
+    expect_stopped_press(scene, tab)
+  })
+}
+
+test "a stopped press isn't repeated by a second Enter, and keeps the focus" {
+  play(() => {
+    (scene, tab) = posing_ada_and_ben()
+    list_kai(scene)
+    wait(5s)
+    tab.press_in("Mark as taken", "enter")
+    tab.press("enter")
+    wait(1s)
+    expect tab.is_visible("0 of 3 taken") and tab.is_focused("Mark as taken")
+  })
+}
+
+test "a quick untick and tick both count" {
+  play(() => {
+    (_, tab) = posing_ada_and_ben()
+    tab.set_network(each(:ok, :late_request(1s)))
+    tab.double_click("Ben is here")
+    wait(5s)
+    expect tab.is_checked("Ben is here") and headline(tab)[0] == "Ada and Ben"
   })
 }
 
@@ -160,6 +288,7 @@ fn play_out(scene: Scene, tab: BrowserTab, interlude: Interlude) -> Bool {
   away = if tab.count(css("dialog")) == 0 { screen } else { none }
   if away is some(number) { tab.click(other_screens[number]) }
 
+  // A late request is held for longer than those steps take, so it doesn't land between these two.
   before = scene.board()
   if meddling is some(it) { meddle(scene, it) }
   after = scene.board()

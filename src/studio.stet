@@ -5,10 +5,17 @@ import ./access
 import ./board { Shot }
 import ./forecast { Forecast }
 import ./lineup { Group, Lineup, Progress }
+import ./shifts { Shift }
 import ./state { State }
 
-export mutation set_here(user: User, edit db: State, id: Text, relative_id: Int, is_here: Bool) {
-  access.change_lineup(edit db, user, id, :direct, family => family.set_here(relative_id, is_here))
+export mutation set_here(
+  user: User,
+  edit db: State,
+  id: Text,
+  relative_id: Int,
+  is_here: Bool,
+) -> Shift {
+  direct(edit db, user, id, family => family.set_here(relative_id, is_here))
 }
 
 // This goes by the saved requests and not by what the screen showed. If one of these people is
@@ -27,8 +34,8 @@ export query forecast_without(user: User, db: State, id: Text, relative_id: Int)
   forecast.without(access.open(db, user, id, :direct).sitting.lineup, relative_id)
 }
 
-export mutation leave_out(user: User, edit db: State, id: Text, seen: Seen<Forecast>) {
-  access.change_lineup(edit db, user, id, :direct, family => {
+export mutation leave_out(user: User, edit db: State, id: Text, seen: Seen<Forecast>) -> Shift {
+  direct(edit db, user, id, family => {
     seen.check_unchanged(
       forecast.without(family, seen.value.relative_id),
       message: "That wasn't saved, because this list has changed. Please check it and try again.",
@@ -37,47 +44,61 @@ export mutation leave_out(user: User, edit db: State, id: Text, seen: Seen<Forec
   })
 }
 
-export mutation count_in(user: User, edit db: State, id: Text, relative_id: Int) {
-  access.change_lineup(edit db, user, id, :direct, family => family.count_in(relative_id))
+export mutation count_in(user: User, edit db: State, id: Text, relative_id: Int) -> Shift {
+  direct(edit db, user, id, family => family.count_in(relative_id))
 }
 
-// Returns the number to pass to `undo_take`.
-export mutation mark_taken(user: User, edit db: State, id: Text, seen: Seen<Shot>) -> Int {
-  access.change_lineup(edit db, user, id, :direct, family => {
+// `number` is the one to pass to `undo_take`.
+pub data Taken { number: Int, shift: Shift }
+
+export mutation mark_taken(user: User, edit db: State, id: Text, seen: Seen<Shot>) -> Taken {
+  (number, shift) = access.shift_lineup(edit db, user, id, :direct, family => {
     people = people_if_unchanged(family, seen)
     family.mark_taken(people)
   })
+
+  Taken { number, shift }
 }
 
-// The page wouldn't count a take from the queue as the photographer's own change to another
-// `Seen<Shot>`, and would stop their next press. So “Up next” decides on a type of its own.
-pub data Spotlit { shot: Shot }
-
-export mutation mark_next_taken(user: User, edit db: State, id: Text, seen: Seen<Spotlit>) -> Int {
-  mark_taken(user, edit db, id, Seen.of(seen.value.shot))
+export mutation undo_take(
+  user: User,
+  edit db: State,
+  id: Text,
+  people: List<Int>,
+  number: Int,
+) -> Shift {
+  direct(edit db, user, id, family => { family.undo_take(Set.of(people), number) })
 }
 
-export mutation undo_take(user: User, edit db: State, id: Text, people: List<Int>, number: Int) {
-  access.change_lineup(edit db, user, id, :direct, family => {
-    family.undo_take(Set.of(people), number)
-  })
-}
-
-export mutation skip(user: User, edit db: State, id: Text, seen: Seen<Shot>) {
-  access.change_lineup(edit db, user, id, :direct, family => {
+export mutation skip(user: User, edit db: State, id: Text, seen: Seen<Shot>) -> Shift {
+  direct(edit db, user, id, family => {
     people = people_if_unchanged(family, seen)
     family.skip(people)
   })
 }
 
-export mutation put_back(user: User, edit db: State, id: Text, people: List<Int>, from: Progress) {
-  access.change_lineup(edit db, user, id, :direct, family => family.put_back(Set.of(people), from))
+export mutation put_back(
+  user: User,
+  edit db: State,
+  id: Text,
+  people: List<Int>,
+  from: Progress,
+) -> Shift {
+  direct(edit db, user, id, family => family.put_back(Set.of(people), from))
 }
 
-export mutation pick(user: User, edit db: State, id: Text, people: List<Int>?) {
-  access.change_lineup(edit db, user, id, :direct, family => {
-    family.pick(people.map(ids => Set.of(ids)))
-  })
+export mutation pick(user: User, edit db: State, id: Text, people: List<Int>?) -> Shift {
+  direct(edit db, user, id, family => { family.pick(people.map(ids => Set.of(ids))) })
+}
+
+// For a call that can change “Up next”, so that its page can tell that from someone else's change.
+fn direct(
+  edit db: State,
+  user: User,
+  id: Str,
+  change: fn(edit Lineup) fails calls.CallError,
+) -> Shift {
+  access.shift_lineup(edit db, user, id, :direct, change).1
 }
 
 // A request that has just joined a shot mustn't be taken or skipped unread.

@@ -26,7 +26,7 @@ pub fn Scene.new() -> Scene {
   scene = Scene { ann, pat: photographer(), id }
   for name in ["Min", "Joon", "Nana"] {
     relative_id = scene.ann.send(Server.relatives.add(scene.id, Profile { name }))
-    scene.pat.send(Server.studio.set_here(scene.id, relative_id, true))
+    _ = scene.pat.send(Server.studio.set_here(scene.id, relative_id, true))
   }
 
   scene.ask_for("The twins", [min_id, joon_id])
@@ -133,9 +133,6 @@ test "a shot isn't taken or skipped from a screen that missed the customer's cha
 
     expect scene.pat.send(Server.studio.mark_taken(scene.id, Seen.of(seen))) fails e
       and e.message == "That shot has changed since you saw it."
-    spotlit = Seen.of(Spotlit { shot: seen })
-    expect scene.pat.send(Server.studio.mark_next_taken(scene.id, spotlit)) fails e
-      and e.message == "That shot has changed since you saw it."
     expect scene.pat.send(Server.studio.skip(scene.id, Seen.of(seen))) fails e
       and e.code == "changed_elsewhere"
   })
@@ -150,7 +147,6 @@ test "a customer can't do the photographer's part, even in her own session" {
       ann.post_call(Server.studio.send_home(id, [nana_id])),
       ann.post_call(Server.studio.call_back(id, nana_id)),
       ann.post_call(Server.studio.mark_taken(id, Seen.of(shot))),
-      ann.post_call(Server.studio.mark_next_taken(id, Seen.of(Spotlit { shot }))),
       ann.post_call(Server.studio.undo_take(id, shot.people, 1)),
       ann.post_call(Server.studio.skip(id, Seen.of(shot))),
       ann.post_call(Server.studio.put_back(id, shot.people, :skipped)),
@@ -172,7 +168,7 @@ test "a take is saved once through crashes and lost replies, and the set is reme
     taking = Server.studio.mark_taken(scene.id, Seen.of(scene.board().shots[0]))
     same_call = scene.pat.with_header("idempotency-key", "first-take")
     _ = simulate(() => same_call.post_call(taking))
-    number = same_call.send(taking)
+    number = same_call.send(taking).number
     kill()
     start([])
     after = scene.board()

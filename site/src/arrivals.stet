@@ -3,6 +3,7 @@ import icons { Icon }
 import text_search
 import ../../src/board { Board, Person }
 import ../../src/studio
+import ./directing
 import ./going_without { GoOnWithoutDialog }
 import ./names { LeavingBadge, household_label, people_with }
 
@@ -36,7 +37,7 @@ view HouseholdArrivals(session: Board, label: Str, members: [Person]) {
   live expected = members.filter(person => person.presence is :expected)
 
   fn tick_all() {
-    for person in @expected { Server.studio.set_here(session.summary.id, person.id, true) }
+    for person in @expected { directing.set_here(session.summary.id, person.id, true) }
   }
 
   <div>
@@ -71,7 +72,7 @@ view ArrivalRow(session: Board, person: Person) {
           type="checkbox"
           aria-label="{@name} is here"
           checked={@is_here}
-          on.change={Server.studio.set_here(@id, person.id, checked)}
+          on.change={directing.set_here(@id, person.id, checked)}
         />
         <Standing person={person}/>
       </label>
@@ -97,7 +98,7 @@ view ArrivalRow(session: Board, person: Person) {
         <button
           class="ghost small"
           aria-label="Count in {@name}"
-          on.click={await Server.studio.count_in(@id, person.id)}
+          on.click={await directing.count_in(@id, person.id)}
         >
           "Count in"
         </button>

@@ -4,6 +4,7 @@ import widgets/dialog
 import ../../src/board { Board, Person }
 import ../../src/forecast { Effect, Forecast }
 import ../../src/studio
+import ./directing
 import ./names { names_of }
 
 pub view GoOnWithoutDialog(session: Board, person: Person, on.close) {
@@ -25,7 +26,7 @@ view Decision(session: Board, name: Str, shown: Forecast, on.close) {
 
   <form
     on.submit={
-      await Server.studio.leave_out(session.summary.id, @decision.seen)
+      await directing.leave_out(session.summary.id, @decision.seen)
       await on.close()
     }
   >

@@ -5,7 +5,6 @@ import widgets/menus
 import widgets/tabs
 import ../../src/board { Board, Shot, ShotRequest }
 import ../../src/steps { Step }
-import ../../src/studio
 import ./directing
 import ./names { Absences, absence, names_of, shot_of, title_of }
 
@@ -98,19 +97,17 @@ view ShotMenu(session: Board, shot: Shot, step: Step) {
     view label() { <Icon name={icons.ellipsis}/> }
     if step.missing.is_empty() {
       if @is_next and session.up_next?.reason == :picked {
-        <menus.MenuItem on.click={Server.studio.pick(@id, none)}>
+        <menus.MenuItem on.click={directing.pick(@id, none)}>
           "Go back to the suggestion"
         </menus.MenuItem>
       } else {
-        <menus.MenuItem on.click={Server.studio.pick(@id, copy step.people)}>
+        <menus.MenuItem on.click={directing.pick(@id, copy step.people)}>
           if @is_next { "Keep this next, whoever arrives" } else { "Take this next" }
         </menus.MenuItem>
       }
       <menus.MenuItem on.click={mark_taken()}>"Already taken"</menus.MenuItem>
     }
-    <menus.MenuItem on.click={Server.studio.skip(@id, @decision.seen)}>
-      "Skip this shot"
-    </menus.MenuItem>
+    <menus.MenuItem on.click={directing.skip(@id, @decision.seen)}>"Skip this shot"</menus.MenuItem>
   </menus.Menu>
 }
 
@@ -128,7 +125,7 @@ view SettledRow(session: Board, shot: Shot) {
       <button
         class="small"
         aria-label="{@verb} {title_of(shot)}"
-        on.click={await Server.studio.put_back(session.summary.id, shot.people, shot.progress)}
+        on.click={await directing.put_back(session.summary.id, shot.people, shot.progress)}
       >
         {@verb}
       </button>
@@ -147,7 +144,7 @@ view EarlierRetakes(session: Board, shot: Shot) {
     <p>
       <button
         class="link small"
-        on.click={await Server.studio.put_back(session.summary.id, shot.people, request.progress)}
+        on.click={await directing.put_back(session.summary.id, shot.people, request.progress)}
       >
         "Retake “{request.title}” with {names_of(session, counted_in)}"
       </button>

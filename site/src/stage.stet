@@ -1,20 +1,45 @@
 // The next shot, and who moves for it, in type that can be read at arm's length.
-import calls
+import calls { Seen }
 import icons { Icon }
 import locale
 import ../../src/board { Board, Shot }
 import ../../src/steps { Reason, UpNext }
-import ../../src/studio { Spotlit }
 import ./directing
 import ./names { Absences, NameTags, names_of, people_with, shot_of, title_of }
-import ./own_ticks { watching_ticks }
-
-// Stands for the next shot while there's none.
-const no_shot = Shot { people: [], requests: [], progress: :skipped }
+import ./stops
 
 pub view Stage(session: Board) {
   live summary = session.summary
-  live ticks = watching_ticks(session)
+  var stopped_count = 0
+
+  task watch {
+    restart on session.up_next_version
+
+    stops.note_drawn(session)
+  }
+
+  // A new button takes the place of the one that was stopped, so that the rest of a double tap or a
+  // second Enter doesn't go through unread.
+  action renew_shutter() {
+    restart if running
+
+    @stopped_count += 1
+    await sleep(500ms)
+    Window.focus("shutter")
+  }
+
+  fn mark_taken(shot: Shot) {
+    if stops.is_due(session) {
+      stops.answer(session)
+      renew_shutter()
+      fail calls.invalid(
+        "That wasn't saved, because “Up next” has changed. Please check it and try again."
+      )
+    }
+
+    id = @summary.id
+    await stops.pressing(id, () => await directing.mark_taken(id, Seen.of(shot)))
+  }
 
   <section class="stage dark" aria-label="Next shot">
     <header class="row">
@@ -28,37 +53,21 @@ pub view Stage(session: Board) {
         ></progress>
       }
     </header>
-    // A stopped press starts this afresh, so that it answers for other people's changes too.
-    <Spotlight key={@ticks.stopped_count} session={session} ticks={@ticks}/>
+    if session.up_next is some(up_next) {
+      // The key keeps the second half of a double tap from marking the following shot too.
+      <NextShot
+        key={(up_next.step.people, @stopped_count)}
+        session={session}
+        up_next={up_next}
+        on.shoot={await mark_taken(value)}
+      />
+    } else {
+      <Idle session={session}/>
+    }
   </section>
 }
 
-view Spotlight(session: Board, ticks: watching_ticks) {
-  live shot = session.up_next.map(it => shot_of(session, it.step)) else no_shot
-
-  // Someone else may change what's next while the photographer is looking through the camera. This
-  // outlasts each shot's view, so that it stops the press that was meant for the earlier shot.
-  live decision = calls.deciding_on(Spotlit { shot: @shot })
-
-  fn mark_taken() {
-    ticks.check_undisturbed()
-    await directing.mark_next_taken(session.summary.id, @decision.seen)
-  }
-
-  if session.up_next is some(up_next) {
-    // The key keeps the second half of a double tap from marking the following shot too.
-    <NextShot
-      key={up_next.step.people}
-      session={session}
-      up_next={up_next}
-      on.shoot={await mark_taken()}
-    />
-  } else {
-    <Idle session={session}/>
-  }
-}
-
-view NextShot(session: Board, up_next: UpNext, on.shoot) {
+view NextShot(session: Board, up_next: UpNext, on.shoot: Shot) {
   live step = up_next.step
   live shot = shot_of(session, @step)
 
@@ -100,7 +109,7 @@ view NextShot(session: Board, up_next: UpNext, on.shoot) {
       <p class="last-shot">"Last shot for {names_of(session, @step.finished)}"</p>
     }
     if session.may_direct {
-      <button class="shutter end" on.click={await on.shoot()}>
+      <button id="shutter" class="shutter end" on.click={await on.shoot(@shot)}>
         <Icon name={icons.camera}/>"Mark as taken"
       </button>
     }
