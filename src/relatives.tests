@@ -359,3 +359,52 @@ test "a box that's left ticked isn't unsaved work, so Escape closes the dialog" 
     expect tab.count(css("dialog")) == 0
   })
 }
+
+// ## Typing during a save
+
+const household_field = "Household (optional)"
+const note_field = "Note for the photographer (optional)"
+
+// Types as a person does, into whichever field has the focus.
+fn type_on(tab: BrowserTab, text: Str) {
+  for letter in text.chars { tab.press("{letter}") }
+}
+
+test "typing the next name during a save leaves the household as it was last set" with test_tabs {
+  set_time_limit(2m)
+  (has_sam, is_ticked) = (each(true, false), each(true, false))
+  play(() => {
+    pat = photographer()
+    id = sample_for(pat)
+    tab = pat.open_tab("/sessions/{id}")
+    begin_listing(tab, if has_sam { "The Parks" } else { "The Okafors" })
+    if is_ticked { tab.click(box) }
+    if has_sam {
+      add_by_form(tab, "Sam")
+      tab.type(household_field, "The Okafors")
+    }
+
+    tab.type(note_field, "Naps")
+    tab.type("Name", "Kai")
+    tab.set_network(:late_request(1s))
+    tab.press("enter")
+    type_on(tab, "Lia")
+    wait(5s)
+    expect message(tab).starts_with("Added Kai")
+    tab.press("enter")
+    wait(5s)
+    expect message(tab)
+      == if is_ticked {
+        "Added Lia to the list, and to “The whole family” and “The Okafors”."
+      } else {
+        "Added Lia."
+      }
+
+    listed = pat.send(Server.board.get(id)).people.values()
+    expect listed[listed.size - 2..].map(it => it.profile) == [
+      Profile { name: "Kai", household: "The Okafors", note: "Naps" },
+      Profile { name: "Lia", household: "The Okafors" },
+    ]
+    expect row_says(tab, "Lia") == if is_ticked { "2 shots" } else { "Not in any shot yet" }
+  })
+}
