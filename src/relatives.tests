@@ -1,5 +1,6 @@
 import tasks
 import test_tabs { BrowserTab, css }
+import time
 import unicode
 import server/scenarios { wait }
 import ./account { joined }
@@ -406,5 +407,73 @@ test "typing the next name during a save leaves the household as it was last set
       Profile { name: "Lia", household: "The Okafors" },
     ]
     expect row_says(tab, "Lia") == if is_ticked { "2 shots" } else { "Not in any shot yet" }
+  })
+}
+
+table Home | text: Str {
+  lees     | "The Lees"
+  wus      | "The Wus"
+  blank    | ""
+}
+
+// A save is a second late, and only a `pause` waits for it.
+type Entry = household(Home) | toggle_box | note | leaving_time | name | send | pause
+
+test "whatever is entered during saves, each relative is listed as the form was last filled in" (
+  entries: [Entry; 12],
+) with test_tabs {
+  set_time_limit(5m)
+  play(() => {
+    scene = lees_and_wus()
+    scene.ask_for("The Lees", [ada_id, ben_id])
+    scene.ask_for("The Wus", [cy_id])
+    tab = scene.ann.open_tab("/sessions/{scene.id}")
+    begin_listing(tab, "The Lees")
+    var entered = Profile { name: "Cousin 1", household: "The Lees" }
+    var is_named = false, is_ticked = false, sent = List<(Profile, Bool)>()
+    for entry in [Entry.send] + entries[..] + [Entry.pause, :send, :pause] {
+      has_box = not entered.household.is_empty()
+      if entry is :name | :send and not is_named {
+        tab.type("Name", entered.name)
+        is_named = true
+      }
+
+      match entry {
+        :household(home) => {
+          tab.type(household_field, home.text)
+          entered.household = home.text
+        }
+        :toggle_box => if has_box {
+          tab.press_in(box, "space")
+          is_ticked = not is_ticked
+        }
+        :note => {
+          entered.note = "For {entered.name}"
+          tab.type(note_field, entered.note)
+        }
+        :leaving_time => {
+          tab.type("Must leave by (optional)", "10:30")
+          entered.leaves_at = time.TimeOfDay.parse("10:30")
+        }
+        :name => {}
+        :send => {
+          tab.set_network(:late_request(1s), optional: true)
+          tab.press_in("Name", "enter")
+          sent.push((entered, has_box and is_ticked))
+          entered = Profile { name: "Cousin {sent.size + 1}", household: entered.household }
+          is_named = false
+        }
+        :pause => wait(20s)
+      }
+    }
+
+    listed = scene.board().people.values()[3..]
+    expect listed.map(it => it.profile) == sent.map(it => it.0)
+
+    // A household's request gains nobody more once someone has been listed without the tick.
+    for i, (profile, was_ticked) in sent {
+      is_whole = sent[..i].all(it => it.1 or it.0.household != profile.household)
+      expect listed[i].shot_count == if was_ticked and is_whole { 1 } else { 0 }
+    }
   })
 }
