@@ -28,7 +28,8 @@ At the studio:
 - Everyone on the set is here, and nobody is told to step out of a shot that they're in.
 - A request names at least one person, and only people who are on the list.
 
-Adding a new relative to their household's photographs:
+Listing a relative, and adding them to their household's photographs:
+- A relative is listed in the household that was last entered.
 - They're put only in requests that asked for all the rest of their household, and the message names exactly those that they were put in.
 - Nobody else is added to a request or taken off one.
 - If listing them is refused, nothing changes.
@@ -71,6 +72,7 @@ Going on without someone:
 - A shot's Retake is for its latest take. If an earlier take of it lacks someone who has been counted in, that picture has a Retake of its own.
 
 Listing someone late:
+- “Who's coming?” is ready for the next relative as soon as one is sent. A save that succeeds leaves the household, the tick box and whatever has been entered since as they are. Someone who is refused goes back in the form, unless something has been entered since. The refusal then names them, and stays until the dialog is closed.
 - “Who's coming?” shows “Add them to their household's photographs” while the household that's entered has someone in it. A blank one is no household. The box is unticked when the dialog opens, stays as it was set while more people are listed, and counts only while it's shown.
 - With it ticked, the new relative is put in each request that isn't marked as taken and asks for everyone else in that household, even if that's one person, or some of them are left out. This goes by the lists as they're saved, so if the household has nobody else by then, there's no such request.
 - Each of those requests keeps its title and its place, and changes as if they'd been ticked in it by an edit. So one that was skipped or set aside is wanted, and one that was waiting for a retake has no picture. But a skipped one stays skipped if it names someone who was sent home.

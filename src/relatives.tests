@@ -410,6 +410,102 @@ test "typing the next name during a save leaves the household as it was last set
   })
 }
 
+// Sends them a second late, to the sample's Parks.
+fn send_slowly(name: Str) -> BrowserTab {
+  tab = sample_plan()
+  begin_listing(tab, "The Parks")
+  tab.type(note_field, "Naps")
+  tab.type("Name", name)
+  tab.set_network(:late_request(1s))
+  tab.press("enter")
+  tab
+}
+
+fn fields(tab: BrowserTab) -> List<Text> {
+  ["Name", household_field, note_field].map(label => tab.value(label))
+}
+
+fn refusals(tab: BrowserTab) -> List<Text> { tab.texts(css("[role=alert]")) }
+
+const name_is_taken =
+  "Someone on the list has that name. Add an initial or a nickname to tell them apart."
+
+test "a relative who is refused goes back in the form" with test_tabs {
+  play(() => {
+    tab = send_slowly("Zuri")
+    expect fields(tab) == ["", "The Parks", ""] and tab.is_visible("Saving…")
+    wait(5s)
+    expect fields(tab) == ["Zuri", "The Parks", "Naps"] and refusals(tab) == [name_is_taken]
+    add_by_form(tab, "Little Zuri")
+    expect refusals(tab).is_empty() and row_says(tab, "Little Zuri") == "Not in any shot yet · Naps"
+  })
+}
+
+test "a refusal doesn't overwrite the next relative, but stays in sight and says whom it's for"
+    with test_tabs {
+  is_sent_at_once = each(false, true)
+  play(() => {
+    tab = send_slowly("Zuri")
+    tab.type(household_field, "The Okafors")
+    tab.type("Name", "Lia")
+    if not is_sent_at_once { wait(5s) }
+    tab.press("enter")
+    wait(5s)
+    expect fields(tab) == ["", "The Okafors", ""] and message(tab) == "Added Lia."
+    expect refusals(tab) == ["Zuri: {name_is_taken}"]
+  })
+}
+
+test "a refusal is shown even if the dialog has been closed" with test_tabs {
+  play(() => {
+    tab = send_slowly("Zuri")
+    tab.click("Close")
+    wait(5s)
+    expect tab.screen().contains(name_is_taken)
+  })
+}
+
+test "two relatives who are answered together are both announced" with test_tabs {
+  play(() => {
+    tab = send_slowly("Kai")
+    type_on(tab, "Lia")
+    tab.press("enter")
+    wait(5s)
+    expect message(tab) == "Added Kai. Added Lia."
+  })
+}
+
+test "a double press lists someone once, and Escape asks only about what's unsent" with test_tabs {
+  play(() => {
+    tab = sample_plan()
+    begin_listing(tab, "The Parks")
+    tab.type("Name", "Kai")
+    if each(false, true) {
+      tab.double_click("Add to the list")
+    } else {
+      for _ in 0..2 { tab.press("enter") }
+    }
+
+    wait(1s)
+    expect message(tab) == "Added Kai." and refusals(tab).is_empty()
+    tab.press("enter")
+    expect tab.texts(css(".field-error")) == ["Enter a name of up to 40 characters."]
+    tab.type("Name", "Lia")
+    tab.press("escape")
+    expect tab.is_visible("Discard what you've entered?")
+  })
+}
+
+test "a reload after a save doesn't offer its typing as unsaved" with test_tabs {
+  play(() => {
+    tab = send_slowly("Kai")
+    wait(5s)
+    tab.reload()
+    wait(1s)
+    expect tab.texts(css("#notices")).is_empty()
+  })
+}
+
 table Home | text: Str {
   lees     | "The Lees"
   wus      | "The Wus"

@@ -5,14 +5,15 @@ import widgets/dialog
 // The form has to have this id. Only one such dialog is open at a time.
 pub const form_id = "dialog-form"
 
-// Escape or a tap beside the dialog is often a slip, so those ask before they lose anything.
-pub view FormDialog(on.close, children: view(), ...dialog) {
-  live has_changes = form_state.is_dirty(form_id)
+// Escape or a tap beside the dialog is often a slip, so those ask before they lose anything. A form
+// that clears itself without a reset has to say whether it `has_changes`.
+pub view FormDialog(on.close, has_changes: Bool? = none, children: view(), ...dialog) {
+  live is_dirty = has_changes else form_state.is_dirty(form_id)
 
   action dismiss() {
     skip if running
 
-    if @has_changes {
+    if @is_dirty {
       is_sure = await dialog.confirm(
         "Discard what you've entered?",
         accept: "Discard",
