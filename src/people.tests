@@ -1,6 +1,6 @@
 import tasks
 import test_tabs { css, open_tab }
-import server/scenarios { TestClient, anonymous, checkpoint, stored_rows }
+import server/scenarios { TestClient, anonymous, checkpoint, kill, start, stored_rows }
 import ./account { joined, mailed_code, signed_in }
 import ./main { play }
 import ./people
@@ -138,5 +138,41 @@ test "if an invitation is withdrawn just as it's accepted, exactly one of the tw
       expect emails(admin).has("ann@example.com") == was_accepted
       expect (signing_in.status() == 200) == was_accepted
     })
+  })
+}
+
+// ## When an admin is disabled or demoted
+
+// Returns their link's code.
+fn invite_by(sender: TestClient, name: Str, role: Role) -> Text {
+  since = checkpoint()
+  sender.send(Server.people.invite(name, "{name}@example.com", role))
+  mailed_code(name, since)
+}
+
+fn accepts(code: Text) -> Bool {
+  anonymous().post_call(Server.reset.set_password(code, "a-password")).status() == 200
+}
+
+test "an admin's invitations to the staff end when he's disabled or demoted"
+    with scenarios, test_tabs {
+  button = each("Disable bo@example.com", "Make bo@example.com photographer")
+  play(() => {
+    ((bo, bo_id), admin) = (invited("bo", :admin), signed_in("admin"))
+    (cal, di) = (invite_by(bo, "cal", :admin), invite_by(bo, "di", :photographer))
+    ed = invite_by(bo, "ed", :customer)
+    expect accepts(invite_by(bo, "flo", :photographer))
+    gus = invite_by(admin, "gus", :admin)
+    kill()
+    start([])
+    office = admin.open_tab("/people")
+    office.click(button)
+    expect office.count(css(".list li")) == 5 and stored_rows("names").size == 5
+    expect emails(admin) == ["admin", "bo", "ed", "flo", "gus"].map(name => "{name}@example.com")
+
+    admin.send(Server.people.set_disabled(bo_id, false))
+    expect not accepts(cal) and not accepts(di) and accepts(ed) and accepts(gus)
+    flo = signed_in("flo")
+    expect flo.send(Server.account.is_staff()) and not flo.send(Server.account.is_admin())
   })
 }
