@@ -176,3 +176,122 @@ test "an admin's invitations to the staff end when he's disabled or demoted"
     expect flo.send(Server.account.is_staff()) and not flo.send(Server.account.is_admin())
   })
 }
+
+// Two members of the staff send invitations to three guests, and the first admin does the rest.
+type SenderNumber = Int where 0 <= it <= 1
+type GuestNumber = Int where 0 <= it <= 2
+
+type OfficeStep =
+  | invite(SenderNumber, GuestNumber, Role)
+  | accept(GuestNumber)
+  | withdraw(GuestNumber)
+  | give_guest_role(GuestNumber, Role)
+  | give_sender_role(SenderNumber, Role)
+  | disable(SenderNumber)
+  | enable(SenderNumber)
+
+data Sender { name: Text, id: Text, role: Role = :admin, is_disabled: Bool = false }
+
+// `role` is none while they have no account.
+data Guest {
+  name: Text,
+  role: Role? = none,
+  sender: Int = 0,
+  has_accepted: Bool = false,
+  code: Text = "",
+}
+
+fn end_invitations(edit guests: List<Guest>, sender: Int) {
+  for edit guest in guests {
+    if guest.sender == sender and not guest.has_accepted and guest.role != :customer {
+      guest.role = none
+    }
+  }
+}
+
+test "whoever invites, promotes or disables whom, just the invitations that should stand do" (
+  steps: [OfficeStep; 16],
+) with scenarios {
+  set_time_limit(2m)
+  play(() => {
+    admin = signed_in("admin")
+    var senders = ["bo", "cy"].map(name => Sender { name, id: invited(name, :admin).1 })
+    var guests = ["di", "ed", "flo"].map(name => Guest { name })
+    opening: List<OfficeStep> = [:invite(0, 0, :admin), :invite(0, 1, :customer)]
+    for step in opening + steps[..] {
+      match step {
+        :invite(by, to, role) => {
+          edit guest = guests[to]
+          is_for_customer = role is :customer and guest.role is none | some(:customer)
+          may_invite =
+            senders[by].role is :admin or (senders[by].role is :photographer and is_for_customer)
+          if senders[by].is_disabled or not may_invite or guest.has_accepted { continue }
+          guest.code = invite_by(signed_in(senders[by].name), guest.name, role)
+          (guest.role, guest.sender) = (role, by)
+        }
+        :accept(at) => if not guests[at].code.is_empty() and not guests[at].has_accepted {
+          guests[at].has_accepted = accepts(guests[at].code)
+          expect guests[at].has_accepted == (guests[at].role is not none)
+        }
+        :withdraw(at) => if guests[at].role is not none and not guests[at].has_accepted {
+          admin.send(Server.people.withdraw(id_of(admin, guests[at].name)))
+          guests[at].role = none
+        }
+        :give_guest_role(at, role) => if guests[at].role is not none {
+          admin.send(Server.people.set_role(id_of(admin, guests[at].name), role))
+          guests[at].role = role
+        }
+        :give_sender_role(at, role) => {
+          admin.send(Server.people.set_role(senders[at].id, role))
+          if senders[at].role is :admin and role is not :admin { end_invitations(edit guests, at) }
+          senders[at].role = role
+        }
+        :disable(at) | :enable(at) => {
+          senders[at].is_disabled = step is :disable(_)
+          admin.send(Server.people.set_disabled(senders[at].id, senders[at].is_disabled))
+          if senders[at].role is :admin and step is :disable(_) { end_invitations(edit guests, at) }
+        }
+      }
+
+      everyone = admin.send(Server.people.list())
+      for guest in guests {
+        expect everyone.first_where(it => it.name == guest.name)?.role == guest.role
+      }
+    }
+  })
+}
+
+test "if an admin is disabled just as he sends an invitation, it doesn't stand" with scenarios {
+  play(() => {
+    ((bo, bo_id), admin) = (invited("bo", :admin), signed_in("admin"))
+    ending =
+      each(Server.people.set_disabled(bo_id, true), Server.people.set_role(bo_id, :photographer))
+    simulate(only: [], () => {
+      replies = tasks.map_index(2, i => if i == 0 {
+        bo.post_call(Server.people.invite("cal", "cal@example.com", :admin))
+      } else {
+        admin.post_call(ending)
+      })
+
+      expect replies[1].status() == 200 and emails(admin) == ["admin@example.com", "bo@example.com"]
+    })
+  })
+}
+
+test "if an admin is disabled just as his invitation is accepted, it's either used or ended"
+    with scenarios {
+  play(() => {
+    ((bo, bo_id), admin) = (invited("bo", :admin), signed_in("admin"))
+    code = invite_by(bo, "cal", :admin)
+    simulate(only: [], () => {
+      replies = tasks.map_index(2, i => if i == 0 {
+        anonymous().post_call(Server.reset.set_password(code, "a-password"))
+      } else {
+        admin.post_call(Server.people.set_disabled(bo_id, true))
+      })
+
+      expect replies[1].status() == 200
+      expect emails(admin).has("cal@example.com") == (replies[0].status() == 200)
+    })
+  })
+}
