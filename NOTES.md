@@ -10,6 +10,7 @@ Who may see and do what:
 - A customer sees only her own sessions. She lists relatives and requests photographs, before the session and during it.
 - There's one studio. A photographer sees every session, and can change its lists too. Only a photographer ticks people off, picks, takes or skips a shot, sends anyone home, leaves anyone out or counts them in.
 - An admin is a photographer who also gives out roles.
+- Disabling or demoting an admin withdraws each invitation that they sent, that nobody has accepted, and that's by then for a photographer or an admin. An invitation belongs to whoever sent it last.
 - A session never changes hands. Only its customer or an admin can delete it.
 
 At the studio:

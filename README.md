@@ -4,7 +4,7 @@ A guide for a large family's portrait session. The customer lists her relatives 
 
     ADMIN_EMAIL=you@example.com ADMIN_PASSWORD=… stet run --watch
 
-Open http://127.0.0.1:8081, sign in as that admin, and press **Try a sample** for a family to practice on. Anyone who joins is a customer, and `stet run` prints the code that it would mail them. Admins make people photographers on the People screen, and can demote or disable each other. Running and testing need Node 22.15 or later.
+Open http://127.0.0.1:8081, sign in as that admin, and press **Try a sample** for a family to practice on. Anyone who joins is a customer, and `stet run` prints the code that it would mail them. Admins make people photographers on the People screen, and can demote or disable each other, which withdraws that admin's open invitations to photographers and admins. Running and testing need Node 22.15 or later.
 
 [NOTES.md](NOTES.md) has the rules, and what was decided where the brief is silent.
 
@@ -14,6 +14,7 @@ Open http://127.0.0.1:8081, sign in as that admin, and press **Try a sample** fo
 - **The photographer's own changes on “Plan” needn't cause a stop,** so don't count on one. Today, one that changes “Up next” does.
 - **A session can't run past midnight.** A time to leave is on the session's own day, so 00:15 ranks before 23:45.
 - **One account can take about 150 MB of the server's memory,** with 50 of the largest sessions. There's no quota, and old sessions stay until they're deleted.
+- **An invitation that was sent before the app recorded senders stays** when its admin is disabled or demoted. Delete it on the People screen, or send it again, which makes it yours.
 - **Anyone may join.** To make joining by invitation only, set `anyone_may_join` to `false` in share/joining.stet, and build and deploy again. Photographers and admins then invite people from the People screen.
 
 ## What's proved

@@ -1,6 +1,6 @@
 import tasks
 import test_tabs { css, open_tab }
-import server/scenarios { TestClient, anonymous, checkpoint, kill, start, stored_rows }
+import server/scenarios { TestClient, anonymous, checkpoint, kill, start, stored_rows, wait }
 import ./account { joined, mailed_code, signed_in }
 import ./main { play }
 import ./people
@@ -174,6 +174,30 @@ test "an admin's invitations to the staff end when he's disabled or demoted"
     expect not accepts(cal) and not accepts(di) and accepts(ed) and accepts(gus)
     flo = signed_in("flo")
     expect flo.send(Server.account.is_staff()) and not flo.send(Server.account.is_admin())
+  })
+}
+
+test "an admin who is refused when he disables or demotes himself keeps his invitations"
+    with scenarios {
+  play(() => {
+    (bo, bo_id) = invited("bo", :admin)
+    code = invite_by(bo, "cal", :admin)
+    ending = each(Server.people.set_disabled(bo_id, true), Server.people.set_role(bo_id, :customer))
+    expect bo.send(ending) fails e and e.kind is :forbidden
+    expect accepts(code)
+  })
+}
+
+test "an invitation that has been ended can't be revived by “Forgot your password”" with scenarios {
+  play(() => {
+    ((bo, bo_id), admin) = (invited("bo", :admin), signed_in("admin"))
+    _ = invite_by(bo, "cal", :admin)
+    wait(11m)  // No second link is mailed within ten minutes.
+    since = checkpoint()
+    anonymous().send(Server.reset.send_link("cal@example.com"))
+    code = mailed_code("cal", since)
+    admin.send(Server.people.set_disabled(bo_id, true))
+    expect not accepts(code) and not joined("cal").send(Server.account.is_staff())
   })
 }
 

@@ -30,6 +30,9 @@ pub type State {
   // By user id. Show these to others, and not email addresses.
   pub names: store.Table<Text, UserName> = store.Table(),
 
+  // By user id, the id of whoever last invited them. Earlier releases didn't save that.
+  pub inviters: store.Table<Text, Text> = store.Table(),
+
   // By id. Each belongs to the customer who booked it.
   pub sittings: store.Table<Text, Private<Sitting>, store.InMemory, SittingIndexes> = store.Table(),
 }
@@ -57,7 +60,7 @@ pub State is saved_state.Stored {
   // This runs after every change, whichever mutation, job or sign-up made it. If a rule is broken,
   // nothing is saved.
   fn rules(before: State, after: State, edit tx: saved_state.Tx) {
-    State { names, sittings } = after
+    State { names, inviters, sittings } = after
 
     only_own_name = names.all_changes(before.names, (member_id, _, _) => member_id == tx.user_id)
     tx.guard_rule(
@@ -66,6 +69,12 @@ pub State is saved_state.Stored {
     )
 
     is_photographer = tx.role >= Role.photographer.rank()
+    only_own_invitations = inviters.all_changes(before.inviters, (_, _, inviter) => {
+      is_photographer and (inviter is none or inviter == tx.user_id)
+    })
+
+    tx.guard_rule("staff send invitations only as themselves", only_own_invitations)
+
     only_own = sittings.all_old_rows(before.sittings, stored => stored.owner == tx.user_id)
     tx.guard_rule("a customer changes only her own sessions", only_own or is_photographer)
 

@@ -38,6 +38,13 @@ test "only staff can set someone else's name" {
   expect is_allowed("bo", Role.photographer.rank(), current => current.names.put("ann", "Ann"))
 }
 
+test "staff send invitations only as themselves" {
+  staff = Role.photographer.rank()
+  expect is_allowed("pat", staff, current => current.inviters.put("cal", "pat"))
+  expect not is_allowed("pat", staff, current => current.inviters.put("cal", "bo"))
+  expect not is_allowed("ann", current => current.inviters.put("cal", "ann"))
+}
+
 test "a customer changes only her own sessions" {
   renamed = sitting_of("ann", "Renamed")
   expect is_allowed("ann", current => current.sittings.put("1", renamed))
