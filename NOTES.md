@@ -54,6 +54,7 @@ Listing a relative, and adding them to their household's photographs:
 - A relative who is renamed keeps their tick.
 - A request that's marked as taken can't be changed or removed, and nor can anyone that it names be removed, even if they're missing from its picture.
 - Removing a relative takes them out of their requests, and removes any request that was for them alone. Each skipped request that named them is wanted again for those who remain, unless one of those has been sent home or a picture of just them is marked as taken. The removal goes through either way. Someone who is ticked off as here can't be removed.
+- A session's three screens fit a width of 390 pixels, with any text that the limits allow.
 - Escape or a tap beside a dialog asks before it discards what was entered. Cancel and Close don't ask.
 - A session can't be booked for, or moved to, a day that has passed. One whose day has passed still works.
 - An invitation can be withdrawn until it's accepted, which ends its link. A photographer can invite, withdraw or disable only a customer.

@@ -8,9 +8,13 @@
 }
 
 h1, h2, h3 { overflow-wrap: anywhere }
+
+/* On a session's screens, a name, a title or a note may have no spaces, and mustn't widen what it's in. */
+body:has(.session-nav), .toast { overflow-wrap: anywhere }
+
 main > form.card { max-width: 30rem }
 form footer [role=status] { order: -1; flex: 1 }
-form footer [role=status].long { flex-basis: 100%; max-height: 9rem; overflow-y: auto; overflow-wrap: anywhere }
+form footer [role=status].long { flex-basis: 100%; max-height: 9rem; overflow-y: auto }
 
 /* These are spaced by their grids, so they don't need the margins that the look gives to prose. */
 :is(.stage, .cues > div, .free-to-go, .shot-card, .request-line, .session-card, .session-group) > * { margin-block: 0 }
@@ -21,7 +25,7 @@ form footer [role=status].long { flex-basis: 100%; max-height: 9rem; overflow-y:
 .count { color: var(--muted-foreground); font: 400 0.9rem var(--font-sans) }
 .eyebrow { color: var(--muted-foreground); font: 600 0.75rem var(--font-sans); letter-spacing: 0.07em; text-transform: uppercase }
 .title-line { display: flex; flex-wrap: wrap; align-items: center; gap: 0.15rem 0.5rem }
-.grow { flex: 1; min-width: 0; overflow-wrap: anywhere }
+.grow { flex: 1; min-width: 0 }
 
 /* A list whose rows never wrap, so that their buttons line up. */
 .rows { list-style: none; margin: 0; padding: 0 }
@@ -42,10 +46,10 @@ form footer [role=status].long { flex-basis: 100%; max-height: 9rem; overflow-y:
 
 /* Names */
 .tags { display: flex; flex-wrap: wrap; gap: 0.35em; list-style: none; margin: 0; padding: 0; font-size: 0.875rem }
-.tags li { display: flex; align-items: center; gap: 0.3em; margin: 0; padding: 0.15em 0.7em; border-radius: 1em; background: var(--secondary); overflow-wrap: anywhere }
+.tags li { display: flex; align-items: center; gap: 0.3em; margin: 0; padding: 0.15em 0.7em; border-radius: 1em; background: var(--secondary) }
 .tags svg { width: 0.95em; height: 0.95em; color: var(--warning) }
 
-.absence { margin: 0; color: var(--warning); font-size: 0.875rem; overflow-wrap: anywhere }
+.absence { margin: 0; color: var(--warning); font-size: 0.875rem }
 .request-line .badge { max-width: 50%; white-space: normal }
 .request-line + .absence { margin-top: -0.5rem }
 
