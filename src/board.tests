@@ -1023,6 +1023,57 @@ test "a picture can be retaken with a latecomer, though its shot has been asked 
   })
 }
 
+// Asks for these people, takes it without those who aren't here, counts them in and presses Retake.
+fn retake_with_latecomers(scene: Scene, people: List<Int>, latecomers: [Str]) -> BrowserTab {
+  scene.ask_for("First", people)
+  pat = studio_tab(scene.pat, scene.id)
+  for name in latecomers { go_on_without(pat, name) }
+  pat.click("Mark as taken")
+  for name in latecomers { pat.click("Count in {name}") }
+  for button in [pile(2), "Retake First", pile(1)] { pat.click(button) }
+  pat
+}
+
+fn tick_in_first(scene: Scene, names: [Str]) {
+  ann = scene.ann.open_tab("/sessions/{scene.id}")
+  ann.click("Edit First")
+  for name in names { ann.click(name) }
+  ann.click("Save")
+  wait(5s)
+}
+
+fn skip_first(scene: Scene, pat: BrowserTab) {
+  expect scene.board().shots[0].progress is :wanted
+  choose(pat, "First", "Skip this shot")
+}
+
+test "a retake keeps its picture when the latecomer is taken off it, or off the list" {
+  is_removed = each(false, true)
+  play(() => {
+    scene = four_relatives(here: [ada_id])
+    pat = retake_with_latecomers(scene, [ada_id, dee_id], ["Dee"])
+    if is_removed { remove_dee(scene) } else { tick_in_first(scene, ["Dee"]) }
+    skip_first(scene, pat)
+    expect plan_lines(scene) == "First | Taken" and pat.is_visible("1 of 1 taken")
+  })
+}
+
+test "a retake keeps its picture unless it gains someone, or loses someone who is in that" {
+  (boxes, expected) = each<(List<Str>, Str)>(
+    (["Dee"], "First | Taken without Eve"),
+    (["Ben"], "First | Skipped"),
+    (["Dee", "Cy"], "First | Skipped"),
+  )
+  play(() => {
+    scene = four_relatives(here: [ada_id, ben_id])
+    eve_id = scene.ann.send(Server.relatives.add(scene.id, Profile { name: "Eve" }))
+    pat = retake_with_latecomers(scene, [ada_id, ben_id, dee_id, eve_id], ["Dee", "Eve"])
+    tick_in_first(scene, boxes)
+    skip_first(scene, pat)
+    expect plan_lines(scene) == expected
+  })
+}
+
 // ## Listing someone late
 
 fn list_kai(scene: Scene) -> Text {
