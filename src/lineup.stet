@@ -148,12 +148,11 @@ pub type Lineup {
       }
     }
   }
-  // A request keeps its earlier picture, with the same people in it, while it asks for the same
-  // people or its shot has the same people. Otherwise it has none. Only a retake gives it another.
+  // A request keeps its earlier picture, with the same people in it, until it gains someone or loses
+  // someone who is in that picture. It then has none. Only a retake gives it another.
   claim every method except [put_back, want_again] {
     every id, now in @requests {
-      if (old @requests).get(id) is some(was)
-          and (was.people == now.people or asks_alike(was, now)) {
+      if (old @requests).get(id) is some(was) and suits_picture(was, now) {
         keeps_picture(was, now)
       } else {
         now.earlier_take is none
@@ -236,6 +235,11 @@ spec fn asks_alike(was: Request, now: Request) -> Bool {
 // Says that they're in the picture of its earlier take.
 spec fn Request.was_pictured(self, id: Int) -> Bool {
   @people.has(id) and not @earlier_without.has(id)
+}
+
+// Says that it asks for nobody new, and still for everyone who is in its earlier picture.
+spec fn suits_picture(was: Request, now: Request) -> Bool {
+  every id: Int { if now.names(id) { was.names(id) } else { not was.was_pictured(id) } }
 }
 
 spec fn keeps_picture(was: Request, now: Request) -> Bool {

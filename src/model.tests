@@ -61,6 +61,8 @@ data Picture { number: Int, members: u8 }
 // undone. `progress` stays wanted or skipped while it's set aside.
 data Wish { id: Int, members: u8, progress: Progress = :wanted, pictures: List<Picture> = [] }
 
+fn Wish.pictured(self) -> u8 { @pictures.last()?.members else 0 }
+
 type Event = took(number: Int, members: u8) | left(id: Int)
 
 data Model {
@@ -248,6 +250,7 @@ type ShotStep =
   | retake
   | call_off_retake
   | shoot_without(Id)
+  | trim_retake(latecomer: Id, dropped: Id, is_removed: Bool)
   | skip_and_list_late(leaver: Id)
 
 // A person is named by their place, and a shot by that of one of its requests, counting round the
@@ -358,7 +361,7 @@ fn Session.act_on_person(edit self, id: Int, step: PersonStep) {
         for edit wish in @model.wishes {
           if not ids(wish.members).has(id) { continue }
           wish.members &= ~bit(id)
-          if presence != :left_out { wish.pictures.clear() }
+          if wish.pictured() & bit(id) != 0 { wish.pictures.clear() }
           rest = before.less_left_out(wish.members)
           if wish.progress is :skipped and before.may_want(rest) and not before.is_taken(rest) {
             wish.progress = :wanted
@@ -426,10 +429,12 @@ fn Session.act_on_shot(edit self, at: Int, step: ShotStep) {
       is_allowed = is_untaken and @model.may_want(rest) and @model.may_want(others & ~asked)
       ticked = @group(others)
       if @attempt(is_allowed, it => it.edit_request(id, "Shot", ticked)) {
+        (added, taken_off) = (others & ~asked, asked & ~others)
+        is_kept = added == 0 and taken_off & @model.wishes[at].pictured() == 0
         @model.wishes[at] = Wish {
           id,
           members: others,
-          pictures: if rest == members { pictures } else { [] },
+          pictures: if is_kept { pictures } else { [] },
         }
       }
     }
@@ -460,6 +465,16 @@ fn Session.act_on_shot(edit self, at: Int, step: ShotStep) {
       @act(:person(u8(latecomer - 1), :leave_out))
       @act_on_shot(at, :shoot)
       @act(:person(u8(latecomer - 1), :turn_up))
+    }
+    :trim_retake(latecomer, dropped, is_removed) => {
+      for part in [ShotStep.shoot_without(latecomer), :put_back] { @act_on_shot(at, part) }
+      if is_removed {
+        @act_on_person(dropped, :drop_out)
+      } else if Members.of(asked & ~bit(dropped)) is some(rest) {
+        @act_on_shot(at, :regroup(rest))
+      }
+
+      @act(:shot(u8(at), :skip))
     }
     :skip_and_list_late(leaver) => {
       @act_on_shot(at, :skip)
