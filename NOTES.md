@@ -23,6 +23,7 @@ At the studio:
 - A shot is up next as picked only if it has been wanted ever since.
 - Requests that come to the same people are one shot, however they came to them.
 - A shot that has a picture is never shown as skipped because its retake was called off, and one with no picture never becomes taken by a skip.
+- A request never loses its picture because someone who isn't in that picture was taken off it.
 - Until the page is reloaded, a stop of “Mark as taken” that's due is never lost, and a look at another screen causes none by itself.
 - Skipping, editing or removing one thing leaves the other wanted requests alone.
 - Nobody is told that a shot is their last while a later one needs them.
@@ -45,7 +46,7 @@ Listing a relative, and adding them to their household's photographs:
 - A stop lasts until a press answers it, whichever screens are opened, however long the wait and however slow the network. A press that the server refuses because its shot has changed answers it too, but one that can't reach the server doesn't.
 - A group that's asked for again after it was taken is still one shot. It's wanted again, and keeps its place in a tie, as a retake does.
 - A skipped shot isn't wanted, and isn't counted in “3 of 8 taken”. It's wanted again if the photographer puts it back, or the customer asks for it again, edits who is in it, adds a new relative to it or removes one of its people. A skipped request keeps its badge while another request has its shot wanted, and that take answers both.
-- Skipping a shot returns each request that was waiting for a retake to “Taken”, and leaves the set alone. That take can be retaken again, but no longer undone. A take that was undone left no picture, though an earlier one did. A request that's waiting for its retake can be edited or removed, and has no picture once an edit or a removal changes who is in its shot.
+- Skipping a shot returns each request that was waiting for a retake to “Taken”, and leaves the set alone. That take can be retaken again, but no longer undone. A take that was undone left no picture, though an earlier one did. A request that's waiting for its retake can be edited or removed, and keeps its picture if an edit or a removal only takes off people who aren't in that picture. It has none once it gains someone, or loses someone who is in it.
 - A new request that names someone who was sent home is refused, with their name, until the photographer calls them back.
 - If someone has to go while a shot still needs them, the photographer goes on without them, skips those shots, or unticks the person, and the shots wait.
 - Sending several people home is all or nothing.

@@ -51,7 +51,7 @@ The rules share these gaps:
 - A shot can be marked as taken exactly when it's ready. That answers every request for those people, and no other.
 - A request that's marked as taken records who was on the set for that take, and anyone else that it asks for as missing. That holds after a retake is called off too.
 - A picture can be put back for a retake unless someone in it is left out, or someone that its requests name has been sent home. Those also stop an Undo. After either, its requests have everyone they name who isn't left out.
-- A request that's waiting for a retake keeps its earlier picture, even if the retake is marked as taken and then undone. It loses the picture if an edit, a removal or a new relative changes who is in its shot. Only a retake gives a request an earlier picture.
+- A request that's waiting for a retake keeps its earlier picture, even if the retake is marked as taken and then undone. It loses the picture exactly when it gains someone, or loses someone who is in that picture. Only a retake gives a request an earlier picture.
 - Skipping a shot marks its wanted requests as skipped, but one that has an earlier picture goes back to being taken.
 - A take puts exactly its people on the set. Someone who is unticked, sent home or left out comes off it. Undoing the latest take brings back the set before it, less anyone who has left since. Nothing else changes the set, and everyone on it is here. That Undo still finds its take after other steps is only tested.
 

@@ -209,7 +209,7 @@ test "a take that was undone left no picture, though an earlier take did" {
   expect family.request(7).progress == :taken(first)
 }
 
-test "a request that's waiting for its retake has no picture once its people change" {
+test "a retake has no picture once it gains someone, or loses someone who is in the picture" {
   var family = at_studio(["AB"])
   _ = shoot_and_put_back(edit family, "AB")
   match each(0..3) {

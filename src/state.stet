@@ -114,7 +114,7 @@ fn is_just_planning(was: Lineup, now: Lineup) -> Bool {
       (id, it) => it.earlier_take is none
         or (was.requests.get(id) is some(earlier)
           and earlier.earlier_take == it.earlier_take
-          and earlier.people == it.people
+          and it.people.all(person => earlier.people.has(person))
           and earlier.people.difference(earlier.earlier_without)
             == it.people.difference(it.earlier_without))
     )

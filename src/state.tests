@@ -111,6 +111,15 @@ test "a customer can't change who is missing from a picture that's waiting for i
   expect not is_just_planning(partial, whole)
 }
 
+test "a customer can take a latecomer off a retake that keeps its picture, but can't add one" {
+  var (whole, number) = after_latecomer()
+  whole.put_back(group("A"), from: :taken(number))
+  var trimmed = copy whole
+  trimmed.edit_request(7, "A", group("A"))
+  expect trimmed.request(7).earlier_take == number
+  expect is_just_planning(whole, trimmed) and not is_just_planning(trimmed, whole)
+}
+
 test "a customer ends a pick only if its shot isn't wanted, before her change or after it" {
   var picking = under_way()
   picking.pick(group("CD"))

@@ -90,7 +90,7 @@ pub fn Lineup.remove_relative(edit self, id: Int) {
     if @less_relative(id, request) is some(rest) { kept[request_id] = rest }
   }
 
-  // What's kept no longer names them, and has its picture just if its shot is the same.
+  // What's kept no longer names them, and has its picture just if they weren't in it.
   prove every _, it in kept {
     fits(it, @relatives) and not it.people.has(id) and not it.without.has(id)
   }
@@ -101,7 +101,7 @@ pub fn Lineup.remove_relative(edit self, id: Int) {
 
   prove every key, now in kept {
     @requests.get(key) is some(was)
-      and if was.people == now.people or asks_alike(was, now) {
+      and if suits_picture(was, now) {
         keeps_picture(was, now)
       } else {
         now.earlier_take is none
@@ -136,10 +136,10 @@ spec fn is_less_relative(lineup: Lineup, id: Int, was: Request, now: Request) ->
     and fits(now, lineup.relatives)
     and if not was.names(id) {
       identical(now, was)
-    } else if was.people == now.people {
+    } else if suits_picture(was, now) {
       keeps_picture(was, now)
     } else {
-      now.earlier_take is none and not asks_alike(was, now)
+      now.earlier_take is none
     }
 }
 
