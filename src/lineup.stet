@@ -148,8 +148,8 @@ pub type Lineup {
       }
     }
   }
-  // A request keeps its earlier picture, with the same people in it, until it gains someone or loses
-  // someone who is in that picture. It then has none. Only a retake gives it another.
+  // A request keeps its earlier picture, with the same people in it, until it gains someone or
+  // loses someone who is in that picture. It then has none. Only a retake gives it another.
   claim every method except [put_back, want_again] {
     every id, now in @requests {
       if (old @requests).get(id) is some(was) and suits_picture(was, now) {
@@ -239,7 +239,9 @@ spec fn Request.was_pictured(self, id: Int) -> Bool {
 
 // Says that it asks for nobody new, and still for everyone who is in its earlier picture.
 spec fn suits_picture(was: Request, now: Request) -> Bool {
-  every id: Int { if now.names(id) { was.names(id) } else { not was.was_pictured(id) } }
+  every id: Int {
+    if now.names(id) { was.names(id) } else { not was.was_pictured(id) }
+  }
 }
 
 spec fn keeps_picture(was: Request, now: Request) -> Bool {

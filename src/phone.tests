@@ -5,12 +5,10 @@ import time
 import server/scenarios
 import ./account { joined }
 import ./board { headline, studio_tab }
-import ./booking { Title }
 import ./lineup { Profile }
 import ./main { play }
 import ./sittings { booked, photographer, sample_for }
 import ./relatives
-import ./requests { Wish }
 import ./studio { Scene }
 
 with scenarios, test_tabs

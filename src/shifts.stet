@@ -15,6 +15,8 @@ pub fn next_shot(family: Lineup) -> Shot? {
 
 // Call this after a change to the sitting's lineup. `was` is its next shot from before that.
 pub fn record(edit sitting: Sitting, was: Shot?) -> Shift {
+  claim identical(sitting, Sitting { ..old sitting, up_next_version: result.to })
+
   (from, now) = (sitting.up_next_version, next_shot(sitting.lineup))
   if now != was { sitting.up_next_version += 1 }
   displaced = if now?.people != was?.people { was?.people } else { none }

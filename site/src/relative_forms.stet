@@ -86,7 +86,10 @@ pub view NewRelativeDialog(session: Board, on.close) {
 }
 
 fn list(session_id: Text, profile: Profile, joins_household: Bool) -> List<Title>? {
-  if joins_household { return await Server.relatives.add_with_household(session_id, profile) }
+  if joins_household {
+    return await Server.relatives.add_with_household(session_id, profile)
+  }
+
   _ = await Server.relatives.add(session_id, profile)
   none
 }

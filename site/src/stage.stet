@@ -38,6 +38,8 @@ pub view Stage(session: Board) {
     }
 
     id = @summary.id
+
+    // allow(unchecked-edit): ./stops has checked, and unlike a decision it outlasts this view.
     await stops.pressing(id, () => await directing.mark_taken(id, Seen.of(shot)))
   }
 
@@ -56,7 +58,7 @@ pub view Stage(session: Board) {
     if session.up_next is some(up_next) {
       // The key keeps the second half of a double tap from marking the following shot too.
       <NextShot
-        key={(up_next.step.people, @stopped_count)}
+        key={(copy up_next.step.people, @stopped_count)}
         session={session}
         up_next={up_next}
         on.shoot={await mark_taken(value)}

@@ -101,11 +101,7 @@ pub fn Lineup.remove_relative(edit self, id: Int) {
 
   prove every key, now in kept {
     @requests.get(key) is some(was)
-      and if suits_picture(was, now) {
-        keeps_picture(was, now)
-      } else {
-        now.earlier_take is none
-      }
+      and if suits_picture(was, now) { keeps_picture(was, now) } else { now.earlier_take is none }
   }
 
   @requests = kept
