@@ -1,8 +1,7 @@
 # Notes
 
 ## Open questions
-- What should “Add them to their household's photographs” do with a skipped request that names someone who was sent home? It can't be wanted again, so today it gets the new relative, is named in the message, and stays skipped.
-- Should that message also mention the household's photographs that are already taken? Today they stay as they are, and it says nothing of them.
+There are none.
 
 ## Rules that always hold
 Who may see and do what:
@@ -47,6 +46,7 @@ Listing a relative, and adding them to their household's photographs:
 - A group that's asked for again after it was taken is still one shot. It's wanted again, and keeps its place in a tie, as a retake does.
 - A skipped shot isn't wanted, and isn't counted in “3 of 8 taken”. It's wanted again if the photographer puts it back, or the customer asks for it again, edits who is in it, adds a new relative to it or removes one of its people. A skipped request keeps its badge while another request has its shot wanted, and that take answers both.
 - Skipping a shot returns each request that was waiting for a retake to “Taken”, and leaves the set alone. That take can be retaken again, but no longer undone. A take that was undone left no picture, though an earlier one did. A request that's waiting for its retake can be edited or removed, and keeps its picture if an edit or a removal only takes off people who aren't in that picture. It has none once it gains someone, or loses someone who is in it.
+- Undo makes every request that the take answered wanted, even one that was skipped.
 - A new request that names someone who was sent home is refused, with their name, until the photographer calls them back.
 - If someone has to go while a shot still needs them, the photographer goes on without them, skips those shots, or unticks the person, and the shots wait.
 - Sending several people home is all or nothing.
@@ -57,8 +57,8 @@ Listing a relative, and adding them to their household's photographs:
 - Removing a relative takes them out of their requests, and removes any request that was for them alone. Each skipped request that named them is wanted again for those who remain, unless one of those has been sent home or a picture of just them is marked as taken. The removal goes through either way. Someone who is ticked off as here can't be removed.
 - A session's three screens fit a width of 390 pixels, with any text that the limits allow.
 - Escape or a tap beside a dialog asks before it discards what was entered. Cancel and Close don't ask.
-- A session can't be booked for, or moved to, a day that has passed. One whose day has passed still works.
-- An invitation can be withdrawn until it's accepted, which ends its link. A photographer can invite, withdraw or disable only a customer.
+- A session can't be booked for, or moved to, a day that has passed. A day has passed once it's over everywhere. A session whose day has passed still works.
+- An invitation can be withdrawn until it's accepted, which ends its link. A photographer can invite, withdraw or disable only a customer, and can enable any customer, whoever disabled them.
 - A customer has up to 50 sessions, and a session up to 150 relatives and 200 requests.
 
 Going on without someone:
@@ -78,6 +78,7 @@ Listing someone late:
 - “Who's coming?” is ready for the next relative as soon as one is sent. A save that succeeds leaves the household, the tick box and whatever has been entered since as they are. Someone who is refused goes back in the form, unless something has been entered since. The refusal then names them, and stays until the dialog is closed.
 - “Who's coming?” shows “Add them to their household's photographs” while the household that's entered has someone in it. A blank one is no household. The box is unticked when the dialog opens, stays as it was set while more people are listed, and counts only while it's shown.
 - With it ticked, the new relative is put in each request that isn't marked as taken and asks for everyone else in that household, even if that's one person, or some of them are left out. This goes by the lists as they're saved, so if the household has nobody else by then, there's no such request.
-- Each of those requests keeps its title and its place, and changes as if they'd been ticked in it by an edit. So one that was skipped or set aside is wanted, and one that was waiting for a retake has no picture. But a skipped one stays skipped if it names someone who was sent home.
+- Each of those requests keeps its title and its place, and changes as if they'd been ticked in it by an edit. So one that was skipped or set aside is wanted, and one that was waiting for a retake has no picture. But a skipped one that names someone who was sent home gets the new relative, is named in the message, and stays skipped.
 - The message names each of them in the order of asking, even if two have one title: Added Kai to the list, and to “The whole family” and “The Okafors”. If there are none, it says: Added Kai to the list, but to no photograph.
+- The household's photographs that are already taken stay as they are, and the message says nothing of them.
 - Editing a relative's household changes no request.

@@ -154,6 +154,15 @@ test "undoing an earlier take leaves the set alone while it waits for a retake" 
   expect family.on_set == group("CD")
 }
 
+test "undoing a take makes every request that it answered wanted, even one that was skipped" {
+  var family = at_studio(["AB"])
+  family.skip(group("AB"))
+  _ = family.add_request("Again", group("AB"))
+  expect family.requests.values().map(it => it.progress) == [:skipped, :wanted]
+  shoot_and_undo(edit family, "AB")
+  expect family.requests.values().map(it => it.progress) == [:wanted, :wanted]
+}
+
 test "retakes don't make a session grow" {
   var family = at_studio(["AB"])
   for _ in 0..5 {

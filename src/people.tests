@@ -50,6 +50,15 @@ test "a photographer can't give a role, or change their equals or an admin" with
   })
 }
 
+test "a photographer can enable a customer whom an admin has disabled" with scenarios {
+  play(() => {
+    ((pat, _), (_, ann_id)) = (invited("pat", :photographer), invited("ann"))
+    signed_in("admin").send(Server.people.set_disabled(ann_id, true))
+    pat.send(Server.people.set_disabled(ann_id, false))
+    expect signed_in("ann").send(Server.account.my_name()) == "ann"
+  })
+}
+
 test "an admin can disable another, even the first, but not themselves" with scenarios {
   play(() => {
     ((ann, ann_id), first) = (invited("ann", :admin), signed_in("admin"))
