@@ -48,8 +48,10 @@ with running_server():
         left_out = {ids[-1 - n % 20], ids[-21 - n // 20]}
         people = [it for it in ids if it not in left_out]
         call("requests/add", id=session, wish={"title": f"Group {n}", "people": people})
+    started = time.monotonic()
     for relative in ids:
         call("studio/set_here", id=session, relative_id=relative, is_here=True)
+    print(f"A tick took {(time.monotonic() - started) / len(ids):.3f} s on average.")
     call("studio/mark_taken", id=session, seen=call("board/get", id=session)["shots"][0])
 
 with running_server():
@@ -76,6 +78,19 @@ with running_server():
     assert [len(request["without"]) for request in shot["requests"]] == [147] * 199
     call("studio/put_back", id=session, people=shot["people"], **{"from": shot["progress"]})
     assert [len(step["people"]) for step in call("board/get", id=session)["steps"]] == [148] * 199
+
+    # Those 199 retakes keep their picture when someone who isn't in it is taken off one, or off the list.
+    retake = call("board/get", id=session)["shots"][1]
+    was = {"title": retake["requests"][0]["title"], "people": retake["people"]}
+    change = {"was": was, "now": was | {"people": ids[:1]}}
+    call("requests/update", id=session, request_id=retake["requests"][0]["id"], change=change)
+    latecomer = dict(call("board/get", id=session)["people"])[ids[-1]]
+    started = time.monotonic()
+    call("relatives/remove", id=session, seen=latecomer)
+    print(f"Removing someone from 200 requests took {time.monotonic() - started:.2f} s.")
+    for shot in call("board/get", id=session)["shots"][1:]:
+        call("studio/skip", id=session, seen=shot)
+    assert [len(it["requests"]) for it in call("board/get", id=session)["shots"] if it["people"] == ids[:1]] == [199]
 
     # The last of a household of 150 joins 200 requests, whose titles are as long as they can be.
     session = call("sittings/book", details=details)
