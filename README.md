@@ -21,7 +21,7 @@ Open http://127.0.0.1:8081, sign in as that admin, and press **Try a sample** fo
 `stet prove` shows the rules below for every family and every list of requests. A *request* is a photograph that was asked for, and a *shot* is all the requests that come to the same people. A shot is *ready* when it's wanted and everyone in it is here. The *set* is whoever is standing in front of the camera.
 
 The rules share these gaps:
-- **Nothing about the page is proved.** That includes which shot a press of “Mark as taken” names, and which household a form sends. [REVIEWS.md](REVIEWS.md) has a bug in each.
+- **Nothing about the page is proved.** That includes which shot a press of “Mark as taken” names, and which household a form sends.
 - **It's only tested that each call makes the change that it names, and asks for the right permission.** Where a rule says that something can be done, a call may still refuse it because the screen was out of date.
 - **It's only tested that requests stay in the order of asking,** and which spellings count as one name or one household.
 - The proofs trust Stet's store. They don't rule out a panic, or an endless loop outside the running order.
@@ -72,15 +72,15 @@ The rules share these gaps:
 **Who may do what** (src/access.stet)
 - A customer can open only her own sessions, and never for the photographer's part. Only she or an admin can open one to delete it. Nobody is refused their own part.
 
-These aren't proved, but the server checks them on every save (src/state.stet). No session changes hands, and a customer changes only her own. She can't tick anyone off, send them home, leave them out or count them in. She can't take, skip or pick a shot, or end a pick whose shot stays wanted. She can't give a request a picture or change who is in one, though her change can make a retake lose its earlier picture, as above.
+These aren't proved, but the server checks them on every save (src/state.stet). No session changes hands, and a customer changes only her own. She can't tick anyone off, send them home, leave them out or count them in. She can't take, skip or pick a shot, or end a pick whose shot stays wanted. She can't give a request a picture or change who is in one, though her change can make a retake lose its earlier picture, as above. An invitation is recorded as sent only by whoever made the call.
 
 ## What's only tested
-Everything else, including what the screens show, when a press of “Mark as taken” is stopped, the tick box in “Who's coming?” and its message, the list that “Go on without” shows and that a changed list saves nothing, that names differ, what listing sessions costs, the running order's times, and accounts and invitations. `stet test` compares any mix of takes, skips, picks, retakes, undos, edits, arrivals, late listings, leaving out and counting in with a plain model (src/model.tests). It also plays the page as several people at once, with stale screens, races, lost replies and crashes. `stet test --scripts` also opens the built page in Chromium, and runs the largest session through the built server.
+Everything else, including what the screens show, when a press of “Mark as taken” is stopped, what “Who's coming?” keeps during a save, its tick box and its message, the list that “Go on without” shows and that a changed list saves nothing, that names differ, what listing sessions costs, the running order's times, and accounts and invitations, including which ones end with their admin. `stet test` compares any mix of takes, skips, picks, retakes, undos, edits, arrivals, late listings, leaving out and counting in with a plain model (src/model.tests). It also plays the page as several people at once, with stale screens, races, lost replies and crashes. It draws mixes of changes, screens, waits and slow calls between two presses (src/stops.tests), and measures a session's screens in Chromium at a phone's width, with the longest texts (src/phone.tests). `stet test --scripts` also opens the built page in Chromium, and runs the largest session through the built server.
 
 The order is chosen one shot at a time, as the brief says, so it may not have the fewest moves over a whole session.
 
 ## The code
-Start at src/lineup.stet, which holds a family and its requests, and src/order.stet, which chooses the next shot. src/board.stet is what the screens in site/src/ are drawn from.
+Start at src/lineup.stet, which holds a family and its requests, and src/order.stet, which chooses the next shot. src/board.stet is what the screens in site/src/ are drawn from. src/shifts.stet numbers the changes to “Up next”, and site/src/stops.stet stops a press by those numbers.
 
 The page uses Stet's look, data table, dialogs, menus, tabs, toasts, tooltips, combobox, avatars and icons. It leaves out these parts:
 - **MultiSelect.** A group is chosen from the whole family, laid out by household, so that it's plain who has been left out.

@@ -1,5 +1,7 @@
 # Reviews
 
+Bugs 1 to 4 and point 10 below have since been mended. NOTES.md now gives points 2, 11, 12 and 13 as rules.
+
 ## 2027-01-08, at 95282a6
 I drove the built server from Chromium, at desktop and phone sizes, and used scenes for bad networks. I tried listing people late, stale screens, double taps, edits that collide, odd names and dates, a stranger, invitations across roles, a repeat after a restart, and 150 relatives with 200 requests. About 7,000 random calls never broke the brief's rules on the board, and none got a 500. Both bugs are in the page.
 
