@@ -42,7 +42,7 @@ Listing a relative, and adding them to their household's photographs:
 - A photographer may pick another ready shot to be next. Both screens show it in place of the suggestion while its people are here, and it waits for anyone who is unticked. It ends for good when any shot is taken, or as soon as no wanted shot has just its people, whoever made that change. A customer can't otherwise change it.
 - After someone else has changed what's up next, the first press of “Mark as taken” saves nothing and says so, since it may have been meant for the earlier shot. That counts from when “At the studio” first shows one of the session's shots, even if the change comes while another screen is open, or is put right again. A change in another tab counts as someone else's, and so does the photographer's own on “Plan”.
 - So does the first press after the photographer's own tick, untick, leaving out or counting in has changed or removed the shot that “Up next” was showing, whatever they do in between. One stopped press answers for both kinds of change. One of those that leaves the shot's people alone or fills an empty “Up next” stops nothing, and nor does their own take, Undo, skip, pick, retake or putting back.
-- A stop lasts until a press answers it, whichever screens are opened, however long the wait and however slow the network. A press that the server refuses because its shot has changed answers it too, but one that can't reach the server doesn't.
+- A stop lasts until a press answers it, whichever screens are opened, however long the wait and however slow the network. A press that the server refuses, because its shot has changed or is no longer ready, answers it too, but one that can't reach the server doesn't.
 - A group that's asked for again after it was taken is still one shot. It's wanted again, and keeps its place in a tie, as a retake does.
 - A skipped shot isn't wanted, and isn't counted in “3 of 8 taken”. It's wanted again if the photographer puts it back, or the customer asks for it again, edits who is in it, adds a new relative to it or removes one of its people. A skipped request keeps its badge while another request has its shot wanted, and that take answers both.
 - Skipping a shot returns each request that was waiting for a retake to “Taken”, and leaves the set alone. That take can be retaken again, but no longer undone. A take that was undone left no picture, though an earlier one did. A request that's waiting for its retake can be edited or removed, and keeps its picture if an edit or a removal only takes off people who aren't in that picture. It has none once it gains someone, or loses someone who is in it.
