@@ -6,12 +6,17 @@ A guide for a large family's portrait session. The customer lists her relatives 
 
 Open http://127.0.0.1:8081, sign in as that admin, and press **Try a sample** for a family to practice on. Anyone who joins is a customer, and `stet run` prints the code that it would mail them. Admins make people photographers on the People screen, and can demote or disable each other, which withdraws that admin's open invitations to photographers and admins. Running and testing need Node 22.15 or later.
 
-[NOTES.md](NOTES.md) has the rules, and what was decided where the brief is silent.
+[NOTES.md](NOTES.md) has the rules that must always hold, and what else was decided where the brief is silent.
 
 ## Limits
-- **The app can't know which shot was posed.** “Mark as taken” marks whatever “Up next” shows. If the photographer's own tick, untick, leaving out or counting in, or someone else's change, has displaced the shot that it was showing, the next press saves nothing and says so. The press after that marks the new shot, so to mark the posed one, choose “Already taken” from its menu. Ticking people off at the start often costs that extra press. The photographer's own take, Undo, skip, pick, retake or putting back stops nothing.
-- **Reloading the page forgets a stop that was due.** Nothing else does: it outlasts other screens, long waits and a slow network.
+- **The app can't know which shot was posed.** “Mark as taken” marks whatever “Up next” shows. If that has changed, the first press may be stopped with a warning, as NOTES.md describes, and the second marks the new shot. To mark the one that was posed, choose “Already taken” from its menu. Ticking people off at the start often costs that extra press.
+- **Reloading the page forgets a stop that was due.**
 - **The photographer's own changes on “Plan” needn't cause a stop,** so don't count on one. Today, one that changes “Up next” does.
+- **Undo is offered for ten seconds.** After that, a mistaken take can only be retaken, and going on without someone in it returns it to “Taken”.
+- **A reload while Undo is offered warns that a change may not have been saved,** though it was.
+- **A retake or an Undo doesn't gain a relative who was listed after the take.** A retake that does gain one loses its picture.
+- **“Keep mine” drops anyone who was added to that request meanwhile.** It's offered when two people have changed one request at the same time.
+- **A straight and a curly apostrophe make two names, or two households.** Phones often type the curly one.
 - **A session can't run past midnight.** A time to leave is on the session's own day, so 00:15 ranks before 23:45.
 - **One account can take about 150 MB of the server's memory,** with 50 of the largest sessions. There's no quota, and old sessions stay until they're deleted.
 - **An invitation that was sent before the app recorded senders stays** when its admin is disabled or demoted. Delete it on the People screen, or send it again, which makes it yours.
