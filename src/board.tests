@@ -1,15 +1,17 @@
 // The studio screen, as the photographer and the customer see it.
 import calls { Edit, Seen }
 import test_tabs { BrowserTab, css }
-import time
 import server/scenarios { TestClient, becomes_true, kill, start, wait }
-import ./account { joined }
 import ./lineup { Profile }
 import ./main { play }
-import ./relatives { lees_and_wus, list_with_household }
+import ./relatives { list_with_household }
 import ./requests { Wish, fill_in_request }
 import ./sittings { booked, photographer, sample_for }
-import ./studio { Scene, joon_id, min_id, nana_id }
+import ./scene {
+  Scene, ada_id, ben_id, cy_id, dee_id, four_relatives, four_requests, joon_id, lees_and_wus,
+  min_id, nana_id, twins_and_nana,
+}
+import ./studio
 
 with scenarios, test_tabs
 
@@ -70,7 +72,7 @@ test "early leavers who are held up by a latecomer are pointed out" {
 
 test "both see who steps in, who steps out and who is free, but only the photographer has buttons" {
   play(() => {
-    scene = Scene()
+    scene = twins_and_nana()
     scene.ask_for("Nana and Min", [min_id, nana_id])
     (pat, ann) = (studio_tab(scene.pat, scene.id), studio_tab(scene.ann, scene.id))
     expect free_to_go(ann).is_empty() and ann.is_visible("Last shot for Joon")
@@ -90,7 +92,7 @@ test "both see who steps in, who steps out and who is free, but only the photogr
 
 test "someone can't be sent home from a screen that hasn't seen the customer's new request" {
   play(() => {
-    scene = Scene()
+    scene = twins_and_nana()
     (pat, ann) = (studio_tab(scene.pat, scene.id), scene.ann.open_tab("/sessions/{scene.id}"))
     fill_in_request(ann, "Portrait", ["Nana"])
 
@@ -109,7 +111,7 @@ test "someone can't be sent home from a screen that hasn't seen the customer's n
 
 test "a request for someone who was sent home can be added once they're called back" {
   play(() => {
-    scene = Scene()
+    scene = twins_and_nana()
     (pat, ann) = (studio_tab(scene.pat, scene.id), scene.ann.open_tab("/sessions/{scene.id}"))
     fill_in_request(ann, "Portrait", ["Nana"])
     pat.click("Send Nana home")
@@ -143,7 +145,7 @@ test "Undo brings back the shot, with the same people to move" {
 
 test "after a retake is undone, its people are told to stay put" {
   play(() => {
-    scene = Scene()
+    scene = twins_and_nana()
     tab = studio_tab(scene.pat, scene.id)
     for button in ["Mark as taken", "Taken (1)", "Retake The twins", "Mark as taken", "Undo"] {
       tab.click(button)
@@ -182,7 +184,7 @@ test "once shooting has begun, the running order has what's left, and no times" 
 
 test "the times don't come back when the first shot needs a retake" {
   play(() => {
-    scene = Scene()
+    scene = twins_and_nana()
     tab = studio_tab(scene.pat, scene.id)
     for button in ["Mark as taken", "Taken (1)", "Retake The twins", "Running order"] {
       tab.click(button)
@@ -198,7 +200,7 @@ test "the running order has times just while every take has been undone" {
   set_time_limit(2m)
   afterthoughts = [Afterthought.shoot, each(Afterthought.all), each(Afterthought.all)]
   play(() => {
-    scene = Scene()
+    scene = twins_and_nana()
     (pat, id) = (scene.pat, scene.id)
     scene.ask_for("Portrait", [nana_id])
     var take_count = 0
@@ -228,7 +230,7 @@ test "the running order has times just while every take has been undone" {
 
 test "asking again for a group that was taken keeps its people, and says so" {
   play(() => {
-    scene = Scene()
+    scene = twins_and_nana()
     (pat, ann) = (studio_tab(scene.pat, scene.id), scene.ann.open_tab("/sessions/{scene.id}"))
     pat.click("Mark as taken")
     fill_in_request(ann, "Silly faces", ["Joon", "Min"])
@@ -269,7 +271,7 @@ test "the photographer picks another shot, and then goes back to the suggestion"
 
 test "skipping a shot frees its people, and putting it back keeps them again" {
   play(() => {
-    scene = Scene()
+    scene = twins_and_nana()
     tab = studio_tab(scene.pat, scene.id)
     choose(tab, "The twins", "Skip this shot")
     expect free_to_go(tab) == ["Min", "Joon", "Nana"]
@@ -298,7 +300,7 @@ test "a shot that was taken out of turn is counted, and can be retaken" {
 
 test "a request that arrives during a shot isn't marked as taken in its place" {
   play(() => {
-    scene = Scene()
+    scene = twins_and_nana()
     tab = studio_tab(scene.pat, scene.id)
     expect headline(tab)[0] == "The twins"
 
@@ -347,7 +349,7 @@ test "whatever others do during a shot, a press marks that one, or else has to b
   set_time_limit(2m)
   meddlings = [each(Meddling.all), each(Meddling.all)]
   play(() => {
-    scene = Scene()
+    scene = twins_and_nana()
     scene.ask_for("Everyone", [min_id, joon_id, nana_id])
     tab = studio_tab(scene.pat, scene.id)
     posed = next_shot(scene.board())
@@ -479,7 +481,7 @@ test "whatever the photographer does, a press is stopped just if a tick has disp
 ) {
   set_time_limit(2m)
   play(() => {
-    scene = Scene()
+    scene = twins_and_nana()
     scene.ask_for("Everyone", [min_id, joon_id, nana_id])
     scene.ask_for("Portrait", [nana_id])
     scene.ask_for("Nana and Min", [min_id, nana_id])
@@ -507,7 +509,7 @@ test "whatever the photographer does, a press is stopped just if a tick has disp
 
 test "one stopped press answers for a tick and for someone else's change, even if it's a double tap" {
   play(() => {
-    scene = Scene()
+    scene = twins_and_nana()
     tab = studio_tab(scene.pat, scene.id)
     scene.ask_for("Portrait", [nana_id])
     wait(5s)
@@ -522,7 +524,7 @@ test "one stopped press answers for a tick and for someone else's change, even i
 
 test "a tick that displaces a shot stops a press, however its answer comes" {
   play(() => {
-    scene = Scene()
+    scene = twins_and_nana()
     scene.ask_for("Portrait", [nana_id])
     tab = studio_tab(scene.pat, scene.id)
     tab.set_network(each(:late_request(1s), :late_reply(5s), :lost_reply(2), :repeat(5s)))
@@ -537,7 +539,7 @@ test "a tick that displaces a shot stops a press, however its answer comes" {
 
 test "a take isn't blamed on a tick that's answered with it" {
   play(() => {
-    scene = Scene()
+    scene = twins_and_nana()
     scene.ask_for("Portrait", [min_id])
     tab = studio_tab(scene.pat, scene.id)
     tab.set_network(each(:late_request(1s), :lost_reply(1)))
@@ -552,28 +554,6 @@ test "a take isn't blamed on a tick that's answered with it" {
 }
 
 // ## Retakes, no-shows and picks
-
-const ada_id = 1
-const ben_id = 2
-const cy_id = 3
-const dee_id = 4
-
-// Dee has to leave by 10:20. There are no requests yet.
-fn four_relatives(here: [Int] = [ada_id, ben_id, cy_id, dee_id]) -> Scene {
-  ann = joined("ann")
-  id = booked(ann)
-  scene = Scene { ann, pat: photographer(), id }
-  for name in ["Ada", "Ben", "Cy", "Dee"] {
-    leaves_at = if name == "Dee" { time.TimeOfDay.parse("10:20") } else { none }
-    _ = scene.ann.send(Server.relatives.add(id, Profile { name, leaves_at }))
-  }
-
-  for relative_id in here {
-    _ = scene.pat.send(Server.studio.set_here(id, relative_id, true))
-  }
-
-  scene
-}
 
 test "a retake that's called off is still a picture, on both screens" {
   play(() => {
@@ -802,15 +782,6 @@ test "the sample goes on without Dayo, who turns up after all" {
     pat.click(pile(2))
     expect absences(pat, ".queue") == ["Taken without Dayo"] and pat.is_visible("8 of 9 taken")
   })
-}
-
-fn four_requests() -> Scene {
-  scene = four_relatives()
-  scene.ask_for("First", [cy_id])
-  scene.ask_for("Second", [ada_id, ben_id])
-  scene.ask_for("Third", [ada_id, ben_id, dee_id])
-  scene.ask_for("Fourth", [dee_id])
-  scene
 }
 
 test "all three screens say who is missing, until the shots come apart again" {

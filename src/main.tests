@@ -2,7 +2,7 @@
 import server/scenarios
 import ./account { joined }                     // so that stet eval has it
 import ./sittings { photographer, sample_for }  // so that stet eval has it
-import ./studio { Scene }                       // so that stet eval has it
+import ./scene { twins_and_nana }               // so that stet eval has it
 
 // Starts the server and runs a scene.
 pub fn play(scene: fn()) {

@@ -3,13 +3,13 @@ import calls { Edit, Seen }
 import test_tabs { BrowserTab, css }
 import time
 import server/scenarios
-import ./account { joined }
 import ./board { headline, studio_tab }
 import ./lineup { Profile }
 import ./main { play }
 import ./sittings { booked, photographer, sample_for }
 import ./relatives
-import ./studio { Scene }
+import ./scene { Scene }
+import ./studio
 
 with scenarios, test_tabs
 
@@ -63,18 +63,14 @@ fn Filler.text(self, mark: Int, size: Int) -> Text {
 
 // There are seven relatives, who are all to leave early, and nobody has arrived.
 fn longest_session(filler: Filler) -> Scene {
-  ann = joined("w".repeat(60))
-  id = booked(ann, filler.text(0, 80))
-  scene = Scene { ann, pat: photographer(), id }
-  for number in 1..=7 {
-    _ = scene.ann.send(Server.relatives.add(id, Profile {
-      name: filler.text(number, 40),
-      household: filler.text(number / 4, 40),
-      note: filler.text(number, 120),
-      leaves_at: time.TimeOfDay.parse("10:0{number}"),
-    }))
-  }
+  family = [1, 2, 3, 4, 5, 6, 7].map(number => Profile {
+    name: filler.text(number, 40),
+    household: filler.text(number / 4, 40),
+    note: filler.text(number, 120),
+    leaves_at: time.TimeOfDay.parse("10:0{number}"),
+  })
 
+  scene = Scene(family, here: [], customer: "w".repeat(60), title: filler.text(0, 80))
   groups: List<List<Int>> = [[1, 2], [1, 3, 4], [1, 3], [4], [3, 5], [3], [1, 3, 4]]
   for i, people in groups { scene.ask_for(filler.text(i, 80), people) }
   scene

@@ -8,7 +8,8 @@ import ./lineup { Household, Lineup, Name, kai }
 import ./main { play }
 import ./requests { Wish }
 import ./sittings { booked, photographer, sample_for }
-import ./studio { Scene }
+import ./scene { ada_id, ben_id, cy_id, lees_and_wus }
+import ./studio
 
 with scenarios
 
@@ -124,23 +125,6 @@ test "two names, or two households, are the same just if they read the same" (
 }
 
 // ## Adding a new relative to their household's photographs
-
-const ada_id = 1
-const ben_id = 2
-const cy_id = 3
-
-// Ada and Ben are The Lees, and Cy is of The Wus. They're all here, and there are no requests yet.
-pub fn lees_and_wus() -> Scene {
-  ann = joined("ann")
-  id = booked(ann)
-  scene = Scene { ann, pat: photographer(), id }
-  for (name, household) in [("Ada", "The Lees"), ("Ben", "The Lees"), ("Cy", "The Wus")] {
-    relative_id = scene.ann.send(Server.relatives.add(id, Profile { name, household }))
-    _ = scene.pat.send(Server.studio.set_here(id, relative_id, true))
-  }
-
-  scene
-}
 
 test "if Kai is listed just as his household is asked for, the reply says whether he's in it" {
   play(() => {

@@ -7,20 +7,19 @@ import ./board {
 }
 import ./lineup { Profile, kai }
 import ./main { play }
-import ./relatives { lees_and_wus }
+import ./relatives
 import ./sittings { photographer, sample_for }
-import ./studio { Scene, joon_id, min_id, nana_id }
+import ./scene {
+  Scene, ada_id, ben_id, cy_id, dee_id, joon_id, lees_and_wus, min_id, nana_id, twins_and_nana,
+}
+import ./studio
 
 with scenarios, test_tabs
-
-const ada_id = 1
-const ben_id = 2
-const cy_id = 3
 
 // “Ada and Ben” is up next, and Dee is in no shot.
 fn posing_ada_and_ben() -> (Scene, BrowserTab) {
   scene = lees_and_wus()
-  dee_id = scene.ann.send(Server.relatives.add(scene.id, Profile { name: "Dee" }))
+  _ = scene.ann.send(Server.relatives.add(scene.id, Profile { name: "Dee" }))
   _ = scene.pat.send(Server.studio.set_here(scene.id, dee_id, true))
   scene.ask_for("Ada and Ben", [ada_id, ben_id])
   scene.ask_for("Ada and Cy", [ada_id, cy_id])
@@ -307,7 +306,7 @@ test "whatever happens between two presses, the second is stopped just if a stop
 ) {
   set_time_limit(5m)
   play(() => {
-    scene = Scene()
+    scene = twins_and_nana()
     scene.ask_for("Everyone", [min_id, joon_id, nana_id])
     scene.ask_for("Nana and Min", [min_id, nana_id])
     scene.ask_for("Min", [min_id])

@@ -2,50 +2,16 @@
 import calls { Edit }
 import tasks
 import server/scenarios { TestClient, kill, start }
-import ./account { joined }
-import ./booking { Title }
-import ./lineup { Profile }
 import ./main { play }
-import ./relatives
 import ./requests { Wish }
+import ./scene { joon_id, min_id, nana_id, twins_and_nana }
 import ./sittings { booked, photographer }
 
 with scenarios
 
-// Ann is the customer, and Pat is the photographer.
-pub data Scene { ann: TestClient, pat: TestClient, id: Text }
-
-pub const min_id = 1
-pub const joon_id = 2
-pub const nana_id = 3
-
-// Min, Joon and Nana are here. The only shot is of Min and Joon, so Nana is free to go.
-pub fn Scene.new() -> Scene {
-  ann = joined("ann")
-  id = booked(ann)
-  scene = Scene { ann, pat: photographer(), id }
-  for name in ["Min", "Joon", "Nana"] {
-    relative_id = scene.ann.send(Server.relatives.add(scene.id, Profile { name }))
-    _ = scene.pat.send(Server.studio.set_here(scene.id, relative_id, true))
-  }
-
-  scene.ask_for("The twins", [min_id, joon_id])
-  scene
-}
-
-pub fn Scene.ask_for(self, title: Title, people: List<Int>) {
-  _ = @ann.send(Server.requests.add(@id, Wish { title, people }))
-}
-
-pub fn Scene.board(self) -> board.Board { @ann.send(Server.board.get(@id)) }
-
-pub fn Scene.forecast_without(self, relative_id: Int) -> Seen<Forecast> {
-  Seen.of(@pat.send(Server.studio.forecast_without(@id, relative_id)))
-}
-
 test "nobody is sent home with a group if a new request needs one of them" {
   play(() => {
-    scene = Scene()
+    scene = twins_and_nana()
     _ = scene.pat.send(Server.studio.mark_taken(scene.id, Seen.of(scene.board().shots[0])))
     scene.ask_for("Portrait", [nana_id])
     expect scene.pat.send(Server.studio.send_home(scene.id, [min_id, nana_id])) fails e
@@ -56,7 +22,7 @@ test "nobody is sent home with a group if a new request needs one of them" {
 
 test "if Nana is asked for just as she's sent home, exactly one of the two happens" {
   play(() => {
-    scene = Scene()
+    scene = twins_and_nana()
     simulate(only: [], () => {
       replies = tasks.map_index(2, i => if i == 0 {
         scene.pat.post_call(Server.studio.send_home(scene.id, [nana_id]))
@@ -77,7 +43,7 @@ test "if Nana is asked for just as she's sent home, exactly one of the two happe
 
 test "if Nana is asked for just as she's left out, exactly one of the two happens" {
   play(() => {
-    scene = Scene()
+    scene = twins_and_nana()
     leaving_out = Server.studio.leave_out(scene.id, scene.forecast_without(nana_id))
     asking = Server.requests.add(scene.id, Wish { title: "Nana", people: [nana_id] })
     simulate(only: [], () => {
@@ -98,7 +64,7 @@ test "if Nana is asked for just as she's left out, exactly one of the two happen
 
 test "nobody is left out if another change has altered what becomes of their shots" {
   play(() => {
-    scene = Scene()
+    scene = twins_and_nana()
     seen = scene.forecast_without(joon_id)
     scene.ask_for("Portrait", [min_id])
     expect scene.pat.send(Server.studio.leave_out(scene.id, seen)) fails e
@@ -109,7 +75,7 @@ test "nobody is left out if another change has altered what becomes of their sho
 
 test "if two photographers mark one shot as taken at once, one of them succeeds" {
   play(() => {
-    scene = Scene()
+    scene = twins_and_nana()
     both = [copy scene.pat, photographer("sam")]
     taking = Server.studio.mark_taken(scene.id, Seen.of(scene.board().shots[0]))
     simulate(only: [], () => {
@@ -121,7 +87,7 @@ test "if two photographers mark one shot as taken at once, one of them succeeds"
 
 test "a shot isn't taken or skipped from a screen that missed the customer's change to it" {
   play(() => {
-    scene = Scene()
+    scene = twins_and_nana()
     seen = copy scene.board().shots[0]
     if each(true, false) {
       scene.ask_for("Silly faces", [joon_id, min_id])
@@ -140,7 +106,7 @@ test "a shot isn't taken or skipped from a screen that missed the customer's cha
 
 test "a customer can't do the photographer's part, even in her own session" {
   play(() => {
-    scene = Scene()
+    scene = twins_and_nana()
     (ann, id, shot) = (scene.ann, scene.id, copy scene.board().shots[0])
     replies = [
       ann.post_call(Server.studio.set_here(id, nana_id, false)),
@@ -163,7 +129,7 @@ test "a customer can't do the photographer's part, even in her own session" {
 
 test "a take is saved once through crashes and lost replies, and the set is remembered" {
   play(() => {
-    scene = Scene()
+    scene = twins_and_nana()
     scene.ask_for("Nana and Min", [min_id, nana_id])
     taking = Server.studio.mark_taken(scene.id, Seen.of(scene.board().shots[0]))
     same_call = scene.pat.with_header("idempotency-key", "first-take")
