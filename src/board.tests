@@ -4,41 +4,20 @@ import test_tabs { BrowserTab, css }
 import server/scenarios { TestClient, becomes_true, kill, start, wait }
 import ./lineup { Profile }
 import ./main { play }
-import ./relatives { list_with_household }
-import ./requests { Wish, fill_in_request }
-import ./sittings { booked, photographer, sample_for }
+import ./relatives
+import ./requests { Wish }
 import ./scene {
   Scene, ada_id, ben_id, cy_id, dee_id, four_relatives, four_requests, joon_id, lees_and_wus,
-  min_id, nana_id, twins_and_nana,
+  min_id, nana_id, shot_of, twins_and_nana,
 }
+import ./screens {
+  choose, cues, fill_in_request, free_to_go, go_on_without, headline, list_with_household, pile,
+  plan_lines, plan_tab, remove_dee, sample_without_dayo, studio_tab, taken_titles,
+}
+import ./sittings { booked, photographer, sample_for }
 import ./studio
 
 with scenarios, test_tabs
-
-pub fn studio_tab(user: TestClient, id: Str) -> BrowserTab {
-  user.open_tab("/sessions/{id}/studio")
-}
-
-// Everyone in the sample is here but Dayo. They're ticked off before the tab opens, so that its
-// first press of “Mark as taken” isn't stopped.
-fn sample_without_dayo() -> BrowserTab {
-  pat = photographer()
-  id = sample_for(pat)
-  for person in pat.send(Server.board.get(id)).people.values() {
-    _ = pat.send(Server.studio.set_here(id, person.id, person.profile.name != "Dayo"))
-  }
-
-  studio_tab(pat, id)
-}
-
-pub fn headline(tab: BrowserTab) -> List<Text> { tab.texts(css(".stage hgroup > *")) }
-
-// Returns who steps in, who stays and who steps out.
-fn cues(tab: BrowserTab) -> List<Text> {
-  ["step-in", "stay", "step-out"].map(cue => tab.texts(css(".cues .{cue} li")).join(", "))
-}
-
-pub fn free_to_go(tab: BrowserTab) -> List<Text> { tab.texts(css(".free-to-go strong")) }
 
 test "the suggestion follows the arrivals, and an early leaver jumps the queue" {
   play(() => {
@@ -93,7 +72,7 @@ test "both see who steps in, who steps out and who is free, but only the photogr
 test "someone can't be sent home from a screen that hasn't seen the customer's new request" {
   play(() => {
     scene = twins_and_nana()
-    (pat, ann) = (studio_tab(scene.pat, scene.id), scene.ann.open_tab("/sessions/{scene.id}"))
+    (pat, ann) = (studio_tab(scene.pat, scene.id), plan_tab(scene.ann, scene.id))
     fill_in_request(ann, "Portrait", ["Nana"])
 
     // Pat's page would hide the button as soon as Ann asked. So Pat presses first, on a slow
@@ -112,7 +91,7 @@ test "someone can't be sent home from a screen that hasn't seen the customer's n
 test "a request for someone who was sent home can be added once they're called back" {
   play(() => {
     scene = twins_and_nana()
-    (pat, ann) = (studio_tab(scene.pat, scene.id), scene.ann.open_tab("/sessions/{scene.id}"))
+    (pat, ann) = (studio_tab(scene.pat, scene.id), plan_tab(scene.ann, scene.id))
     fill_in_request(ann, "Portrait", ["Nana"])
     pat.click("Send Nana home")
     ann.click("Add photograph")
@@ -231,7 +210,7 @@ test "the running order has times just while every take has been undone" {
 test "asking again for a group that was taken keeps its people, and says so" {
   play(() => {
     scene = twins_and_nana()
-    (pat, ann) = (studio_tab(scene.pat, scene.id), scene.ann.open_tab("/sessions/{scene.id}"))
+    (pat, ann) = (studio_tab(scene.pat, scene.id), plan_tab(scene.ann, scene.id))
     pat.click("Mark as taken")
     fill_in_request(ann, "Silly faces", ["Joon", "Min"])
     ann.click("Add photograph")
@@ -242,11 +221,6 @@ test "asking again for a group that was taken keeps its people, and says so" {
 }
 
 // ## The queue
-
-pub fn choose(tab: BrowserTab, title: Str, option: Str) {
-  tab.click("Options for {title}")
-  tab.click(option)
-}
 
 test "shots that are waiting for someone come last, and can only be skipped" {
   play(() => {
@@ -275,7 +249,7 @@ test "skipping a shot frees its people, and putting it back keeps them again" {
     tab = studio_tab(scene.pat, scene.id)
     choose(tab, "The twins", "Skip this shot")
     expect free_to_go(tab) == ["Min", "Joon", "Nana"]
-    expect scene.ann.open_tab("/sessions/{scene.id}").texts(css(".shot-card .badge")) == ["Skipped"]
+    expect plan_tab(scene.ann, scene.id).texts(css(".shot-card .badge")) == ["Skipped"]
     tab.click("Skipped (1)")
     tab.click("Put back The twins")
     expect free_to_go(tab) == ["Nana"]
@@ -378,14 +352,6 @@ test "whatever others do during a shot, a press marks that one, or else has to b
 
 // ## When the photographer's own tick changes what's up next
 
-// The queue's tabs are “To take”, “Taken” and “Skipped”, from 1.
-fn pile(place: Int) -> Text { css("[role=tab]:nth-child({place})") }
-
-pub fn taken_titles(tab: BrowserTab) -> List<Text> {
-  tab.click(pile(2))
-  tab.texts(css(".queue strong"))
-}
-
 pub const up_next_has_changed =
   "That wasn't saved, because “Up next” has changed. Please check it and try again."
 
@@ -441,8 +407,7 @@ pub type OwnStep =
   | look_away
 
 fn title(shown: Board, people: [Int]) -> Text {
-  shot = shown.shots.first_where(it => it.people == people) else panic("no such shot")
-  Set.of(shot.requests.map(it => Text(it.title))).keys().join(" / ")
+  Set.of(shot_of(shown, people).requests.map(it => Text(it.title))).keys().join(" / ")
 }
 
 // Does nothing if the page doesn't offer that step.
@@ -585,12 +550,6 @@ test "a retake that's called off is still a picture, on both screens" {
   })
 }
 
-fn remove_dee(scene: Scene) {
-  tab = scene.ann.open_tab("/sessions/{scene.id}")
-  for button in ["Remove Dee", "Remove"] { tab.click(button) }
-  wait(5s)
-}
-
 test "removing a no-show brings back the group that was skipped for them" {
   play(() => {
     scene = four_relatives(here: [ada_id, ben_id, cy_id])
@@ -621,7 +580,7 @@ test "a no-show's group stays skipped if one of the rest has gone, or they have 
     remove_dee(scene)
     expect pat.texts(css(".queue strong")) == ["Ada and Dee"] and cues(pat) == ["Ada", "", "Ben"]
     expect taken_titles(pat) == ["Ben and Dee / Ben"] and free_to_go(pat) == ["Ben"]
-    plan = scene.ann.open_tab("/sessions/{scene.id}")
+    plan = plan_tab(scene.ann, scene.id)
     expect plan.texts(css(".request-line > :is(h3, .badge)")).join(", ")
       == "Everyone, Skipped, Ada and Dee, Ben and Dee, Skipped, Ben, Taken, Ada and Ben, Skipped"
   })
@@ -651,11 +610,6 @@ test "a pick ends with its last request, so asking again doesn't jump ahead of a
 }
 
 // ## Going on without someone
-
-fn go_on_without(tab: BrowserTab, name: Str) {
-  for button in ["Go on without {name}", "Confirm"] { tab.click(button) }
-  wait(1s)
-}
 
 fn listed(tab: BrowserTab) -> List<Text> { tab.texts(css("dialog li :is(strong, small)")) }
 
@@ -741,12 +695,6 @@ test "confirming a list that has changed saves nothing, and shows the new one" {
     ]
     expect replies.all(it => it.status() == 403)
   })
-}
-
-// Returns each request's title, and what the plan says of it.
-fn plan_lines(scene: Scene) -> Text {
-  plan = scene.ann.open_tab("/sessions/{scene.id}")
-  plan.texts(css(".shot-card :is(h3, .badge, .absence)")).join(" | ")
 }
 
 fn absences(tab: BrowserTab, within: Str) -> List<Text> { tab.texts(css("{within} .absence")) }
@@ -840,7 +788,7 @@ test "the customer can keep someone who is left out in a request, but can't add 
     scene.ask_for("First", [ada_id, dee_id])
     pat = studio_tab(scene.pat, scene.id)
     go_on_without(pat, "Dee")
-    ann = scene.ann.open_tab("/sessions/{scene.id}")
+    ann = plan_tab(scene.ann, scene.id)
     fill_in_request(ann, "Second", ["Cy", "Dee (left out)"])
     ann.click("Add photograph")
     expect ann.has_text(css("dialog"), "Dee has been left out.")
@@ -918,7 +866,7 @@ test "a request that's set aside keeps its place, and can be edited or removed" 
     scene.ask_for("Third", [ada_id])
     expect plan_lines(scene)
       == "First | Set aside | without Dee | Second | Set aside | without Dee | Third"
-    ann = scene.ann.open_tab("/sessions/{scene.id}")
+    ann = plan_tab(scene.ann, scene.id)
     expect ann.is_visible("Photographs 1") and ann.texts(css(".family small"))[3] == "Left out"
     ann.click("Remove Dee")
     expect ann.is_visible("They'll be taken out of 2 shots.")
@@ -1006,7 +954,7 @@ fn retake_with_latecomers(scene: Scene, people: List<Int>, latecomers: [Str]) ->
 }
 
 fn tick_in_first(scene: Scene, names: [Str]) {
-  ann = scene.ann.open_tab("/sessions/{scene.id}")
+  ann = plan_tab(scene.ann, scene.id)
   ann.click("Edit First")
   for name in names { ann.click(name) }
   ann.click("Save")
@@ -1047,10 +995,6 @@ test "a retake keeps its picture unless it gains someone, or loses someone who i
 
 // ## Listing someone late
 
-fn list_kai(scene: Scene) -> Text {
-  list_with_household(scene.ann.open_tab("/sessions/{scene.id}"), "Kai", "The Lees")
-}
-
 test "shots that gain a new relative wait for them, and the next press is stopped" {
   play(() => {
     scene = lees_and_wus()
@@ -1060,7 +1004,8 @@ test "shots that gain a new relative wait for them, and the next press is stoppe
     scene.ask_for("Fourth", [ada_id, ben_id, cy_id])
     pat = studio_tab(scene.pat, scene.id)
     expect headline(pat)[0] == "First / Second"
-    expect list_kai(scene) == "Added Kai to the list, and to “First”, “Second”, and “Fourth”."
+    expect list_with_household(plan_tab(scene.ann, scene.id), "Kai", "The Lees")
+      == "Added Kai to the list, and to “First”, “Second”, and “Fourth”."
     wait(5s)
     expect headline(pat)[0] == "Third" and pat.is_visible("0 of 3 taken")
     expect pat.texts(css(".queue strong")) == ["Third", "Fourth", "First / Second"]
@@ -1083,7 +1028,8 @@ test "a skipped shot that gains a new relative keeps its people, whatever a stal
     // Pat presses on a slow connection, and Ann's change overtakes hers.
     pat.set_network(:late_request(2s))
     pat.click("Send Ada home")
-    expect list_kai(scene) == "Added Kai to the list, and to “The Lees”."
+    expect list_with_household(plan_tab(scene.ann, scene.id), "Kai", "The Lees")
+      == "Added Kai to the list, and to “The Lees”."
     expect becomes_true(
       20s,
       () => pat.is_visible("Ada can't go yet, since “The Lees” still needs them."),

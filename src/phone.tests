@@ -3,12 +3,13 @@ import calls { Edit, Seen }
 import test_tabs { BrowserTab, css }
 import time
 import server/scenarios
-import ./board { headline, studio_tab }
+import ./board
 import ./lineup { Profile }
 import ./main { play }
+import ./scene { Scene, shot_of }
+import ./screens { headline, studio_tab }
 import ./sittings { booked, photographer, sample_for }
 import ./relatives
-import ./scene { Scene }
 import ./studio
 
 with scenarios, test_tabs
@@ -76,10 +77,6 @@ fn longest_session(filler: Filler) -> Scene {
   scene
 }
 
-fn shot_of(scene: Scene, people: [Int]) -> Seen<board.Shot> {
-  Seen.of(scene.board().shots.first_where(it => it.people == people) else panic("no such shot"))
-}
-
 // Afterwards there's a shot in each pile, and a relative in each state.
 fn get_under_way(scene: Scene) {
   (pat, id) = (scene.pat, scene.id)
@@ -88,11 +85,11 @@ fn get_under_way(scene: Scene) {
     _ = pat.send(Server.studio.leave_out(id, scene.forecast_without(relative_id)))
   }
 
-  _ = pat.send(Server.studio.mark_taken(id, shot_of(scene, [1])))
+  _ = pat.send(Server.studio.mark_taken(id, Seen.of(shot_of(scene.board(), [1]))))
   _ = pat.send(Server.studio.count_in(id, 2))
   scene.ask_for(scene.board().summary.booking.title, [1])
-  _ = pat.send(Server.studio.mark_taken(id, shot_of(scene, [1])))
-  _ = pat.send(Server.studio.skip(id, shot_of(scene, [3])))
+  _ = pat.send(Server.studio.mark_taken(id, Seen.of(shot_of(scene.board(), [1]))))
+  _ = pat.send(Server.studio.skip(id, Seen.of(shot_of(scene.board(), [3]))))
   pat.send(Server.studio.send_home(id, [7]))
 }
 

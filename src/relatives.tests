@@ -7,29 +7,28 @@ import ./account { joined }
 import ./lineup { Household, Lineup, Name, kai }
 import ./main { play }
 import ./requests { Wish }
-import ./sittings { booked, photographer, sample_for }
 import ./scene { ada_id, ben_id, cy_id, lees_and_wus }
+import ./screens {
+  add_by_form, begin_listing, household_box, household_field, list_with_household, message,
+  plan_tab, row_says, sample_plan,
+}
+import ./sittings { booked, photographer, sample_for }
 import ./studio
 
 with scenarios
 
-fn add_by_form(tab: BrowserTab, name: Str) {
-  tab.type("Name", name)
-  tab.click("Add to the list")
-}
-
 test "a customer lists her relatives, a household at a time" with test_tabs {
   play(() => {
     ann = joined("ann")
-    tab = ann.open_tab("/sessions/{booked(ann)}")
+    tab = plan_tab(ann, booked(ann))
     tab.click("Add relatives")
-    tab.type("Household (optional)", "The Parks")
+    tab.type(household_field, "The Parks")
     tab.type("Must leave by (optional)", "10:30")
     add_by_form(tab, "Min")
     add_by_form(tab, "Joon")
-    tab.type("Household (optional)", "")
+    tab.type(household_field, "")
     add_by_form(tab, "Nana")
-    tab.type("Household (optional)", " the parks")
+    tab.type(household_field, " the parks")
     add_by_form(tab, "min")
     expect tab.has_text(css("dialog"), "Someone on the list has that name.")
     add_by_form(tab, "Little Min")
@@ -47,7 +46,7 @@ test "a customer edits a relative, and then removes them" with test_tabs {
     ann = joined("ann")
     id = booked(ann)
     _ = ann.send(Server.relatives.add(id, Profile { name: "Nana" }))
-    tab = ann.open_tab("/sessions/{id}")
+    tab = plan_tab(ann, id)
     tab.click("Edit Nana")
     tab.type("Note for the photographer (optional)", "Needs a chair")
     tab.click("Save")
@@ -62,10 +61,10 @@ test "a screen that's out of date can't overwrite or remove an edited relative" 
   play(() => {
     ann = joined("ann")
     (id, nana) = (booked(ann), Profile { name: "Nana" })
-    nana_id = ann.send(Server.relatives.add(id, nana))
+    relative_id = ann.send(Server.relatives.add(id, nana))
     seen = copy ann.send(Server.board.get(id)).people.values()[0]
-    _ = ann.send(Server.relatives.update(id, nana_id, Edit.of(nana, Profile { name: "Rosa" })))
-    late = Server.relatives.update(id, nana_id, Edit.of(nana, Profile { name: "Gran" }))
+    _ = ann.send(Server.relatives.update(id, relative_id, Edit.of(nana, Profile { name: "Rosa" })))
+    late = Server.relatives.update(id, relative_id, Edit.of(nana, Profile { name: "Gran" }))
     expect ann.send(late) fails e and e.code == "changed_elsewhere"
     expect ann.send(Server.relatives.remove(id, Seen.of(seen))) fails e
       and e.code == "changed_elsewhere"
@@ -181,23 +180,6 @@ test "two relatives who are listed at once are both in their household's photogr
   })
 }
 
-const box = "Add them to their household's photographs"
-
-fn begin_listing(tab: BrowserTab, household: Str) {
-  tab.click("Add relatives")
-  tab.type("Household (optional)", household)
-}
-
-// Lists them on the plan with the box ticked, and returns the message.
-pub fn list_with_household(tab: BrowserTab, name: Str, household: Str) -> Text {
-  begin_listing(tab, household)
-  tab.click(box)
-  add_by_form(tab, name)
-  message(tab)
-}
-
-fn message(tab: BrowserTab) -> Text { tab.texts(css("dialog .success")).join("") }
-
 // Returns each card's titles, and who is in its shot.
 fn cards(tab: BrowserTab) -> List<Text> {
   var found = List<Text>()
@@ -208,16 +190,6 @@ fn cards(tab: BrowserTab) -> List<Text> {
   }
 
   found
-}
-
-fn row_says(tab: BrowserTab, name: Str) -> Text {
-  at = tab.texts(css(".family strong")).find(name) else panic("they aren't listed")
-  tab.texts(css(".family small"))[at]
-}
-
-fn sample_plan() -> BrowserTab {
-  pat = photographer()
-  pat.open_tab("/sessions/{sample_for(pat)}")
 }
 
 test "new Okafors join the photographs of all the Okafors, while the box is ticked" with test_tabs {
@@ -231,22 +203,22 @@ test "new Okafors join the photographs of all the Okafors, while the box is tick
     for at in [1, 4] { expected[at] += ", Kai" }
     expect cards(tab) == expected and row_says(tab, "Kai") == "2 shots"
 
-    expect tab.is_checked(box)
+    expect tab.is_checked(household_box)
     add_by_form(tab, "Lia")
     for at in [1, 4] { expected[at] += ", Lia" }
     expect cards(tab) == expected
 
-    tab.click(box)
+    tab.click(household_box)
     add_by_form(tab, "Max")
-    expect message(tab) == "Added Max." and not tab.is_checked(box)
-    tab.click(box)
+    expect message(tab) == "Added Max." and not tab.is_checked(household_box)
+    tab.click(household_box)
     add_by_form(tab, "Noor")
     expect message(tab) == "Added Noor to the list, but to no photograph."
     expect cards(tab) == expected and row_says(tab, "Max") == "Not in any shot yet"
 
     tab.click("Close")
     begin_listing(tab, "The Okafors")
-    expect not tab.is_checked(box)
+    expect not tab.is_checked(household_box)
   })
 }
 
@@ -258,21 +230,21 @@ test "a refused name changes no request, and the box needs a household with some
     expect list_with_household(tab, "zuri", "The Parks") == ""
     expect tab.has_text(css("dialog"), "Someone on the list has that name.")
       and cards(tab) == before
-    tab.type("Household (optional)", "The Novaks")
-    expect not tab.is_visible(box)
+    tab.type(household_field, "The Novaks")
+    expect not tab.is_visible(household_box)
     add_by_form(tab, "Sam")
     expect message(tab) == "Added Sam." and row_says(tab, "Sam") == "Not in any shot yet"
-    expect tab.is_checked(box)
+    expect tab.is_checked(household_box)
 
-    tab.type("Household (optional)", "")
+    tab.type(household_field, "")
     add_by_form(tab, "Uma")
     for blank in ["", " ", "\u{200b}"] {
-      tab.type("Household (optional)", blank)
-      expect not tab.is_visible(box)
+      tab.type(household_field, blank)
+      expect not tab.is_visible(household_box)
     }
 
-    tab.type("Household (optional)", "THE\u{a0} Par\u{ad}ks")
-    expect tab.is_checked(box) and cards(tab) == before
+    tab.type(household_field, "THE\u{a0} Par\u{ad}ks")
+    expect tab.is_checked(household_box) and cards(tab) == before
   })
 }
 
@@ -280,10 +252,10 @@ test "Kai joins a request that the customer's screen hasn't seen, just once" wit
   loses_reply = each(false, true)
   play(() => {
     scene = lees_and_wus()
-    tab = scene.ann.open_tab("/sessions/{scene.id}")
+    tab = plan_tab(scene.ann, scene.id)
     begin_listing(tab, "The Lees")
     tab.type("Name", "Kai")
-    tab.click(box)
+    tab.click(household_box)
     if loses_reply { tab.set_network(:lost_reply(1)) }
     wish = Wish { title: "All three", people: [ada_id, ben_id, cy_id] }
     _ = scene.pat.send(Server.requests.add(scene.id, wish))
@@ -300,7 +272,7 @@ test "if the household has emptied by the time that Mei is saved, she joins noth
   play(() => {
     scene = lees_and_wus()
     scene.ask_for("Ada and Cy", [ada_id, cy_id])
-    tab = scene.ann.open_tab("/sessions/{scene.id}")
+    tab = plan_tab(scene.ann, scene.id)
     tab.set_network(:late_request(2s))
     _ = list_with_household(tab, "Mei", "The Wus")
     cy = Profile { name: "Cy", household: "The Wus" }
@@ -321,15 +293,15 @@ test "a household of one is enough, and editing someone's household changes no r
     scene.ask_for("First", [cy_id])
     scene.ask_for("Second", [ada_id, cy_id])
     scene.ask_for("Third", [ada_id, ben_id])
-    tab = scene.pat.open_tab("/sessions/{scene.id}")
+    tab = plan_tab(scene.pat, scene.id)
     expect list_with_household(tab, "Mei", "The Wus")
       == "Added Mei to the list, and to “First” and “Second”."
     expected: List<Text> = ["First: Cy, Mei", "Second: Ada, Cy, Mei", "Third: Ada, Ben"]
     expect cards(tab) == expected
 
     for button in ["Close", "Edit Mei"] { tab.click(button) }
-    tab.type("Household (optional)", "The Lees")
-    expect not tab.is_visible(box)
+    tab.type(household_field, "The Lees")
+    expect not tab.is_visible(household_box)
     tab.click("Save")
     expect tab.texts(css(".family strong")) == ["Ada", "Ben", "Mei", "Cy"]
       and cards(tab) == expected
@@ -347,7 +319,6 @@ test "a box that's left ticked isn't unsaved work, so Escape closes the dialog" 
 
 // ## Typing during a save
 
-const household_field = "Household (optional)"
 const note_field = "Note for the photographer (optional)"
 
 // Types as a person does, into whichever field has the focus.
@@ -361,9 +332,9 @@ test "typing the next name during a save leaves the household as it was last set
   play(() => {
     pat = photographer()
     id = sample_for(pat)
-    tab = pat.open_tab("/sessions/{id}")
+    tab = plan_tab(pat, id)
     begin_listing(tab, if has_sam { "The Parks" } else { "The Okafors" })
-    if is_ticked { tab.click(box) }
+    if is_ticked { tab.click(household_box) }
     if has_sam {
       add_by_form(tab, "Sam")
       tab.type(household_field, "The Okafors")
@@ -507,7 +478,7 @@ test "whatever is entered during saves, each relative is listed as the form was 
     scene = lees_and_wus()
     scene.ask_for("The Lees", [ada_id, ben_id])
     scene.ask_for("The Wus", [cy_id])
-    tab = scene.ann.open_tab("/sessions/{scene.id}")
+    tab = plan_tab(scene.ann, scene.id)
     begin_listing(tab, "The Lees")
     var entered = Profile { name: "Cousin 1", household: "The Lees" }
     var is_named = false, is_ticked = false, sent = List<(Profile, Bool)>()
@@ -524,7 +495,7 @@ test "whatever is entered during saves, each relative is listed as the form was 
           entered.household = home.text
         }
         :toggle_box => if has_box {
-          tab.press_in(box, "space")
+          tab.press_in(household_box, "space")
           is_ticked = not is_ticked
         }
         :note => {

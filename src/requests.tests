@@ -4,30 +4,26 @@ import ./account { joined }
 import ./lineup { Profile }
 import ./main { play }
 import ./relatives
+import ./scene { Scene }
+import ./screens { fill_in_request, plan_tab, sample_plan }
 import ./sittings { booked, photographer, sample_for }
 
 with scenarios, test_tabs
 
-// Min, Joon and Nana have the ids 1 to 3.
-fn with_family(customer: TestClient) -> Text {
-  id = booked(customer)
-  for (name, household) in [("Min", "Parks"), ("Joon", "Parks"), ("Nana", "")] {
-    _ = customer.send(Server.relatives.add(id, Profile { name, household }))
-  }
+fn parks_and_nana() -> Scene {
+  family = [
+    Profile { name: "Min", household: "Parks" },
+    Profile { name: "Joon", household: "Parks" },
+    Profile { name: "Nana" },
+  ]
 
-  id
-}
-
-pub fn fill_in_request(tab: BrowserTab, title: Str, ticks: [Str]) {
-  tab.click("Add a photograph")
-  tab.type("What to call it", title)
-  for tick in ticks { tab.click(tick) }
+  Scene(family, here: [])
 }
 
 test "two requests for the same people share a card, until one is edited" {
   play(() => {
-    ann = joined("ann")
-    tab = ann.open_tab("/sessions/{with_family(ann)}")
+    scene = parks_and_nana()
+    tab = plan_tab(scene.ann, scene.id)
     fill_in_request(tab, "The Parks", ["Tick all: Parks"])
     tab.click("Add photograph")
     fill_in_request(tab, "The twins", ["Joon", "Min"])
@@ -51,8 +47,8 @@ test "two requests for the same people share a card, until one is edited" {
 
 test "a request with nobody in it is explained, and its title stays" {
   play(() => {
-    ann = joined("ann")
-    tab = ann.open_tab("/sessions/{with_family(ann)}")
+    scene = parks_and_nana()
+    tab = plan_tab(scene.ann, scene.id)
     fill_in_request(tab, "Us", ["Tick all: everyone", "Untick all: everyone"])
     tab.click("Add photograph")
     expect tab.is_visible("Tick at least one person.") and tab.value("What to call it") == "Us"
@@ -61,8 +57,8 @@ test "a request with nobody in it is explained, and its title stays" {
 
 test "a request is added once, whatever the network does" {
   play(() => {
-    ann = joined("ann")
-    tab = ann.open_tab("/sessions/{with_family(ann)}")
+    scene = parks_and_nana()
+    tab = plan_tab(scene.ann, scene.id)
     fill_in_request(tab, "Portrait", ["Nana"])
     tab.set_network(each(:lost_request(1), :lost_reply(1), :repeat(5s)))
     tab.click("Add photograph")
@@ -73,11 +69,10 @@ test "a request is added once, whatever the network does" {
 
 test "a request can still be added if someone who was ticked is taken off the list meanwhile" {
   play(() => {
-    ann = joined("ann")
-    id = with_family(ann)
-    tab = ann.open_tab("/sessions/{id}")
+    scene = parks_and_nana()
+    tab = plan_tab(scene.ann, scene.id)
     fill_in_request(tab, "Us", ["Tick all: everyone"])
-    phone = ann.open_tab("/sessions/{id}", browser: "phone")
+    phone = scene.ann.open_tab("/sessions/{scene.id}", browser: "phone")
     phone.click("Remove Joon")
     phone.click("Remove")
     wait(5s)
@@ -89,8 +84,8 @@ test "a request can still be added if someone who was ticked is taken off the li
 // A tap beside the dialog does what Escape does.
 test "a stray Escape doesn't throw away a group that's half ticked" {
   play(() => {
-    ann = joined("ann")
-    tab = ann.open_tab("/sessions/{with_family(ann)}")
+    scene = parks_and_nana()
+    tab = plan_tab(scene.ann, scene.id)
     fill_in_request(tab, "Us", ["Tick all: Parks"])
     tab.press("escape")
     expect tab.screen().contains("2 people ticked")
@@ -108,8 +103,7 @@ test "every dialog asks before it's dismissed, just if something in it is unsave
   )
 
   play(() => {
-    pat = photographer()
-    tab = pat.open_tab("/sessions/{sample_for(pat)}")
+    tab = sample_plan()
     for button in buttons { tab.click(button) }
     if each(false, true) {
       tab.type(field, "Unsaved")

@@ -3,7 +3,7 @@ import calls { Seen }
 import time
 import server/scenarios { TestClient }
 import ./account { joined }
-import ./board { Board }
+import ./board { Board, Shot }
 import ./booking { Title }
 import ./forecast { Forecast }
 import ./lineup { Profile }
@@ -41,6 +41,10 @@ pub fn Scene.board(self) -> Board { @ann.send(Server.board.get(@id)) }
 
 pub fn Scene.forecast_without(self, relative_id: Int) -> Seen<Forecast> {
   Seen.of(@pat.send(Server.studio.forecast_without(@id, relative_id)))
+}
+
+pub fn shot_of(shown: Board, people: [Int]) -> Shot {
+  shown.shots.first_where(it => it.people == people) else panic("no such shot")
 }
 
 // ## Min, Joon and Nana

@@ -1,17 +1,15 @@
 // A stop of “Mark as taken” has to outlast other screens, long waits and a slow network.
 import test_tabs { BrowserTab, css }
 import server/scenarios { wait }
-import ./board {
-  Board, Meddling, OwnStep, choose, free_to_go, headline, meddle, next_shot, studio_tab,
-  take_own_step, taken_titles,
-}
+import ./board { Board, Meddling, OwnStep, meddle, next_shot, take_own_step }
 import ./lineup { Profile, kai }
 import ./main { play }
 import ./relatives
-import ./sittings { photographer, sample_for }
 import ./scene {
   Scene, ada_id, ben_id, cy_id, dee_id, joon_id, lees_and_wus, min_id, nana_id, twins_and_nana,
 }
+import ./screens { choose, free_to_go, headline, studio_tab, taken_titles }
+import ./sittings { photographer, sample_for }
 import ./studio
 
 with scenarios, test_tabs
