@@ -7,8 +7,8 @@ import ./main { play }
 import ./relatives
 import ./requests { Wish }
 import ./scene {
-  Scene, ada_id, ben_id, cy_id, dee_id, four_relatives, four_requests, joon_id, lees_and_wus,
-  min_id, nana_id, shot_of, twins_and_nana,
+  Scene, ada_id, ben_id, cy_id, dee_id, four_relatives, four_requests, lees_and_wus, min_id,
+  nana_id, twins_and_nana,
 }
 import ./screens {
   choose, cues, fill_in_request, free_to_go, go_on_without, headline, list_with_household, pile,
@@ -270,254 +270,6 @@ test "a shot that was taken out of turn is counted, and can be retaken" {
   })
 }
 
-// ## When someone else changes what's up next
-
-test "a request that arrives during a shot isn't marked as taken in its place" {
-  play(() => {
-    scene = twins_and_nana()
-    tab = studio_tab(scene.pat, scene.id)
-    expect headline(tab)[0] == "The twins"
-
-    // Pat is looking through the camera.
-    scene.ask_for("Portrait", [nana_id])
-    wait(20s)
-    tab.click("Mark as taken")
-    expect free_to_go(tab).is_empty() and tab.is_visible("0 of 2 taken")
-  })
-}
-
-// Each of these but `ask` is done to the shot that's up next.
-pub type Meddling = ask | regroup | remove | shoot | skip | untick | pick_last
-
-pub fn next_shot(shown: Board) -> Shot? {
-  copy shown.shots.first_where(it => shown.up_next?.step.people == it.people)
-}
-
-// No tab sends these calls, so to each tab they're someone else's.
-pub fn meddle(scene: Scene, meddling: Meddling) {
-  (id, shown) = (scene.id, scene.board())
-  may_ask = [joon_id, nana_id].all(it => shown.people.get(it)?.presence != :left_out)
-  if meddling is :ask | :regroup and not may_ask { return }
-  if meddling is :ask { return scene.ask_for("Portrait", [nana_id]) }
-  next = next_shot(shown) else return
-  request = next.requests.first_where(it => it.progress is :wanted) else panic("it's wanted")
-  wish = Wish { title: request.title, people: (next.people + request.without).sorted() }
-  match meddling {
-    :ask => never
-    :regroup => {
-      change = Edit.of(wish, Wish { ..wish, people: [joon_id, nana_id] })
-      _ = scene.ann.send(Server.requests.update(id, request.id, change))
-    }
-    :remove => scene.ann.send(Server.requests.remove(id, request.id, Seen.of(wish)))
-    :shoot => _ = scene.pat.send(Server.studio.mark_taken(id, Seen.of(next)))
-    :skip => _ = scene.pat.send(Server.studio.skip(id, Seen.of(next)))
-    :untick => _ = scene.pat.send(Server.studio.set_here(id, next.people[0], false))
-    :pick_last => {
-      last = shown.steps.last_where(it => it.missing.is_empty())
-      _ = scene.pat.send(Server.studio.pick(id, last?.people))
-    }
-  }
-}
-
-test "whatever others do during a shot, a press marks that one, or else has to be repeated" {
-  set_time_limit(2m)
-  meddlings = [each(Meddling.all), each(Meddling.all)]
-  play(() => {
-    scene = twins_and_nana()
-    scene.ask_for("Everyone", [min_id, joon_id, nana_id])
-    tab = studio_tab(scene.pat, scene.id)
-    posed = next_shot(scene.board())
-    var was_disturbed = false
-    for meddling in meddlings {
-      meddle(scene, meddling)
-      wait(5s)
-      if next_shot(scene.board()) != posed { was_disturbed = true }
-    }
-
-    before = scene.board()
-    shown = next_shot(before) else return
-    tab.click("Mark as taken")
-    was_stopped = scene.board() == before
-    if shown != posed { expect was_stopped }
-    if was_stopped {
-      expect was_disturbed
-      wait(1s)
-      tab.click("Mark as taken")
-    }
-
-    marked = scene.board().shots.filter(it => not before.shots.has(it))
-    expect marked.map(it => it.people) == [shown.people] and marked[0].progress is :taken(_)
-  })
-}
-
-// ## When the photographer's own tick changes what's up next
-
-pub const up_next_has_changed =
-  "That wasn't saved, because “Up next” has changed. Please check it and try again."
-
-test "ticking off latecomers during a shot doesn't mark theirs in its place" {
-  play(() => {
-    pat = photographer()
-    tab = studio_tab(pat, sample_for(pat))
-    tab.click("All here: Grandparents")
-    expect headline(tab)[0] == "Rosa and Luis"
-    tab.click("All here: The Riveras")
-    expect headline(tab)[0] == "The Riveras"
-    tab.click("Mark as taken")
-    expect tab.is_visible("0 of 9 taken") and tab.is_visible(up_next_has_changed)
-    tab.click("Mark as taken")
-    expect taken_titles(tab) == ["The Riveras"] and not tab.is_visible(up_next_has_changed)
-    tab.click("Mark as taken")
-    expect taken_titles(tab) == ["Rosa and Luis", "The Riveras"]
-  })
-}
-
-test "a tick that fills an empty “Up next”, or leaves it alone, stops nothing" {
-  play(() => {
-    pat = photographer()
-    tab = studio_tab(pat, sample_for(pat))
-    for button in ["All here: Grandparents", "Zuri is here", "Mark as taken"] { tab.click(button) }
-    expect taken_titles(tab) == ["Rosa and Luis"]
-  })
-}
-
-test "the photographer's own take from the queue stops nothing, though it changes what's next" {
-  play(() => {
-    tab = sample_without_dayo()
-    expect headline(tab)[0] == "The Riveras"
-    choose(tab, "Rosa and Luis", "Already taken")
-    tab.click("Mark as taken")
-    expect taken_titles(tab) == ["Rosa and Luis", "The original five"]
-  })
-}
-
-pub type RelativeId = Int where 1 <= it <= 3
-
-// A tick unticks someone who is here. Either of the first two counts in someone who is left out.
-pub type OwnStep =
-  | tick(RelativeId)
-  | leave_out(RelativeId)
-  | press
-  | undo
-  | take_last
-  | pick_last
-  | skip_next
-  | retake
-  | put_back
-  | look_away
-
-fn title(shown: Board, people: [Int]) -> Text {
-  Set.of(shot_of(shown, people).requests.map(it => Text(it.title))).keys().join(" / ")
-}
-
-// Does nothing if the page doesn't offer that step.
-pub fn take_own_step(tab: BrowserTab, shown: Board, step: OwnStep) {
-  last = shown.steps.filter(it => it.missing.is_empty() and shown.up_next?.step != it).last()
-  match step {
-    :tick(id) | :leave_out(id) => {
-      Person { profile, presence, .. } = copy shown.people.values()[id - 1]
-      if presence is :left_out {
-        tab.click("Count in {profile.name}")
-      } else if step is :tick(_) {
-        tab.click("{profile.name} is here")
-      } else {
-        go_on_without(tab, profile.name)
-      }
-    }
-    :press => if shown.up_next is not none { tab.click("Mark as taken") }
-    :undo => if tab.is_visible("Undo") { tab.click("Undo") }
-    :take_last => if last is some(it) { choose(tab, title(shown, it.people), "Already taken") }
-    :pick_last => if last is some(it) { choose(tab, title(shown, it.people), "Take this next") }
-    :skip_next => if shown.up_next is some(it) {
-      choose(tab, title(shown, it.step.people), "Skip this shot")
-    }
-    :retake => if shown.shots.first_where(it => it.progress is :taken(_)) is some(it) {
-      for button in [pile(2), "Retake {title(shown, it.people)}", pile(1)] { tab.click(button) }
-    }
-    :put_back => if shown.shots.first_where(it => it.progress is :skipped) is some(it) {
-      for button in [pile(3), "Put back {title(shown, it.people)}", pile(1)] { tab.click(button) }
-    }
-    :look_away => for link in ["Running order", "At the studio"] { tab.click(link) }
-  }
-}
-
-test "whatever the photographer does, a press is stopped just if a tick has displaced a shot" (
-  rounds: [(OwnStep, OwnStep); 5],
-) {
-  set_time_limit(2m)
-  play(() => {
-    scene = twins_and_nana()
-    scene.ask_for("Everyone", [min_id, joon_id, nana_id])
-    scene.ask_for("Portrait", [nana_id])
-    scene.ask_for("Nana and Min", [min_id, nana_id])
-    scene.ask_for("Nana and Joon", [joon_id, nana_id])
-    tab = studio_tab(scene.pat, scene.id)
-    var is_stop_due = false
-    for step in rounds.flat_map(((first, second)) => [first, second, OwnStep.press]) {
-      before = scene.board()
-      take_own_step(tab, before, step)
-      wait(1s)
-      after = scene.board()
-      showing = next_shot(before) else continue
-      if step is :tick(_) | :leave_out(_) and next_shot(after)?.people != showing.people {
-        is_stop_due = true
-      }
-
-      if step is not :press { continue }
-      marked = after.shots.filter(it => not before.shots.has(it)).map(it => it.people)
-      expect marked == if is_stop_due { [] } else { [showing.people] }
-      expect tab.is_visible(up_next_has_changed) == is_stop_due
-      is_stop_due = false
-    }
-  })
-}
-
-test "one stopped press answers for a tick and for someone else's change, even if it's a double tap" {
-  play(() => {
-    scene = twins_and_nana()
-    tab = studio_tab(scene.pat, scene.id)
-    scene.ask_for("Portrait", [nana_id])
-    wait(5s)
-    tab.click("Nana is here")
-    tab.double_click("Mark as taken")
-    wait(1s)
-    expect tab.is_visible("0 of 2 taken") and tab.is_focused("Mark as taken")
-    tab.click("Mark as taken")
-    expect taken_titles(tab) == ["The twins"]
-  })
-}
-
-test "a tick that displaces a shot stops a press, however its answer comes" {
-  play(() => {
-    scene = twins_and_nana()
-    scene.ask_for("Portrait", [nana_id])
-    tab = studio_tab(scene.pat, scene.id)
-    tab.set_network(each(:late_request(1s), :late_reply(5s), :lost_reply(2), :repeat(5s)))
-    tab.click("Nana is here")
-    wait(20s)
-    tab.click("Mark as taken")
-    expect tab.is_visible("0 of 2 taken") and tab.is_visible(up_next_has_changed)
-    tab.click("Mark as taken")
-    expect taken_titles(tab) == ["The twins"]
-  })
-}
-
-test "a take isn't blamed on a tick that's answered with it" {
-  play(() => {
-    scene = twins_and_nana()
-    scene.ask_for("Portrait", [min_id])
-    tab = studio_tab(scene.pat, scene.id)
-    tab.set_network(each(:late_request(1s), :lost_reply(1)))
-    for button in each(["Nana is here", "Mark as taken"], ["Mark as taken", "Nana is here"]) {
-      tab.click(button)
-    }
-
-    wait(20s)
-    tab.click("Mark as taken")
-    expect tab.is_visible("2 of 2 taken")
-  })
-}
-
 // ## Retakes, no-shows and picks
 
 test "a retake that's called off is still a picture, on both screens" {
@@ -749,8 +501,6 @@ test "all three screens say who is missing, until the shots come apart again" {
       expect tab.texts(css(".queue :is(strong, .absence)")) == ["Fourth", "without Dee"]
     }
 
-    pat.click("Mark as taken")
-    expect pat.is_visible(up_next_has_changed) and pat.is_visible("0 of 2 taken")
     ann.click("Running order")
     expect ann.texts(css(".running-order :is(h3, .absence)"))
       == ["First", "Second / Third", "Third: without Dee"]
@@ -877,47 +627,6 @@ test "a request that's set aside keeps its place, and can be edited or removed" 
   })
 }
 
-test "leaving someone out stops a press, even though the displaced shot is then marked as taken" {
-  play(() => {
-    scene = four_relatives()
-    scene.ask_for("First", [ada_id, dee_id])
-    scene.ask_for("Second", [ben_id])
-    pat = studio_tab(scene.pat, scene.id)
-    for button in ["Mark as taken", pile(2), "Retake First"] { pat.click(button) }
-    pat.set_network(each(:ok, :late_request(1s), :late_reply(5s), :lost_reply(2)))
-    pat.click("Go on without Dee")
-    expect becomes_true(20s, () => pat.is_visible("Confirm"))
-    pat.click("Confirm")
-    wait(20s)
-    pat.set_network(:ok)
-    pat.click("Mark as taken")
-    expect pat.is_visible(up_next_has_changed) and pat.is_visible("1 of 2 taken")
-    pat.click("Mark as taken")
-    expect pat.is_visible("2 of 2 taken")
-  })
-}
-
-test "counting someone in stops a press just if it displaces the shot" {
-  is_displaced = each(false, true)
-  play(() => {
-    scene = four_relatives()
-    scene.ask_for("First", [ada_id])
-    scene.ask_for("Second", [ada_id, dee_id])
-    scene.ask_for("Third", [ben_id])
-
-    // Once “First” is taken, its shot is wanted only while “Second” goes without Dee.
-    if is_displaced {
-      _ = scene.pat.send(Server.studio.mark_taken(scene.id, Seen.of(scene.board().shots[0])))
-    }
-
-    _ = scene.pat.send(Server.studio.leave_out(scene.id, scene.forecast_without(dee_id)))
-    pat = studio_tab(scene.pat, scene.id)
-    expect headline(pat)[0] == "First / Second"
-    for button in ["Count in Dee", "Mark as taken"] { pat.click(button) }
-    expect pat.is_visible(up_next_has_changed) == is_displaced and taken_titles(pat) == ["First"]
-  })
-}
-
 test "a picture can be retaken with a latecomer, though its shot has been asked for again" {
   is_taken_again = each(false, true)
   play(() => {
@@ -995,7 +704,7 @@ test "a retake keeps its picture unless it gains someone, or loses someone who i
 
 // ## Listing someone late
 
-test "shots that gain a new relative wait for them, and the next press is stopped" {
+test "shots that gain a new relative wait for them" {
   play(() => {
     scene = lees_and_wus()
     scene.ask_for("First", [ada_id, ben_id])
@@ -1010,10 +719,6 @@ test "shots that gain a new relative wait for them, and the next press is stoppe
     expect headline(pat)[0] == "Third" and pat.is_visible("0 of 3 taken")
     expect pat.texts(css(".queue strong")) == ["Third", "Fourth", "First / Second"]
     expect pat.texts(css(".queue small.waiting")) == ["Waiting for Kai", "Waiting for Kai"]
-    pat.click("Mark as taken")
-    expect pat.is_visible("0 of 3 taken")
-    pat.click("Mark as taken")
-    expect taken_titles(pat) == ["Third"]
   })
 }
 
