@@ -69,71 +69,6 @@ test "both see who steps in, who steps out and who is free, but only the photogr
   })
 }
 
-test "someone can't be sent home from a screen that hasn't seen the customer's new request" {
-  play(() => {
-    scene = twins_and_nana()
-    (pat, ann) = (studio_tab(scene.pat, scene.id), plan_tab(scene.ann, scene.id))
-    fill_in_request(ann, "Portrait", ["Nana"])
-
-    // Pat's page would hide the button as soon as Ann asked. So Pat presses first, on a slow
-    // connection, and Ann's request overtakes hers.
-    pat.set_network(:late_request(2s))
-    pat.click("Send Nana home")
-    ann.click("Add photograph")
-    expect becomes_true(
-      10s,
-      () => pat.is_visible("Nana can't go yet, since “Portrait” still needs them."),
-    )
-    expect becomes_true(10s, () => free_to_go(pat).is_empty()) and pat.is_checked("Nana is here")
-  })
-}
-
-test "a request for someone who was sent home can be added once they're called back" {
-  play(() => {
-    scene = twins_and_nana()
-    (pat, ann) = (studio_tab(scene.pat, scene.id), plan_tab(scene.ann, scene.id))
-    fill_in_request(ann, "Portrait", ["Nana"])
-    pat.click("Send Nana home")
-    ann.click("Add photograph")
-    expect ann.has_text(css("dialog"), "Nana has been sent home.")
-    pat.click("Call Nana back")
-    ann.click("Add photograph")
-    expect becomes_true(5s, () => headline(pat)[0] == "Portrait")
-  })
-}
-
-test "a double tap or a lost reply takes just one shot" {
-  play(() => {
-    tab = sample_without_dayo()
-    tab.set_network(each(:ok, :lost_reply(1), :repeat(5s)))
-    tab.double_click("Mark as taken")
-    wait(45s)
-    expect tab.is_visible("1 of 9 taken")
-  })
-}
-
-test "Undo brings back the shot, with the same people to move" {
-  play(() => {
-    tab = sample_without_dayo()
-    tab.click("Mark as taken")
-    tab.click("Mark as taken")
-    tab.click("Undo")
-    expect cues(tab) == ["Nana Rosa, Papa Luis, Elena, Carmen", "Marco", "Priya, Isla"]
-  })
-}
-
-test "after a retake is undone, its people are told to stay put" {
-  play(() => {
-    scene = twins_and_nana()
-    tab = studio_tab(scene.pat, scene.id)
-    for button in ["Mark as taken", "Taken (1)", "Retake The twins", "Mark as taken", "Undo"] {
-      tab.click(button)
-    }
-
-    expect cues(tab) == ["", "Min, Joon", ""]
-  })
-}
-
 test "an empty session says what's missing" {
   play(() => {
     pat = photographer()
@@ -152,76 +87,6 @@ test "a shot with two early leavers names the one who leaves first" {
   })
 }
 
-test "once shooting has begun, the running order has what's left, and no times" {
-  play(() => {
-    tab = sample_without_dayo()
-    tab.click("Mark as taken")
-    tab.click("Running order")
-    expect tab.texts(css(".stats dd"))[..2] == ["8", "24 min"] and tab.count(css("time")) == 0
-  })
-}
-
-test "the times don't come back when the first shot needs a retake" {
-  play(() => {
-    scene = twins_and_nana()
-    tab = studio_tab(scene.pat, scene.id)
-    for button in ["Mark as taken", "Taken (1)", "Retake The twins", "Running order"] {
-      tab.click(button)
-    }
-
-    expect tab.texts(css(".running-order h3")) == ["The twins"] and tab.count(css("time")) == 0
-  })
-}
-
-type Afterthought = shoot | undo | retake | ask_again | untick_min
-
-test "the running order has times just while every take has been undone" {
-  set_time_limit(2m)
-  afterthoughts = [Afterthought.shoot, each(Afterthought.all), each(Afterthought.all)]
-  play(() => {
-    scene = twins_and_nana()
-    (pat, id) = (scene.pat, scene.id)
-    scene.ask_for("Portrait", [nana_id])
-    var take_count = 0
-    for afterthought in afterthoughts {
-      shown = scene.board()
-      twins = shown.shots[0]
-      is_ready = shown.steps.any(it => it.people == twins.people and it.missing.is_empty())
-      match afterthought {
-        :shoot => if is_ready {
-          _ = pat.send(Server.studio.mark_taken(id, Seen.of(twins)))
-          take_count += 1
-        }
-        :undo => if twins.progress is :taken(number) {
-          _ = pat.send(Server.studio.undo_take(id, twins.people, number))
-          take_count -= 1
-        }
-        :retake => _ = pat.send(Server.studio.put_back(id, twins.people, twins.progress))
-        :ask_again => scene.ask_for("Again", twins.people)
-        :untick_min => _ = pat.send(Server.studio.set_here(id, min_id, false))
-      }
-    }
-
-    expect pat.open_tab("/sessions/{id}/order").count(css("time"))
-      == if take_count == 0 { 2 } else { 0 }
-  })
-}
-
-test "asking again for a group that was taken keeps its people, and says so" {
-  play(() => {
-    scene = twins_and_nana()
-    (pat, ann) = (studio_tab(scene.pat, scene.id), plan_tab(scene.ann, scene.id))
-    pat.click("Mark as taken")
-    fill_in_request(ann, "Silly faces", ["Joon", "Min"])
-    ann.click("Add photograph")
-    expect ann.is_visible("That shot is back on the list to take.")
-    expect becomes_true(5s, () => free_to_go(pat) == ["Nana"])
-    expect headline(pat)[0] == "The twins / Silly faces" and cues(pat) == ["", "Min, Joon", ""]
-  })
-}
-
-// ## The queue
-
 test "shots that are waiting for someone come last, and can only be skipped" {
   play(() => {
     tab = sample_without_dayo()
@@ -229,44 +94,6 @@ test "shots that are waiting for someone come last, and can only be skipped" {
     expect tab.texts(css(".waiting")) == ["Waiting for Dayo", "Waiting for Dayo"]
     tab.click("Options for The Okafors")
     expect tab.texts(css("[role=menuitem]")) == ["Skip this shot"]
-  })
-}
-
-test "the photographer picks another shot, and then goes back to the suggestion" {
-  play(() => {
-    tab = sample_without_dayo()
-    choose(tab, "Rosa and Luis", "Take this next")
-    expect headline(tab) == ["Rosa and Luis", "The photographer picked this one."]
-    expect cues(tab) == ["Nana Rosa, Papa Luis", "", ""]
-    choose(tab, "Rosa and Luis", "Go back to the suggestion")
-    expect headline(tab)[0] == "The Riveras"
-  })
-}
-
-test "skipping a shot frees its people, and putting it back keeps them again" {
-  play(() => {
-    scene = twins_and_nana()
-    tab = studio_tab(scene.pat, scene.id)
-    choose(tab, "The twins", "Skip this shot")
-    expect free_to_go(tab) == ["Min", "Joon", "Nana"]
-    expect plan_tab(scene.ann, scene.id).texts(css(".shot-card .badge")) == ["Skipped"]
-    tab.click("Skipped (1)")
-    tab.click("Put back The twins")
-    expect free_to_go(tab) == ["Nana"]
-  })
-}
-
-test "a shot that was taken out of turn is counted, and can be retaken" {
-  play(() => {
-    tab = sample_without_dayo()
-    choose(tab, "The Okafors", "Skip this shot")
-    choose(tab, "Rosa and Luis", "Already taken")
-    expect tab.texts(css("[role=tab]")) == ["To take (7)", "Taken (1)", "Skipped (1)"]
-    expect tab.is_visible("1 of 8 taken")
-    expect cues(tab) == ["Elena, Marco, Carmen", "Nana Rosa, Papa Luis", ""]
-    tab.click("Taken (1)")
-    tab.click("Retake Rosa and Luis")
-    expect tab.is_visible("0 of 8 taken")
   })
 }
 
@@ -299,65 +126,6 @@ test "a retake that's called off is still a picture, on both screens" {
 
     scene.ask_for("Dee", [dee_id])
     expect becomes_true(5s, () => cues(pat) == ["Dee", "", "Cy"])
-  })
-}
-
-test "removing a no-show brings back the group that was skipped for them" {
-  play(() => {
-    scene = four_relatives(here: [ada_id, ben_id, cy_id])
-    scene.ask_for("Everyone", [ada_id, ben_id, cy_id, dee_id])
-    pat = studio_tab(scene.pat, scene.id)
-    choose(pat, "Everyone", "Skip this shot")
-    remove_dee(scene)
-    expect headline(pat)[0] == "Everyone" and cues(pat) == ["Ada, Ben, Cy", "", ""]
-    expect free_to_go(pat).is_empty()
-  })
-}
-
-test "a no-show's group stays skipped if one of the rest has gone, or they have their picture" {
-  play(() => {
-    scene = four_relatives(here: [ada_id, ben_id, cy_id])
-    scene.ask_for("Everyone", [ada_id, ben_id, cy_id, dee_id])
-    scene.ask_for("Ada and Dee", [ada_id, dee_id])
-    scene.ask_for("Ben and Dee", [ben_id, dee_id])
-    scene.ask_for("Ada and Ben", [ada_id, ben_id])
-    scene.ask_for("Ben", [ben_id])
-    pat = studio_tab(scene.pat, scene.id)
-    choose(pat, "Ben", "Already taken")
-    for title in ["Everyone", "Ada and Dee", "Ben and Dee", "Ada and Ben"] {
-      choose(pat, title, "Skip this shot")
-    }
-
-    pat.click("Send Cy home")
-    remove_dee(scene)
-    expect pat.texts(css(".queue strong")) == ["Ada and Dee"] and cues(pat) == ["Ada", "", "Ben"]
-    expect taken_titles(pat) == ["Ben and Dee / Ben"] and free_to_go(pat) == ["Ben"]
-    plan = plan_tab(scene.ann, scene.id)
-    expect plan.texts(css(".request-line > :is(h3, .badge)")).join(", ")
-      == "Everyone, Skipped, Ada and Dee, Ben and Dee, Skipped, Ben, Taken, Ada and Ben, Skipped"
-  })
-}
-
-test "a pick ends with its last request, so asking again doesn't jump ahead of an early leaver" {
-  asks_first = each(false, true)
-  play(() => {
-    scene = four_relatives()
-    wish = Wish { title: "Ada and Ben", people: [ada_id, ben_id] }
-    scene.ask_for(wish.title, wish.people)
-    scene.ask_for("Cy and Dee", [cy_id, dee_id])
-    pat = studio_tab(scene.pat, scene.id)
-    choose(pat, "Ada and Ben", "Take this next")
-    request_id = scene.board().shots[0].requests[0].id
-    if asks_first { scene.ask_for(wish.title, wish.people) }
-    scene.ann.send(Server.requests.remove(scene.id, request_id, Seen.of(wish)))
-    if not asks_first { scene.ask_for(wish.title, wish.people) }
-    wait(5s)
-    expect headline(pat)
-      == if asks_first {
-        ["Ada and Ben", "The photographer picked this one."]
-      } else {
-        ["Cy and Dee", "Dee has to leave by 10:20 AM."]
-      }
   })
 }
 

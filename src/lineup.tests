@@ -12,6 +12,47 @@ pub fn family_of(requests: [Title]) -> Lineup {
   family
 }
 
+pub fn at_studio(requests: [Title], here: Str = "ABCDEF") -> Lineup {
+  var family = family_of(requests)
+  for id in group(here) { family.set_here(id, true) }
+  family
+}
+
+pub fn shoot_and_put_back(edit family: Lineup, letters: Str) -> Int {
+  number = family.mark_taken(group(letters))
+  family.put_back(group(letters), from: :taken(number))
+  number
+}
+
+pub fn shoot_and_undo(edit family: Lineup, letters: Str) {
+  slip = family.mark_taken(group(letters))
+  family.undo_take(group(letters), slip)
+}
+
+// Returns who is in the request's shot, who it goes without, and its progress.
+pub fn cast(family: Lineup, id: Int) -> (Group, Group, Progress) {
+  request = family.request(id)
+  (request.people, request.without, request.progress)
+}
+
+// A was photographed without B, who is here now. Returns the take's number too.
+pub fn after_latecomer() -> (Lineup, Int) {
+  var family = at_studio(["AB"])
+  family.leave_out(2)
+  number = family.mark_taken(group("A"))
+  family.count_in(2)
+  family.set_here(2, true)
+  (family, number)
+}
+
+// Earlier releases could save this. A and B are picked, though their only request has been taken.
+pub fn with_lapsed_pick() -> Lineup {
+  var family = at_studio(["AB", "ABC"], here: "AB")
+  _ = family.mark_taken(group("AB"))
+  family.picked = group("AB")
+  family
+}
+
 test "two relatives can't have the same name, however it's typed" {
   var family = family_of([])
   zoe = family.add_relative(Profile { name: "Zoë" })
@@ -61,108 +102,6 @@ test "a session holds 150 relatives and 200 requests" {
   expect family.add_request("One more", group("A")) fails e and e.message.contains("200")
 }
 
-// ## At the studio
-
-pub fn at_studio(requests: [Title], here: Str = "ABCDEF") -> Lineup {
-  var family = family_of(requests)
-  for id in group(here) { family.set_here(id, true) }
-  family
-}
-
-test "someone can go home once each of their shots has been taken or skipped" {
-  var family = at_studio(["AB", "AC"])
-  _ = family.mark_taken(group("AB"))
-  expect family.send_home(1) fails e and e.message == "A can't go yet, since “AC” still needs them."
-  family.skip(group("AC"))
-  family.send_home(1)
-  expect family.relative(1).presence is :sent_home and family.on_set == group("B")
-}
-
-test "a shot that's waiting for a latecomer still keeps the others" {
-  var family = at_studio(["AB"], here: "A")
-  expect family.send_home(1) fails _
-  expect family.mark_taken(group("AB")) fails e and e.message == "B isn't here."
-  expect family.pick(group("AB")) fails e and e.message == "B isn't here."
-}
-
-test "no shot becomes wanted for someone who was sent home, until they're called back" {
-  var family = at_studio(["AB", "AC", "DE"])
-  number = family.mark_taken(group("AB"))
-  family.skip(group("AC"))
-  family.send_home(1)
-  expect family.add_request("New", group("AD")) fails e
-    and e.message.contains("A has been sent home")
-  expect family.edit_request(9, "DE", group("ADE")) fails _
-  expect family.put_back(group("AC"), from: :skipped) fails _
-  expect family.undo_take(group("AB"), number) fails _
-  expect family.set_here(1, each(true, false)) fails _
-  family.call_back(1)
-  family.put_back(group("AC"), from: :skipped)
-  expect not family.is_free_to_go(1)
-}
-
-test "undoing a take restores the set, and a retake leaves everyone standing" {
-  var family = at_studio(["AB", "CD"])
-  _ = family.mark_taken(group("AB"))
-  slip = family.mark_taken(group("CD"))
-  family.undo_take(group("CD"), slip)
-  expect family.on_set == group("AB") and family.is_wanted(group("CD"))
-
-  blink = family.mark_taken(group("CD"))
-  expect family.undo_take(group("CD"), slip) fails e and e.message.contains("has changed")
-  family.put_back(group("CD"), from: :taken(blink))
-  expect family.on_set == group("CD") and family.is_wanted(group("CD"))
-}
-
-test "undoing a take goes back to a set that was waiting for its retake" {
-  var family = at_studio(["AB", "CD"])
-  blink = family.mark_taken(group("AB"))
-  family.put_back(group("AB"), from: :taken(blink))
-  people = group(each("AB", "CD"))
-  slip = family.mark_taken(people)
-  family.undo_take(people, slip)
-  expect family.on_set == group("AB")
-}
-
-test "undoing a take doesn't put back someone who has stepped out and come back" {
-  var family = at_studio(["ABC", "DE"])
-  _ = family.mark_taken(group("ABC"))
-  for is_here in [false, true] { family.set_here(1, is_here) }
-  slip = family.mark_taken(group("DE"))
-  for is_here in [false, true] { family.set_here(2, is_here) }
-  family.undo_take(group("DE"), slip)
-  expect family.on_set == group("C")
-}
-
-test "undoing an earlier take leaves the set alone, and a second undo goes back past both" {
-  var family = at_studio(["AB", "CD", "EF"])
-  _ = family.mark_taken(group("AB"))
-  earlier = family.mark_taken(group("CD"))
-  later = family.mark_taken(group("EF"))
-  family.undo_take(group("CD"), earlier)
-  expect family.on_set == group("EF")
-  family.undo_take(group("EF"), later)
-  expect family.on_set == group("AB")
-}
-
-test "undoing an earlier take leaves the set alone while it waits for a retake" {
-  var family = at_studio(["AB", "CD"])
-  slip = family.mark_taken(group("AB"))
-  blink = family.mark_taken(group("CD"))
-  family.put_back(group("CD"), from: :taken(blink))
-  family.undo_take(group("AB"), slip)
-  expect family.on_set == group("CD")
-}
-
-test "undoing a take makes every request that it answered wanted, even one that was skipped" {
-  var family = at_studio(["AB"])
-  family.skip(group("AB"))
-  _ = family.add_request("Again", group("AB"))
-  expect family.requests.values().map(it => it.progress) == [:skipped, :wanted]
-  shoot_and_undo(edit family, "AB")
-  expect family.requests.values().map(it => it.progress) == [:wanted, :wanted]
-}
-
 test "retakes don't make a session grow" {
   var family = at_studio(["AB"])
   for _ in 0..5 {
@@ -173,37 +112,7 @@ test "retakes don't make a session grow" {
   expect family.takes.is_empty()
 }
 
-test "someone who steps out and comes back is no longer on the set" {
-  var family = at_studio(["AB"])
-  _ = family.mark_taken(group("AB"))
-  family.set_here(1, false)
-  family.set_here(1, true)
-  expect family.on_set == group("B")
-}
-
-test "what has been taken stays on the list, and so does anyone who is here" {
-  var family = at_studio(["AB"])
-  _ = family.mark_taken(group("AB"))
-  family.set_here(1, false)
-  expect family.edit_request(7, "AB", group("ABC")) fails e
-    and e.message.contains("already been taken")
-  expect family.remove_request(7) fails _
-  expect family.remove_relative(1) fails e and e.message.contains("has been taken")
-  expect family.remove_relative(3) fails e and e.message.contains("at the studio")
-}
-
 // ## Calling off a retake
-
-fn shoot_and_put_back(edit family: Lineup, letters: Str) -> Int {
-  number = family.mark_taken(group(letters))
-  family.put_back(group(letters), from: :taken(number))
-  number
-}
-
-fn shoot_and_undo(edit family: Lineup, letters: Str) {
-  slip = family.mark_taken(group(letters))
-  family.undo_take(group(letters), slip)
-}
 
 test "a take that was undone left no picture, though an earlier take did" {
   var family = at_studio(["AB"])
@@ -252,53 +161,7 @@ test "a take whose retake was called off can be retaken, but it's too late to un
   expect family.is_wanted(group("AB"))
 }
 
-// ## Picks
-
-test "a pick waits for someone who is unticked, but ends once nobody wants its people" {
-  var family = at_studio(["AB"])
-  family.pick(group("AB"))
-  family.set_here(2, false)
-  family.edit_request(7, "Twins", group("AB"))
-  expect family.picked == group("AB")
-  match each(0..3) {
-    0 => family.remove_request(7)
-    1 => family.edit_request(7, "AB", group("ABC"))
-    else => family.remove_relative(2)
-  }
-
-  expect family.picked is none
-}
-
-// Earlier releases could save this. A and B are picked, though their only request has been taken.
-pub fn with_lapsed_pick() -> Lineup {
-  var family = at_studio(["AB", "ABC"], here: "AB")
-  _ = family.mark_taken(group("AB"))
-  family.picked = group("AB")
-  family
-}
-
-test "a pick that an earlier release saved without a wanted request doesn't come back" {
-  var family = with_lapsed_pick()
-  number = family.request(7).take_number()
-  match each(0..6) {
-    0 => _ = family.add_request("Again", group("AB"))
-    1 => family.edit_request(8, "ABC", group("AB"))
-    2 => family.remove_relative(3)
-    3 => family.undo_take(group("AB"), number)
-    4 => family.leave_out(3)
-    else => family.put_back(group("AB"), from: :taken(number))
-  }
-
-  expect family.is_wanted(group("AB")) and family.picked is none
-}
-
 // ## Going on without someone
-
-// Returns who is in the request's shot, who it goes without, and its progress.
-fn cast(family: Lineup, id: Int) -> (Group, Group, Progress) {
-  request = family.request(id)
-  (request.people, request.without, request.progress)
-}
 
 test "someone who is left out is off the set, and can't be ticked or sent home" {
   var family = at_studio(["AB", "CD"])
@@ -372,28 +235,6 @@ test "a picture stays without someone who is counted in, and they can't be remov
   expect family.remove_relative(2) fails e and e.message.contains("taken without B")
 }
 
-test "a pick ends when its shot loses or regains someone" {
-  var family = at_studio(["AB"])
-  family.pick(group("AB"))
-  family.leave_out(2)
-  expect family.picked is none
-  family.pick(group("A"))
-  family.leave_out(3)
-  expect family.picked == group("A")
-  family.count_in(2)
-  expect family.picked is none
-}
-
-// A was photographed without B, who is here now. Returns the take's number too.
-pub fn after_latecomer() -> (Lineup, Int) {
-  var family = at_studio(["AB"])
-  family.leave_out(2)
-  number = family.mark_taken(group("A"))
-  family.count_in(2)
-  family.set_here(2, true)
-  (family, number)
-}
-
 test "a retake or an undo has whoever was counted in, unless they've been sent home" {
   var (family, number) = after_latecomer()
   family.send_home(2)
@@ -453,19 +294,6 @@ test "leaving someone out again doesn't call off a retake that's going ahead wit
   _ = shoot_and_put_back(edit family, "A")
   family.leave_out(2)
   expect cast(family, 7) == (group("A"), group("B"), :wanted)
-}
-
-test "a skipped request is wanted again if it loses someone who is left out" {
-  var family = at_studio(["AB"])
-  family.skip(group("AB"))
-  family.leave_out(2)
-  if each(false, true) {
-    family.edit_request(7, "A", group("A"))
-  } else {
-    family.remove_relative(2)
-  }
-
-  expect cast(family, 7) == (group("A"), group(""), :wanted)
 }
 
 // ## Listing someone late

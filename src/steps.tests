@@ -1,4 +1,5 @@
-import calls { Edit }
+// “Running order”, with its totals, times and warnings.
+import calls { Edit, Seen }
 import test_tabs { css }
 import time
 import server/scenarios
@@ -6,7 +7,10 @@ import ./board
 import ./lineup { Profile }
 import ./main { play }
 import ./relatives
+import ./scene { min_id, nana_id, twins_and_nana }
+import ./screens { sample_without_dayo, studio_tab }
 import ./sittings { booked, photographer, sample_for }
+import ./studio
 
 with scenarios, test_tabs
 
@@ -67,5 +71,60 @@ test "a session with no photographs has no running order" {
     pat = photographer()
     tab = pat.open_tab("/sessions/{booked(pat)}/order")
     expect tab.is_visible("There are no shots waiting to be taken.")
+  })
+}
+
+test "once shooting has begun, the running order has what's left, and no times" {
+  play(() => {
+    tab = sample_without_dayo()
+    tab.click("Mark as taken")
+    tab.click("Running order")
+    expect tab.texts(css(".stats dd"))[..2] == ["8", "24 min"] and tab.count(css("time")) == 0
+  })
+}
+
+test "the times don't come back when the first shot needs a retake" {
+  play(() => {
+    scene = twins_and_nana()
+    tab = studio_tab(scene.pat, scene.id)
+    for button in ["Mark as taken", "Taken (1)", "Retake The twins", "Running order"] {
+      tab.click(button)
+    }
+
+    expect tab.texts(css(".running-order h3")) == ["The twins"] and tab.count(css("time")) == 0
+  })
+}
+
+type Afterthought = shoot | undo | retake | ask_again | untick_min
+
+test "the running order has times just while every take has been undone" {
+  set_time_limit(2m)
+  afterthoughts = [Afterthought.shoot, each(Afterthought.all), each(Afterthought.all)]
+  play(() => {
+    scene = twins_and_nana()
+    (pat, id) = (scene.pat, scene.id)
+    scene.ask_for("Portrait", [nana_id])
+    var take_count = 0
+    for afterthought in afterthoughts {
+      shown = scene.board()
+      twins = shown.shots[0]
+      is_ready = shown.steps.any(it => it.people == twins.people and it.missing.is_empty())
+      match afterthought {
+        :shoot => if is_ready {
+          _ = pat.send(Server.studio.mark_taken(id, Seen.of(twins)))
+          take_count += 1
+        }
+        :undo => if twins.progress is :taken(number) {
+          _ = pat.send(Server.studio.undo_take(id, twins.people, number))
+          take_count -= 1
+        }
+        :retake => _ = pat.send(Server.studio.put_back(id, twins.people, twins.progress))
+        :ask_again => scene.ask_for("Again", twins.people)
+        :untick_min => _ = pat.send(Server.studio.set_here(id, min_id, false))
+      }
+    }
+
+    expect pat.open_tab("/sessions/{id}/order").count(css("time"))
+      == if take_count == 0 { 2 } else { 0 }
   })
 }
