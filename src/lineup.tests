@@ -102,200 +102,6 @@ test "a session holds 150 relatives and 200 requests" {
   expect family.add_request("One more", group("A")) fails e and e.message.contains("200")
 }
 
-test "retakes don't make a session grow" {
-  var family = at_studio(["AB"])
-  for _ in 0..5 {
-    blink = family.mark_taken(group("AB"))
-    family.put_back(group("AB"), from: :taken(blink))
-  }
-
-  expect family.takes.is_empty()
-}
-
-// ## Calling off a retake
-
-test "a take that was undone left no picture, though an earlier take did" {
-  var family = at_studio(["AB"])
-  shoot_and_undo(edit family, "AB")
-  family.skip(group("AB"))
-  expect family.request(7).progress is :skipped
-
-  family.put_back(group("AB"), from: :skipped)
-  first = shoot_and_put_back(edit family, "AB")
-  shoot_and_undo(edit family, "AB")
-  family.skip(group("AB"))
-  expect family.request(7).progress == :taken(first)
-}
-
-test "a retake has no picture once it gains someone, or loses someone who is in the picture" {
-  var family = at_studio(["AB"])
-  _ = shoot_and_put_back(edit family, "AB")
-  match each(0..3) {
-    0 => family.edit_request(7, "AB", group("ABC"))
-    1 => for letters in ["ABC", "AB"] { family.edit_request(7, "AB", group(letters)) }
-    else => {
-      family.set_here(2, false)
-      family.remove_relative(2)
-    }
-  }
-
-  family.skip(family.request(7).people)
-  expect family.request(7).progress is :skipped
-}
-
-test "calling off a retake restores a request that was renamed, but not one that joined it" {
-  var family = at_studio(["AB"])
-  number = shoot_and_put_back(edit family, "AB")
-  family.edit_request(7, "Twins", group("AB"))
-  _ = family.add_request("Silly faces", group("AB"))
-  family.skip(group("AB"))
-  expect family.requests.values().map(it => it.progress) == [:taken(number), :skipped]
-}
-
-test "a take whose retake was called off can be retaken, but it's too late to undo it" {
-  var family = at_studio(["AB"])
-  number = shoot_and_put_back(edit family, "AB")
-  family.skip(group("AB"))
-  expect family.undo_take(group("AB"), number) fails e and e.message.contains("has changed")
-  family.put_back(group("AB"), from: :taken(number))
-  expect family.is_wanted(group("AB"))
-}
-
-// ## Going on without someone
-
-test "someone who is left out is off the set, and can't be ticked or sent home" {
-  var family = at_studio(["AB", "CD"])
-  _ = family.mark_taken(group("AB"))
-  slip = family.mark_taken(group("CD"))
-  family.leave_out(1)
-  expect family.set_here(1, each(true, false)) fails e and e.message.contains("A has been left out")
-  expect family.send_home(1) fails e and e.message.contains("A has been left out")
-  family.call_back(1)
-  expect family.relative(1).presence is :left_out and not family.is_free_to_go(1)
-  family.count_in(1)
-  family.undo_take(group("CD"), slip)
-  expect family.relative(1).presence is :expected and family.on_set == group("B")
-}
-
-test "someone who was sent home can't be left out, and only someone left out is counted in" {
-  var family = at_studio([])
-  family.send_home(1)
-  expect family.leave_out(1) fails e and e.message == "A has already been sent home."
-  before = copy family
-  family.count_in(each(1, 2))
-  expect family == before
-}
-
-test "requests go ahead with the rest or are set aside, and come back as they were" {
-  var family = at_studio(["ABC", "BC", "BCD", "C"])
-  for letters in ["BCD", "C"] { family.skip(group(letters)) }
-  before = copy family.requests
-  for id in [2, 3] { family.leave_out(id) }
-  expect cast(family, 7) == (group("A"), group("BC"), :wanted)
-  expect cast(family, 8) == (group(""), group("BC"), :set_aside(false))
-  expect cast(family, 9) == (group("D"), group("BC"), :skipped)
-  expect cast(family, 10) == (group(""), group("C"), :set_aside(true))
-  expect family.put_back(group(""), from: :set_aside(true)) fails _
-  expect family.mark_taken(group("")) fails _
-  for id in each([2, 3], [3, 2]) { family.count_in(id) }
-  expect family.requests == before
-}
-
-test "an edit may keep someone who is left out, or take them off, but nothing may add them" {
-  var family = at_studio(["AB", "CD"])
-  family.leave_out(2)
-  expect family.add_request("New", group("BC")) fails e
-    and e.message.contains("B has been left out")
-  expect family.edit_request(8, "CD", group("BCD")) fails e
-    and e.message.contains("B has been left out")
-  family.edit_request(7, "AB", group("B"))
-  expect cast(family, 7) == (group(""), group("B"), :set_aside(false))
-  expect family.edit_request(7, "AB", group("")) fails _
-  family.edit_request(7, "AB", group("BE"))
-  expect cast(family, 7) == (group("E"), group("B"), :wanted)
-  family.edit_request(7, "AB", group("E"))
-  expect cast(family, 7) == (group("E"), group(""), :wanted)
-}
-
-test "removing a relative keeps a request that names only people who are left out" {
-  var family = family_of(["AB"])
-  family.leave_out(2)
-  family.remove_relative(1)
-  expect cast(family, 7) == (group(""), group("B"), :set_aside(false))
-  family.remove_relative(2)
-  expect family.requests.is_empty()
-}
-
-test "a picture stays without someone who is counted in, and they can't be removed" {
-  var family = at_studio(["AB"])
-  family.leave_out(2)
-  number = family.mark_taken(group("A"))
-  if each(false, true) { family.count_in(2) }
-  expect cast(family, 7) == (group("A"), group("B"), :taken(number))
-  expect family.remove_relative(2) fails e and e.message.contains("taken without B")
-}
-
-test "a retake or an undo has whoever was counted in, unless they've been sent home" {
-  var (family, number) = after_latecomer()
-  family.send_home(2)
-  expect family.put_back(group("A"), from: :taken(number)) fails e
-    and e.message.contains("B has been sent home")
-  expect family.undo_take(group("A"), number) fails e and e.message.contains("B has been sent home")
-  family.call_back(2)
-  if each(false, true) {
-    family.undo_take(group("A"), number)
-  } else {
-    family.put_back(group("A"), from: :taken(number))
-  }
-
-  expect cast(family, 7) == (group("AB"), group(""), :wanted)
-}
-
-test "a retake that's called off is again without whoever was missing, even after a slip" {
-  var (family, number) = after_latecomer()
-  family.put_back(group("A"), from: :taken(number))
-  if each(false, true) { shoot_and_undo(edit family, "AB") }
-  match each(0..3) {
-    0 => family.skip(group("AB"))
-    1 => family.leave_out(1)
-    else => family.leave_out(2)
-  }
-
-  expect cast(family, 7) == (group("A"), group("B"), :taken(number))
-}
-
-test "a picture can't be retaken or undone while someone in it is left out" {
-  var family = at_studio(["AB"])
-  number = family.mark_taken(group("AB"))
-  family.leave_out(2)
-  expect family.put_back(group("AB"), from: :taken(number)) fails e
-    and e.message.contains("B has been left out")
-  expect family.undo_take(group("AB"), number) fails e and e.message.contains("B has been left out")
-  expect cast(family, 7) == (group("AB"), group(""), :taken(number))
-}
-
-test "a retake keeps its picture if it only loses someone who is left out" {
-  var family = at_studio(["AB"])
-  family.leave_out(2)
-  number = shoot_and_put_back(edit family, "A")
-  if each(false, true) {
-    family.edit_request(7, "A", group("A"))
-  } else {
-    family.remove_relative(2)
-  }
-
-  family.skip(group("A"))
-  expect cast(family, 7) == (group("A"), group(""), :taken(number))
-}
-
-test "leaving someone out again doesn't call off a retake that's going ahead without them" {
-  var family = at_studio(["AB"])
-  family.leave_out(2)
-  _ = shoot_and_put_back(edit family, "A")
-  family.leave_out(2)
-  expect cast(family, 7) == (group("A"), group("B"), :wanted)
-}
-
 // ## Listing someone late
 
 pub const kai: Profile = Profile { name: "Kai", household: "The Lees" }

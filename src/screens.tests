@@ -41,6 +41,9 @@ pub fn taken_titles(tab: BrowserTab) -> List<Text> {
   tab.texts(css(".queue strong"))
 }
 
+// Returns what “Who's here” says of each relative.
+pub fn standings(tab: BrowserTab) -> List<Text> { tab.texts(css(".arrivals small")) }
+
 pub fn choose(tab: BrowserTab, title: Str, option: Str) {
   tab.click("Options for {title}")
   tab.click(option)
