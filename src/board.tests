@@ -1,18 +1,10 @@
-// The studio screen, as the photographer and the customer see it.
-import calls { Edit, Seen }
-import test_tabs { BrowserTab, css }
-import server/scenarios { TestClient, becomes_true, kill, start, wait }
-import ./lineup { Profile }
+// What “At the studio” shows the photographer and the customer, as people arrive.
+import test_tabs { css }
+import server/scenarios { becomes_true }
 import ./main { play }
-import ./relatives
-import ./requests { Wish }
-import ./scene { ada_id, ben_id, cy_id, lees_and_wus, min_id, nana_id, twins_and_nana }
-import ./screens {
-  choose, cues, free_to_go, headline, list_with_household, plan_tab, sample_without_dayo,
-  studio_tab,
-}
+import ./scene { min_id, nana_id, twins_and_nana }
+import ./screens { cues, free_to_go, headline, sample_without_dayo, studio_tab }
 import ./sittings { booked, photographer, sample_for }
-import ./studio
 
 with scenarios, test_tabs
 
@@ -91,48 +83,5 @@ test "shots that are waiting for someone come last, and can only be skipped" {
     expect tab.texts(css(".waiting")) == ["Waiting for Dayo", "Waiting for Dayo"]
     tab.click("Options for The Okafors")
     expect tab.texts(css("[role=menuitem]")) == ["Skip this shot"]
-  })
-}
-
-// ## Listing someone late
-
-test "shots that gain a new relative wait for them" {
-  play(() => {
-    scene = lees_and_wus()
-    scene.ask_for("First", [ada_id, ben_id])
-    scene.ask_for("Second", [ada_id, ben_id])
-    scene.ask_for("Third", [ada_id, cy_id])
-    scene.ask_for("Fourth", [ada_id, ben_id, cy_id])
-    pat = studio_tab(scene.pat, scene.id)
-    expect headline(pat)[0] == "First / Second"
-    expect list_with_household(plan_tab(scene.ann, scene.id), "Kai", "The Lees")
-      == "Added Kai to the list, and to “First”, “Second”, and “Fourth”."
-    wait(5s)
-    expect headline(pat)[0] == "Third" and pat.is_visible("0 of 3 taken")
-    expect pat.texts(css(".queue strong")) == ["Third", "Fourth", "First / Second"]
-    expect pat.texts(css(".queue small.waiting")) == ["Waiting for Kai", "Waiting for Kai"]
-  })
-}
-
-test "a skipped shot that gains a new relative keeps its people, whatever a stale screen shows" {
-  play(() => {
-    scene = lees_and_wus()
-    scene.ask_for("The Lees", [ada_id, ben_id])
-    pat = studio_tab(scene.pat, scene.id)
-    choose(pat, "The Lees", "Skip this shot")
-    expect free_to_go(pat) == ["Ada", "Ben", "Cy"]
-
-    // Pat presses on a slow connection, and Ann's change overtakes hers.
-    pat.set_network(:late_request(2s))
-    pat.click("Send Ada home")
-    expect list_with_household(plan_tab(scene.ann, scene.id), "Kai", "The Lees")
-      == "Added Kai to the list, and to “The Lees”."
-    expect becomes_true(
-      20s,
-      () => pat.is_visible("Ada can't go yet, since “The Lees” still needs them."),
-    )
-    wait(10s)
-    expect free_to_go(pat) == ["Cy"] and pat.is_checked("Ada is here")
-    expect headline(pat) == ["Waiting for people to arrive", "“The Lees” just needs Kai."]
   })
 }

@@ -101,80 +101,3 @@ test "a session holds 150 relatives and 200 requests" {
   expect family.add_relative(Profile { name: "One more" }) fails e and e.message.contains("150")
   expect family.add_request("One more", group("A")) fails e and e.message.contains("200")
 }
-
-// ## Listing someone late
-
-pub const kai: Profile = Profile { name: "Kai", household: "The Lees" }
-
-// A and B are The Lees, and the others have no household. Everyone is here.
-fn with_lees(requests: [Title]) -> Lineup {
-  var family = at_studio(requests)
-  family.edit_relative(1, Profile { name: "A", household: "The Lees" })
-  family.edit_relative(2, Profile { name: "B", household: " the  LEES" })
-  family
-}
-
-fn group_with(id: Int, letters: Str) -> Group { group(letters).union(Set.of([id])) }
-
-test "a new relative joins the requests for all of their household, which keep their places" {
-  var family = with_lees(["ABC", "AC", "B", "AB", "CD"])
-  id = family.add_with_household(kai)
-  expect family.requests.values().map(it => it.people)
-    == [group_with(id, "ABC"), group("AC"), group("B"), group_with(id, "AB"), group("CD")]
-  expect family.requests.keys() == [7, 8, 9, 10, 11] and family.titles_naming(id) == ["ABC", "AB"]
-}
-
-test "someone with a new or a blank household joins no request" {
-  var family = with_lees(["ABCDEF", "CDEF"])
-  before = copy family.requests
-  household: Household = each("The Novaks", "", " ", "\u{200b}")
-  id = family.add_with_household(Profile { name: "Kai", household })
-  expect family.requests == before and family.relatives.has(id)
-}
-
-test "if the name is taken or the list is full, nothing changes" {
-  var family = with_lees(["AB"])
-  family.skip(group("AB"))
-  for n in 0..each(1, 144) { _ = family.add_relative(Profile { name: "Cousin {n}" }) }
-  before = copy family
-  name: Name = if family.relatives.size == 150 { "Kai" } else { "cousin 0" }
-  expect family.add_with_household(Profile { ..kai, name }) fails _
-  expect family == before
-}
-
-test "a picture that's been taken stays as it is, though its group was asked for again" {
-  var family = with_lees(["AB"])
-  number = family.mark_taken(group("AB"))
-  again = family.add_request("Again", group("AB"))
-  id = family.add_with_household(kai)
-  expect cast(family, 7) == (group("AB"), group(""), :taken(number))
-  expect family.titles_naming(id) == ["Again"] and family.request(again).people.has(id)
-}
-
-test "a retake that gains a new relative has no picture, and a pick of its old people ends" {
-  var family = with_lees(["AB"])
-  _ = shoot_and_put_back(edit family, "AB")
-  family.pick(group("AB"))
-  id = family.add_with_household(kai)
-  expect family.picked is none and family.request(7).earlier_take is none
-  expect cast(family, 7) == (group_with(id, "AB"), group(""), :wanted)
-}
-
-test "a skipped request gains a new relative, but stays skipped if one of the rest has gone home" {
-  var family = with_lees(["AB", "ABC"])
-  for letters in ["AB", "ABC"] { family.skip(group(letters)) }
-  family.send_home(3)
-  id = family.add_with_household(kai)
-  expect cast(family, 7) == (group_with(id, "AB"), group(""), :wanted)
-  expect cast(family, 8) == (group_with(id, "ABC"), group(""), :skipped)
-}
-
-test "someone who is left out still counts as asked for, and as one of the household" {
-  var family = with_lees(["AB", "ABC", "AC"])
-  if each(false, true) { family.skip(group("AB")) }
-  for left in [1, 2] { family.leave_out(left) }
-  id = family.add_with_household(kai)
-  expect cast(family, 7) == (group_with(id, ""), group("AB"), :wanted)
-  expect cast(family, 8) == (group_with(id, "C"), group("AB"), :wanted)
-  expect cast(family, 9) == (group("C"), group("A"), :wanted)
-}

@@ -8,7 +8,7 @@ import ./lineup { Profile }
 import ./main { play }
 import ./scene { Scene, shot_of }
 import ./screens { headline, studio_tab }
-import ./sittings { booked, photographer, sample_for }
+import ./sittings { photographer, sample_for }
 import ./relatives
 import ./studio
 

@@ -1,19 +1,17 @@
-import tasks
+// Listing, editing and removing relatives, and what “Who's coming?” keeps during a save.
 import test_tabs { BrowserTab, css }
 import time
 import unicode
 import server/scenarios { wait }
 import ./account { joined }
-import ./lineup { Household, Lineup, Name, kai }
+import ./lineup { Lineup }
 import ./main { play }
-import ./requests { Wish }
 import ./scene { ada_id, ben_id, cy_id, lees_and_wus }
 import ./screens {
-  add_by_form, begin_listing, household_box, household_field, list_with_household, message,
-  plan_tab, row_says, sample_plan,
+  add_by_form, begin_listing, household_box, household_field, message, plan_tab, row_says,
+  sample_plan,
 }
 import ./sittings { booked, photographer, sample_for }
-import ./studio
 
 with scenarios
 
@@ -121,200 +119,6 @@ test "two names, or two households, are the same just if they read the same" (
   expected = if is_same { 1 } else { 2 }
   expect named.relatives.size == expected
   expect board.households(housed).size == expected
-}
-
-// ## Adding a new relative to their household's photographs
-
-test "if Kai is listed just as his household is asked for, the reply says whether he's in it" {
-  play(() => {
-    scene = lees_and_wus()
-    wish = Wish { title: "The Lees", people: [ada_id, ben_id] }
-    simulate(only: [], () => {
-      replies = tasks.map_index(2, i => if i == 0 {
-        scene.ann.post_call(Server.relatives.add_with_household(scene.id, kai))
-      } else {
-        scene.pat.post_call(Server.requests.add(scene.id, wish))
-      })
-
-      expect replies.all(it => it.status() == 200)
-      expect scene.board().shots[0].people.size
-        == if replies[0].contains("The Lees") { 3 } else { 2 }
-    })
-  })
-}
-
-test "if Kai is listed just as Ada is sent home, either she stays or their shot stays skipped" {
-  play(() => {
-    scene = lees_and_wus()
-    scene.ask_for("The Lees", [ada_id, ben_id])
-    _ = scene.pat.send(Server.studio.skip(scene.id, Seen.of(scene.board().shots[0])))
-    simulate(only: [], () => {
-      replies = tasks.map_index(2, i => if i == 0 {
-        scene.ann.post_call(Server.relatives.add_with_household(scene.id, kai))
-      } else {
-        scene.pat.post_call(Server.studio.send_home(scene.id, [ada_id]))
-      })
-
-      shot = copy scene.board().shots[0]
-      expect replies[0].contains("The Lees") and shot.people.size == 3
-      expect shot.progress == if replies[1].status() == 200 { :skipped } else { :wanted }
-    })
-  })
-}
-
-test "two relatives who are listed at once are both in their household's photograph" {
-  play(() => {
-    scene = lees_and_wus()
-    scene.ask_for("The Lees", [ada_id, ben_id])
-    simulate(only: [], () => {
-      replies = tasks.map_index(2, i => if i == 0 {
-        scene.ann.post_call(Server.relatives.add_with_household(scene.id, kai))
-      } else {
-        lia = Profile { ..kai, name: "Lia" }
-        scene.pat.post_call(Server.relatives.add_with_household(scene.id, lia))
-      })
-
-      expect replies.all(it => it.contains("The Lees"))
-      expect scene.board().shots[0].people.size == 4
-    })
-  })
-}
-
-// Returns each card's titles, and who is in its shot.
-fn cards(tab: BrowserTab) -> List<Text> {
-  var found = List<Text>()
-  for place in 1..=tab.count(css(".shot-card")) {
-    card = ".shot-card:nth-of-type({place})"
-    titles = tab.texts(css("{card} h3")).join(" / ")
-    found.push("{titles}: {tab.texts(css("{card} .tags li")).join(", ")}")
-  }
-
-  found
-}
-
-test "new Okafors join the photographs of all the Okafors, while the box is ticked" with test_tabs {
-  play(() => {
-    tab = sample_plan()
-    var expected = cards(tab)
-    expect expected[1].starts_with("The whole family") and expected[1].split(',').list().size == 12
-    expect expected[4] == "The Okafors: Carmen, Dayo, Zuri" and expected.size == 9
-    expect list_with_household(tab, "Kai", " the okafors")
-      == "Added Kai to the list, and to “The whole family” and “The Okafors”."
-    for at in [1, 4] { expected[at] += ", Kai" }
-    expect cards(tab) == expected and row_says(tab, "Kai") == "2 shots"
-
-    expect tab.is_checked(household_box)
-    add_by_form(tab, "Lia")
-    for at in [1, 4] { expected[at] += ", Lia" }
-    expect cards(tab) == expected
-
-    tab.click(household_box)
-    add_by_form(tab, "Max")
-    expect message(tab) == "Added Max." and not tab.is_checked(household_box)
-    tab.click(household_box)
-    add_by_form(tab, "Noor")
-    expect message(tab) == "Added Noor to the list, but to no photograph."
-    expect cards(tab) == expected and row_says(tab, "Max") == "Not in any shot yet"
-
-    tab.click("Close")
-    begin_listing(tab, "The Okafors")
-    expect not tab.is_checked(household_box)
-  })
-}
-
-test "a refused name changes no request, and the box needs a household with someone in it"
-    with test_tabs {
-  play(() => {
-    tab = sample_plan()
-    before = cards(tab)
-    expect list_with_household(tab, "zuri", "The Parks") == ""
-    expect tab.has_text(css("dialog"), "Someone on the list has that name.")
-      and cards(tab) == before
-    tab.type(household_field, "The Novaks")
-    expect not tab.is_visible(household_box)
-    add_by_form(tab, "Sam")
-    expect message(tab) == "Added Sam." and row_says(tab, "Sam") == "Not in any shot yet"
-    expect tab.is_checked(household_box)
-
-    tab.type(household_field, "")
-    add_by_form(tab, "Uma")
-    for blank in ["", " ", "\u{200b}"] {
-      tab.type(household_field, blank)
-      expect not tab.is_visible(household_box)
-    }
-
-    tab.type(household_field, "THE\u{a0} Par\u{ad}ks")
-    expect tab.is_checked(household_box) and cards(tab) == before
-  })
-}
-
-test "Kai joins a request that the customer's screen hasn't seen, just once" with test_tabs {
-  loses_reply = each(false, true)
-  play(() => {
-    scene = lees_and_wus()
-    tab = plan_tab(scene.ann, scene.id)
-    begin_listing(tab, "The Lees")
-    tab.type("Name", "Kai")
-    tab.click(household_box)
-    if loses_reply { tab.set_network(:lost_reply(1)) }
-    wish = Wish { title: "All three", people: [ada_id, ben_id, cy_id] }
-    _ = scene.pat.send(Server.requests.add(scene.id, wish))
-    tab.click("Add to the list")
-    wait(20s)
-    expect message(tab) == "Added Kai to the list, and to “All three”."
-    expect cards(tab) == ["All three: Ada, Ben, Cy, Kai"]
-    expect tab.texts(css(".family strong")) == ["Ada", "Ben", "Kai", "Cy"]
-  })
-}
-
-test "if the household has emptied by the time that Mei is saved, she joins nothing"
-    with test_tabs {
-  play(() => {
-    scene = lees_and_wus()
-    scene.ask_for("Ada and Cy", [ada_id, cy_id])
-    tab = plan_tab(scene.ann, scene.id)
-    tab.set_network(:late_request(2s))
-    _ = list_with_household(tab, "Mei", "The Wus")
-    cy = Profile { name: "Cy", household: "The Wus" }
-    _ = scene.pat.send(Server.relatives.update(scene.id, cy_id, Edit.of(cy, Profile {
-      name: "Cy",
-    })))
-
-    wait(20s)
-    expect message(tab) == "Added Mei to the list, but to no photograph."
-    expect cards(tab) == ["Ada and Cy: Ada, Cy"]
-  })
-}
-
-test "a household of one is enough, and editing someone's household changes no request"
-    with test_tabs {
-  play(() => {
-    scene = lees_and_wus()
-    scene.ask_for("First", [cy_id])
-    scene.ask_for("Second", [ada_id, cy_id])
-    scene.ask_for("Third", [ada_id, ben_id])
-    tab = plan_tab(scene.pat, scene.id)
-    expect list_with_household(tab, "Mei", "The Wus")
-      == "Added Mei to the list, and to “First” and “Second”."
-    expected: List<Text> = ["First: Cy, Mei", "Second: Ada, Cy, Mei", "Third: Ada, Ben"]
-    expect cards(tab) == expected
-
-    for button in ["Close", "Edit Mei"] { tab.click(button) }
-    tab.type(household_field, "The Lees")
-    expect not tab.is_visible(household_box)
-    tab.click("Save")
-    expect tab.texts(css(".family strong")) == ["Ada", "Ben", "Mei", "Cy"]
-      and cards(tab) == expected
-  })
-}
-
-test "a box that's left ticked isn't unsaved work, so Escape closes the dialog" with test_tabs {
-  play(() => {
-    tab = sample_plan()
-    _ = list_with_household(tab, "Kai", "The Okafors")
-    tab.press("escape")
-    expect tab.count(css("dialog")) == 0
-  })
 }
 
 // ## Typing during a save

@@ -1,12 +1,9 @@
-import test_tabs { BrowserTab, css }
-import server/scenarios { TestClient, wait }
-import ./account { joined }
+import test_tabs { css }
+import server/scenarios { wait }
 import ./lineup { Profile }
 import ./main { play }
-import ./relatives
 import ./scene { Scene }
 import ./screens { fill_in_request, plan_tab, sample_plan }
-import ./sittings { booked, photographer, sample_for }
 
 with scenarios, test_tabs
 

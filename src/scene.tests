@@ -79,6 +79,9 @@ pub fn lees_and_wus() -> Scene {
   Scene(family, here: [ada_id, ben_id, cy_id])
 }
 
+// He is listed late.
+pub const kai: Profile = Profile { name: "Kai", household: "The Lees" }
+
 // They have no household, and there are no requests yet.
 pub fn four_relatives(here: [Int] = [ada_id, ben_id, cy_id, dee_id]) -> Scene {
   dee = Profile { name: "Dee", leaves_at: time.TimeOfDay.parse("10:20") }

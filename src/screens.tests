@@ -89,7 +89,6 @@ pub fn remove_dee(scene: Scene) {
 // ## Who's coming?
 
 pub const household_box = "Add them to their household's photographs"
-
 pub const household_field = "Household (optional)"
 
 pub fn begin_listing(tab: BrowserTab, household: Str) {

@@ -3,12 +3,12 @@ import calls { Edit, Seen }
 import test_tabs { BrowserTab, css }
 import server/scenarios { becomes_true, wait }
 import ./board { Board, Person, Shot }
-import ./lineup { Profile, kai }
+import ./lineup { Profile }
 import ./main { play }
 import ./relatives
 import ./requests { Wish }
 import ./scene {
-  Scene, ada_id, ben_id, cy_id, dee_id, four_relatives, four_requests, joon_id, lees_and_wus,
+  Scene, ada_id, ben_id, cy_id, dee_id, four_relatives, four_requests, joon_id, kai, lees_and_wus,
   min_id, nana_id, shot_of, twins_and_nana,
 }
 import ./screens {
