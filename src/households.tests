@@ -12,7 +12,7 @@ import ./relatives
 import ./requests { Wish }
 import ./scene { ada_id, ben_id, cy_id, kai, lees_and_wus }
 import ./screens {
-  add_by_form, begin_listing, choose, free_to_go, headline, household_box, household_field,
+  add_by_form, begin_listing, choose, cues, free_to_go, headline, household_box, household_field,
   list_with_household, message, plan_tab, row_says, sample_plan, studio_tab,
 }
 import ./studio
@@ -268,6 +268,20 @@ test "a skipped shot that gains a new relative keeps its people, whatever a stal
     wait(10s)
     expect free_to_go(pat) == ["Cy"] and pat.is_checked("Ada is here")
     expect headline(pat) == ["Waiting for people to arrive", "“The Lees” just needs Kai."]
+  })
+}
+
+test "a retake doesn't gain a relative who was listed after the take" {
+  play(() => {
+    scene = lees_and_wus()
+    scene.ask_for("The Lees", [ada_id, ben_id])
+    pat = studio_tab(scene.pat, scene.id)
+    pat.click("Mark as taken")
+    expect list_with_household(plan_tab(scene.ann, scene.id), "Kai", "The Lees")
+      == "Added Kai to the list, but to no photograph."
+    wait(5s)
+    for control in ["Kai is here", "Taken (1)", "Retake The Lees"] { pat.click(control) }
+    expect cues(pat) == ["", "Ada, Ben", ""] and free_to_go(pat) == ["Cy", "Kai"]
   })
 }
 

@@ -6,12 +6,12 @@ import ./lineup { at_studio, cast, family_of, group }
 import ./main { play }
 import ./requests { Wish }
 import ./scene {
-  ada_id, ben_id, cy_id, dee_id, four_relatives, four_requests, joon_id, min_id, nana_id,
+  Scene, ada_id, ben_id, cy_id, dee_id, four_relatives, four_requests, joon_id, min_id, nana_id,
   twins_and_nana,
 }
 import ./screens {
-  choose, cues, fill_in_request, free_to_go, go_on_without, headline, pile, plan_lines, plan_tab,
-  sample_without_dayo, standings, studio_tab,
+  choose, cues, fill_in_request, free_to_go, go_on_without, headline, pile, pile_labels, plan_lines,
+  plan_tab, sample_without_dayo, standings, studio_tab,
 }
 import ./studio
 
@@ -332,6 +332,45 @@ test "a request that's set aside keeps its place, and can be edited or removed" 
     expect ann.has_text(css("dialog"), "the same people as in “Third”")
     ann.click("Save")
     expect plan_lines(scene) == "Second | without Dee | Third"
+  })
+}
+
+// Returns the photographer's tab too. The five requests come to two shots, and one is set aside.
+fn merged_without_dee() -> (Scene, BrowserTab) {
+  scene = four_relatives()
+  for title in ["First", "Second"] { scene.ask_for(title, [ada_id, ben_id]) }
+  scene.ask_for("Third", [cy_id])
+  scene.ask_for("Fourth", [cy_id, dee_id])
+  scene.ask_for("Fifth", [dee_id])
+  pat = studio_tab(scene.pat, scene.id)
+  go_on_without(pat, "Dee")
+  (scene, pat)
+}
+
+test "a card says whether its requests name the same people, or only come to them" {
+  play(() => {
+    (scene, _) = merged_without_dee()
+    ann = plan_tab(scene.ann, scene.id)
+    expect ann.texts(css(".family h3")) == ["The family"]
+    expect ann.texts(css(".family strong")) == ["Ada", "Ben", "Cy", "Dee"]
+    expect ann.is_visible("Photographs 2") and ann.count(css(".shot-card")) == 3
+    expect [1, 2, 3].map(place => ann.texts(css(".shot-card:nth-of-type({place}) small"))) == [
+      ["These 2 requests name the same people, so they're one shot."],
+      ["These 2 requests come to the same people, so they're one shot."],
+      [],
+    ]
+  })
+}
+
+test "“Set aside” is a tab while it has a request, or is the one that's open" {
+  play(() => {
+    (_, pat) = merged_without_dee()
+    expect pile_labels(pat) == ["To take (2)", "Taken (0)", "Skipped (0)", "Set aside (1)"]
+    for button in ["Set aside (1)", "Count in Dee"] { pat.click(button) }
+    expect pat.texts(css("[role=tab][aria-selected=true]")) == ["Set aside (0)"]
+    expect pat.is_visible("There are no shots here.")
+    pat.click("To take (4)")
+    expect pile_labels(pat) == ["To take (4)", "Taken (0)", "Skipped (0)"]
   })
 }
 

@@ -7,6 +7,7 @@ import ./main { play }
 import ./requests { Wish }
 import ./scene { ada_id, ben_id, cy_id, dee_id, four_relatives }
 import ./screens { choose, cues, headline, sample_without_dayo, studio_tab }
+import ./sittings { photographer, sample_for }
 
 with scenarios, test_tabs
 
@@ -87,5 +88,19 @@ test "a pick ends with its last request, so asking again doesn't jump ahead of a
       } else {
         ["Cy and Dee", "Dee has to leave by 10:20 AM."]
       }
+  })
+}
+
+test "a shot that's kept next outlasts an early leaver's arrival, and one press takes it" {
+  play(() => {
+    pat = photographer()
+    tab = studio_tab(pat, sample_for(pat))
+    tab.click("All here: Grandparents")
+    choose(tab, "Rosa and Luis", "Keep this next, whoever arrives")
+    tab.click("All here: The Riveras")
+    expect headline(tab) == ["Rosa and Luis", "The photographer picked this one."]
+    tab.click("Mark as taken")
+    expect tab.is_visible("1 of 9 taken") and headline(tab)[0] == "The Riveras"
+    expect cues(tab) == ["Marco, Priya, Isla", "", "Nana Rosa, Papa Luis"]
   })
 }

@@ -121,6 +121,23 @@ test "two names, or two households, are the same just if they read the same" (
   expect board.households(housed).size == expected
 }
 
+test "a straight and a curly apostrophe make two names, and two households" with test_tabs {
+  play(() => {
+    ann = joined("ann")
+    tab = plan_tab(ann, booked(ann))
+    begin_listing(tab, "The O'Briens")
+    add_by_form(tab, "D'Arcy")
+    expect tab.is_visible(household_box)
+    tab.type(household_field, "The O’Briens")
+    expect not tab.is_visible(household_box)
+    add_by_form(tab, "D’Arcy")
+    expect message(tab) == "Added D’Arcy."
+    tab.click("Close")
+    expect tab.texts(css(".family :is(h3, strong)"))
+      == ["The O'Briens", "D'Arcy", "The O’Briens", "D’Arcy"]
+  })
+}
+
 // ## Typing during a save
 
 const note_field = "Note for the photographer (optional)"

@@ -36,6 +36,8 @@ pub fn free_to_go(tab: BrowserTab) -> List<Text> { tab.texts(css(".free-to-go st
 // The queue's tabs are “To take”, “Taken” and “Skipped”, from 1.
 pub fn pile(place: Int) -> Text { css("[role=tab]:nth-child({place})") }
 
+pub fn pile_labels(tab: BrowserTab) -> List<Text> { tab.texts(css("[role=tab]")) }
+
 pub fn taken_titles(tab: BrowserTab) -> List<Text> {
   tab.click(pile(2))
   tab.texts(css(".queue strong"))

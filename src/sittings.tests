@@ -7,6 +7,8 @@ import ./booking { Title }
 import ./lineup { Lineup, Profile }
 import ./main { play }
 import ./people { invited }
+import ./relatives
+import ./requests { Wish }
 
 with scenarios
 
@@ -156,6 +158,27 @@ test "the first screen lists today's sessions, then those to come, then the past
     tab.click("Mark as taken")
     tab.back()
     expect tab.texts(css(".session-card .badge")) == ["12 relatives", "1 of 9 taken"]
+  })
+}
+
+test "a first screen that's left open overnight moves a session to “Today”" with test_tabs {
+  has_shot = each(false, true)
+  play(() => {
+    ann = joined("ann")
+    id = booked(ann, "Reunion", "2027-03-02")
+    tab = ann.open_tab("/")
+    expect tab.texts(css("h2, h3")) == ["Coming up", "Reunion"]
+    wait(16h)
+    expect tab.texts(css("h2, h3")) == ["Today", "Reunion"]
+    if has_shot {
+      nana_id = ann.send(Server.relatives.add(id, Profile { name: "Nana" }))
+      _ = ann.send(Server.requests.add(id, Wish { title: "Portrait", people: [nana_id] }))
+      wait(5s)
+    }
+
+    tab.click(css(".session-card"))
+    expect tab.texts(css(".session-nav [aria-current]"))
+      == [if has_shot { "At the studio" } else { "Plan" }]
   })
 }
 

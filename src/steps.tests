@@ -66,6 +66,28 @@ test "the customer is warned if an early leaver wouldn't be finished in time" {
   })
 }
 
+test "a slower pace changes the totals and the warnings, and has to be from 1 to 30 minutes" {
+  play(() => {
+    pat = photographer()
+    tab = pat.open_tab("/sessions/{sample_for(pat)}/order")
+    for button in ["Session options", "Edit details"] { tab.click(button) }
+    for minutes in ["0", "31"] {
+      tab.type("Minutes for each shot", minutes)
+      tab.click("Save")
+      expect tab.is_visible("Allow from 1 to 30 minutes.")
+      expect tab.texts(css(".stats dd"))[1] == "27 min"
+    }
+
+    tab.type("Minutes for each shot", "8")
+    tab.click("Save")
+    expect tab.texts(css(".stats dd")) == ["9", "72 min", "42"]
+    expect tab.texts(css(".alert")) == [
+      "Marco must leave by 10:20 AM, but wouldn't be finished until 10:24 AM.",
+      "Theo must leave by 10:45 AM, but wouldn't be finished until 10:48 AM.",
+    ]
+  })
+}
+
 test "a session with no photographs has no running order" {
   play(() => {
     pat = photographer()

@@ -8,7 +8,8 @@ import ./main { play }
 import ./requests { Wish }
 import ./scene { joon_id, min_id, nana_id, twins_and_nana }
 import ./screens {
-  choose, cues, fill_in_request, free_to_go, headline, plan_tab, sample_without_dayo, studio_tab,
+  choose, cues, fill_in_request, free_to_go, headline, pile_labels, plan_tab, sample_without_dayo,
+  studio_tab,
 }
 import ./sittings { photographer }
 import ./studio
@@ -115,7 +116,7 @@ test "a shot that was taken out of turn is counted, and can be retaken" {
     tab = sample_without_dayo()
     choose(tab, "The Okafors", "Skip this shot")
     choose(tab, "Rosa and Luis", "Already taken")
-    expect tab.texts(css("[role=tab]")) == ["To take (7)", "Taken (1)", "Skipped (1)"]
+    expect pile_labels(tab) == ["To take (7)", "Taken (1)", "Skipped (1)"]
     expect tab.is_visible("1 of 8 taken")
     expect cues(tab) == ["Elena, Marco, Carmen", "Nana Rosa, Papa Luis", ""]
     tab.click("Taken (1)")
