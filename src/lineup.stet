@@ -4,6 +4,7 @@ part lineup/arrivals
 part lineup/family
 part lineup/households
 part lineup/left_out
+part lineup/request_changes
 part lineup/requests
 part lineup/takes
 
@@ -40,7 +41,8 @@ pub type Group = Set<Int>
 pub type Progress = wanted | taken(number: Int) | skipped | set_aside(was_skipped: Bool)
 
 // Shots aren't saved. A shot is all the requests for one group, so no edit can leave two alike.
-// A request names both its `people` and those that it goes `without`.
+// A request names both its `people` and those that it goes `without`. lineup/request_changes.stet
+// says when one is wanted, and when it keeps its picture.
 pub type Request {
   pub readonly title: Title,
   pub readonly people: Group,  // who is in its shot, or once it's taken, in its picture

@@ -109,40 +109,6 @@ pub fn Lineup.remove_relative(edit self, id: Int) {
   @end_unwanted_pick()
 }
 
-// Returns none if it was for them alone.
-fn Lineup.less_relative(self, id: Int, request: Request) -> Request? {
-  proved require fits(request, @relatives)
-    and (request.progress is not :taken(_) or not request.names(id))
-  claim if result is some(rest) {
-    is_less_relative(self, id, request, rest)
-  } else {
-    not names_another(request, id)
-  }
-
-  if not request.names(id) { return request }
-  people = request.people.filter(other => other != id)
-  without = request.without.filter(other => other != id)
-  if people.is_empty() and without.is_empty() { return none }
-  request.regrouped(people, without, request.progress is :skipped and @is_too_late_for(people))
-}
-
-spec fn is_less_relative(lineup: Lineup, id: Int, was: Request, now: Request) -> Bool {
-  names_another(was, id)
-    and is_kept_without(lineup, id, was, now)
-    and fits(now, lineup.relatives)
-    and if not was.names(id) {
-      identical(now, was)
-    } else if suits_picture(was, now) {
-      keeps_picture(was, now)
-    } else {
-      now.earlier_take is none
-    }
-}
-
-fn Lineup.is_too_late_for(self, people: Group) -> Bool {
-  people.any(id => @relatives.get(id)?.presence == :sent_home) or @is_taken(people)
-}
-
 // If it was skipped and named them, it's wanted again, unless one of the rest has been sent home or
 // the rest have a request that's marked as taken.
 spec fn is_kept_without(lineup: Lineup, id: Int, was: Request, kept: Request?) -> Bool {

@@ -85,20 +85,6 @@ spec fn lives_in(relative: Relative, household: Str) -> Bool {
     and spelling_key(relative.profile.household) == spelling_key(household)
 }
 
-spec fn has_gained(was: Request, now: Request, id: Int, relatives: Map<Int, Relative>) -> Bool {
-  now.title == was.title
-    and (every it: Int { now.people.has(it) == (it == id or was.people.has(it)) })
-    and identical(now.without, was.without)
-    and now.earlier_take is none
-    and now.progress
-      == if was.progress is :skipped
-          and any it in was.people { relatives.get(it)?.presence == :sent_home } {
-            :skipped
-          } else {
-            :wanted
-          }
-}
-
 // A blank household is none, so it has no members.
 fn Lineup.members_of(self, household: Str) -> Group {
   claim every id: Int {
@@ -108,16 +94,6 @@ fn Lineup.members_of(self, household: Str) -> Group {
   key = spelling_key(household)
   if key.is_empty() { return Set() }
   Set.of(@relatives.filter((_, it) => spelling_key(it.profile.household) == key).keys())
-}
-
-// It's a different shot with them, so it's wanted, unless it needs someone who has been sent home.
-fn Request.admit(edit self, id: Int, relatives: Map<Int, Relative>) {
-  proved require @progress is not :taken(_) and fits(self, relatives)
-  proved require not @names(id) and relatives.get(id)?.presence == :expected
-  claim has_gained(old self, self, id, relatives) and fits(self, relatives)
-
-  is_too_late = @people.any(other => relatives.get(other)?.presence == :sent_home)
-  self = @regrouped((copy @people).union(Set.of([id])), copy @without, is_skipped: is_too_late)
 }
 
 // Returns the title of each request that names them, in the order of asking.

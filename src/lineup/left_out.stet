@@ -64,11 +64,7 @@ pub fn Lineup.leave_out(edit self, id: Int) {
     }
 
     if not request.names(id) or request.progress is :taken(_) { continue }
-    if request.earlier_take is some(number) {
-      request.call_off_retake(number)
-    } else {
-      request.recast(@relatives, request.was_skipped())
-    }
+    request.leave_out(@relatives)
   }
 
   // Every request asks for the same people, and one that's now taken has its earlier picture.
@@ -137,51 +133,8 @@ pub fn Lineup.count_in(edit self, id: Int) {
     }
 
     if not request.names(id) or request.progress is :taken(_) { continue }
-    request.recast(@relatives, request.was_skipped())
+    request.count_in(@relatives)
   }
 
   @end_unwanted_pick()
-}
-
-// Gives its shot everyone it names who isn't left out, and sets it aside if that's nobody.
-fn Request.recast(edit self, relatives: Map<Int, Relative>, is_skipped: Bool) {
-  proved require @earlier_take is none
-    or (not is_skipped and every id in @people { relatives.get(id)?.presence != :left_out })
-
-  proved require every id in @people {
-    relatives.get(id) is some(it) and (is_skipped or it.presence is not :sent_home)
-  }
-
-  proved require every id in @without {
-    relatives.get(id) is some(it) and it.presence is not :sent_home
-  }
-
-  claim is_recast(old self, self, is_skipped) and fits(self, relatives)
-
-  asked = @asked_for()
-  without = asked.filter(id => relatives.get(id)?.presence == :left_out)
-  people = asked.filter(id => not without.has(id))
-  prove every id: Int {
-    (people.has(id) or without.has(id)) == (@people.has(id) or @without.has(id))
-  }
-
-  prove @earlier_take is none or every id in without { @without.has(id) }
-  @progress = untaken(people.is_empty(), is_skipped)
-  @people = people
-  @without = without
-}
-
-spec fn is_recast(was: Request, now: Request, is_skipped: Bool) -> Bool {
-  now.title == was.title
-    and asks_alike(was, now)
-    and keeps_picture(was, now)
-    and now.progress == untaken(now.people.is_empty(), is_skipped)
-}
-
-fn Request.was_skipped(self) -> Bool { @progress is :skipped | :set_aside(true) }
-
-table untaken(has_nobody: Bool, is_skipped: Bool) -> Progress {
-  true  | _     => :set_aside(is_skipped)
-  false | true  => :skipped
-  false | false => :wanted
 }

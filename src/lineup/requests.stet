@@ -74,28 +74,6 @@ pub fn Lineup.edit_request(edit self, id: Int, title: Title, people: Group) {
   @end_unwanted_pick()
 }
 
-// Returns what an edit or a removal makes of it. It keeps any earlier picture if that only takes
-// off people who aren't in the picture.
-fn Request.regrouped(self, people: Group, without: Group, is_skipped: Bool) -> Request {
-  proved require not people.is_empty() or not without.is_empty()
-  proved require every id in without { @without.has(id) and not people.has(id) }
-  proved require @earlier_take is none or not is_skipped
-  claim identical(result.people, people) and identical(result.without, without)
-  claim result.title == @title and result.progress == untaken(people.is_empty(), is_skipped)
-  claim if suits_picture(self, result) {
-    keeps_picture(self, result)
-  } else {
-    result.earlier_take is none
-  }
-
-  progress = untaken(people.is_empty(), is_skipped)
-  gains_someone = people.any(id => not @names(id))
-  loses_pictured = @people.any(id => not people.has(id) and not @earlier_without.has(id))
-  if gains_someone or loses_pictured { return Request { title: @title, people, without, progress } }
-  earlier_without = @earlier_without.filter(id => people.has(id) or without.has(id))
-  Request { ..self, people, without, progress, earlier_without }
-}
-
 pub fn Lineup.remove_request(edit self, id: Int) {
   claim succeeds == ((old @requests).get(id) is some(was) and was.progress is not :taken(_))
   claim if fails { identical(self, old self) } else { not @requests.has(id) }

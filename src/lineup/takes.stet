@@ -38,18 +38,6 @@ spec fn returns_only(
   }
 }
 
-spec fn is_wanted_again(was: Request, now: Request, is_retake: Bool) -> Bool {
-  now.progress is :wanted
-    and now.title == was.title
-    and asks_alike(was, now)
-    and (every id in was.people { now.people.has(id) })
-    and if is_retake and was.progress is :taken(number) {
-      now.earlier_take == number and every id: Int { now.was_pictured(id) == was.people.has(id) }
-    } else {
-      keeps_picture(was, now)
-    }
-}
-
 // Returns the take's number.
 pub fn Lineup.mark_taken(edit self, people: Group) -> Int {
   claim succeeds
@@ -88,9 +76,7 @@ pub fn Lineup.mark_taken(edit self, people: Group) -> Int {
   @check_ready(people)
   number = @new_number()
   for _, edit request in @requests {
-    if request.people == people and request.progress is not :taken(_) {
-      request.progress = :taken(number)
-    }
+    if request.people == people and request.progress is not :taken(_) { request.mark_taken(number) }
   }
 
   @takes.push(Take { number, set_before: @on_set })
@@ -209,36 +195,10 @@ pub fn Lineup.skip(edit self, people: Group) {
     }
 
     if request.people != people or request.progress is not :wanted { continue }
-    if request.earlier_take is some(number) {
-      request.call_off_retake(number)
-    } else {
-      request.progress = :skipped
-    }
+    request.skip()
   }
 
   if @picked == people { @picked = none }
-}
-
-// Its earlier picture stands, without whoever was missing from it.
-fn Request.call_off_retake(edit self, number: Int) {
-  proved require @earlier_take == number
-  claim is_as_pictured(old self, self, number)
-
-  @people = @people.filter(id => not @earlier_without.has(id))
-  @without = @earlier_without
-  @progress = :taken(number)
-}
-
-spec fn is_as_pictured(was: Request, now: Request, number: Int) -> Bool {
-  identical(now, Request {
-    ..was,
-    people: now.people,
-    without: was.earlier_without,
-    progress: :taken(number),
-  })
-    and asks_alike(was, now)
-    and keeps_picture(was, now)
-    and every id: Int { now.people.has(id) == was.was_pictured(id) }
 }
 
 // Calling off a retake leaves the request taken as it was, with the same people, even if a second
@@ -334,23 +294,6 @@ fn Lineup.want_again(edit self, people: Group, from: Progress, is_retake: Bool) 
     if request.people != people or request.progress != from { continue }
     request.want_again(@relatives, is_retake)
   }
-}
-
-fn Request.want_again(edit self, relatives: Map<Int, Relative>, is_retake: Bool) {
-  proved require not @people.is_empty()
-    and (every id in @people { relatives.get(id)?.presence is some(:expected | :here) })
-    and every id in @without {
-      relatives.get(id)?.presence is some(:expected | :here | :left_out)
-    }
-
-  claim is_wanted_again(old self, self, is_retake) and fits(self, relatives)
-
-  if is_retake and @progress is :taken(number) {
-    @earlier_take = number
-    @earlier_without = @without
-  }
-
-  @recast(relatives, is_skipped: false)
 }
 
 // Nobody in the shot is left out, and nobody that its requests name has been sent home.
