@@ -4,9 +4,13 @@ part lineup/arrivals
 part lineup/family
 part lineup/households
 part lineup/left_out
+part lineup/picks
 part lineup/request_changes
 part lineup/requests
+part lineup/retakes
+part lineup/skips
 part lineup/takes
+part lineup/undo
 
 import calls
 import time
