@@ -5,6 +5,7 @@ part lineup/family
 part lineup/households
 part lineup/left_out
 part lineup/picks
+part lineup/refusals
 part lineup/request_changes
 part lineup/requests
 part lineup/retakes

@@ -42,7 +42,7 @@ test "a pick ends when its shot loses or regains someone" {
 
 test "a pick that an earlier release saved without a wanted request doesn't come back" {
   var family = with_lapsed_pick()
-  number = family.request(7).take_number()
+  :taken(number) = family.request(7).progress else panic("it has been taken")
   match each(0..6) {
     0 => _ = family.add_request("Again", group("AB"))
     1 => family.edit_request(8, "ABC", group("AB"))

@@ -39,12 +39,14 @@ pub fn wanted(lineup: Lineup) -> List<Group> {
 // A shot is wanted while any of its requests is. After that, its latest take counts.
 pub fn progress(lineup: Lineup, people: Group) -> Progress {
   if lineup.is_wanted(people) { return :wanted }
-  var latest = 0
+  var latest: Int? = none
   for _, request in lineup.requests {
-    if request.people == people { latest = max(latest, request.take_number()) }
+    if request.progress is :taken(number) and request.people == people {
+      latest = max(latest else number, number)
+    }
   }
 
-  if latest > 0 { :taken(latest) } else { :skipped }
+  if latest is some(number) { :taken(number) } else { :skipped }
 }
 
 // Returns how many shots have a request whose progress matches. A photographer's first screen asks

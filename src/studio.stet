@@ -4,7 +4,7 @@ import server/backend { User }
 import ./access
 import ./board { Shot }
 import ./forecast { Forecast }
-import ./lineup { Group, Lineup, Progress }
+import ./lineup { Group, Lineup, Progress, shot_has_changed }
 import ./shifts { Shift }
 import ./state { State }
 
@@ -104,9 +104,6 @@ fn direct(
 // A request that has just joined a shot mustn't be taken or skipped unread.
 fn people_if_unchanged(family: Lineup, seen: Seen<Shot>) -> Group {
   people = Set.of(seen.value.people)
-  seen.check_unchanged(
-    board.shot(family, people),
-    message: "That shot has changed since you saw it.",
-  )
+  seen.check_unchanged(board.shot(family, people), message: shot_has_changed)
   people
 }

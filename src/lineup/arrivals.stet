@@ -38,10 +38,7 @@ pub fn Lineup.set_here(edit self, id: Int, is_here: Bool) {
   claim if fails or is_here { has_same_set(old self, self) } else { has_left(id, old self, self) }
 
   Relative { profile, presence } = @relative(id)
-  if presence is :sent_home {
-    fail calls.invalid("{profile.name} has already been sent home.")
-  }
-
+  if presence is :sent_home { fail has_already_been_sent_home(profile) }
   if presence is :left_out { fail has_been_left_out(profile) }
   if not is_here { @leave_set(id) }
   @relatives[id] = Relative { profile, presence: if is_here { :here } else { :expected } }
@@ -59,7 +56,7 @@ pub fn Lineup.send_home(edit self, id: Int) {
     fail calls.invalid("{profile.name} can't go yet, since “{request.title}” still needs them.")
   }
 
-  if presence is :expected { fail calls.invalid("{profile.name} isn't here.") }
+  if presence is :expected { fail is_not_here(profile) }
   if presence is :left_out { fail has_been_left_out(profile) }
   @leave_set(id)
   @relatives[id] = Relative { profile, presence: :sent_home }

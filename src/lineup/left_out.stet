@@ -1,12 +1,6 @@
 // Going on without someone who isn't coming or has to leave, and counting them in again.
 part of lineup
 
-fn has_been_left_out(profile: Profile) -> calls.CallError {
-  calls.invalid(
-    "{profile.name} has been left out. If they turn up, the photographer can count them in."
-  )
-}
-
 // Their shots go ahead with the rest, and the pictures that have been taken stay as they are. A
 // retake that names them is called off.
 pub fn Lineup.leave_out(edit self, id: Int) {
@@ -41,10 +35,7 @@ pub fn Lineup.leave_out(edit self, id: Int) {
   }
 
   Relative { profile, presence } = @relative(id)
-  if presence is :sent_home {
-    fail calls.invalid("{profile.name} has already been sent home.")
-  }
-
+  if presence is :sent_home { fail has_already_been_sent_home(profile) }
   if presence is :left_out { return }
   @end_unwanted_pick()
   @leave_set(id)

@@ -118,9 +118,3 @@ fn Lineup.check_available(self, people: Group) {
     if presence is :left_out { fail has_been_left_out(profile) }
   }
 }
-
-fn has_been_sent_home(profile: Profile) -> calls.CallError {
-  calls.invalid(
-    "{profile.name} has been sent home. If they're still here, the photographer can call them back."
-  )
-}

@@ -26,10 +26,6 @@ pub fn Lineup.put_back(edit self, people: Group, from: Progress) {
   }
 }
 
-fn shot_has_changed() -> calls.CallError {
-  calls.invalid("That shot has changed since you saw it.")
-}
-
 fn Lineup.want_again(edit self, people: Group, from: Progress, is_retake: Bool) {
   claim succeeds == can_return(old self, people, from)
   claim if fails {
@@ -93,7 +89,7 @@ fn Lineup.check_can_return(self, people: Group, from: Progress) {
   claim succeeds == can_return(self, people, from)
 
   if not @requests.any((_, request) => request.progress == from and request.people == people) {
-    fail shot_has_changed()
+    fail calls.invalid(shot_has_changed)
   }
 
   @check_available(people)

@@ -66,11 +66,6 @@ pub fn Lineup.mark_taken(edit self, people: Group) -> Int {
   number
 }
 
-// It's 0 for a request that hasn't been taken.
-pub fn Request.take_number(self) -> Int {
-  if @progress is :taken(number) { number } else { 0 }
-}
-
 fn Lineup.check_wanted(self, people: Group) {
   if not @is_wanted(people) {
     fail calls.invalid("That shot has just been taken, skipped or changed.")
@@ -80,8 +75,6 @@ fn Lineup.check_wanted(self, people: Group) {
 fn Lineup.check_ready(self, people: Group) {
   @check_wanted(people)
   for id in people {
-    if not @is_here(id) {
-      fail calls.invalid("{@relative(id).profile.name} isn't here.")
-    }
+    if not @is_here(id) { fail is_not_here(@relative(id).profile) }
   }
 }
