@@ -3,9 +3,7 @@
 import calls
 import server/backend { User }
 import server/private_rows { Private }
-import ./lineup { Lineup }
 import ./roles { Role }
-import ./shifts { Shift }
 import ./state { Sitting, State }
 
 // To `plan` is to change the booking or the lists, and to `direct` is to run things at the studio.
@@ -69,30 +67,3 @@ pub fn visible_ids(db: State, user: User) -> List<Text> {
 }
 
 pub fn Opened.save(self, edit db: State) { db.sittings.put(@id, Private(@owner, @sitting)) }
-
-// Opens a sitting for `action`, and saves what `change` does to its lineup.
-pub fn change_lineup<T>(
-  edit db: State,
-  user: User,
-  id: Str,
-  action: Action,
-  change: fn(edit Lineup) -> T fails calls.CallError,
-) -> T {
-  shift_lineup(edit db, user, id, action, change).0
-}
-
-// The same, but it also returns what that did to “Up next”.
-pub fn shift_lineup<T>(
-  edit db: State,
-  user: User,
-  id: Str,
-  action: Action,
-  change: fn(edit Lineup) -> T fails calls.CallError,
-) -> (T, Shift) {
-  var opened = open(db, user, id, action)
-  was_next = shifts.next_shot(opened.sitting.lineup)
-  outcome = change(edit opened.sitting.lineup)
-  shift = shifts.record(edit opened.sitting, was_next)
-  opened.save(edit db)
-  (outcome, shift)
-}

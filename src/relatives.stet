@@ -5,11 +5,12 @@ import ./access
 import ./board { Person }
 import ./booking { Title }
 import ./lineup { Profile }
+import ./saving { change_lineup }
 import ./state { State }
 
 // Returns the relative's id.
 export mutation add(user: User, edit db: State, id: Text, profile: Profile) -> Int {
-  access.change_lineup(edit db, user, id, :plan, family => family.add_relative(profile))
+  change_lineup(edit db, user, id, :plan, family => family.add_relative(profile)).outcome
 }
 
 // Adds them to their household's photographs too, and returns the titles of those.
@@ -32,10 +33,10 @@ export mutation add_with_household(
     }
   }
 
-  (new_id, titles) = access.change_lineup(edit db, user, id, :plan, family => {
+  (new_id, titles) = change_lineup(edit db, user, id, :plan, family => {
     relative_id = family.add_with_household(profile)
     (relative_id, family.titles_naming(relative_id))
-  })
+  }).outcome
 
   prove if access.open(db, user, id, :plan) returns now {
     now.sitting.lineup.relatives.get(new_id)?.profile == profile
@@ -51,15 +52,15 @@ export mutation update(
   relative_id: Int,
   change: Edit<Profile>,
 ) -> Profile {
-  access.change_lineup(edit db, user, id, :plan, family => {
+  change_lineup(edit db, user, id, :plan, family => {
     profile = change.over(family.relative(relative_id).profile)
     family.edit_relative(relative_id, profile)
     profile
-  })
+  }).outcome
 }
 
 export mutation remove(user: User, edit db: State, id: Text, seen: Seen<Person>) {
-  access.change_lineup(edit db, user, id, :plan, family => {
+  _ = change_lineup(edit db, user, id, :plan, family => {
     seen.check_unchanged(board.person(family, board.all_shots(family), seen.value.id))
     family.remove_relative(seen.value.id)
   })

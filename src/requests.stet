@@ -1,9 +1,9 @@
 // Asking for photographs. In each of these, `id` is the sitting's.
 import calls { Edit, Seen }
 import server/backend { User }
-import ./access
 import ./booking { Title }
 import ./lineup { Lineup }
+import ./saving { change_lineup }
 import ./shots
 import ./state { State }
 
@@ -16,11 +16,11 @@ pub type Outcome = new_shot | merged | wanted_again
 
 export mutation add(user: User, edit db: State, id: Text, wish: Wish) -> Outcome {
   people = Set.of(wish.people)
-  access.change_lineup(edit db, user, id, :plan, family => {
+  change_lineup(edit db, user, id, :plan, family => {
     outcome = outcome_of(shots.groups(family).has(people), family.is_wanted(people))
     _ = family.add_request(wish.title, people)
     outcome
-  })
+  }).outcome
 }
 
 table outcome_of(was_listed: Bool, was_wanted: Bool) -> Outcome {
@@ -36,15 +36,15 @@ export mutation update(
   request_id: Int,
   change: Edit<Wish>,
 ) -> Wish {
-  access.change_lineup(edit db, user, id, :plan, family => {
+  change_lineup(edit db, user, id, :plan, family => {
     wish = change.over(saved_wish(family, request_id))
     family.edit_request(request_id, wish.title, Set.of(wish.people))
     saved_wish(family, request_id)
-  })
+  }).outcome
 }
 
 export mutation remove(user: User, edit db: State, id: Text, request_id: Int, seen: Seen<Wish>) {
-  access.change_lineup(edit db, user, id, :plan, family => {
+  _ = change_lineup(edit db, user, id, :plan, family => {
     seen.check_unchanged(saved_wish(family, request_id))
     family.remove_request(request_id)
   })

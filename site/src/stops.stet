@@ -2,7 +2,7 @@
 // stopped, unless the change was the plain result of the photographer's own choice.
 import calls
 import ../../src/board { Board }
-import ../../src/shifts { Shift }
+import ../../src/up_next_changes { UpNextChange }
 
 // What this page knows of one session's “Up next”, whose versions the server numbers.
 type Watch {
@@ -28,7 +28,7 @@ pub fn note_drawn(session: Board) {
 
 // For their own take, Undo, skip, pick, retake or putting back. It accounts for just what that call
 // did, so a change from before it or after it still stops a press.
-pub fn note_choice(session_id: Text, shift: Shift) {
+pub fn note_choice(session_id: Text, shift: UpNextChange) {
   if edit @watches.get(session_id) is some(watch) {
     if watch.accounted_for == shift.from { watch.accounted_for = shift.to }
     watch.latest = max(watch.latest, shift.to)
@@ -36,7 +36,7 @@ pub fn note_choice(session_id: Text, shift: Shift) {
 }
 
 // Leaving someone out, or counting them in, is treated as a tick.
-pub fn ticking(session_id: Text, tick: fn() -> Shift fails calls.CallError) {
+pub fn ticking(session_id: Text, tick: fn() -> UpNextChange fails calls.CallError) {
   posed = copy @watches.get(session_id)?.showing
   shift = await tick()
   note_choice(session_id, shift)

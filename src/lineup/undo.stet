@@ -21,7 +21,10 @@ pub fn Lineup.undo_take(edit self, people: Group, number: Int) {
   }
 
   // A take that was put back can't be undone, even once its retake has been called off.
-  if @requests.any((_, request) => request.earlier_take == number) { fail calls.invalid(shot_has_changed) }
+  if @requests.any((_, request) => request.earlier_take == number) {
+    fail calls.invalid(shot_has_changed)
+  }
+
   @want_again(people, from: :taken(number), is_retake: false)
   prove every id, now in @requests {
     (old @requests).get(id) is some(was)
