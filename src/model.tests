@@ -10,6 +10,7 @@ import ./order
 import ./sittings { booking_for }
 import ./state { Sitting, State, may_customer_save }
 import ./steps { Changeover, Reason, Step, UpNext }
+import ./up_next_changes { next_shot }
 
 // With only four relatives to begin with, groups often overlap, tie and repeat. Up to four more are
 // listed late. The model numbers them all from 1, whatever ids the program gives them.
@@ -572,6 +573,11 @@ test "any mix of steps matches a plain model" (rounds: List<[Action; 20]>) {
       session.act(action)
       session.expect_agreement()
       if is_planning(action) { expect may_customer_save(before, session.family) }
+
+      // The page relies on this, since it doesn't ask what these two did to “Up next”.
+      if action is :person(_, :send_home | :call_back) {
+        expect next_shot(session.family) == next_shot(before)
+      }
     }
   }
 }

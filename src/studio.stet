@@ -55,7 +55,8 @@ export mutation count_in(user: User, edit db: State, id: Text, relative_id: Int)
   change_lineup(edit db, user, id, :direct, family => family.count_in(relative_id)).up_next
 }
 
-// `number` is the one to pass to `undo_take`. Pages that are already open read `shift` by that name.
+// `number` is the one to pass to `undo_take`. Pages that are already open read `shift` by that
+// name.
 pub data Taken { number: Int, shift: UpNextChange }
 
 export mutation mark_taken(user: User, edit db: State, id: Text, seen: Seen<Shot>) -> Taken {

@@ -1,5 +1,13 @@
 // The photographer's calls that can change “Up next”. Each tells ./stops what it did, even if its
 // screen has gone by the time that it's answered.
+//
+// A function here is for a caller that awaits it, so that its button or form stays busy until the
+// answer comes. An action is for one that mustn't wait: a tick box, since ticks come in quick runs,
+// a menu's item, which goes once it's chosen, and the toast that offers Undo.
+//
+// “Send home” and “Call back” call the server directly, since they can't change “Up next”. Their
+// person is in no wanted shot, so the same shots are ready. Sending them off the set saves each of
+// those the same one move, so the order stays too.
 import calls { Seen }
 import widgets/toasts
 import ../../src/board { Shot }
@@ -50,16 +58,22 @@ pub fn put_back(session_id: Text, people: List<Int>, from: Progress) {
 pub action set_here(session_id: Text, relative_id: Int, is_here: Bool) {
   overlap if running
 
-  await stops.ticking(
+  await stops.stop_if_tick_displaces(
     session_id,
     () => await Server.studio.set_here(session_id, relative_id, is_here),
   )
 }
 
 pub fn leave_out(session_id: Text, seen: Seen<Forecast>) {
-  await stops.ticking(session_id, () => await Server.studio.leave_out(session_id, seen))
+  await stops.stop_if_tick_displaces(
+    session_id,
+    () => await Server.studio.leave_out(session_id, seen),
+  )
 }
 
 pub fn count_in(session_id: Text, relative_id: Int) {
-  await stops.ticking(session_id, () => await Server.studio.count_in(session_id, relative_id))
+  await stops.stop_if_tick_displaces(
+    session_id,
+    () => await Server.studio.count_in(session_id, relative_id),
+  )
 }

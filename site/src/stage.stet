@@ -30,7 +30,7 @@ pub view Stage(session: Board) {
 
   fn mark_taken(shot: Shot) {
     if stops.is_due(session) {
-      stops.answer(session)
+      stops.clear_by_warning(session)
       renew_shutter()
       fail calls.invalid(
         "That wasn't saved, because “Up next” has changed. Please check it and try again."
@@ -40,7 +40,7 @@ pub view Stage(session: Board) {
     id = @summary.id
 
     // allow(unchecked-edit): ./stops has checked, and unlike a decision it outlasts this view.
-    await stops.pressing(id, () => await directing.mark_taken(id, Seen.of(shot)))
+    await stops.clear_by_press(id, () => await directing.mark_taken(id, Seen.of(shot)))
   }
 
   <section class="stage dark" aria-label="Next shot">

@@ -28,20 +28,21 @@ pub fn note_drawn(session: Board) {
 
 // For their own take, Undo, skip, pick, retake or putting back. It accounts for just what that call
 // did, so a change from before it or after it still stops a press.
-pub fn note_choice(session_id: Text, shift: UpNextChange) {
+pub fn note_choice(session_id: Text, change: UpNextChange) {
   if edit @watches.get(session_id) is some(watch) {
-    if watch.accounted_for == shift.from { watch.accounted_for = shift.to }
-    watch.latest = max(watch.latest, shift.to)
+    if watch.accounted_for == change.from { watch.accounted_for = change.to }
+    watch.latest = max(watch.latest, change.to)
   }
 }
 
-// Leaving someone out, or counting them in, is treated as a tick.
-pub fn ticking(session_id: Text, tick: fn() -> UpNextChange fails calls.CallError) {
+// Makes the call for their own tick, untick, leaving out or counting in. A stop becomes due if that
+// displaces the shot that was showing when they pressed.
+pub fn stop_if_tick_displaces(session_id: Text, tick: fn() -> UpNextChange fails calls.CallError) {
   posed = copy @watches.get(session_id)?.showing
-  shift = await tick()
-  note_choice(session_id, shift)
+  change = await tick()
+  note_choice(session_id, change)
   if posed is not none
-      and shift.displaced == posed
+      and change.displaced == posed
       and edit @watches.get(session_id) is some(watch) {
     watch.is_displaced = true
   }
@@ -56,14 +57,15 @@ pub fn is_due(session: Board) -> Bool {
     or watch.accounted_for != session.up_next_version
 }
 
-// For a press that was stopped, and said so.
-pub fn answer(session: Board) {
+// For a press that was stopped. Its warning answers for every change so far.
+pub fn clear_by_warning(session: Board) {
   @watches.swap_remove(session.summary.id)
   note_drawn(session)
 }
 
-// Makes the call for a press that wasn't stopped.
-pub fn pressing(session_id: Text, press: fn() fails calls.CallError) {
+// Makes the call for a press that wasn't stopped, and clears a stop that its outcome makes
+// needless.
+pub fn clear_by_press(session_id: Text, press: fn() fails calls.CallError) {
   await press() catch error {
     // The server knew of a change before this page did, and its refusal is the stop. That answers
     // for what's drawn with it.
