@@ -8,6 +8,19 @@ import ./layout { IconButton }
 import ./names { NameTags, absence }
 import ./request_forms { NewRequestDialog, RequestEditor }
 
+// A request that's set aside has no shot, so it gets a card to itself.
+type Card = shot(Shot) | set_aside(ShotRequest)
+
+// Each card goes by the key of what it shows, so a shot's card stays while requests join or leave.
+type CardId = shot(people: List<Int>) | set_aside(request_id: Int)
+
+fn Card.id(self) -> CardId {
+  match self {
+    :shot(shot) => :shot(shot.people)
+    :set_aside(request) => :set_aside(request.id)
+  }
+}
+
 pub view PhotographList(session: Board) {
   live cards = cards_of(session)
   var is_adding = false
@@ -29,38 +42,51 @@ pub view PhotographList(session: Board) {
         "Add each group that you'd like a picture of, in any order. We'll work out who goes when."
       </p>
     }
-    for shot in @cards
-        key (shot.people, if shot.people.is_empty() { shot.requests[0].id } else { 0 }) {
-      <ShotCard session={session} shot={shot} on.open={@editing_id = value}/>
+    for card in @cards key card.id() {
+      match card {
+        :shot(shot) => <ShotCard session={session} shot={shot} on.open={@editing_id = value}/>
+        :set_aside(request) => <SetAsideCard
+          session={session}
+          request={request}
+          on.open={@editing_id = request.id}
+        />
+      }
     }
     if @is_adding {
       <NewRequestDialog session={session} on.close={@is_adding = false}/>
     }
-    if @editing_id is some(id) and find_wish(@cards, id) is some(wish) {
+    if @editing_id is some(id) and find_wish(session, id) is some(wish) {
       <RequestEditor session={session} request_id={id} wish={wish} on.close={@editing_id = none}/>
     }
   </section>
 }
 
-// A request that's set aside keeps its place, on a card that has nobody in it.
-fn cards_of(session: Board) -> List<Shot> {
-  set_aside =
-    session.set_aside.map(it => Shot { people: [], requests: [it], progress: it.progress })
-  (session.shots + set_aside).sorted_by(shot => shot.requests[0].id)
+// Returns them in the order of asking.
+fn cards_of(session: Board) -> List<Card> {
+  cards = session.shots.map(it => Card.shot(it)) + session.set_aside.map(it => Card.set_aside(it))
+  cards.sorted_by(card => match card {
+    :shot(shot) => shot.requests[0].id
+    :set_aside(request) => request.id
+  })
 }
 
 fn wish_of(shot: Shot, request: ShotRequest) -> Wish {
   Wish { title: request.title, people: (shot.people + request.without).sorted() }
 }
 
-fn find_wish(cards: [Shot], request_id: Int) -> Wish? {
-  for shot in cards {
+fn set_aside_wish(request: ShotRequest) -> Wish {
+  Wish { title: request.title, people: request.without }
+}
+
+fn find_wish(session: Board, request_id: Int) -> Wish? {
+  for shot in session.shots {
     for request in shot.requests {
       if request.id == request_id { return wish_of(shot, request) }
     }
   }
 
-  none
+  request = try session.set_aside.first_where(it => it.id == request_id)
+  set_aside_wish(request)
 }
 
 view ShotCard(session: Board, shot: Shot, on.open: Int) {
@@ -73,13 +99,24 @@ view ShotCard(session: Board, shot: Shot, on.open: Int) {
         on.open={on.open(request.id)}
       />
     }
-    if not shot.people.is_empty() { <NameTags session={session} ids={shot.people}/> }
+    <NameTags session={session} ids={shot.people}/>
     if shot.requests.size > 1 {
       verb = if shot.requests.all(it => it.without.is_empty()) { "name" } else { "come to" }
       <small class="muted">
         "These {shot.requests.size} requests {verb} the same people, so they're one shot."
       </small>
     }
+  </article>
+}
+
+view SetAsideCard(session: Board, request: ShotRequest, on.open) {
+  <article class="card shot-card">
+    <RequestLine
+      session={session}
+      request={request}
+      wish={set_aside_wish(request)}
+      on.open={on.open()}
+    />
   </article>
 }
 

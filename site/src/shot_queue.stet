@@ -15,23 +15,17 @@ table Pile  | label: Str {
   set_aside | "Set aside"
 }
 
-fn pile_of(shot: Shot) -> Pile {
-  match shot.progress {
-    :wanted => :to_take
-    :taken(_) => :taken
-    :skipped => :skipped
-    :set_aside(_) => :set_aside
-  }
-}
-
 fn size_of(session: Board, pile: Pile) -> Int {
-  if pile is :set_aside { return session.set_aside.size }
-  session.shots.count(shot => pile_of(shot) == pile)
+  match pile {
+    :to_take => session.steps.size
+    :taken => session.shots.count(shot => shot.progress is :taken(_))
+    :skipped => session.shots.count(shot => shot.progress is :skipped)
+    :set_aside => session.set_aside.size
+  }
 }
 
 pub view ShotQueue(session: Board) {
   var pile = Pile.to_take
-  live shots = session.shots.filter(shot => pile_of(shot) == @pile)
 
   // Most sessions never set anything aside.
   live piles =
@@ -50,12 +44,17 @@ pub view ShotQueue(session: Board) {
     <tabs.Panel id="piles">
       if size_of(session, @pile) == 0 { <p class="empty">"There are no shots here."</p> }
       <ul class="rows">
-        if @pile is :to_take {
-          for step in session.steps { <WantedRow session={session} step={step}/> }
-        } else if @pile is :set_aside {
-          for request in session.set_aside { <SetAsideRow session={session} request={request}/> }
-        } else {
-          for shot in @shots { <SettledRow session={session} shot={shot}/> }
+        match @pile {
+          :to_take => for step in session.steps { <WantedRow session={session} step={step}/> }
+          :taken => for shot in session.shots if shot.progress is :taken(_) {
+            <SettledRow session={session} shot={shot}/>
+          }
+          :skipped => for shot in session.shots if shot.progress is :skipped {
+            <SettledRow session={session} shot={shot}/>
+          }
+          :set_aside => for request in session.set_aside {
+            <SetAsideRow session={session} request={request}/>
+          }
         }
       </ul>
     </tabs.Panel>
