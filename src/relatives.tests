@@ -232,6 +232,20 @@ test "a refusal doesn't overwrite the next relative, but stays in sight and says
   })
 }
 
+test "someone who is sent twice and refused twice goes back in the form just once" with test_tabs {
+  play(() => {
+    tab = send_slowly("Zuri")
+    tab.type(note_field, "Naps")
+    tab.type("Name", "Zuri")
+    tab.press("enter")
+    wait(5s)
+    expect fields(tab) == ["Zuri", "The Parks", "Naps"]
+    expect refusals(tab) == [name_is_taken, "Zuri: {name_is_taken}"]
+    add_by_form(tab, "Little Zuri")
+    expect refusals(tab) == ["Zuri: {name_is_taken}"]
+  })
+}
+
 test "a refusal is shown even if the dialog has been closed" with test_tabs {
   play(() => {
     tab = send_slowly("Zuri")
