@@ -3,7 +3,7 @@ import editing { Draft }
 import router
 import ../../src/booking { Booking }
 import ../../src/sittings { Summary }
-import ./form_dialog { FormDialog, form_id }
+import ./form_dialog { FormDialog, form_id, new_record_key }
 import ./layout { Field }
 
 pub view NewBookingDialog(on.close) {
@@ -14,7 +14,7 @@ pub view NewBookingDialog(on.close) {
     <form
       id={form_id}
       edits={edit @draft}
-      key={1}
+      key={new_record_key}
       on.submit={
         id = await Server.sittings.book(form)
         router.push("/sessions/{id}")

@@ -5,6 +5,10 @@ import widgets/dialog
 // The form has to have this id. Only one such dialog is open at a time.
 pub const form_id = "dialog-form"
 
+// A form that edits a draft needs a key, and starts afresh when that changes. An editor's is its
+// record's id. A form that adds has no record yet, so it has this one, which never changes.
+pub const new_record_key = 1
+
 // Escape or a tap beside the dialog is often a slip, so those ask before they lose anything. A form
 // that clears itself without a reset has to say whether it `has_changes`.
 pub view FormDialog(on.close, has_changes: Bool? = none, children: view(), ...dialog) {

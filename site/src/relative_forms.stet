@@ -6,7 +6,7 @@ import ../../share/spelling { spelling_key }
 import ../../src/board { Board, Person }
 import ../../src/lineup { Household, Profile }
 import ../../src/relatives
-import ./form_dialog { FormDialog, form_id }
+import ./form_dialog { FormDialog, form_id, new_record_key }
 import ./layout { Field }
 import ./relative_messages { NamedRefusals, SaveStatus }
 import ./relative_saves { relative_saves }
@@ -37,7 +37,7 @@ pub view NewRelativeDialog(session: Board, on.close) {
 
   <FormDialog aria-label="New relatives" has_changes={not @is_untouched} on.close={on.close()}>
     <h2>"Who's coming?"</h2>
-    <form id={form_id} edits={edit @draft} key={1} on.submit={send(form)}>
+    <form id={form_id} edits={edit @draft} key={new_record_key} on.submit={send(form)}>
       <ProfileFields
         session={session}
         draft={edit @draft}

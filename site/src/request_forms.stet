@@ -3,7 +3,7 @@ import editing { Draft }
 import widgets/toasts
 import ../../src/board { Board }
 import ../../src/requests { Outcome, Wish }
-import ./form_dialog { FormDialog, form_id }
+import ./form_dialog { FormDialog, form_id, new_record_key }
 import ./layout { Field }
 import ./names { household_label, people_with, title_of }
 
@@ -21,7 +21,7 @@ pub view NewRequestDialog(session: Board, on.close) {
     <form
       id={form_id}
       edits={edit @draft}
-      key={1}
+      key={new_record_key}
       on.submit={
         outcome = await Server.requests.add(session.summary.id, form)
         toasts.show(announcement(outcome), kind: :success)
