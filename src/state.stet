@@ -47,7 +47,7 @@ pub const store_options: saved_state.Options = saved_state.Options {
     token_transport: :cookie,
     names: :confirmed_emails,
     // So that an admin who leaves can be removed by another. Any admin can then demote or disable
-    // the rest, so say that in your README.
+    // the rest.
     top_role: Role.admin.rank(),
   },
 }
@@ -62,13 +62,11 @@ pub State is saved_state.Stored {
   fn rules(before: State, after: State, edit tx: saved_state.Tx) {
     State { names, inviters, sittings } = after
 
-    only_own_name = names.all_changes(before.names, (member_id, _, _) => member_id == tx.user_id)
-    tx.guard_rule(
-      "only staff can set someone else's name",
-      only_own_name or tx.role >= Role.photographer.rank(),
-    )
-
     is_photographer = tx.role >= Role.photographer.rank()
+
+    only_own_name = names.all_changes(before.names, (member_id, _, _) => member_id == tx.user_id)
+    tx.guard_rule("only staff can set someone else's name", only_own_name or is_photographer)
+
     only_own_invitations = inviters.all_changes(before.inviters, (_, _, inviter) => {
       is_photographer and (inviter is none or inviter == tx.user_id)
     })
@@ -97,32 +95,59 @@ pub State is saved_state.Stored {
   }
 }
 
-// Returns whether a change leaves the arrivals, the takes and the set alone, skips nothing, gives
-// no request a picture, changes nothing about who is in one, and ends only a pick that has lapsed.
+// ## What a customer's save may do
+// This is a second check on the lineup's methods, so it calls none of them.
+
 fn is_just_planning(was: Lineup, now: Lineup) -> Bool {
-  now.on_set == was.on_set
-    and now.takes == was.takes
-    and (now.picked == was.picked or (now.picked is none and has_pick_lapsed(was, now)))
-    and now.relatives.all(
-      (id, it) => it.presence == (was.relatives.get(id)?.presence else :expected)
-    )
-    and now.requests.all(
-      (id, it) => it.progress is :wanted | :set_aside(false)
-        or was.requests.get(id)?.progress == it.progress
-    )
-    and now.requests.all(
-      (id, it) => it.earlier_take is none
-        or (was.requests.get(id) is some(earlier)
-          and earlier.earlier_take == it.earlier_take
-          and it.people.all(person => earlier.people.has(person))
-          and earlier.people.difference(earlier.earlier_without)
-            == it.people.difference(it.earlier_without))
-    )
-    and was.requests.all((id, it) => it.progress is not :taken(_) or now.requests.get(id) == it)
+  keeps_the_set(was, now)
+    and keeps_what_undo_needs(was, now)
+    and keeps_the_pick(was, now)
+    and keeps_who_is_here(was, now)
+    and takes_and_skips_nothing(was, now)
+    and forges_no_earlier_picture(was, now)
+    and keeps_taken_requests(was, now)
+}
+
+fn keeps_the_set(was: Lineup, now: Lineup) -> Bool { now.on_set == was.on_set }
+
+fn keeps_what_undo_needs(was: Lineup, now: Lineup) -> Bool { now.takes == was.takes }
+
+// She may end only a pick that has lapsed.
+fn keeps_the_pick(was: Lineup, now: Lineup) -> Bool {
+  now.picked == was.picked or (now.picked is none and has_pick_lapsed(was, now))
 }
 
 // Returns whether no wanted request names just the picked people, before the change or after it.
 fn has_pick_lapsed(was: Lineup, now: Lineup) -> Bool {
   not was.requests.any((_, it) => it.progress is :wanted and was.picked == it.people)
     or not now.requests.any((_, it) => it.progress is :wanted and was.picked == it.people)
+}
+
+// Nobody is ticked, sent home, left out or counted in, and a new relative isn't here yet.
+fn keeps_who_is_here(was: Lineup, now: Lineup) -> Bool {
+  now.relatives.all((id, it) => it.presence == (was.relatives.get(id)?.presence else :expected))
+}
+
+// She may make a request wanted, or set it aside by taking off all who aren't left out.
+fn takes_and_skips_nothing(was: Lineup, now: Lineup) -> Bool {
+  now.requests.all((id, it) => {
+    it.progress is :wanted | :set_aside(false) or was.requests.get(id)?.progress == it.progress
+  })
+}
+
+// A request may lose its earlier picture. If it has one, that's the take that it had, with the same
+// people in it, and its shot has gained nobody.
+fn forges_no_earlier_picture(was: Lineup, now: Lineup) -> Bool {
+  now.requests.all((id, it) => {
+    if it.earlier_take is none { return true }
+    earlier = was.requests.get(id) else return false
+    earlier.earlier_take == it.earlier_take
+      and it.people.all(person => earlier.people.has(person))
+      and earlier.people.difference(earlier.earlier_without)
+        == it.people.difference(it.earlier_without)
+  })
+}
+
+fn keeps_taken_requests(was: Lineup, now: Lineup) -> Bool {
+  was.requests.all((id, it) => it.progress is not :taken(_) or now.requests.get(id) == it)
 }
