@@ -92,6 +92,8 @@ spec fn is_less_relative(lineup: Lineup, id: Int, was: Request, now: Request) ->
 
 // For someone whom it names. A retake is called off, and any other request goes on with the rest.
 fn Request.leave_out(edit self, relatives: Map<Int, Relative>) {
+  proved require needs_nobody_gone(self, relatives, @was_skipped())
+
   if @earlier_take is some(number) {
     @call_off_retake(number)
   } else {
@@ -100,7 +102,12 @@ fn Request.leave_out(edit self, relatives: Map<Int, Relative>) {
 }
 
 // One that was set aside is wanted or skipped, as it was before.
-fn Request.count_in(edit self, relatives: Map<Int, Relative>) { @recast(relatives, @was_skipped()) }
+fn Request.count_in(edit self, relatives: Map<Int, Relative>) {
+  proved require needs_nobody_gone(self, relatives, @was_skipped())
+  proved require every id in @people { relatives.get(id)?.presence != :left_out }
+
+  @recast(relatives, @was_skipped())
+}
 
 // Gives its shot everyone it names who isn't left out, and sets it aside if that's nobody. It keeps
 // any earlier picture.
@@ -108,14 +115,7 @@ fn Request.recast(edit self, relatives: Map<Int, Relative>, is_skipped: Bool) {
   proved require @earlier_take is none
     or (not is_skipped and every id in @people { relatives.get(id)?.presence != :left_out })
 
-  proved require every id in @people {
-    relatives.get(id) is some(it) and (is_skipped or it.presence is not :sent_home)
-  }
-
-  proved require every id in @without {
-    relatives.get(id) is some(it) and it.presence is not :sent_home
-  }
-
+  proved require needs_nobody_gone(self, relatives, is_skipped)
   claim is_recast(old self, self, is_skipped) and fits(self, relatives)
 
   asked = @asked_for()
@@ -139,6 +139,20 @@ table untaken(has_nobody: Bool, is_skipped: Bool) -> Progress {
   false | false => :wanted
 }
 
+// Says that everyone it names is on the list, and that it can't come to need one who was sent home.
+spec fn needs_nobody_gone(
+  request: Request,
+  relatives: Map<Int, Relative>,
+  is_skipped: Bool,
+) -> Bool {
+  (every id in request.people {
+    relatives.get(id) is some(it) and (is_skipped or it.presence is not :sent_home)
+  })
+    and every id in request.without {
+      relatives.get(id) is some(it) and it.presence is not :sent_home
+    }
+}
+
 spec fn is_recast(was: Request, now: Request, is_skipped: Bool) -> Bool {
   now.title == was.title
     and asks_alike(was, now)
@@ -149,10 +163,16 @@ spec fn is_recast(was: Request, now: Request, is_skipped: Bool) -> Bool {
 // ## Taking it, skipping it and wanting it again
 
 // It keeps any earlier picture too, in case this take is undone.
-fn Request.mark_taken(edit self, number: Int) { @progress = :taken(number) }
+fn Request.mark_taken(edit self, number: Int) {
+  proved require not @people.is_empty()
+
+  @progress = :taken(number)
+}
 
 // One that was waiting for a retake goes back to being taken.
 fn Request.skip(edit self) {
+  proved require @progress is :wanted
+
   if @earlier_take is some(number) { @call_off_retake(number) } else { @progress = :skipped }
 }
 
