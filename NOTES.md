@@ -50,6 +50,7 @@ Sessions and accounts:
 Relatives and requests:
 - No two relatives in a session have the same name, whatever its case or spacing, since names get called out. Households are matched in the same way.
 - A request can be edited or removed unless it's marked as taken. If a request or an edit is refused because of someone who was sent home or left out, the refusal names them.
+- Removing a relative removes any request that was for them alone.
 - A request keeps its place in the list whatever happens to it. In a tie, a shot goes by the earliest of its requests, even one that was taken or skipped.
 - A shot that was taken or skipped is wanted again when a wanted request comes to its people, as when the group is asked for again.
 

@@ -9,6 +9,7 @@ import ./main { play }
 import ./people { invited }
 import ./relatives
 import ./requests { Wish }
+import ./screens { cues, headline }
 
 with scenarios
 
@@ -97,6 +98,20 @@ test "only a photographer can load the sample" with test_tabs {
     expect tab.texts(css("main h2")) == ["Relatives 12", "Photographs 9"]
     expect not ann.open_tab("/").is_visible("Try a sample")
     expect sample_for(ann) fails e and e.kind is :forbidden
+  })
+}
+
+test "the example in README.md goes as it says" with test_tabs {
+  play(() => {
+    tab = signed_in("admin").open_tab("/")
+    tab.click("Try a sample")
+    expect tab.texts(css("main h2")) == ["Relatives 12", "Photographs 9"]
+    tab.click("At the studio")
+    expect headline(tab)[0] == "Waiting for people to arrive"
+    tab.click("All here: Grandparents")
+    expect headline(tab)[0] == "Rosa and Luis" and cues(tab) == ["Nana Rosa, Papa Luis", "", ""]
+    tab.click("Mark as taken")
+    expect tab.is_visible("1 of 9 taken") and headline(tab)[0] == "Waiting for people to arrive"
   })
 }
 
